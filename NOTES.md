@@ -1,0 +1,46 @@
+# Notes
+
+## Open questions
+The brief leaves these open. Each has the answer that the app gives today.
+
+- **Should an early job keep its screens if it can't be completed anyway?** It does. Screens go out strictly by date, even when a later job could have started with them.
+- **May a worker overrule the date order?** Yes. The app's choice is only an offer until someone takes a screen, and they may take any free one of the right mesh.
+- **Is a screen washed for an early job if a later job needs the design on it?** No. It's kept for the later job, as if it were held, and the early job shows as short.
+- **Does a hold end when the repeat order is printed?** No. It lasts until a manager releases it.
+- **Will a nearby mesh do, such as 160 for 156?** No. The counts have to be equal. Frame sizes aren't tracked.
+
+## Rules that always hold
+Who may do what:
+
+- Only people whom a manager has invited can sign in. They all see every job and every screen, and a visitor sees none.
+- Only managers see email addresses, invite people and give roles.
+- Only managers enter, change, cancel, reopen and repeat jobs.
+- Only printers and managers mark a job as printed.
+- Only darkroom workers and managers add, take, mark, hold and retire screens. A printer changes a screen only by printing its job.
+- Only managers release a hold.
+
+Jobs and screens:
+
+- A job is ready only when every color has its own screen, of the required mesh, carrying that color's design.
+- A job that isn't ready can't be marked as printed.
+- If two workers take the same screen for different jobs, only one succeeds. The other is told which job has it.
+- A color never has two screens.
+- A screen is only taken for a color of an open job, and has the mesh that the color needs.
+- No screen is offered for two colors, and no job is offered a blank screen while an earlier job goes without one of that mesh.
+- A screen held for a repeat order is never suggested for washing. It can't be washed out, spoiled or retired either.
+- Only finished screens are suggested for washing, and only as many as are needed.
+
+## Other rules
+- A screen goes from clean to coated, to carrying a design, to finished with, and is then washed clean. It has to be taken for a color before it's exposed.
+- A coating or a stencil that has gone wrong is marked as spoiled. The screen is then finished with, and has no design to use again.
+- Jobs with the same date go in the order in which they were entered. A date may be in the past, and the job then shows as late, by the reader's own calendar. It has to be in the years 2000 to 2099.
+- A color is offered a finished screen that still has its design, or else a coated one, or else a clean one, or else one to wash out.
+- Among blank screens, the lowest number goes first. Among those to wash, ones with no usable design go first, and then those that have gone untouched for longest.
+- When a job is printed or canceled, or one of its colors is removed or given another mesh, the screens are let go. Blank ones go back in the rack, and exposed ones are finished with.
+- If a job is expected to repeat, each of its screens is held as soon as it's finished with, unless it's spoiled.
+- A repeat order has the same designs as the job that it repeats. Renaming an ink keeps its design, so for new artwork, remove the color and add another.
+- A reopened job doesn't get its screens back by itself. It's offered those that still have its designs.
+- A job has 1 to 12 colors. Jobs are numbered from 1001, and are canceled but never deleted.
+- Screens are numbered from 1 to 9999, have a mesh count from 20 to 500, and are added up to 100 at a time. If any of those numbers is in use, none is added.
+- A screen that's taken or held can't be retired or given another mesh. Retiring one frees its number and erases its history.
+- A screen's history has its last 30 changes.
