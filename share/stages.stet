@@ -1,0 +1,15 @@
+// The words for screens that the server and the page share. A form shows the message that follows
+// each `where`.
+
+pub type ScreenNumber = Int where 1 <= it <= 9_999, "Enter a screen number from 1 to 9999."
+
+// A mesh's fineness is its count of threads.
+pub type Mesh = Int where 20 <= it <= 500, "Enter a mesh count from 20 to 500."
+
+// A screen goes round these in order, and washing it out makes it clean again.
+pub table Stage | label: Str {
+  clean         | "Clean"
+  coated        | "Coated"
+  exposed       | "Carrying a design"
+  finished      | "Finished with"
+}

@@ -1,0 +1,20 @@
+// Every screen in the shop.
+import extra/data_table { DataTable }
+import ../../src/screens
+import ./layout { Shell }
+
+view ScreensPage() at "/" in Shell {
+  live rack = await Server.screens.list()
+  live columns = [
+    data_table.column("number", "Screen"),
+    data_table.column("mesh", "Mesh"),
+    data_table.column("stage", "Stage"),
+  ]
+  live table = data_table.table(@rack, screen => "{screen.number}", @columns)
+
+  <title>"Screens"</title>
+  <main class="flow">
+    <h1>"Screens"</h1>
+    <DataTable table={@table} label="Screens" empty="There are no screens yet."/>
+  </main>
+}
