@@ -1,18 +1,18 @@
-// The page. Each screen is a view with an address. To add one, write it in a file of its own and
-// import that file here.
+// The browser's half of the app. Each page is a view with an address, in a file that's imported
+// here.
 import calls { CallError }
 import site
 import ./layout { Doorstep }
-import ./account_screen
-import ./people_screen
-import ./reset_screens
+import ./account_page
+import ./people_page
+import ./reset_pages
 import ./screens_page
 import ./sign_in { SignInForm }
 
 // The page's settings, which an ordinary app leaves as they are.
 const config = site.Config {}
 
-// This takes a screen's place if there's no such address, or if a query that the screen awaits is
+// This takes a page's place if there's no such address, or if a query that the page awaits is
 // refused.
 view ErrorPage(error: CallError) at else in Doorstep {
   // If a session has just ended, the layout is already offering a sign-in.

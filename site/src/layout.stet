@@ -23,6 +23,7 @@ pub view Layout(children: view()) {
 // Goes around the pages that need an account.
 pub view Shell(children: view()) in Layout {
   live name = await Server.account.my_name()
+  live actions = await Server.account.my_actions()
 
   task live { await Server.follow_changes() }
 
@@ -31,6 +32,9 @@ pub view Shell(children: view()) in Layout {
       <a class="brand" href="/"><Logo/>"Screens Ready"</a>
       <nav>
         <a href="/" aria-current={current("")}><Icon name={icons.frame}/>"Screens"</a>
+        if @actions.has(:manage_people) {
+          <a href="/people" aria-current={current("people")}><Icon name={icons.users}/>"People"</a>
+        }
       </nav>
       <div class="row">
         <a class="me" href="/account" aria-label="Your account">

@@ -1,17 +1,18 @@
 // A user's own account.
 import ../../src/account
-import ./layout { Field, Doorstep }
+import ./layout { Field, Shell }
 
-view AccountScreen() at "/account" in Doorstep {
-  live is_staff = await Server.account.is_staff()
+view AccountPage() at "/account" in Shell {
+  <title>"Your account"</title>
+  <main class="flow narrow">
+    <h1>"Your account"</h1>
+    <PasswordForm/>
+  </main>
+}
+
+view PasswordForm() {
   var is_changed = false
 
-  <title>"Your account"</title>
-  <nav class="row">
-    <a href="/">"Back"</a>
-    if @is_staff { <a href="/people">"People"</a> }
-  </nav>
-  <h1>"Your account"</h1>
   <form
     class="card"
     on.submit={

@@ -1,0 +1,82 @@
+// The managers' list of accounts. For anyone else the query is refused, and they get the error
+// page.
+import avatar { Avatar }
+import widgets/menus
+import widgets/toasts
+import ../../share/roles { Role }
+import ../../src/people { Person }
+import ./layout { Field, Shell }
+
+view PeoplePage() at "/people" in Shell {
+  live everyone = await Server.people.list()
+
+  <title>"People"</title>
+  <main class="flow">
+    <header>
+      <hgroup><h1>"People"</h1><p>"Only those whom you invite can sign in."</p></hgroup>
+    </header>
+    <div class="with-aside">
+      <ul class="list">
+        for person in @everyone { <PersonRow person={person}/> }
+      </ul>
+      <InviteForm/>
+    </div>
+  </main>
+}
+
+view InviteForm() {
+  <form
+    class="card"
+    on.submit={
+      await Server.people.invite(form)
+      form.reset()
+      toasts.show("Their invitation is on its way.", kind: :success)
+    }
+  >
+    <h2>"Invite someone"</h2>
+    <Field label="Their name" name="name" required autocomplete="off"/>
+    <Field label="Their email" name="email" type="email" required autocomplete="off"/>
+    <label>
+      "Their role"
+      <select name="role">
+        for role in Role.all key role {
+          <option value={role}>{role.label}</option>
+        }
+      </select>
+    </label>
+    <p class="muted">
+      "Printers mark jobs as printed, and the darkroom prepares screens. A manager can do everything, including demoting or disabling you."
+    </p>
+    <button class="primary">"Invite"</button>
+  </form>
+}
+
+view PersonRow(person: Person) {
+  <li tabindex="-1">
+    <Avatar name={person.name}/>
+    <div>{person.name}<small>{person.email}</small></div>
+    if person.is_invited { <span class="badge warning">"Invited"</span> }
+    if person.is_disabled { <span class="badge danger">"Disabled"</span> }
+    <span class="badge">{person.role.label}</span>
+    if person.may_change { <PersonMenu person={person}/> }
+  </li>
+}
+
+view PersonMenu(person: Person) {
+  <menus.Menu class="small" aria-label="Change {person.email}">
+    view label() { "Change" }
+    for role in Role.all.filter(it => it != person.role) key role {
+      <menus.MenuItem on.click={await Server.people.set_role(person.id, role)}>
+        "Change role to {role.label}"
+      </menus.MenuItem>
+    }
+    <menus.MenuItem on.click={await Server.people.set_disabled(person.id, not person.is_disabled)}>
+      if person.is_disabled { "Enable" } else { "Disable" }
+    </menus.MenuItem>
+    if person.is_invited {
+      <menus.MenuItem on.click={await Server.people.withdraw(person.id)}>
+        "Withdraw invitation"
+      </menus.MenuItem>
+    }
+  </menus.Menu>
+}

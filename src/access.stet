@@ -1,0 +1,28 @@
+// Who may do what. Everyone in the shop may read every job and screen, so a query only needs a
+// `User`.
+import calls
+import server/backend { User }
+import ../share/roles { Role }
+
+pub table Action | refusal: Str {
+  work_screens   | "Only the darkroom or a manager can change screens."
+  print_jobs     | "Only a printer or a manager can mark a job as printed."
+  manage_jobs    | "Only a manager can enter or change jobs."
+  release_holds  | "Only a manager can release a hold."
+  manage_people  | "Only a manager can see or change accounts."
+}
+
+table may(role: Role, action: Action) -> Bool {
+  :manager  | _             => true
+  :darkroom | :work_screens => true
+  :printer  | :print_jobs   => true
+  _         | _             => false
+}
+
+pub fn allowed(user: User) -> List<Action> {
+  Action.all.filter(action => may(roles.with_rank(user.role), action))
+}
+
+pub fn permit(user: User, action: Action) {
+  if not may(roles.with_rank(user.role), action) { fail calls.forbidden(action.refusal) }
+}
