@@ -13,3 +13,7 @@ pub table Stage | label: Str {
   exposed       | "Carrying a design"
   finished      | "Finished with"
 }
+
+pub type HoldReason = Text
+  where not it.is_blank() and it.char_count() <= 80,
+    "Say what it's held for, in up to 80 characters."

@@ -2,7 +2,8 @@
 import fields
 import server/backend { User }
 import ../share/stages { Mesh, ScreenNumber, Stage }
-import ./state { Screen, State }
+import ./rows { Screen }
+import ./state { State }
 
 pub data ShownScreen { key number: ScreenNumber, mesh: Mesh, stage: Stage }
 

@@ -1,21 +1,50 @@
 // What the server saves, and the rules that it follows. Rows are held in memory, and each change is
 // synced to a log on disk before the reply is sent.
+import time
 import server/members
 import server/saved_state
 import server/store
-import ../share/stages { Mesh, ScreenNumber, Stage }
+import ../share/orders { Slot }
 import ../share/roles { Role }
+import ../share/stages { ScreenNumber }
+import ./rows { Job, Screen }
+import ./shop_rules {
+  is_not_taken_twice, is_printed_when_ready, may_change_job, may_change_screen, respects_hold,
+  suits_its_job,
+}
 
 // A form shows the message that follows each `where`.
 pub type UserName = Text
   where not it.is_blank() and it.char_count() <= 100, "Enter a name of up to 100 characters."
 
-pub data Screen { mesh: Mesh, stage: Stage }
+pub data JobIndexes { open_by_date: store.Index<time.Date> }
 
+pub JobIndexes is store.Indexes<Int, Job> {
+  fn add_keys(edit self, _number: Int, job: Job) {
+    if job.status is :open { @open_by_date.add(job.order.date) }
+  }
+}
+
+pub data ScreenIndexes { slot: store.Index<(Int, Int)>, job: store.Index<Int> }
+
+pub ScreenIndexes is store.Indexes<ScreenNumber, Screen> {
+  fn add_keys(edit self, _number: ScreenNumber, screen: Screen) {
+    taken_for = screen.taken_for else return
+    @slot.add_unique((taken_for.job, taken_for.ink))  // So a color never has two screens.
+    @job.add(taken_for.job)
+  }
+}
+
+// Everyone in the shop may see all of these rows.
 pub type State {
   // By user id. Show these to others, and not email addresses.
   pub names: store.Table<Text, UserName> = store.Table(),
-  pub screens: store.Table<ScreenNumber, Screen> = store.Table(),
+  pub jobs: store.Table<Int, Job, store.InMemory, JobIndexes> = store.Table(),  // by number
+  pub screens: store.Table<ScreenNumber, Screen, store.InMemory, ScreenIndexes> = store.Table(),
+}
+
+pub fn State.screen_for(self, slot: Slot) -> (ScreenNumber, Screen)? {
+  @screens.find(it => it.slot, (slot.job, slot.ink))
 }
 
 pub State is store.Tables
@@ -40,13 +69,56 @@ pub State is saved_state.Stored {
   // This runs after every change, whichever mutation, job or sign-up made it. If a rule is broken,
   // nothing is saved.
   fn rules(before: State, after: State, edit tx: saved_state.Tx) {
-    // A new table won't compile until it's listed here. Give it a rule, or write `name: _`.
-    State { names, screens: _ } = after
+    State { names, jobs, screens } = after  // A new table won't compile until it's listed here.
+    role = roles.with_rank(tx.role)
 
     only_own_name = names.all_changes(before.names, (member_id, _, _) => member_id == tx.user_id)
-    tx.guard_rule(
-      "only a manager can set someone else's name",
-      only_own_name or tx.role >= Role.manager.rank(),
-    )
+    tx.guard_rule("only a manager can set someone else's name", only_own_name or role is :manager)
+
+    by_manager = jobs.all_changes(before.jobs, (_, was, now) => may_change_job(role, was, now))
+    kept_by_manager = tx.keeps_rule("a manager changes jobs, and a printer prints them", by_manager)
+    proved require kept_by_manager
+
+    by_darkroom = screens.all_changes(before.screens, (_, was, now) => {
+      may_change_screen(role, after, was, now)
+    })
+
+    kept_by_darkroom = tx.keeps_rule("a printer only changes screens by printing", by_darkroom)
+    proved require kept_by_darkroom
+
+    taken_once = screens.all_changes(before.screens, (_, was, now) => is_not_taken_twice(was, now))
+    kept_taken_once = tx.keeps_rule("a taken screen isn't taken again, or retired", taken_once)
+    proved require kept_taken_once
+
+    held = screens.all_changes(before.screens, (_, was, now) => respects_hold(role, was, now))
+    kept_held = tx.keeps_rule("a held screen keeps its design until a manager releases it", held)
+    proved require kept_held
+
+    when_ready = jobs.all_changes(before.jobs, (number, was, now) => {
+      is_printed_when_ready(before, number, was, now)
+    })
+
+    kept_when_ready = tx.keeps_rule("only a job that's ready is printed", when_ready)
+    proved require kept_when_ready
+  }
+
+  // A screen can be made wrong for its job by a change to either one, so this takes two rules.
+  fn invariants(before: State, after: State, edit checks: saved_state.Checks) {
+    State { jobs, screens, .. } = after
+
+    screens_suit = screens.all_changes(before.screens, (_, _, now) => {
+      if now is some(screen) { suits_its_job(after, screen) } else { true }
+    })
+
+    checks.guard_rule("a screen is only taken for an open job's color that it suits", screens_suit)
+
+    jobs_suit = jobs.all_changes(before.jobs, (number, _, _) => {
+      screens
+        .all_with_key(it => it.job, number)
+        .values()
+        .all(screen => suits_its_job(after, screen))
+    })
+
+    checks.guard_rule("a job lets go of the screens that no longer suit it", jobs_suit)
   }
 }

@@ -1,17 +1,132 @@
-// These tests break each rule in `State.rules` on purpose. The mutations never do, so nothing else
-// would notice if a rule were weakened or removed. The same works for a rule that you add.
+// These tests break each rule on purpose. The mutations never do, so nothing else would notice if a
+// rule were weakened or removed.
+import ../share/orders { Ink, Order, Status }
+import ./readiness
+import ./rows { Design }
 
-// Returns whether the rules let `user_id` make this edit.
-fn is_allowed(user_id: Str, role: Int = 0, make_edit: fn(edit State)) -> Bool {
-  before = State {}
-  var after = copy before, tx = saved_state.fake_tx(user_id, Moment.epoch(), role)
+const white = Slot { job: 1, ink: 1 }
+const navy = Slot { job: 1, ink: 2 }
+const other_white = Slot { job: 2, ink: 1 }
+
+fn two_color_job(original: Int, status: Status = :open) -> Job {
+  inks: List<Ink> = [
+    Ink { id: 1, name: "White", mesh: 110 },
+    Ink { id: 2, name: "Navy", mesh: 156 },
+  ]
+  date = time.Date { year: 2027, month: 3, day: 2 }
+  Job { order: Order { name: "Tees", date, inks }, status, original }
+}
+
+fn exposed_for(slot: Slot, mesh: Int) -> Screen {
+  Screen {
+    mesh,
+    stage: :exposed,
+    taken_for: slot,
+    design: Design { original: slot.job, ink: slot.ink },
+  }
+}
+
+// Job 1 has screen 1 exposed and screen 2 coated, and job 2 has none. Screen 3 is held.
+fn sample_state() -> State {
+  var db = State {}
+  for number in 1..=2 { db.jobs.put(number, two_color_job(number)) }
+  db.screens.put(1, exposed_for(white, 110))
+  db.screens.put(2, Screen { mesh: 156, stage: :coated, taken_for: navy })
+  db.screens.put(3, Screen {
+    mesh: 110,
+    stage: :finished,
+    design: Design { original: 2, ink: 1 },
+    hold: "May",
+  })
+
+  db
+}
+
+fn broken_rule(before: State, role: Role, make_edit: fn(edit State)) -> Text? {
+  var after = copy before, tx = saved_state.fake_tx("ann", Moment.epoch(), role.rank())
   make_edit(edit after)
   saved_state.run_rules(before, after, edit tx)
-  tx.broken_rule is none  // It's an Error, whose text() is the rule's message, or else its name.
+  tx.broken_rule.map(rule => "{rule.text()}")
+}
+
+fn is_allowed(role: Role, make_edit: fn(edit State)) -> Bool {
+  broken_rule(sample_state(), role, make_edit) is none
+}
+
+fn may_edit(role: Role, number: Int, make_edit: fn(edit Screen)) -> Bool {
+  is_allowed(role, db => { _ = db.screens.update(number, make_edit) })
+}
+
+fn close_first_job(edit db: State, status: Status) {
+  db.jobs.put(1, two_color_job(1, status))
+  db.screens.put(1, Screen { mesh: 110, stage: :finished })
+  db.screens.put(2, Screen { mesh: 156, stage: :finished })
 }
 
 test "only a manager can set someone else's name" {
-  expect is_allowed("ann", current => current.names.put("ann", "Ann"))
-  expect not is_allowed("bo", current => current.names.put("ann", "Ann"))
-  expect is_allowed("bo", Role.manager.rank(), current => current.names.put("ann", "Ann"))
+  expect is_allowed(:printer, db => db.names.put("ann", "Ann"))
+  expect not is_allowed(:darkroom, db => db.names.put("bo", "Bo"))
+  expect is_allowed(:manager, db => db.names.put("bo", "Bo"))
+}
+
+test "only a manager enters or cancels a job" {
+  role = each(Role.printer, Role.darkroom, Role.manager)
+  expect is_allowed(role, db => db.jobs.put(3, two_color_job(3))) == (role is :manager)
+  expect is_allowed(role, db => close_first_job(edit db, :canceled)) == (role is :manager)
+}
+
+test "a printer only changes screens by printing" {
+  (role, number) = (each(Role.printer, Role.darkroom), each(1, 9))
+  finished = Screen { mesh: 110, stage: :finished }
+  expect is_allowed(role, db => db.screens.put(number, finished)) == (role is :darkroom)
+}
+
+test "a taken screen isn't taken again, or retired" {
+  expect may_edit(:darkroom, 2, screen => { screen.taken_for = none })
+  expect not may_edit(:manager, 2, screen => { screen.taken_for = Slot { job: 2, ink: 2 } })
+  expect not is_allowed(:manager, db => db.screens.remove(2))
+}
+
+test "a held screen keeps its design until a manager releases it" {
+  expect not is_allowed(:manager, db => db.screens.put(3, Screen { mesh: 110 }))
+  expect not is_allowed(:manager, db => db.screens.remove(3))
+  expect not may_edit(:manager, 3, screen => { screen.design = none })
+  expect not may_edit(:darkroom, 3, screen => { screen.hold = none })
+  expect may_edit(:manager, 3, screen => { screen.hold = none })
+}
+
+test "only a job that's ready is printed, and not by the darkroom" {
+  var before = sample_state()
+  expect broken_rule(before, :manager, db => close_first_job(edit db, :printed))
+    == "only a job that's ready is printed"
+
+  before.screens.put(2, exposed_for(navy, 156))
+  expect broken_rule(before, :printer, db => close_first_job(edit db, :printed)) is none
+  expect broken_rule(before, :darkroom, db => close_first_job(edit db, :printed)) is not none
+}
+
+test "a screen of the wrong mesh doesn't make a job ready" {
+  var db = sample_state()
+  db.screens.put(2, exposed_for(navy, 110))
+  expect not readiness.is_ready(db, 1, two_color_job(1).order.inks)
+}
+
+test "a screen is only taken for an open job's color that it suits" {
+  expect is_allowed(:darkroom, db => db.screens.put(9, exposed_for(other_white, 110)))
+  wrong = each(
+    exposed_for(other_white, 156),
+    exposed_for(Slot { job: 2, ink: 7 }, 110),
+    exposed_for(Slot { job: 7, ink: 1 }, 110),
+    Screen { ..exposed_for(white, 110), taken_for: other_white },
+  )
+  expect not is_allowed(:manager, db => db.screens.put(9, wrong))
+}
+
+test "a job lets go of the screens that no longer suit it" {
+  expect not is_allowed(:manager, db => db.jobs.put(1, two_color_job(1, :canceled)))
+  expect not is_allowed(:manager, db => db.jobs.remove(1))
+}
+
+test "a color never has two screens" {
+  expect sample_state().screens.has_conflict(9, exposed_for(white, 110))
 }

@@ -1,0 +1,55 @@
+// The tests behind `State.rules` and `State.invariants`. Most compare one row as it `was` with how
+// it is `now`, where none means that it's being added or removed.
+import ../share/orders { Slot }
+import ../share/roles { Role }
+import ./readiness
+import ./rows { Job, Screen }
+import ./state { State }
+
+pub fn may_change_job(role: Role, was: Job?, now: Job?) -> Bool {
+  match role {
+    :manager => true
+    :darkroom => false
+    :printer => was is some(job) and job.status is :open and now == Job { ..job, status: :printed }
+  }
+}
+
+// A printer only finishes with screens, by printing the job that they're on.
+pub fn may_change_screen(role: Role, after: State, was: Screen?, now: Screen?) -> Bool {
+  if role is not :printer { return true }
+  slot = was?.taken_for else return false
+  now?.stage == :finished and after.jobs.get(slot.job)?.status == :printed
+}
+
+pub fn is_not_taken_twice(was: Screen?, now: Screen?) -> Bool {
+  slot = was?.taken_for else return true
+  now is some(screen) and (screen.taken_for is none or screen.taken_for == slot)
+}
+
+pub fn respects_hold(role: Role, was: Screen?, now: Screen?) -> Bool {
+  held = was else return true
+  if held.hold is none { return true }
+  now is some(screen)
+    and screen.stage is :exposed | :finished
+    and screen.design == held.design
+    and (screen.hold is not none or role is :manager)
+}
+
+pub fn is_printed_when_ready(before: State, number: Int, was: Job?, now: Job?) -> Bool {
+  job = now else return true
+  job.status is not :printed
+    or was?.status == :printed
+    or readiness.is_ready(before, number, job.order.inks)
+}
+
+// Whether the screen is free, or else is right for the color that it's taken for.
+pub fn suits_its_job(db: State, screen: Screen) -> Bool {
+  slot = screen.taken_for else return true
+  db.jobs.get(slot.job) is some(job) and suits(job, slot, screen)
+}
+
+pub fn suits(job: Job, slot: Slot, screen: Screen) -> Bool {
+  job.status is :open
+    and job.order.inks.any(ink => ink.id == slot.ink and ink.mesh == screen.mesh)
+    and (screen.design is none or screen.design == job.design_for(slot.ink))
+}
