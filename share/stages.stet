@@ -17,3 +17,13 @@ pub table Stage | label: Str {
 pub type HoldReason = Text
   where not it.is_blank() and it.char_count() <= 80,
     "Say what it's held for, in up to 80 characters."
+
+// What a darkroom worker can mark as done. The label is a button's, and `done` is for the history.
+pub table Step | label: Str      | done: Str {
+  coat         | "Mark coated"   | "Coated"
+  expose       | "Mark exposed"  | "Exposed"
+  finish       | "Mark finished" | "Finished with"
+  wash         | "Mark clean"    | "Washed out"
+  put_back     | "Put back"      | "Put back in the rack"
+  spoil        | "Mark spoiled"  | "Spoiled"
+}

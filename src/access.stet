@@ -3,6 +3,9 @@
 import calls
 import server/backend { User }
 import ../share/roles { Role }
+import ../share/stages { ScreenNumber }
+import ./rows { Screen }
+import ./state { State }
 
 pub table Action | refusal: Str {
   work_screens   | "Only the darkroom or a manager can change screens."
@@ -25,4 +28,19 @@ pub fn allowed(user: User) -> List<Action> {
 
 pub fn permit(user: User, action: Action) {
   if not may(roles.with_rank(user.role), action) { fail calls.forbidden(action.refusal) }
+}
+
+pub fn screen(db: State, _user: User, number: ScreenNumber) -> Screen {
+  db.screens.get(number)
+    else fail calls.not_found("There's no screen {number}. It may have been retired.")
+}
+
+pub fn screen_to_change(
+  db: State,
+  user: User,
+  number: ScreenNumber,
+  action: Action = :work_screens,
+) -> Screen {
+  permit(user, action)
+  screen(db, user, number)
 }

@@ -11,6 +11,7 @@ test "each route keeps users apart" with scenarios {
   set_time_limit(5m)
   access_test.run(play, set_up_users, [
     :shared("/_calls/reset/*"),
+    :shared("/_calls/darkroom/*"),
     :shared("/_calls/screens/*"),
   ])
 }
@@ -30,6 +31,12 @@ test "only a manager can tell what a member's email address is" with scenarios {
   })
 }
 
+// What a role may use comes after `except`, so that a route that's added later is refused too.
+const not_for_printers = """
+  /_calls/* except /_calls/account/* /_calls/reset/* /_calls/session /_calls/sign_out
+  /_calls/screens/list
+  """
+
 // This is called for each of two users, on one server. If the test can't make an export work, it
 // prints a line to add here, and a release waits for that.
 fn set_up_users(name: Str) -> Customer {
@@ -38,10 +45,10 @@ fn set_up_users(name: Str) -> Customer {
   ((printer, _), (worker, _)) = (invited(name), invited("darkroom-{name}", :darkroom))
   (leaver, leaver_id) = invited("left-{name}", :manager)
   Customer {
-    people: [printer, worker],
+    people: [copy printer, worker],
     staff: [copy manager],
     staff_only: ["/_calls/people/*"],
-    refused: [(signed_out, "/_calls/account/my_name")],
+    refused: [(signed_out, "/_calls/account/my_name"), (printer, not_for_printers)],
     leavers: [(leaver, manager.new_call(Server.people.set_disabled(leaver_id, true)))],
   }
 }

@@ -27,3 +27,6 @@ pub data Screen {
     :exposed => taken_for is not none and design is not none
     :finished => taken_for is none
   }
+
+// A line in a screen's history.
+pub data Event { at: Moment, user_id: Text, what: Text }

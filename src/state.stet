@@ -7,7 +7,7 @@ import server/store
 import ../share/orders { Slot }
 import ../share/roles { Role }
 import ../share/stages { ScreenNumber }
-import ./rows { Job, Screen }
+import ./rows { Event, Job, Screen }
 import ./shop_rules {
   is_not_taken_twice, is_printed_when_ready, may_change_job, may_change_screen, respects_hold,
   suits_its_job,
@@ -41,6 +41,7 @@ pub type State {
   pub names: store.Table<Text, UserName> = store.Table(),
   pub jobs: store.Table<Int, Job, store.InMemory, JobIndexes> = store.Table(),  // by number
   pub screens: store.Table<ScreenNumber, Screen, store.InMemory, ScreenIndexes> = store.Table(),
+  pub history: store.Table<ScreenNumber, List<Event>> = store.Table(),  // newest first
 }
 
 pub fn State.screen_for(self, slot: Slot) -> (ScreenNumber, Screen)? {
@@ -69,7 +70,8 @@ pub State is saved_state.Stored {
   // This runs after every change, whichever mutation, job or sign-up made it. If a rule is broken,
   // nothing is saved.
   fn rules(before: State, after: State, edit tx: saved_state.Tx) {
-    State { names, jobs, screens } = after  // A new table won't compile until it's listed here.
+    // A new table won't compile until it's listed here.
+    State { names, jobs, screens, history: _ } = after
     role = roles.with_rank(tx.role)
 
     only_own_name = names.all_changes(before.names, (member_id, _, _) => member_id == tx.user_id)

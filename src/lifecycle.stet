@@ -1,0 +1,63 @@
+// How a screen gets from one stage to the next. These functions see one row, and save nothing.
+import ../share/stages { Stage, Step }
+import ./rows { Job, Screen }
+
+// Says why the step can't be taken, in words that follow "Screen 12", or gives none if it can.
+pub fn refusal(screen: Screen, step: Step) -> Str? {
+  refusals(
+    step,
+    screen.stage,
+    is_taken: screen.taken_for is not none,
+    is_held: screen.hold is not none,
+  )
+}
+
+table refusals(step: Step, stage: Stage, is_taken: Bool, is_held: Bool) -> Str? {
+  :wash or :spoil   | _         | _     | true => "is held for a repeat order. A manager has to release it first."
+  :coat             | :clean    | _     | _    => none
+  :coat             | :coated   | _     | _    => "has already been coated."
+  :coat             | _         | _     | _    => "has to be washed out before it's coated."
+  :expose           | :coated   | true  | _    => none
+  :expose           | :coated   | false | _    => "has to be taken for a job before it's exposed."
+  :expose           | :exposed  | _     | _    => "has already been exposed."
+  :expose           | _         | _     | _    => "has to be coated before it's exposed."
+  :finish or :spoil | :exposed  | _     | _    => none
+  :finish or :spoil | :finished | _     | _    => "is already finished with."
+  :spoil            | :coated   | _     | _    => none
+  :finish or :spoil | _         | _     | _    => "has no design on it."
+  :wash             | :finished | _     | _    => none
+  :wash             | :clean    | _     | _    => "has already been washed out."
+  :wash             | _         | _     | _    => "isn't finished with, so don't wash it out."
+  :put_back         | :exposed  | _     | _    => "has been exposed, so it can't go back in the rack."
+  :put_back         | _         | true  | _    => none
+  :put_back         | _         | false | _    => "isn't taken for a job."
+}
+
+// `job` is the one that the screen is taken for.
+pub fn after_step(screen: Screen, step: Step, job: Job?) -> Screen {
+  require refusal(screen, step) is none
+
+  match step {
+    :coat => Screen { ..screen, stage: :coated }
+    :expose => exposed(screen, job else panic("a taken screen has a job"))
+    :finish | :put_back => let_go(screen, job else panic("a taken screen has a job"))
+    :spoil => Screen { mesh: screen.mesh, stage: :finished }
+    :wash => Screen { mesh: screen.mesh, stage: :clean }
+  }
+}
+
+fn exposed(screen: Screen, job: Job) -> Screen {
+  slot = screen.taken_for else panic("only a taken screen is exposed")
+  Screen { ..screen, stage: :exposed, design: job.design_for(slot.ink) }
+}
+
+// What becomes of a screen once its job has no more use for it.
+pub fn let_go(screen: Screen, job: Job) -> Screen {
+  claim result.taken_for is none and result.design == screen.design
+  claim if job.order.will_repeat and screen.stage is :exposed { result.hold is not none }
+
+  if screen.stage is not :exposed { return Screen { ..screen, taken_for: none } }
+  var finished = Screen { ..screen, stage: :finished, taken_for: none }
+  if job.order.will_repeat and screen.hold is none { finished.hold = "Repeat order expected" }
+  finished
+}

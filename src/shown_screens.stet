@@ -1,0 +1,55 @@
+// A screen as the page gets it.
+import server/backend { User }
+import ../share/orders { Ink, Slot }
+import ../share/stages { Mesh, ScreenNumber, Stage, Step }
+import ./access
+import ./lifecycle
+import ./rows { Screen }
+import ./state { State }
+
+// The page sends this back with each decision. Stages come round again, so without the revision a
+// late "Mark clean" could land on the next job's design.
+pub data Version { number: ScreenNumber, revision: Text }
+
+// A job's color, by name. `ink` is none if that has since been removed from the job.
+pub data Purpose { job: Int, job_name: Text, ink: Ink? }
+
+pub data ShownScreen {
+  key number: ScreenNumber,
+  version: Version,
+  mesh: Mesh,
+  stage: Stage,
+  is_taken: Bool,
+  purpose: Purpose?,  // This is what it's taken for, or else whose design it still has.
+  hold: Text?,
+  steps: List<Step>,  // These are what this user may mark, with the usual one first.
+}
+
+pub fn show(db: State, user: User, number: ScreenNumber, screen: Screen) -> ShownScreen {
+  may_work = access.allowed(user).has(:work_screens)
+  ShownScreen {
+    number,
+    version: Version { number, revision: screen.revision },
+    mesh: screen.mesh,
+    stage: screen.stage,
+    is_taken: screen.taken_for is not none,
+    purpose: purpose_of(db, screen),
+    hold: screen.hold,
+    steps: Step.all.filter(step => may_work and lifecycle.refusal(screen, step) is none),
+  }
+}
+
+fn purpose_of(db: State, screen: Screen) -> Purpose? {
+  if screen.taken_for is some(slot) { return describe(db, slot) }
+  design = try screen.design
+  describe(db, Slot { job: design.original, ink: design.ink })
+}
+
+pub fn describe(db: State, slot: Slot) -> Purpose? {
+  order = (try db.jobs.get(slot.job)).order
+  Purpose {
+    job: slot.job,
+    job_name: order.name,
+    ink: order.inks.first_where(ink => ink.id == slot.ink),
+  }
+}
