@@ -18,3 +18,5 @@
 /* A page's main column, and a narrower one beside it */
 .with-aside { display: grid; gap: 2rem; align-items: start; grid-template-columns: minmax(0, 1fr) }
 @media (min-width: 60rem) { .with-aside { grid-template-columns: minmax(0, 1fr) 21rem } }
+
+.field-pair { display: grid; gap: 1rem; align-items: start; grid-template-columns: repeat(2, minmax(0, 1fr)) }

@@ -23,14 +23,28 @@ export mutation add(user: User, edit db: State, edit tx: Tx, batch: Batch) {
     fail calls.invalid("Add it as coated, and then take it for its job.", field: "stage")
   }
 
-  for offset in 0..batch.count {
-    number = ScreenNumber.of(batch.first + offset)
-      else fail calls.invalid("That would go past screen 9999.", field: "count")
-    if db.screens.has(number) {
-      fail calls.invalid("There's already a screen {number}.", field: "first")
+  last = ScreenNumber.of(batch.first + batch.count - 1)
+    else fail calls.invalid("That would go past screen 9999.", field: "count")
+  check_unused(db, batch.first, last)
+  spec stock = db.screens
+  for number in batch.first..=last {
+    invariant every other: ScreenNumber {
+      stock.row(other) is none or identical(db.screens.row(other), stock.row(other))
     }
 
     history.save(edit db, edit tx, number, Screen { mesh: batch.mesh, stage: batch.stage }, "Added")
+  }
+}
+
+fn check_unused(db: State, first: ScreenNumber, last: ScreenNumber) {
+  claim if succeeds {
+    every number in first..=last { db.screens.row(number) is none }
+  }
+
+  for number in first..=last {
+    if db.screens.has(number) {
+      fail calls.invalid("There's already a screen {number}.", field: "first")
+    }
   }
 }
 

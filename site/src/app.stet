@@ -4,6 +4,7 @@ import calls { CallError }
 import site
 import ./layout { Doorstep }
 import ./account_page
+import ./board_page
 import ./people_page
 import ./reset_pages
 import ./screens_page

@@ -1,26 +1,83 @@
 // Every screen in the shop.
 import fields
+import icons { Icon }
 import extra/data_table { DataTable }
+import ../../share/stages { Stage }
+import ../../src/account
 import ../../src/screens
+import ../../src/shown_screens { ShownScreen }
+import ./add_screens { AddScreens }
+import ./frames { StageName }
 import ./layout { Shell }
+import ./step_button { NextStepButton }
+import ./words
 
-data Row { number: Int, mesh: Int, stage: Text }
-
-Row is fields.Fields
-
-view ScreensPage() at "/" in Shell {
+view ScreensPage() at "/screens" in Shell {
   live rack = await Server.screens.list()
-  live rows = @rack.map(it => Row { number: it.number, mesh: it.mesh, stage: it.stage.label })
-  live columns = [
-    data_table.column("number", "Screen"),
-    data_table.column("mesh", "Mesh"),
-    data_table.column("stage", "Stage"),
-  ]
-  live table = data_table.table(@rows, screen => "{screen.number}", @columns)
+  live actions = await Server.account.my_actions()
+  var is_adding = false
 
   <title>"Screens"</title>
   <main class="flow">
-    <h1>"Screens"</h1>
-    <DataTable table={@table} label="Screens" empty="There are no screens yet."/>
+    <header>
+      <h1>"Screens"</h1>
+      if @actions.has(:work_screens) {
+        <button class="primary" on.click={@is_adding = true}>
+          <Icon name={icons.plus}/>"Add screens"
+        </button>
+      }
+    </header>
+    <dl class="stats">
+      for stage in Stage.all key stage {
+        <div>
+          <dt><StageName stage={stage}/></dt>
+          <dd>"{@rack.count(screen => screen.stage == stage)}"</dd>
+        </div>
+      }
+    </dl>
+    <ScreenTable rack={@rack}/>
+    if @is_adding {
+      <AddScreens next_number={(@rack.last()?.number else 0) + 1} on.close={@is_adding = false}/>
+    }
   </main>
+}
+
+// The table sorts and searches by these fields.
+data Row { number: Int, mesh: Text, stage: Text, job: Text, hold: Text }
+
+Row is fields.Fields
+
+fn row_for(screen: ShownScreen) -> Row {
+  prefix = if screen.is_taken { "" } else { "Last used for " }
+  Row {
+    number: screen.number,
+    mesh: "{screen.mesh}",
+    stage: screen.stage.label,
+    job: if screen.purpose is some(purpose) { "{prefix}{words.purpose(purpose)}" } else { "" },
+    hold: screen.hold else "",
+  }
+}
+
+view ScreenTable(rack: List<ShownScreen>) {
+  live rows = rack.map(row_for)
+  live columns = [
+    data_table.column("number", "Screen", width: 100),
+    data_table.column("mesh", "Mesh", filter: true),
+    data_table.column("stage", "Stage", filter: true),
+    data_table.column("job", "Job", cell_class: "wrap"),
+    data_table.column("hold", "Held for", cell_class: "wrap"),
+    data_table.actions_column("Next step", width: 150),
+  ]
+  live table = data_table.table(@rows, row => "{row.number}", @columns, default_sort: "number")
+
+  <DataTable table={@table} label="Screens" empty="There are no screens yet.">
+    view cell(row, field) {
+      screen = rack.first_where(it => it.number == row.number) else return
+      match field {
+        "stage" => <StageName stage={screen.stage}/>
+        "actions" => <NextStepButton screen={screen}/>
+        else => "{@table.cell_text(row, field)}"
+      }
+    }
+  </DataTable>
 }
