@@ -4,7 +4,7 @@ import calls
 import server/backend { User }
 import ../share/roles { Role }
 import ../share/stages { ScreenNumber }
-import ./rows { Screen }
+import ./rows { Job, Screen }
 import ./state { State }
 
 pub table Action | refusal: Str {
@@ -43,4 +43,13 @@ pub fn screen_to_change(
 ) -> Screen {
   permit(user, action)
   screen(db, user, number)
+}
+
+pub fn job(db: State, _user: User, number: Int) -> Job {
+  db.jobs.get(number) else fail calls.not_found("There's no job {number}.")
+}
+
+pub fn job_to_change(db: State, user: User, number: Int, action: Action) -> Job {
+  permit(user, action)
+  job(db, user, number)
 }

@@ -1,9 +1,12 @@
+import calls { Edit, Seen }
 import server/access_test { Customer }
-import server/scenarios { anonymous }
+import server/scenarios { TestClient, anonymous }
 import server/two_worlds
 import ./account { signed_in }
 import ./main { play }
 import ./people { invited }
+import ./shop { add_job, add_screens, prepare }
+import ./jobs
 
 // This finds each export by itself, and fails if a visitor, a leaver or the wrong role can use it.
 // The shop's jobs and screens are meant for everyone in it, so they're listed as shared.
@@ -12,6 +15,7 @@ test "each route keeps users apart" with scenarios {
   access_test.run(play, set_up_users, [
     :shared("/_calls/reset/*"),
     :shared("/_calls/darkroom/*"),
+    :shared("/_calls/jobs/*"),
     :shared("/_calls/screens/*"),
   ])
 }
@@ -34,8 +38,10 @@ test "only a manager can tell what a member's email address is" with scenarios {
 // What a role may use comes after `except`, so that a route that's added later is refused too.
 const not_for_printers = """
   /_calls/* except /_calls/account/* /_calls/reset/* /_calls/session /_calls/sign_out
-  /_calls/screens/list
+  /_calls/screens/list /_calls/jobs/mark_printed
   """
+
+const not_for_darkroom = "/_calls/jobs/*"
 
 // This is called for each of two users, on one server. If the test can't make an export work, it
 // prints a line to add here, and a release waits for that.
@@ -44,11 +50,29 @@ fn set_up_users(name: Str) -> Customer {
   expect signed_out.post("/_calls/sign_out", "").status() == 204
   ((printer, _), (worker, _)) = (invited(name), invited("darkroom-{name}", :darkroom))
   (leaver, leaver_id) = invited("left-{name}", :manager)
+  run_a_job(manager, worker, printer)
   Customer {
-    people: [copy printer, worker],
+    people: [copy printer, copy worker],
     staff: [copy manager],
     staff_only: ["/_calls/people/*"],
-    refused: [(signed_out, "/_calls/account/my_name"), (printer, not_for_printers)],
+    refused: [
+      (signed_out, "/_calls/account/my_name"),
+      (printer, not_for_printers),
+      (worker, not_for_darkroom),
+    ],
     leavers: [(leaver, manager.new_call(Server.people.set_disabled(leaver_id, true)))],
   }
+}
+
+// The test can't make up calls that depend on earlier ones, so this shows it some that work.
+fn run_a_job(manager: TestClient, worker: TestClient, printer: TestClient) {
+  job = add_job(manager, "Tees", 2, [110, 110])
+  _ = manager.send(Server.jobs.update(job.number, Edit.of(job.order, job.order)))
+  for ink in 0..2 {
+    number = job.number * 2 + ink
+    add_screens(worker, number, 110)
+    prepare(worker, number, job, ink)
+  }
+
+  printer.send(Server.jobs.mark_printed(Seen.of(job)))
 }

@@ -1,4 +1,5 @@
 // How a screen gets from one stage to the next. These functions see one row, and save nothing.
+import ../share/orders { Slot }
 import ../share/stages { Stage, Step }
 import ./rows { Job, Screen }
 
@@ -49,6 +50,12 @@ pub fn after_step(screen: Screen, step: Step, job: Job?) -> Screen {
 fn exposed(screen: Screen, job: Job) -> Screen {
   slot = screen.taken_for else panic("only a taken screen is exposed")
   Screen { ..screen, stage: :exposed, design: job.design_for(slot.ink) }
+}
+
+// A finished screen is only taken for the design that it still has, so it's ready at once.
+pub fn taken(screen: Screen, slot: Slot) -> Screen {
+  stage = if screen.stage is :finished { Stage.exposed } else { screen.stage }
+  Screen { ..screen, stage, taken_for: slot }
 }
 
 // What becomes of a screen once its job has no more use for it.

@@ -4,6 +4,7 @@ import server/http
 import ./account
 import ./account_mail
 import ./darkroom
+import ./jobs
 import ./people
 import ./reset
 import ./screens
@@ -20,6 +21,7 @@ pub fn config() -> http.Config {
 pub fn add(edit router: backend.Router) {
   account.add_routes(edit router)
   darkroom.add_routes(edit router)
+  jobs.add_routes(edit router)
   people.add_routes(edit router)
   reset.add_routes(edit router)
   screens.add_routes(edit router)

@@ -1,9 +1,12 @@
 // What the scenes share: the shop's people, and short ways to do their work.
 import calls { ExportCall, Seen }
+import time
 import server/scenarios { TestClient }
+import ../share/orders { Ink, Order, Slot }
 import ../share/stages { Stage, Step }
 import ./account { signed_in }
 import ./darkroom
+import ./jobs { ShownJob }
 import ./people { invited }
 import ./screens { Batch }
 import ./shown_screens { ShownScreen, Version }
@@ -29,6 +32,34 @@ pub fn mark_steps(who: TestClient, number: Int, steps: [Step]) {
   for step in steps {
     who.send(Server.darkroom.mark(seen_screen(who, number), step))
   }
+}
+
+// Scenes start on 1 March 2027, and `day` is in that month. The inks have the ids 0, 1 and so on.
+pub fn order_for(name: Str, day: Int, meshes: [Int]) -> Order {
+  ink_names = ["White", "Navy", "Red", "Gold"]
+  inks = List.filled_by(meshes.size, id => Ink { id, name: ink_names[id], mesh: meshes[id] })
+  Order { name, date: time.Date.of(2027, 3, day) else panic("that's not in March"), inks }
+}
+
+pub fn add_job(
+  manager: TestClient,
+  name: Str,
+  day: Int,
+  meshes: [Int],
+  will_repeat: Bool = false,
+) -> ShownJob {
+  order = Order { ..order_for(name, day, meshes), will_repeat }
+  ShownJob { number: manager.send(Server.jobs.add(order)), order, status: :open }
+}
+
+pub fn taking(who: TestClient, number: Int, job: ShownJob, ink: Int = 0) -> ExportCall<()> {
+  Server.darkroom.take_screen(seen_screen(who, number), Slot { job: job.number, ink })
+}
+
+// Takes a clean screen, and puts the color's design on it.
+pub fn prepare(who: TestClient, number: Int, job: ShownJob, ink: Int = 0) {
+  who.send(taking(who, number, job, ink))
+  mark_steps(who, number, [:coat, :expose])
 }
 
 // Gives what the person is told when their call is refused.

@@ -2,6 +2,7 @@
 // it is `now`, where none means that it's being added or removed.
 import ../share/orders { Slot }
 import ../share/roles { Role }
+import ../share/stages { Stage }
 import ./readiness
 import ./rows { Job, Screen }
 import ./state { State }
@@ -14,11 +15,21 @@ pub fn may_change_job(role: Role, was: Job?, now: Job?) -> Bool {
   }
 }
 
-// A printer only finishes with screens, by printing the job that they're on.
+// A printer only lets screens go, by printing the job that they're on.
 pub fn may_change_screen(role: Role, after: State, was: Screen?, now: Screen?) -> Bool {
   if role is not :printer { return true }
   slot = was?.taken_for else return false
-  now?.stage == :finished and after.jobs.get(slot.job)?.status == :printed
+  is_let_go(was, now) and after.jobs.get(slot.job)?.status == :printed
+}
+
+// Whether the screen has left its job, and kept its mesh, its design and any hold.
+pub fn is_let_go(was: Screen?, now: Screen?) -> Bool {
+  (some(taken), some(freed)) = (was, now) else return false
+  freed.taken_for is none
+    and freed.stage == (if taken.stage is :exposed { Stage.finished } else { taken.stage })
+    and freed.mesh == taken.mesh
+    and freed.design == taken.design
+    and (taken.hold is none or freed.hold == taken.hold)
 }
 
 pub fn is_not_taken_twice(was: Screen?, now: Screen?) -> Bool {

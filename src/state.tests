@@ -1,6 +1,7 @@
 // These tests break each rule on purpose. The mutations never do, so nothing else would notice if a
 // rule were weakened or removed.
 import ../share/orders { Ink, Order, Status }
+import ./lifecycle
 import ./readiness
 import ./rows { Design }
 
@@ -59,8 +60,9 @@ fn may_edit(role: Role, number: Int, make_edit: fn(edit Screen)) -> Bool {
 
 fn close_first_job(edit db: State, status: Status) {
   db.jobs.put(1, two_color_job(1, status))
-  db.screens.put(1, Screen { mesh: 110, stage: :finished })
-  db.screens.put(2, Screen { mesh: 156, stage: :finished })
+  for number in 1..=2 {
+    _ = db.screens.update(number, screen => { screen = lifecycle.let_go(screen, two_color_job(1)) })
+  }
 }
 
 test "only a manager can set someone else's name" {

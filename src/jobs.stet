@@ -1,0 +1,87 @@
+// Entering jobs, and closing them.
+import calls { Edit, Seen }
+import server/backend { Tx, User }
+import ../share/orders { Order, Status }
+import ../share/stages { ScreenNumber }
+import ./access
+import ./history
+import ./lifecycle
+import ./readiness
+import ./rows { Job }
+import ./shop_rules
+import ./state { State }
+
+// A job as someone saw it. The page sends this back with each decision.
+pub data ShownJob { number: Int, order: Order, status: Status }
+
+pub fn show(number: Int, job: Job) -> ShownJob {
+  ShownJob { number, order: job.order, status: job.status }
+}
+
+// Starting high keeps a job's number from being mistaken for a screen's. No job is ever removed.
+fn next_number(db: State) -> Int { 1_001 + db.jobs.size() }
+
+export mutation add(user: User, edit db: State, order: Order) -> Int {
+  access.permit(user, :manage_jobs)
+  number = next_number(db)
+  db.jobs.insert(number, Job { order, original: number })
+  number
+}
+
+export mutation update(
+  user: User,
+  edit db: State,
+  edit tx: Tx,
+  number: Int,
+  change: Edit<Order>,
+) -> Order {
+  job = access.job_to_change(db, user, number, :manage_jobs)
+  check_open(job)
+  order = change.over(job.order)
+  save(edit db, edit tx, number, Job { ..job, order }, "changed")
+  order
+}
+
+export mutation mark_printed(user: User, edit db: State, edit tx: Tx, seen: Seen<ShownJob>) {
+  number = seen.value.number
+  job = access.job_to_change(db, user, number, :print_jobs)
+  check_open(job)
+  if not readiness.is_ready(db, number, job.order.inks) {
+    fail calls.invalid("{job.order.name} isn't ready. Every color needs its own exposed screen.")
+  }
+
+  seen.check_unchanged(show(number, job))
+  save(edit db, edit tx, number, Job { ..job, status: :printed }, "printed")
+}
+
+export mutation cancel(user: User, edit db: State, edit tx: Tx, seen: Seen<ShownJob>) {
+  number = seen.value.number
+  job = access.job_to_change(db, user, number, :manage_jobs)
+  check_open(job)
+  seen.check_unchanged(show(number, job))
+  save(edit db, edit tx, number, Job { ..job, status: :canceled }, "canceled")
+}
+
+pub fn check_open(job: Job) {
+  if job.status is not :open {
+    fail calls.invalid("{job.order.name} has already been {job.status.name}.")
+  }
+}
+
+// Saves the job, and lets go of the screens that it no longer has a use for.
+fn save(edit db: State, edit tx: Tx, job_number: Int, job: Job, verb: Str) {
+  db.jobs.put(job_number, job)
+  spec stock = db.screens
+  for number in db.screens.all_with_key(it => it.job, job_number).keys() {
+    invariant every other: ScreenNumber {
+      (was, now) = (stock.row(other), db.screens.row(other))
+      identical(was, now) or (was?.taken_for?.job == job_number and shop_rules.is_let_go(was, now))
+    }
+
+    screen = db.screens.get(number) else panic("the index has just listed it")
+    if screen.taken_for is some(slot) and not shop_rules.suits(job, slot, screen) {
+      what = "Let go when {job.order.name} was {verb}"
+      history.save(edit db, edit tx, number, lifecycle.let_go(screen, job), what)
+    }
+  }
+}
