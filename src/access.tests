@@ -14,6 +14,7 @@ test "each route keeps users apart" with scenarios {
   set_time_limit(5m)
   access_test.run(play, set_up_users, [
     :shared("/_calls/reset/*"),
+    :shared("/_calls/board/*"),
     :shared("/_calls/darkroom/*"),
     :shared("/_calls/jobs/*"),
     :shared("/_calls/screens/*"),
@@ -38,7 +39,7 @@ test "only a manager can tell what a member's email address is" with scenarios {
 // What a role may use comes after `except`, so that a route that's added later is refused too.
 const not_for_printers = """
   /_calls/* except /_calls/account/* /_calls/reset/* /_calls/session /_calls/sign_out
-  /_calls/screens/list /_calls/jobs/mark_printed
+  /_calls/board/* /_calls/screens/list /_calls/jobs/mark_printed
   """
 
 const not_for_darkroom = "/_calls/jobs/*"
