@@ -1,6 +1,60 @@
 // The readiness board.
+import locale
+import ../../share/progress { Readiness }
+import ../../src/account
+import ../../src/board { JobCard }
+import ./dates
+import ./job_card { Card }
 import ./layout { Shell }
+import ./wash_list { WashList }
 
 view BoardPage() at "/" in Shell {
-  <main class="flow"><p class="empty">"No jobs are waiting to be printed."</p></main>
+  live overview = await Server.board.overview()
+  live actions = await Server.account.my_actions()
+
+  <title>"Press board"</title>
+  <main class="flow">
+    <header>
+      <hgroup><h1>"Press board"</h1><p>{locale.date(dates.today, :full)}</p></hgroup>
+    </header>
+    if @overview.cards.is_empty() {
+      <p class="empty">"No jobs are waiting to be printed."</p>
+    } else {
+      <Tally cards={@overview.cards}/>
+      <div class="with-aside">
+        <JobLists cards={@overview.cards} may_print={@actions.has(:print_jobs)}/>
+        <WashList shortfalls={@overview.shortfalls}/>
+      </div>
+    }
+  </main>
+}
+
+view Tally(cards: [JobCard]) {
+  <dl class="stats">
+    for readiness in Readiness.all key readiness {
+      <div>
+        <dt><span class="status {readiness.tone}">{readiness.label}</span></dt>
+        <dd>"{cards.count(card => card.readiness == readiness)}"</dd>
+      </div>
+    }
+  </dl>
+}
+
+view JobLists(cards: [JobCard], may_print: Bool) {
+  live ready = cards.filter(card => card.readiness is :ready)
+  live waiting = cards.filter(card => card.readiness is not :ready)
+
+  <div class="stack roomy">
+    <div class="stack" id="ready">
+      <h2>"Can start now"</h2>
+      if @ready.is_empty() { <p class="empty">"No job has all of its screens yet."</p> }
+      for card in @ready key card.job.number { <Card card={card} may_print={may_print}/> }
+    </div>
+    if not @waiting.is_empty() {
+      <div class="stack" id="waiting">
+        <h2>"Waiting for screens"</h2>
+        for card in @waiting key card.job.number { <Card card={card} may_print={may_print}/> }
+      </div>
+    }
+  </div>
 }

@@ -2,14 +2,15 @@
 import colors
 import icons { Icon }
 import ../../share/stages { Stage }
+import ../../src/board { JobColor }
 import ../../src/shown_screens { ShownScreen }
 
-pub view Frame(screen: ShownScreen, ...span) {
+pub view Frame(screen: ShownScreen, is_offered: Bool = false) {
   <span
     class="frame {screen.stage.name}"
     role="img"
     aria-label="Screen {screen.number}, {screen.stage.label.lower_ascii()}"
-    ...
+    class.offered={is_offered}
   >
     if screen.stage is :exposed | :finished and screen.purpose?.ink is some(ink) {
       <span class="stencil" style.color="{ink_color(ink.swatch)}"><Icon name={icons.shirt}/></span>
@@ -17,6 +18,15 @@ pub view Frame(screen: ShownScreen, ...span) {
     if screen.hold is not none { <span class="lock"><Icon name={icons.lock}/></span> }
     <b>"{screen.number}"</b>
   </span>
+}
+
+// A screen that's only offered to the color has a dashed edge.
+pub view ColorFrame(color: JobColor) {
+  if color.screen is some(screen) {
+    <Frame screen={screen} is_offered={not screen.is_taken}/>
+  } else {
+    <span class="frame gap" aria-hidden="true">"?"</span>
+  }
 }
 
 pub view InkDot(swatch: Str) {

@@ -1,0 +1,60 @@
+// The screens to wash out, and whatever washing can't supply, for each mesh that's short.
+import icons { Icon }
+import locale
+import ../../src/board { JobColor, Shortfall }
+import ./dates { Due }
+import ./frames { Frame, InkDot }
+import ./step_button { NextStepButton }
+
+pub view WashList(shortfalls: [Shortfall]) {
+  <section class="panel" id="wash-out" aria-label="Wash out">
+    <h2>
+      <Icon name={icons.droplets}/>
+      "Wash out"
+      <span class="badge">"{shortfalls.sum(it => it.to_wash.size)}"</span>
+    </h2>
+    if shortfalls.is_empty() { <p class="muted">"No job is short of screens."</p> }
+    for shortfall in shortfalls { <MeshShortfall shortfall={shortfall}/> }
+  </section>
+}
+
+view MeshShortfall(shortfall: Shortfall) {
+  <div class="shortfall">
+    <h3>
+      "{shortfall.mesh} mesh "
+      <small>"{shortfall.needed} needed, {shortfall.on_hand} on hand"</small>
+    </h3>
+    for color in shortfall.to_wash key color.screen?.number {
+      screen = color.screen else continue
+      <div class="chore">
+        <Frame screen={screen}/>
+        <Destination color={color}/>
+        <NextStepButton screen={screen}/>
+      </div>
+    }
+    if shortfall.missing.first() is some(first) {
+      <p class="still-short">
+        <strong>"Still {shortfall.missing.size} short"</strong>
+        ", starting with {first.job_name} on {locale.date(first.date, :month_and_day)}. "
+        <br/>
+        match shortfall.held {
+          0 => "There's nothing more to wash out."
+          1 => "1 finished screen is held for a repeat order."
+          else => "{shortfall.held} finished screens are held for repeat orders."
+        }
+      </p>
+    }
+  </div>
+}
+
+// Says which color a screen is being made ready for.
+pub view Destination(color: JobColor) {
+  <div class="destination">
+    <a href="/jobs/{color.slot.job}">"For {color.job_name}"</a>
+    <p class="muted">
+      <InkDot swatch={color.ink.swatch}/>
+      "{color.ink.name} · {color.ink.mesh} · "
+      <Due date={color.date}/>
+    </p>
+  </div>
+}
