@@ -11,7 +11,7 @@ pub type Customer = Text where it.char_count() <= 80, "Keep the customer to 80 c
 pub type Notes = Text where it.char_count() <= 1_000, "Keep the notes to 1,000 characters."
 pub type Shirts = Int where 1 <= it <= 1_000_000, "Enter a number from 1 to 1,000,000."
 
-// A year that's typed as 27 would put its job ahead of all the others.
+// A mistyped year would put its job ahead of all the others, or behind them for good.
 pub type PrintDate = time.Date where 2000 <= it.year <= 2099, "Enter a year from 2000 to 2099."
 
 pub type InkName = Text
@@ -55,7 +55,11 @@ pub data Order {
   will_repeat: Bool = false,
 }
 
-pub type Status = open | printed | canceled
+pub table Status | label: Str {
+  open           | "Open"
+  printed        | "Printed"
+  canceled       | "Canceled"
+}
 
 // One color of one job, which needs a screen of its own.
 pub data Slot { job: Int, ink: Int }

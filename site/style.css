@@ -35,3 +35,7 @@
 .destination p { font-size: 0.82rem }
 
 main > .stats { margin-bottom: 1rem }
+
+.facts dt { color: var(--muted-foreground); font-size: 0.85rem }
+.facts dd { margin: 0.1rem 0 0 }
+.facts dd + dt { margin-top: 0.9rem }

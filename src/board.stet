@@ -5,6 +5,7 @@ import server/backend { User }
 import ../share/orders { Ink, Slot }
 import ../share/progress { Progress, Readiness }
 import ../share/stages { Mesh, Stage }
+import ./access
 import ./jobs { ShownJob }
 import ./matching { Source }
 import ./plan { Pick }
@@ -52,7 +53,11 @@ export query overview(user: User, db: State) -> Board {
   Board { cards, shortfalls }
 }
 
-pub fn card_for(db: State, user: User, picks: Map<Slot, Pick>, number: Int, job: Job) -> JobCard {
+export query one_job(user: User, db: State, number: Int) -> JobCard {
+  card_for(db, user, plan.picks(db), number, access.job(db, user, number))
+}
+
+fn card_for(db: State, user: User, picks: Map<Slot, Pick>, number: Int, job: Job) -> JobCard {
   shown = jobs.show(number, job)
   colors = job.order.inks.map(ink => color_for(db, user, picks, shown, ink))
   readiness = readiness_of(

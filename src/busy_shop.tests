@@ -4,6 +4,7 @@ import calls { Seen }
 import time
 import server/scenarios { TestClient }
 import ../share/orders { Ink, Order }
+import ../share/usual_inks
 import ./jobs { ShownJob }
 import ./shop { add_screens, as_manager, mark_steps, prepare, taking }
 
@@ -73,21 +74,8 @@ fn order(name: Str, customer: Str, days_ahead: Int, shirts: Int, colors: [(Str, 
   date = time.Date { year: 2027, month: 3, day: 1 }.plus_days(days_ahead) else panic("it's near")
   inks = List.filled_by(colors.size, id => {
     (color, mesh) = colors[id]
-    Ink { id, name: color, swatch: swatch_for(color), mesh }
+    Ink { id, name: color, swatch: usual_inks.swatch_for(color) else panic("unusual"), mesh }
   })
 
   Order { name, customer, date, shirts, inks }
-}
-
-table swatch_for(color: Str) -> Str {
-  "White"  => "#ffffff"
-  "Cream"  => "#f5e9cf"
-  "Gold"   => "#eab308"
-  "Orange" => "#f97316"
-  "Red"    => "#dc2626"
-  "Pink"   => "#ec4899"
-  "Green"  => "#16a34a"
-  "Teal"   => "#0d9488"
-  "Navy"   => "#1e3a8a"
-  else     => "#111111"
 }

@@ -21,6 +21,18 @@ pub fn show(number: Int, job: Job) -> ShownJob {
 // Starting high keeps a job's number from being mistaken for a screen's. No job is ever removed.
 fn next_number(db: State) -> Int { 1_001 + db.jobs.size() }
 
+// The job form suggests these, and warns of any other.
+export query meshes_in_stock(user: User, db: State) -> List<Int> {
+  access.permit(user, :manage_jobs)
+  Set.of(db.screens.all().map(row => Int(row.value().mesh))).keys().sorted()
+}
+
+export query order_to_edit(user: User, db: State, number: Int) -> Order {
+  job = access.job_to_change(db, user, number, :manage_jobs)
+  check_open(job)
+  job.order
+}
+
 export mutation add(user: User, edit db: State, order: Order) -> Int {
   access.permit(user, :manage_jobs)
   number = next_number(db)

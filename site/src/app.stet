@@ -5,6 +5,8 @@ import site
 import ./layout { Doorstep }
 import ./account_page
 import ./board_page
+import ./job_form
+import ./job_page
 import ./people_page
 import ./reset_pages
 import ./screens_page

@@ -1,4 +1,5 @@
 // The readiness board.
+import icons { Icon }
 import locale
 import ../../share/progress { Readiness }
 import ../../src/account
@@ -16,6 +17,9 @@ view BoardPage() at "/" in Shell {
   <main class="flow">
     <header>
       <hgroup><h1>"Press board"</h1><p>{locale.date(dates.today, :full)}</p></hgroup>
+      if @actions.has(:manage_jobs) {
+        <a class="button primary" href="/jobs/new"><Icon name={icons.plus}/>"New job"</a>
+      }
     </header>
     if @overview.cards.is_empty() {
       <p class="empty">"No jobs are waiting to be printed."</p>
