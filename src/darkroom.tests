@@ -55,11 +55,12 @@ test "of four workers who take one screen for different jobs at once, just one s
     replies = simulate(only: [], () => tasks.map_index(4, i => workers[i].post_call(requests[i])))
 
     winner = look_at(manager, 1).purpose else panic("nobody got it")
+    name = wanted[winner.job - wanted[0].number].order.name
     for i, reply in replies {
       if wanted[i].number == winner.job {
         expect reply.status() == 200
       } else {
-        expect reply.contains("Screen 1 has already been taken for {winner.job_name}.")
+        expect reply.contains("Screen 1 has already been taken for {name}.")
       }
     }
   })
@@ -105,7 +106,7 @@ test "a screen that's put back can be taken for another job" {
     mark_steps(manager, 1, [:put_back])
     manager.send(taking(manager, 1, caps))
     screen = look_at(manager, 1)
-    expect screen.purpose?.job_name == "Caps" and screen.stage is :coated
+    expect screen.purpose?.job == caps.number and screen.stage is :coated
   })
 }
 

@@ -8,9 +8,7 @@ import ./rows { Screen }
 import ./shown_screens { ShownScreen, Version }
 import ./state { State }
 
-export query list(user: User, db: State) -> List<ShownScreen> {
-  db.screens.all().map(row => shown_screens.show(db, user, row.key(), row.value()))
-}
+export query list(user: User, db: State) -> List<ShownScreen> { shown_screens.show_all(db, user) }
 
 pub type BatchSize = Int where 1 <= it <= 100, "Add from 1 to 100 screens at a time."
 

@@ -4,6 +4,8 @@ import ../share/orders { Ink, Slot }
 import ../share/stages { Mesh, ScreenNumber, Stage, Step }
 import ./access
 import ./lifecycle
+import ./matching { Source }
+import ./plan
 import ./rows { Screen }
 import ./state { State }
 
@@ -12,7 +14,7 @@ import ./state { State }
 pub data Version { number: ScreenNumber, revision: Text }
 
 // A job's color, by name. `ink` is none if that has since been removed from the job.
-pub data Purpose { job: Int, job_name: Text, ink: Ink? }
+pub data Purpose { job: Int, label: Text, ink: Ink? }
 
 pub data ShownScreen {
   key number: ScreenNumber,
@@ -22,7 +24,8 @@ pub data ShownScreen {
   is_taken: Bool,
   purpose: Purpose?,  // This is what it's taken for, or else whose design it still has.
   hold: Text?,
-  steps: List<Step>,  // These are what this user may mark, with the usual one first.
+  steps: List<Step>,      // These are what this user may mark, with the usual one first.
+  planned: Text? = none,  // Only `show_all` fills this in, since the board shows the plan itself.
 }
 
 pub fn show(db: State, user: User, number: ScreenNumber, screen: Screen) -> ShownScreen {
@@ -39,17 +42,35 @@ pub fn show(db: State, user: User, number: ScreenNumber, screen: Screen) -> Show
   }
 }
 
+// Gives every screen in number order, each with what the plan has in mind for it.
+pub fn show_all(db: State, user: User) -> List<ShownScreen> {
+  var plans = Map<Int, Text>()
+  for slot, pick in plan.picks(db) {
+    purpose = describe(db, slot) else continue
+    plans[pick.number] = "{intention(pick.source)} {purpose.label}"
+  }
+
+  db.screens.all().map(row => ShownScreen {
+    ..show(db, user, row.key(), row.value()),
+    planned: plans.get(row.key()),
+  })
+}
+
+table intention(source: Source) -> Str {
+  :same_design      => "Needed again for"
+  :coated or :clean => "Lined up for"
+  :washing          => "To wash out for"
+}
+
 fn purpose_of(db: State, screen: Screen) -> Purpose? {
   if screen.taken_for is some(slot) { return describe(db, slot) }
   design = try screen.design
   describe(db, Slot { job: design.original, ink: design.ink })
 }
 
-pub fn describe(db: State, slot: Slot) -> Purpose? {
+fn describe(db: State, slot: Slot) -> Purpose? {
   order = (try db.jobs.get(slot.job)).order
-  Purpose {
-    job: slot.job,
-    job_name: order.name,
-    ink: order.inks.first_where(ink => ink.id == slot.ink),
-  }
+  ink = order.inks.first_where(it => it.id == slot.ink)
+  label: Text = if ink is some(found) { "{order.name} · {found.name}" } else { order.name }
+  Purpose { job: slot.job, label, ink }
 }

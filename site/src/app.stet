@@ -5,6 +5,7 @@ import site
 import ./layout { Doorstep }
 import ./account_page
 import ./board_page
+import ./darkroom_page
 import ./job_form
 import ./job_page
 import ./people_page

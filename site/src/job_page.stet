@@ -6,16 +6,20 @@ import ../../share/progress { Readiness }
 import ../../src/account
 import ../../src/board { JobColor }
 import ../../src/jobs { ShownJob }
+import ../../src/screens
+import ../../src/shown_screens { ShownScreen }
 import ./dates { Due }
 import ./frames { ColorFrame, InkDot }
 import ./job_card { PrintedButton, ReadinessBadge }
 import ./layout { Shell }
 import ./step_button { NextStepButton }
+import ./take_button { TakeButtons }
 import ./words
 
 view JobPage(number: Int) at "/jobs/{number}" in Shell {
   live card = await Server.board.one_job(number)
   live actions = await Server.account.my_actions()
+  live rack = await Server.screens.list()
   live job = @card.job
 
   <title>{@job.order.name}</title>
@@ -36,7 +40,9 @@ view JobPage(number: Int) at "/jobs/{number}" in Shell {
               "{@card.colors.count(it => it.progress is :ready)} of {@card.colors.size} ready"
             </span>
           </h2>
-          for color in @card.colors { <ColorRow color={color}/> }
+          for color in @card.colors {
+            <ColorRow color={color} rack={@rack} may_take={@actions.has(:work_screens)}/>
+          }
         </section>
       }
       <Facts job={@job} readiness={@card.readiness}/>
@@ -44,14 +50,18 @@ view JobPage(number: Int) at "/jobs/{number}" in Shell {
   </main>
 }
 
-view ColorRow(color: JobColor) {
+view ColorRow(color: JobColor, rack: [ShownScreen], may_take: Bool) {
   <div class="chore" tabindex="-1">
     <ColorFrame color={color}/>
     <div class="destination">
       <b><InkDot swatch={color.ink.swatch}/>"{color.ink.name} · {color.ink.mesh} mesh"</b>
       <p class="muted">{situation(color)}</p>
     </div>
-    if color.screen is some(screen) and screen.is_taken { <NextStepButton screen={screen}/> }
+    if color.screen is some(screen) and screen.is_taken {
+      <NextStepButton screen={screen}/>
+    } else if may_take {
+      <TakeButtons color={color} rack={rack}/>
+    }
   </div>
 }
 

@@ -32,6 +32,9 @@ pub view Shell(children: view()) in Layout {
       <a class="brand" href="/"><Logo/>"Screens Ready"</a>
       <nav>
         <a href="/" aria-current={current("")}><Icon name={icons.shirt}/>"Board"</a>
+        <a href="/darkroom" aria-current={current("darkroom")}>
+          <Icon name={icons.lamp_ceiling}/>"Darkroom"
+        </a>
         <a href="/screens" aria-current={current("screens")}><Icon name={icons.frame}/>"Screens"</a>
         if @actions.has(:manage_people) {
           <a href="/people" aria-current={current("people")}><Icon name={icons.users}/>"People"</a>

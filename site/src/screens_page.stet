@@ -10,7 +10,6 @@ import ./add_screens { AddScreens }
 import ./frames { StageName }
 import ./layout { Shell }
 import ./step_button { NextStepButton }
-import ./words
 
 view ScreensPage() at "/screens" in Shell {
   live rack = await Server.screens.list()
@@ -48,14 +47,18 @@ data Row { number: Int, mesh: Text, stage: Text, job: Text, hold: Text }
 Row is fields.Fields
 
 fn row_for(screen: ShownScreen) -> Row {
-  prefix = if screen.is_taken { "" } else { "Last used for " }
   Row {
     number: screen.number,
     mesh: "{screen.mesh}",
     stage: screen.stage.label,
-    job: if screen.purpose is some(purpose) { "{prefix}{words.purpose(purpose)}" } else { "" },
+    job: screen.planned else job_of(screen),
     hold: screen.hold else "",
   }
+}
+
+fn job_of(screen: ShownScreen) -> Text {
+  purpose = screen.purpose else return ""
+  if screen.is_taken { purpose.label } else { "Used for {purpose.label}" }
 }
 
 view ScreenTable(rack: List<ShownScreen>) {

@@ -1,10 +1,5 @@
 // Phrases that several pages use.
 import ../../src/jobs { ShownJob }
-import ../../src/shown_screens { Purpose }
-
-pub fn purpose(named: Purpose) -> Text {
-  if named.ink is some(ink) { "{named.job_name} · {ink.name}" } else { named.job_name }
-}
 
 pub fn particulars(job: ShownJob) -> Text {
   var parts: List<Text> = ["#{job.number}"]
