@@ -31,8 +31,11 @@ pub fn permit(user: User, action: Action) {
 }
 
 pub fn screen(db: State, _user: User, number: ScreenNumber) -> Screen {
-  db.screens.get(number)
-    else fail calls.not_found("There's no screen {number}. It may have been retired.")
+  db.screens.get(number) else fail no_such_screen(number)
+}
+
+pub fn no_such_screen(number: Int) -> calls.CallError {
+  calls.not_found("There's no screen {number}. It may have been retired.")
 }
 
 pub fn screen_to_change(

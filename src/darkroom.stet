@@ -40,7 +40,7 @@ export mutation take_screen(
   ink = job.order.inks.first_where(it => it.id == slot.ink)
     else fail calls.invalid("That color is no longer part of {job.order.name}.")
 
-  check_free(db, number, screen)
+  screens.check_not_taken(db, number, screen)
   check_suitable(number, screen, ink, job.design_for(ink.id))
   if db.screen_for(slot) is some((other, _)) {
     fail calls.invalid("{ink.name} already has screen {other}.")
@@ -49,12 +49,6 @@ export mutation take_screen(
   screens.check_unchanged(seen, screen)
   what = "Taken for {job.order.name} · {ink.name}"
   history.save(edit db, edit tx, number, lifecycle.taken(screen, slot), what)
-}
-
-fn check_free(db: State, number: ScreenNumber, screen: Screen) {
-  slot = screen.taken_for else return
-  owner = db.jobs.get(slot.job) else panic("a taken screen has a job")
-  fail calls.invalid("Screen {number} has already been taken for {owner.order.name}.")
 }
 
 fn check_suitable(number: ScreenNumber, screen: Screen, ink: Ink, design: Design) {

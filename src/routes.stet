@@ -5,6 +5,7 @@ import ./account
 import ./account_mail
 import ./board
 import ./darkroom
+import ./holds
 import ./jobs
 import ./people
 import ./reset
@@ -23,6 +24,7 @@ pub fn add(edit router: backend.Router) {
   account.add_routes(edit router)
   board.add_routes(edit router)
   darkroom.add_routes(edit router)
+  holds.add_routes(edit router)
   jobs.add_routes(edit router)
   people.add_routes(edit router)
   reset.add_routes(edit router)

@@ -1,14 +1,33 @@
 // The shop's stock of screens.
-import calls { Seen }
+import calls { Edit, Seen }
 import server/backend { Tx, User }
 import ../share/stages { Mesh, ScreenNumber, Stage }
 import ./access
+import ./account
 import ./history
+import ./lifecycle
 import ./rows { Screen }
 import ./shown_screens { ShownScreen, Version }
 import ./state { State }
 
 export query list(user: User, db: State) -> List<ShownScreen> { shown_screens.show_all(db, user) }
+
+pub data HistoryLine { at: Moment, who: Text, what: Text }
+pub data Details { screen: ShownScreen, history: List<HistoryLine> }
+
+export query one(user: User, db: State, number: Int) -> Details {
+  screen = shown_screens.show_all(db, user).first_where(it => it.number == number)
+    else fail access.no_such_screen(number)
+  events = db.history.get(screen.number) else []
+  Details {
+    screen,
+    history: events.map(it => HistoryLine {
+      at: it.at,
+      who: account.name_of(db, it.user_id),
+      what: it.what,
+    }),
+  }
+}
 
 pub type BatchSize = Int where 1 <= it <= 100, "Add from 1 to 100 screens at a time."
 
@@ -44,6 +63,44 @@ fn check_unused(db: State, first: ScreenNumber, last: ScreenNumber) {
       fail calls.invalid("There's already a screen {number}.", field: "first")
     }
   }
+}
+
+export mutation change_mesh(
+  user: User,
+  edit db: State,
+  edit tx: Tx,
+  number: ScreenNumber,
+  change: Edit<Mesh>,
+) -> Mesh {
+  screen = access.screen_to_change(db, user, number)
+  check_spare(db, number, screen)
+  mesh = change.over(screen.mesh)
+  if mesh != screen.mesh {
+    what = "Mesh changed from {screen.mesh} to {mesh}"
+    history.save(edit db, edit tx, number, Screen { ..screen, mesh }, what)
+  }
+
+  mesh
+}
+
+export mutation retire(user: User, edit db: State, seen: Seen<Version>) {
+  number = seen.value.number
+  screen = access.screen_to_change(db, user, number)
+  check_spare(db, number, screen)
+  check_unchanged(seen, screen)
+  db.screens.remove(number)
+  db.history.remove(number)
+}
+
+fn check_spare(db: State, number: ScreenNumber, screen: Screen) {
+  check_not_taken(db, number, screen)
+  if screen.hold is not none { fail calls.invalid("Screen {number} {lifecycle.is_on_hold}") }
+}
+
+pub fn check_not_taken(db: State, number: ScreenNumber, screen: Screen) {
+  slot = screen.taken_for else return
+  owner = db.jobs.get(slot.job) else panic("a taken screen has a job")
+  fail calls.invalid("Screen {number} has already been taken for {owner.order.name}.")
 }
 
 pub fn check_unchanged(seen: Seen<Version>, screen: Screen) {

@@ -1,7 +1,10 @@
 import test_tabs { css }
 import server/scenarios { anonymous }
+import ./busy_shop { busy }
 import ./main { play }
-import ./shop { add_screens, as_manager, as_printer, as_worker, look_at, refusal_of }
+import ./shop {
+  add_screens, as_manager, as_printer, as_worker, look_at, mark_steps, refusal_of, seen_screen,
+}
 
 with scenarios
 
@@ -65,5 +68,61 @@ test "a double click marks one step, and not the next as well" with test_tabs {
     add_screens(dana, 7, 230, :finished)
     dana.open_tab("/screens").double_click("Mark clean: screen 7")
     expect look_at(dana, 7).stage is :clean
+  })
+}
+
+test "the rack says what each screen is for" with test_tabs {
+  play(() => {
+    _ = busy()
+    tab = as_printer().open_tab("/screens")
+    expect tab.texts(css(".stats dd")) == ["4", "2", "4", "6"]
+    expect tab.texts(css("tbody tr"))[..7] == [
+      "1 110 Finished with Used for Station 9 tees · White Repeat order expected",
+      "2 110 Finished with Used for Chess club · Black",
+      "3 110 Carrying a design Harbor 10K · White",
+      "4 110 Carrying a design Bakery aprons · Cream",
+      "5 110 Clean Robotics team · White",
+      "6 110 Clean Lined up for Spring Fair · Black",
+      "7 156 Finished with To wash out for Moth Club tour · Pink",
+    ]
+  })
+}
+
+test "a worker spoils a screen, changes its mesh and retires it" with test_tabs {
+  play(() => {
+    dana = as_worker()
+    add_screens(dana, 1, 110, :coated)
+    tab = dana.open_tab("/screens/1")
+    tab.click("Mark spoiled: screen 1")
+    tab.click("Yes, it's spoiled")
+    tab.click("Change mesh")
+    tab.type("Mesh count", "156")
+    tab.click("Save")
+    expect tab.texts(css(".facts dd")) == ["Finished with", "156"]
+    tab.click("Retire")
+    tab.click("Retire it")
+    expect tab.is_visible("There are no screens yet.")
+
+    add_screens(dana, 1, 230)
+    expect dana.send(Server.screens.one(1)).history.size == 1
+  })
+}
+
+test "a taken screen can't be retired or given another mesh" {
+  play(() => {
+    manager = busy()
+    message = "Screen 5 has already been taken for Robotics team."
+    expect refusal_of(manager, Server.screens.retire(seen_screen(manager, 5))) == message
+    expect refusal_of(manager, Server.screens.change_mesh(5, Edit.of(110, 156))) == message
+  })
+}
+
+test "a screen's history has its last 30 changes, newest first" {
+  play(() => {
+    dana = as_worker()
+    add_screens(dana, 1, 110)
+    for _ in 0..10 { mark_steps(dana, 1, [:coat, :spoil, :wash]) }
+    lines = dana.send(Server.screens.one(1)).history
+    expect lines.size == 30 and lines[0].what == "Washed out" and lines[29].what == "Coated"
   })
 }

@@ -10,6 +10,7 @@ import ./job_form
 import ./job_page
 import ./people_page
 import ./reset_pages
+import ./screen_page
 import ./screens_page
 import ./sign_in { SignInForm }
 

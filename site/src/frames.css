@@ -7,6 +7,7 @@
 .frame {
   --thread: rgb(0 0 0 / 0.07);
   position: relative;
+  text-decoration: none;
   display: inline-grid;
   flex: none;
   grid-template-rows: 1fr auto;

@@ -6,9 +6,9 @@ import ../../src/board { JobColor }
 import ../../src/shown_screens { ShownScreen }
 
 pub view Frame(screen: ShownScreen, is_offered: Bool = false) {
-  <span
+  <a
     class="frame {screen.stage.name}"
-    role="img"
+    href="/screens/{screen.number}"
     aria-label="Screen {screen.number}, {screen.stage.label.lower_ascii()}"
     class.offered={is_offered}
   >
@@ -17,7 +17,7 @@ pub view Frame(screen: ShownScreen, is_offered: Bool = false) {
     }
     if screen.hold is not none { <span class="lock"><Icon name={icons.lock}/></span> }
     <b>"{screen.number}"</b>
-  </span>
+  </a>
 }
 
 // A screen that's only offered to the color has a dashed edge.

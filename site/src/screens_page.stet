@@ -77,6 +77,13 @@ view ScreenTable(rack: List<ShownScreen>) {
     view cell(row, field) {
       screen = rack.first_where(it => it.number == row.number) else return
       match field {
+        "number" => <a
+          class="row-link"
+          href="/screens/{row.number}"
+          aria-label="Screen {row.number}"
+        >
+          "{row.number}"
+        </a>
         "stage" => <StageName stage={screen.stage}/>
         "actions" => <NextStepButton screen={screen}/>
         else => "{@table.cell_text(row, field)}"

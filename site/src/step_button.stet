@@ -1,5 +1,6 @@
 // The button that marks a step as done.
 import calls
+import widgets/dialog
 import ../../share/stages { Step }
 import ../../src/darkroom
 import ../../src/shown_screens { ShownScreen }
@@ -7,11 +8,22 @@ import ../../src/shown_screens { ShownScreen }
 pub view StepButton(screen: ShownScreen, step: Step, ...button) {
   live decision = calls.deciding_on(screen.version)
 
-  <button
-    aria-label="{step.label}: screen {screen.number}"
-    on.click={await Server.darkroom.mark(@decision.seen, step)}
-    ...
-  >
+  fn mark() {
+    if step is :spoil {
+      detail = "It will have to be washed out before it's used again."
+      if not await dialog.confirm(
+        "Is screen {screen.number} spoiled?",
+        detail,
+        accept: "Yes, it's spoiled",
+      ) {
+        return
+      }
+    }
+
+    await Server.darkroom.mark(@decision.seen, step)
+  }
+
+  <button aria-label="{step.label}: screen {screen.number}" on.click={await mark()} ...>
     {step.label}
   </button>
 }

@@ -1,0 +1,4 @@
+.portrait { display: grid; grid-template-columns: auto minmax(0, 1fr); gap: 1.5rem }
+.enlarged { font-size: 2.4rem }
+.facts { display: block; margin: 0 }
+.steps { grid-column: 1 / -1 }

@@ -1,0 +1,81 @@
+// One screen: where it stands, what can be done with it, and who did what.
+import widgets/relative_time { RelativeTime }
+import ../../src/account
+import ../../src/screens { HistoryLine }
+import ../../src/shown_screens { ShownScreen }
+import ./frames { Frame, StageName }
+import ./layout { Shell }
+import ./screen_controls { HoldCard, StockButtons }
+import ./step_button { StepButton }
+
+view ScreenPage(number: Int) at "/screens/{number}" in Shell {
+  live details = await Server.screens.one(number)
+  live actions = await Server.account.my_actions()
+  live screen = @details.screen
+
+  <title>"Screen {number}"</title>
+  <main class="flow">
+    <header>
+      <h1>"Screen {number}"</h1>
+      if @actions.has(:work_screens) and not @screen.is_taken and @screen.hold is none {
+        <StockButtons screen={@screen}/>
+      }
+    </header>
+    <div class="with-aside">
+      <div class="stack">
+        <Portrait screen={@screen}/>
+        if @screen.stage is :exposed | :finished {
+          <HoldCard
+            screen={@screen}
+            may_hold={@actions.has(:work_screens)}
+            may_release={@actions.has(:release_holds)}
+          />
+        }
+      </div>
+      <History lines={@details.history}/>
+    </div>
+  </main>
+}
+
+view Portrait(screen: ShownScreen) {
+  <div class="card portrait">
+    <div class="enlarged"><Frame screen={screen}/></div>
+    <dl class="facts">
+      <dt>"Stage"</dt>
+      <dd><StageName stage={screen.stage}/></dd>
+      <dt>"Mesh"</dt>
+      <dd>"{screen.mesh}"</dd>
+      if screen.purpose is some(purpose) {
+        <dt>
+          if screen.is_taken { "Taken for" } else { "Still has the design of" }
+        </dt>
+        <dd><a href="/jobs/{purpose.job}">{purpose.label}</a></dd>
+      }
+      if screen.planned is some(planned) {
+        <dt>"Next"</dt>
+        <dd>{planned}</dd>
+      }
+    </dl>
+    if not screen.steps.is_empty() {
+      <div class="row steps">
+        for step in screen.steps key step { <StepButton screen={screen} step={step}/> }
+      </div>
+    }
+  </div>
+}
+
+view History(lines: [HistoryLine]) {
+  <section class="panel">
+    <h2>"History"</h2>
+    <ul class="list">
+      for i, line in lines key i {
+        <li>
+          <div>
+            {line.what}
+            <small>"{line.who} · " <RelativeTime at={line.at} is_past={true}/></small>
+          </div>
+        </li>
+      }
+    </ul>
+  </section>
+}

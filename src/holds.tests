@@ -1,0 +1,81 @@
+import calls { Edit }
+import tasks
+import test_tabs { css }
+import server/scenarios
+import ./board { summary }
+import ./darkroom
+import ./main { play }
+import ./shop {
+  add_job, add_screens, as_manager, as_printer, as_worker, look_at, mark_steps, prepare, refusal_of,
+  seen_screen,
+}
+
+with scenarios
+
+test "a hold takes a screen off the wash list until a manager releases it" with test_tabs {
+  play(() => {
+    manager = as_manager()
+    add_screens(manager, 1, 110, :finished)
+    _ = add_job(manager, "Tees", 2, [110])
+    tab = as_worker().open_tab("/screens/1")
+    expect tab.texts(css(".facts dd")) == ["Finished with", "110", "To wash out for Tees · White"]
+    tab.type("What it's held for", "Scouts")
+    tab.click("Hold screen")
+    expect tab.is_visible("Held: Scouts") and tab.count(css("main button")) == 0
+    expect summary(manager) == ["Tees short: missing"]
+
+    office = manager.open_tab("/screens/1")
+    office.click("Release hold")
+    office.click("Release it")
+    expect summary(manager) == ["Tees needs_washing: to_wash 1"]
+    expect office.texts(css(".panel li"))
+      == ["Hold released Manager · now", "Held: Scouts dana · now", "Added Manager · now"]
+  })
+}
+
+test "nobody can lose a held screen's design, and only a manager can release it" {
+  play(() => {
+    (manager, dana) = (as_manager(), as_worker())
+    add_screens(dana, 1, 110)
+    expect refusal_of(dana, Server.holds.place(seen_screen(dana, 1), "May"))
+      == "Screen 1 has no design to hold."
+    prepare(dana, 1, add_job(manager, "Tees", 2, [110]))
+    holding = Server.holds.place(seen_screen(dana, 1), "May")
+    expect as_printer().send(holding) fails e and e.kind is :forbidden
+    dana.send(holding)
+
+    held = "Screen 1 is held for a repeat order. A manager has to release it first."
+    expect refusal_of(manager, Server.darkroom.mark(seen_screen(dana, 1), :spoil)) == held
+    mark_steps(dana, 1, [:finish])
+    seen = seen_screen(dana, 1)
+    expect refusal_of(manager, Server.darkroom.mark(seen, :wash)) == held
+    expect refusal_of(manager, Server.screens.retire(seen)) == held
+    expect refusal_of(manager, Server.screens.change_mesh(1, Edit.of(110, 156))) == held
+    expect refusal_of(dana, Server.holds.place(seen, "June")) == "Screen 1 is already held."
+    expect refusal_of(dana, Server.holds.release(seen)) == "Only a manager can release a hold."
+  })
+}
+
+test "a repeating job's screen is held even if the darkroom finishes with it first" {
+  play(() => {
+    manager = as_manager()
+    add_screens(manager, 1, 110)
+    prepare(manager, 1, add_job(manager, "Tees", 2, [110], will_repeat: true))
+    mark_steps(as_worker(), 1, [:finish])
+    expect look_at(manager, 1).hold == "Repeat order expected"
+  })
+}
+
+test "if a hold and a washout arrive together, just one of them happens" {
+  play(() => {
+    people = [as_manager(), as_worker()]
+    add_screens(people[0], 1, 110, :finished)
+    seen = seen_screen(people[0], 1)
+    requests = [Server.holds.place(seen, "May"), Server.darkroom.mark(seen, :wash)]
+    replies = simulate(only: [], () => tasks.map_index(2, i => people[i].post_call(requests[i])))
+    screen = look_at(people[0], 1)
+    expect replies.count(reply => reply.status() == 200) == 1
+    expect replies.map(reply => reply.status() == 200)
+      == [screen.hold == "May", screen.stage is :clean]
+  })
+}
