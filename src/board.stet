@@ -38,6 +38,11 @@ pub data Shortfall {
 
 pub data Board { cards: List<JobCard>, shortfalls: List<Shortfall> }
 
+// A color of a job that's over, with a screen that still has its design.
+pub data Leftover { ink: Ink, screen: ShownScreen? }
+
+pub type JobDetails = open(JobCard) | closed(ShownJob, List<Leftover>)
+
 export query overview(user: User, db: State) -> Board {
   picks = plan.picks(db)
   cards = plan.open_jobs(db).map(((number, job)) => card_for(db, user, picks, number, job))
@@ -53,8 +58,19 @@ export query overview(user: User, db: State) -> Board {
   Board { cards, shortfalls }
 }
 
-export query one_job(user: User, db: State, number: Int) -> JobCard {
-  card_for(db, user, plan.picks(db), number, access.job(db, user, number))
+export query one_job(user: User, db: State, number: Int) -> JobDetails {
+  job = access.job(db, user, number)
+  if job.status is :open {
+    return :open(card_for(db, user, plan.picks(db), number, job))
+  }
+
+  rack = db.screens.all().to_list()
+  leftovers = job.order.inks.map(ink => {
+    found = rack.first_where(((_, screen)) => screen.design == job.design_for(ink.id))
+    Leftover { ink, screen: found.map(it => shown_screens.show(db, user, it.0, it.1)) }
+  })
+
+  :closed(jobs.show(number, job), leftovers)
 }
 
 fn card_for(db: State, user: User, picks: Map<Slot, Pick>, number: Int, job: Job) -> JobCard {

@@ -1,7 +1,7 @@
 // Entering jobs, and closing them.
 import calls { Edit, Seen }
 import server/backend { Tx, User }
-import ../share/orders { Order, Status }
+import ../share/orders { Order, PrintDate, Shirts, Status }
 import ../share/stages { ScreenNumber }
 import ./access
 import ./history
@@ -40,6 +40,23 @@ export mutation add(user: User, edit db: State, order: Order) -> Int {
   number
 }
 
+export mutation repeat(
+  user: User,
+  edit db: State,
+  earlier: Int,
+  date: PrintDate,
+  shirts: Shirts?,
+) -> Int {
+  job = access.job_to_change(db, user, earlier, :manage_jobs)
+  if job.status is not :printed {
+    fail calls.invalid("{job.order.name} hasn't been printed, so it can't be repeated.")
+  }
+
+  number = next_number(db)
+  db.jobs.insert(number, Job { order: Order { ..job.order, date, shirts }, original: job.original })
+  number
+}
+
 export mutation update(
   user: User,
   edit db: State,
@@ -72,6 +89,16 @@ export mutation cancel(user: User, edit db: State, edit tx: Tx, seen: Seen<Shown
   check_open(job)
   seen.check_unchanged(show(number, job))
   save(edit db, edit tx, number, Job { ..job, status: :canceled }, "canceled")
+}
+
+// For a job that was printed or canceled by mistake.
+export mutation reopen(user: User, edit db: State, seen: Seen<ShownJob>) {
+  number = seen.value.number
+  job = access.job_to_change(db, user, number, :manage_jobs)
+  if job.status is :open { fail calls.invalid("{job.order.name} is already open.") }
+
+  seen.check_unchanged(show(number, job))
+  db.jobs.put(number, Job { ..job, status: :open })
 }
 
 pub fn check_open(job: Job) {

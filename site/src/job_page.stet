@@ -1,62 +1,72 @@
 // One job, with the screen for each of its colors.
-import calls
 import locale
-import widgets/dialog
+import ../../share/orders { Ink }
 import ../../share/progress { Readiness }
 import ../../src/account
-import ../../src/board { JobColor }
+import ../../src/board { JobColor, Leftover }
 import ../../src/jobs { ShownJob }
 import ../../src/screens
 import ../../src/shown_screens { ShownScreen }
 import ./dates { Due }
-import ./frames { ColorFrame, InkDot }
+import ./frames { ColorFrame, Frame, InkDot }
 import ./job_card { PrintedButton, ReadinessBadge }
+import ./job_controls { ManagerButtons }
 import ./layout { Shell }
 import ./step_button { NextStepButton }
 import ./take_button { TakeButtons }
 import ./words
 
 view JobPage(number: Int) at "/jobs/{number}" in Shell {
-  live card = await Server.board.one_job(number)
+  live details = await Server.board.one_job(number)
   live actions = await Server.account.my_actions()
   live rack = await Server.screens.list()
-  live job = @card.job
+  live readiness = if @details is :open(card) { some(card.readiness) } else { none }
+  live job = match @details {
+    :open(card) => card.job
+    :closed(closed, _) => closed
+  }
 
   <title>{@job.order.name}</title>
   <main class="flow">
     <header>
       <hgroup><h1>{@job.order.name}</h1><p>{words.particulars(@job)}</p></hgroup>
       if @actions.has(:manage_jobs) { <ManagerButtons job={@job}/> }
-      if @card.readiness is :ready and @actions.has(:print_jobs) {
+      if @readiness == :ready and @actions.has(:print_jobs) {
         <PrintedButton class="primary" job={@job}/>
       }
     </header>
     <div class="with-aside">
-      if @job.status is :open {
-        <section class="panel">
-          <h2>
-            "Screens"
-            <span class="badge">
-              "{@card.colors.count(it => it.progress is :ready)} of {@card.colors.size} ready"
-            </span>
-          </h2>
-          for color in @card.colors {
-            <ColorRow color={color} rack={@rack} may_take={@actions.has(:work_screens)}/>
-          }
-        </section>
+      match @details {
+        :open(card) => <Colors
+          colors={card.colors}
+          rack={@rack}
+          may_take={@actions.has(:work_screens)}
+        />
+        :closed(_, leftovers) => <Leftovers leftovers={leftovers}/>
       }
-      <Facts job={@job} readiness={@card.readiness}/>
+      <Facts job={@job} readiness={@readiness}/>
     </div>
   </main>
+}
+
+view Colors(colors: [JobColor], rack: [ShownScreen], may_take: Bool) {
+  <section class="panel">
+    <h2>
+      "Screens"
+      <span class="badge">
+        "{colors.count(it => it.progress is :ready)} of {colors.size} ready"
+      </span>
+    </h2>
+    for color in colors {
+      <ColorRow color={color} rack={rack} may_take={may_take}/>
+    }
+  </section>
 }
 
 view ColorRow(color: JobColor, rack: [ShownScreen], may_take: Bool) {
   <div class="chore" tabindex="-1">
     <ColorFrame color={color}/>
-    <div class="destination">
-      <b><InkDot swatch={color.ink.swatch}/>"{color.ink.name} · {color.ink.mesh} mesh"</b>
-      <p class="muted">{situation(color)}</p>
-    </div>
+    <InkNote ink={color.ink} note={situation(color)}/>
     if color.screen is some(screen) and screen.is_taken {
       <NextStepButton screen={screen}/>
     } else if may_take {
@@ -79,12 +89,41 @@ fn situation(color: JobColor) -> Text {
   "Screen {screen.number} {rest}"
 }
 
-view Facts(job: ShownJob, readiness: Readiness) {
+view Leftovers(leftovers: [Leftover]) {
+  <section class="panel">
+    <h2>"Where its designs are"</h2>
+    for leftover in leftovers key leftover.ink.id {
+      <div class="chore">
+        if leftover.screen is some(screen) { <Frame screen={screen}/> }
+        <InkNote ink={leftover.ink} note={fate(leftover)}/>
+      </div>
+    }
+  </section>
+}
+
+fn fate(leftover: Leftover) -> Text {
+  screen = leftover.screen else return "No screen has this design now."
+  if screen.is_taken { return "It's in use for another order of this job." }
+  if screen.hold is some(reason) {
+    "Held: {reason}"
+  } else {
+    "It isn't held, so it may be washed out."
+  }
+}
+
+view InkNote(ink: Ink, note: Str) {
+  <div class="destination">
+    <b><InkDot swatch={ink.swatch}/>"{ink.name} · {ink.mesh} mesh"</b>
+    <p class="muted">{note}</p>
+  </div>
+}
+
+view Facts(job: ShownJob, readiness: Readiness?) {
   <dl class="card facts">
     <dt>"Status"</dt>
     <dd>
-      if job.status is :open {
-        <ReadinessBadge readiness={readiness}/>
+      if readiness is some(known) {
+        <ReadinessBadge readiness={known}/>
       } else {
         <span class="badge">{job.status.label}</span>
       }
@@ -110,26 +149,4 @@ view Facts(job: ShownJob, readiness: Readiness) {
       <dd class="notes">{job.order.notes}</dd>
     }
   </dl>
-}
-
-view ManagerButtons(job: ShownJob) {
-  live decision = calls.deciding_on(job)
-
-  fn cancel() {
-    detail = "Its blank screens go back in the rack, and its exposed ones are finished with."
-    if await dialog.confirm(
-      "Cancel {job.order.name}?",
-      detail,
-      accept: "Cancel it",
-      decline: "Keep it",
-      is_destructive: true,
-    ) {
-      await Server.jobs.cancel(@decision.seen)
-    }
-  }
-
-  if job.status is :open {
-    <button class="ghost" on.click={await cancel()}>"Cancel job"</button>
-    <a class="button" href="/jobs/{job.number}/edit">"Edit"</a>
-  }
 }

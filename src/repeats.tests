@@ -1,0 +1,81 @@
+// Repeat orders and reopened jobs, which use designs that are still on screens.
+import calls { Seen }
+import test_tabs { css }
+import server/scenarios
+import ./board { summary }
+import ./busy_shop { busy }
+import ./jobs { ShownJob }
+import ./main { play }
+import ./shop {
+  add_job, add_screens, as_manager, as_printer, as_worker, look_at, mark_steps, prepare, refusal_of,
+  taking,
+}
+
+with scenarios
+
+test "a repeat is ready once its held screens are taken, and they stay held for the next"
+    with test_tabs {
+  play(() => {
+    manager = busy()
+    tab = manager.open_tab("/jobs/1001")
+    for date in ["2027-03-20", "2027-06-20"] {
+      expect tab.texts(css(".chore")) == [
+        "1 White · 110 mesh Held: Repeat order expected",
+        "14 Red · 230 mesh Held: Repeat order expected",
+      ]
+      tab.click("Order a repeat")
+      tab.type("Print date", date)
+      tab.type("Shirts", "25")
+      tab.click("Add repeat")
+      expect tab.has_text(css("hgroup"), "25 shirts")
+      expect summary(manager).last() == "Station 9 tees preparing: to_reuse 1, to_reuse 14"
+
+      for ink in ["White", "Red"] { tab.click("Take for Station 9 tees · {ink}") }
+      tab.click("Mark printed: Station 9 tees")
+      tab.click("Yes, it's printed")
+    }
+  })
+}
+
+test "a reopened job is offered the screens that haven't been washed out since" with test_tabs {
+  play(() => {
+    manager = busy()
+    mark_steps(manager, 7, [:wash])
+    tab = manager.open_tab("/jobs/1002")
+    expect tab.texts(css(".chore")) == [
+      "Gold · 156 mesh No screen has this design now.",
+      "8 Black · 156 mesh It isn't held, so it may be washed out.",
+      "15 Cream · 230 mesh It isn't held, so it may be washed out.",
+    ]
+    tab.click("Reopen")
+    expect summary(manager)[0] == "Winter Jazz Fest preparing: to_take 13, to_reuse 8, to_reuse 15"
+  })
+}
+
+test "a held screen can't be taken for another job, even one with the same name and colors" {
+  play(() => {
+    manager = as_manager()
+    add_screens(manager, 1, 110)
+    first = add_job(manager, "Tees", 2, [110], will_repeat: true)
+    prepare(manager, 1, first)
+    manager.send(Server.jobs.mark_printed(Seen.of(first)))
+    second = add_job(manager, "Tees", 2, [110])
+    expect summary(manager) == ["Tees short: missing"]
+    expect refusal_of(manager, taking(manager, 1, second)).contains("doesn't have this design")
+  })
+}
+
+test "only a manager repeats a printed job, or reopens a closed one" {
+  play(() => {
+    manager = as_manager()
+    tees = add_job(manager, "Tees", 2, [110])
+    (repeating, reopening) =
+      (Server.jobs.repeat(tees.number, tees.order.date, none), Server.jobs.reopen(Seen.of(tees)))
+    expect refusal_of(manager, repeating) == "Tees hasn't been printed, so it can't be repeated."
+    expect refusal_of(manager, reopening) == "Tees is already open."
+    for other in [as_worker(), as_printer()] {
+      expect other.send(repeating) fails e and e.kind is :forbidden
+      expect other.send(reopening) fails e and e.kind is :forbidden
+    }
+  })
+}
