@@ -17,6 +17,7 @@ test "each route keeps users apart" with scenarios {
     :shared("/_calls/board/*"),
     :shared("/_calls/darkroom/*"),
     :shared("/_calls/holds/*"),
+    :shared("/_calls/job_search/*"),
     :shared("/_calls/jobs/*"),
     :shared("/_calls/screens/*"),
   ])
@@ -40,7 +41,8 @@ test "only a manager can tell what a member's email address is" with scenarios {
 // What a role may use comes after `except`, so that a route that's added later is refused too.
 const not_for_printers = """
   /_calls/* except /_calls/account/* /_calls/reset/* /_calls/session /_calls/sign_out
-  /_calls/board/* /_calls/screens/list /_calls/screens/one /_calls/jobs/mark_printed
+  /_calls/board/* /_calls/screens/list /_calls/screens/one /_calls/job_search/find
+  /_calls/jobs/mark_printed
   """
 
 const not_for_darkroom = "/_calls/jobs/* /_calls/holds/release"

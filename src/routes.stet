@@ -6,6 +6,7 @@ import ./account_mail
 import ./board
 import ./darkroom
 import ./holds
+import ./job_search
 import ./jobs
 import ./people
 import ./reset
@@ -25,6 +26,7 @@ pub fn add(edit router: backend.Router) {
   board.add_routes(edit router)
   darkroom.add_routes(edit router)
   holds.add_routes(edit router)
+  job_search.add_routes(edit router)
   jobs.add_routes(edit router)
   people.add_routes(edit router)
   reset.add_routes(edit router)

@@ -8,6 +8,7 @@ import ./board_page
 import ./darkroom_page
 import ./job_form
 import ./job_page
+import ./jobs_page
 import ./people_page
 import ./reset_pages
 import ./screen_page

@@ -1,11 +1,11 @@
 // The readiness board.
-import icons { Icon }
 import locale
 import ../../share/progress { Readiness }
 import ../../src/account
 import ../../src/board { JobCard }
 import ./dates
 import ./job_card { Card }
+import ./job_controls { NewJobLink }
 import ./layout { Shell }
 import ./wash_list { WashList }
 
@@ -18,7 +18,7 @@ view BoardPage() at "/" in Shell {
     <header>
       <hgroup><h1>"Press board"</h1><p>{locale.date(dates.today, :full)}</p></hgroup>
       if @actions.has(:manage_jobs) {
-        <a class="button primary" href="/jobs/new"><Icon name={icons.plus}/>"New job"</a>
+        <NewJobLink/>
       }
     </header>
     if @overview.cards.is_empty() {

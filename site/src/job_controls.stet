@@ -1,9 +1,14 @@
 // What a manager can do with a job.
 import calls
+import icons { Icon }
 import router
 import widgets/dialog
 import ../../src/jobs { ShownJob }
 import ./layout { Field }
+
+pub view NewJobLink() {
+  <a class="button primary" href="/jobs/new"><Icon name={icons.plus}/>"New job"</a>
+}
 
 pub view ManagerButtons(job: ShownJob) {
   live decision = calls.deciding_on(job)

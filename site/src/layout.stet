@@ -35,6 +35,7 @@ pub view Shell(children: view()) in Layout {
         <a href="/darkroom" aria-current={current("darkroom")}>
           <Icon name={icons.lamp_ceiling}/>"Darkroom"
         </a>
+        <a href="/jobs" aria-current={current("jobs")}><Icon name={icons.clipboard_list}/>"Jobs"</a>
         <a href="/screens" aria-current={current("screens")}><Icon name={icons.frame}/>"Screens"</a>
         if @actions.has(:manage_people) {
           <a href="/people" aria-current={current("people")}><Icon name={icons.users}/>"People"</a>
