@@ -66,7 +66,10 @@ export query one_job(user: User, db: State, number: Int) -> JobDetails {
 
   rack = db.screens.all().to_list()
   leftovers = job.order.inks.map(ink => {
-    found = rack.first_where(((_, screen)) => screen.design == job.design_for(ink.id))
+    found = rack.first_where(((_, screen)) => {
+      screen.design == job.design_for(ink.id) and screen.mesh == ink.mesh
+    })
+
     Leftover { ink, screen: found.map(it => shown_screens.show(db, user, it.0, it.1)) }
   })
 

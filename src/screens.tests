@@ -94,7 +94,7 @@ test "a worker spoils a screen, changes its mesh and retires it" with test_tabs 
     add_screens(dana, 1, 110, :coated)
     tab = dana.open_tab("/screens/1")
     tab.click("Mark spoiled: screen 1")
-    tab.click("Yes, it's spoiled")
+    tab.click("Yes, mark it")
     tab.click("Change mesh")
     tab.type("Mesh count", "156")
     tab.click("Save")
@@ -124,5 +124,21 @@ test "a screen's history has its last 30 changes, newest first" {
     for _ in 0..10 { mark_steps(dana, 1, [:coat, :spoil, :wash]) }
     lines = dana.send(Server.screens.one(1)).history
     expect lines.size == 30 and lines[0].what == "Washed out" and lines[29].what == "Coated"
+  })
+}
+
+test "a worker is asked before finishing with, or washing out, a design that a job needs"
+    with test_tabs {
+  play(() => {
+    manager = busy()
+    tab = manager.open_tab("/screens/3")
+    tab.click("Mark finished: screen 3")
+    expect tab.is_visible("Its job hasn't been marked as printed, and won't be ready without it.")
+    tab.click("Yes, mark it")
+    expect tab.is_visible("Needed again for Harbor 10K · White")
+    tab.click("Mark clean: screen 3")
+    expect tab.is_visible("An open job needs the design that's on it.")
+    tab.click("Cancel")
+    expect look_at(manager, 3).stage is :finished
   })
 }

@@ -24,8 +24,10 @@ pub data ShownScreen {
   is_taken: Bool,
   purpose: Purpose?,  // This is what it's taken for, or else whose design it still has.
   hold: Text?,
-  steps: List<Step>,      // These are what this user may mark, with the usual one first.
-  planned: Text? = none,  // Only `show_all` fills this in, since the board shows the plan itself.
+  steps: List<Step>,  // These are what this user may mark, with the usual one first.
+  // Only `show_all` fills in these two, since the board shows the plan itself.
+  planned: Text? = none,
+  is_needed_again: Bool = false,
 }
 
 pub fn show(db: State, user: User, number: ScreenNumber, screen: Screen) -> ShownScreen {
@@ -44,16 +46,18 @@ pub fn show(db: State, user: User, number: ScreenNumber, screen: Screen) -> Show
 
 // Gives every screen in number order, each with what the plan has in mind for it.
 pub fn show_all(db: State, user: User) -> List<ShownScreen> {
-  var plans = Map<Int, Text>()
+  var rack = Map.of(
+    db.screens.all().to_list(),
+    ((number, screen)) => (number, show(db, user, number, screen)),
+  )
   for slot, pick in plan.picks(db) {
-    purpose = describe(db, slot) else continue
-    plans[pick.number] = "{intention(pick.source)} {purpose.label}"
+    if edit rack.get(pick.number) is some(screen) and describe(db, slot) is some(purpose) {
+      screen.planned = "{intention(pick.source)} {purpose.label}"
+      screen.is_needed_again = pick.source is :same_design
+    }
   }
 
-  db.screens.all().map(row => ShownScreen {
-    ..show(db, user, row.key(), row.value()),
-    planned: plans.get(row.key()),
-  })
+  rack.values()
 }
 
 table intention(source: Source) -> Str {

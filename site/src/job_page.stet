@@ -68,7 +68,7 @@ view ColorRow(color: JobColor, rack: [ShownScreen], may_take: Bool) {
     <ColorFrame color={color}/>
     <InkNote ink={color.ink} note={situation(color)}/>
     if color.screen is some(screen) and screen.is_taken {
-      <NextStepButton screen={screen}/>
+      if color.progress is not :ready { <NextStepButton screen={screen}/> }
     } else if may_take {
       <TakeButtons color={color} rack={rack}/>
     }

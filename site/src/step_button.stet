@@ -9,15 +9,9 @@ pub view StepButton(screen: ShownScreen, step: Step, ...button) {
   live decision = calls.deciding_on(screen.version)
 
   fn mark() {
-    if step is :spoil {
-      detail = "It will have to be washed out before it's used again."
-      if not await dialog.confirm(
-        "Is screen {screen.number} spoiled?",
-        detail,
-        accept: "Yes, it's spoiled",
-      ) {
-        return
-      }
+    if warning(screen, step) is some(detail) {
+      question = "{step.label}: screen {screen.number}?"
+      if not await dialog.confirm(question, detail, accept: "Yes, mark it") { return }
     }
 
     await Server.darkroom.mark(@decision.seen, step)
@@ -26,6 +20,16 @@ pub view StepButton(screen: ShownScreen, step: Step, ...button) {
   <button aria-label="{step.label}: screen {screen.number}" on.click={await mark()} ...>
     {step.label}
   </button>
+}
+
+// A step that would set a job back is worth a second thought.
+fn warning(screen: ShownScreen, step: Step) -> Text? {
+  match step {
+    :spoil => "It will have to be washed out before it's used again."
+    :finish => "Its job hasn't been marked as printed, and won't be ready without it."
+    :wash if screen.is_needed_again => "An open job needs the design that's on it."
+    else => none
+  }
 }
 
 // Offers the step that usually comes next, if this user may mark it.
