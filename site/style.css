@@ -3,6 +3,9 @@
 /* This is the violet of photo emulsion. The build works out the page's colors from it. */
 @palette { color: #6d3fc8; gray: warm }
 
+/* The board is read from a few steps away. */
+:root { --font-size: 15px }
+
 .logo { width: 1.6em; height: 1.6em }
 .me { display: flex; align-items: center; gap: 0.5rem; color: inherit; text-decoration: none }
 
@@ -26,15 +29,20 @@
 
 /* A list of chores, each of which is a screen, what it's for, and a button */
 .panel { display: grid; gap: 0.75rem; align-content: start; padding: 1rem; border: 0; border-radius: calc(var(--radius) * 1.5); background: var(--muted) }
+.panel > * { margin-block: 0 }
 .panel h2 { display: flex; align-items: center; gap: 0.5rem }
 .panel h2 .badge { margin-inline-start: auto; background: var(--card) }
 .chore { display: flex; flex-wrap: wrap; align-items: center; gap: 0.5rem 0.7rem; padding: 0.65rem; border-radius: var(--radius); background: var(--card); break-inside: avoid }
+.chore button:not([role=menuitem]) { min-height: 2.25rem; background: var(--selected); color: var(--primary-text); font-weight: 600 }
+.chore button:not([role=menuitem]):hover { background: var(--primary); color: var(--primary-foreground) }
 .destination { flex: 1 1 8rem; min-width: 0; line-height: 1.35; overflow-wrap: anywhere }
 .destination a { color: inherit; font-weight: 600; text-decoration: none }
 .destination a:hover { text-decoration: underline }
 .destination p { font-size: 0.82rem }
 
-main > .stats { margin-bottom: 1rem }
+main > .stats { margin-bottom: 2rem }
+main.narrow { max-width: 37rem }
+form > p { margin-block: 0 }
 
 .facts dt { color: var(--muted-foreground); font-size: 0.85rem }
 .facts dd { margin: 0.1rem 0 0 }

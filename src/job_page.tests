@@ -2,6 +2,7 @@
 import calls { Edit }
 import test_tabs { css }
 import server/scenarios { wait }
+import ../share/orders { Ink }
 import ./board { summary }
 import ./busy_shop { busy }
 import ./main { play }
@@ -37,7 +38,7 @@ test "a manager enters a job once, even if the reply is lost, and is warned of l
     expect tab.texts(css(".facts dd")) == [
       "Short of screens",
       "Sunday, February 28, 2027 · 1 day late",
-      "The screens may be washed out",
+      "No repeat order is expected",
     ]
   })
 }
@@ -106,5 +107,24 @@ test "only a manager is offered the forms, and can cancel a job" {
     office.click("Cancel job")
     office.click("Cancel it")
     expect office.is_visible("Canceled") and summary(manager).is_empty()
+  })
+}
+
+test "an ink and a mesh can be picked from the suggestions, and a bad mesh is explained" {
+  play(() => {
+    manager = as_manager()
+    add_screens(manager, 1, 156)
+    _ = add_job(manager, "Tees", 2, [110])
+    tab = manager.open_tab("/jobs/1001/edit")
+    tab.type("Ink 1", "mar")
+    tab.click(css("[role=option]", text: "Maroon"))
+    tab.type("Mesh 1", "1")
+    tab.press_in("Mesh 1", "enter")
+    expect tab.is_visible("Enter a mesh count from 20 to 500.")
+    tab.type("Mesh 1", "15")
+    tab.click(css("[role=option]", text: "156"))
+    tab.click("Save")
+    expect manager.send(Server.jobs.order_to_edit(1_001)).inks[0]
+      == Ink { id: 0, name: "Maroon", swatch: "#7f1d1d", mesh: 156 }
   })
 }

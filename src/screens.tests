@@ -1,5 +1,5 @@
 import test_tabs { css }
-import server/scenarios { anonymous }
+import server/scenarios { anonymous, wait }
 import ./busy_shop { busy }
 import ./main { play }
 import ./shop {
@@ -85,6 +85,9 @@ test "the rack says what each screen is for" with test_tabs {
       "6 110 Clean Lined up for Spring Fair · Black",
       "7 156 Finished with To wash out for Moth Club tour · Pink",
     ]
+    tab.type(css("input[type=search]"), "230")
+    wait(1s)
+    expect tab.texts(css("tbody .row-link")) == ["14", "15", "16"]
   })
 }
 

@@ -1,4 +1,5 @@
 // The readiness board.
+import icons { Icon }
 import locale
 import ../../share/progress { Readiness }
 import ../../src/account
@@ -22,7 +23,14 @@ view BoardPage() at "/" in Shell {
       }
     </header>
     if @overview.cards.is_empty() {
-      <p class="empty">"No jobs are waiting to be printed."</p>
+      <div class="empty">
+        <Icon name={icons.shirt}/>
+        <h2>"No jobs are waiting to be printed."</h2>
+        <p>
+          "Once the shop's screens are listed, each job that a manager enters is matched with them here."
+        </p>
+        <a class="button" href="/screens">"Go to the screens"</a>
+      </div>
     } else {
       <Tally cards={@overview.cards}/>
       <div class="with-aside">
@@ -56,7 +64,10 @@ view JobLists(cards: [JobCard], may_print: Bool) {
     </div>
     if not @waiting.is_empty() {
       <div class="stack" id="waiting">
-        <h2>"Waiting for screens"</h2>
+        <hgroup>
+          <h2>"Waiting for screens"</h2>
+          <p>"Screens are lined up in date order. One with a dashed edge hasn't been taken yet."</p>
+        </hgroup>
         for card in @waiting key card.job.number { <Card card={card} may_print={may_print}/> }
       </div>
     }

@@ -25,7 +25,7 @@
 .frame b { grid-row: 2; background: #57534e; color: #fff; font-size: 0.85em; line-height: 1.2; padding-top: 0.1em; text-align: center }
 
 .frame.offered { border-style: dashed; border-color: #8c857e; background-clip: padding-box }
-.frame.offered b { background: none; color: #1c1917 }
+.frame.offered b { background: #fff; color: #1c1917 }
 .frame.gap { place-content: center; grid-template-rows: auto; border: 0.12em dashed; background: none; color: var(--destructive); font-weight: 700 }
 
 .stencil { display: grid; place-items: center }

@@ -1,6 +1,6 @@
 .job { display: grid; gap: 1rem; padding: 1rem; break-inside: avoid }
 .job.ready { border-color: var(--success); background: color-mix(in oklab, var(--success) 7%, var(--card)) }
-h3, p { margin: 0 }
+h3, p, .heading { margin: 0 }
 
 .heading { display: flex; flex-wrap: wrap; align-items: center; gap: 0.6rem 0.85rem }
 .names { flex: 1 1 12rem; min-width: 0; overflow-wrap: anywhere }

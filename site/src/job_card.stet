@@ -20,7 +20,7 @@ pub view Card(card: JobCard, may_print: Bool) {
         <p class="muted"><Due date={@order.date}/>" · {words.particulars(card.job)}"</p>
       </div>
       if card.readiness is :ready and may_print {
-        <PrintedButton job={card.job}/>
+        <PrintedButton class="primary" job={card.job}/>
       } else {
         <ReadinessBadge readiness={card.readiness}/>
       }
@@ -57,7 +57,7 @@ pub view PrintedButton(job: ShownJob, ...button) {
     detail = if job.order.will_repeat {
       "Its screens will be held for the repeat order."
     } else {
-      "Its screens will be finished with, and may be washed out."
+      "Its screens will be finished with, and may be washed out unless they're held."
     }
 
     if await dialog.confirm("Has {name} been printed?", detail, accept: "Yes, it's printed") {

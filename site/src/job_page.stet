@@ -141,7 +141,7 @@ view Facts(job: ShownJob, readiness: Readiness?) {
       if job.order.will_repeat {
         "Hold the screens for a repeat order"
       } else {
-        "The screens may be washed out"
+        "No repeat order is expected"
       }
     </dd>
     if not job.order.notes.is_blank() {

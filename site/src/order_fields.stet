@@ -1,9 +1,12 @@
 // The fields of a job, for entering one or changing it.
 import editing { Draft }
 import icons { Icon }
+import text_search
+import widgets/combobox { Combobox }
 import ../../share/orders { Ink, Order, max_inks }
 import ../../share/usual_inks
 import ./dates
+import ./frames { InkDot }
 import ./layout { Field }
 
 // `meshes` are those that the shop has screens of.
@@ -19,14 +22,11 @@ pub view OrderFields(edit order: Draft<Order>, meshes: [Int]) {
   }
   <fieldset>
     <legend>"Ink colors, one screen each"</legend>
-    for i, _ink in @order.inks {
-      <InkFields
-        ink={edit @order.inks[i]}
-        position={i + 1}
-        meshes={meshes}
-        is_only={@order.inks.size == 1}
-        on.remove={_ = @order.inks.remove(i)}
-      />
+    <div class="ink-row muted" aria-hidden="true">
+      <span>"Ink"</span><span></span><span>"Mesh"</span>
+    </div>
+    for i, ink in @order.inks {
+      <InkFields order={edit @order} at={i} id={ink.id.value()} meshes={meshes}/>
     }
     <button
       type="button"
@@ -43,55 +43,70 @@ pub view OrderFields(edit order: Draft<Order>, meshes: [Int]) {
     <input type="checkbox" checked={edit @order.will_repeat}/>
     "Expect a repeat order, and hold the screens afterward"
   </label>
-  <datalist id="ink-names">
-    for name in usual_inks.names() { <option value={name}></option> }
-  </datalist>
-  <datalist id="meshes">
-    for mesh in meshes { <option value="{mesh}"></option> }
-  </datalist>
 }
 
 // An id names a design too, so a new color mustn't get one that a removed color had. A new job's
 // first color has 0.
 fn new_ink_id() -> Int { 1 + Random.below(1 << 50) }
 
-view InkFields(edit ink: Draft<Ink>, position: Int, meshes: [Int], is_only: Bool, on.remove) {
-  fn match_swatch() {
-    if usual_inks.swatch_for(@ink.name.text()) is some(swatch) { @ink.swatch.set(swatch) }
+// A row may move while one of its suggestions is being picked, so the handlers find it by its id.
+view InkFields(edit order: Draft<Order>, at: Int, id: Int?, meshes: [Int]) {
+  fn enter_name(name: Str) {
+    i = @order.inks.find_where(it => it.id.value() == id) else return
+    editing.enter(edit @order.inks[i].name, name)
+    if usual_inks.swatch_for(name) is some(swatch) { @order.inks[i].swatch.set(swatch) }
   }
+
+  fn enter_mesh(mesh: Str) {
+    i = @order.inks.find_where(it => it.id.value() == id) else return
+    editing.enter(edit @order.inks[i].mesh, mesh)
+  }
+
+  ink = @order.inks.get(at) else return
+  position = at + 1
 
   <div class="ink-row">
     <div>
-      <input
+      <Combobox
         aria-label="Ink {position}"
-        placeholder="Ink, such as Navy"
-        list="ink-names"
-        value={edit @ink.name}
-        on.change={match_swatch()}
+        form-part={edit @order.inks[at].name}
+        text={ink.name.text()}
+        options={usual_inks.names().filter(name => text_search.contains(name, ink.name.text()))}
+        on.input={enter_name(value)}
+        on.pick={enter_name(value)}
         required
-      />
+      >
+        view row(name) {
+          if usual_inks.swatch_for(name) is some(swatch) { <InkDot swatch={swatch}/> }
+          {name}
+        }
+      </Combobox>
     </div>
-    <input type="color" aria-label="Swatch {position}" value={edit @ink.swatch}/>
+    <input type="color" aria-label="Swatch {position}" value={edit @order.inks[at].swatch}/>
     <div>
-      <input
+      <Combobox
         aria-label="Mesh {position}"
-        placeholder="Mesh"
         inputmode="numeric"
-        list="meshes"
-        value={edit @ink.mesh}
+        form-part={edit @order.inks[at].mesh}
+        text={ink.mesh.text()}
+        options={meshes.filter(mesh => "{mesh}".starts_with(ink.mesh.text()))}
+        on.input={enter_mesh(value)}
+        on.pick={enter_mesh("{value}")}
         required
-      />
+      >
+        view row(mesh) { "{mesh}" }
+      </Combobox>
     </div>
     <button
       type="button"
       class="ghost icon"
       aria-label="Remove color {position}"
-      disabled={is_only}
-      on.click={on.remove()}
+      disabled={@order.inks.size == 1}
+      on.click={@order.inks.retain(it => it.id.value() != id)}
     >
       <Icon name={icons.x}/>
     </button>
-    if @ink.mesh.value() is some(mesh) and not meshes.has(mesh) {
+    if ink.mesh.value() is some(mesh) and not meshes.has(mesh) {
       <small class="warning" role="status">"The shop has no {mesh} mesh screens."</small>
     }
   </div>

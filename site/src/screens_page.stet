@@ -1,7 +1,7 @@
 // Every screen in the shop.
 import fields
 import icons { Icon }
-import extra/data_table { DataTable }
+import extra/data_table { DataTable, FilterOption }
 import ../../share/stages { Stage }
 import ../../src/account
 import ../../src/screens
@@ -42,14 +42,14 @@ view ScreensPage() at "/screens" in Shell {
 }
 
 // The table sorts and searches by these fields.
-data Row { number: Int, mesh: Text, stage: Text, job: Text, hold: Text }
+data Row { number: Int, mesh: Int, stage: Text, job: Text, hold: Text }
 
 Row is fields.Fields
 
 fn row_for(screen: ShownScreen) -> Row {
   Row {
     number: screen.number,
-    mesh: "{screen.mesh}",
+    mesh: screen.mesh,
     stage: screen.stage.label,
     job: screen.planned else job_of(screen),
     hold: screen.hold else "",
@@ -63,12 +63,18 @@ fn job_of(screen: ShownScreen) -> Text {
 
 view ScreenTable(rack: List<ShownScreen>) {
   live rows = rack.map(row_for)
+  live meshes = Set.of(@rows.map(row => row.mesh)).keys().sorted()
   live columns = [
     data_table.column("number", "Screen", width: 100),
-    data_table.column("mesh", "Mesh", filter: true),
+    data_table.column(
+      "mesh",
+      "Mesh",
+      options: @meshes.map(it => FilterOption { value: "{it}", label: "{it}" }),
+      width: 100,
+    ),
     data_table.column("stage", "Stage", filter: true),
     data_table.column("job", "Job", cell_class: "wrap"),
-    data_table.column("hold", "Held for", cell_class: "wrap"),
+    data_table.column("hold", "Hold", cell_class: "wrap"),
     data_table.actions_column("Next step", width: 150),
   ]
   live table = data_table.table(@rows, row => "{row.number}", @columns, default_sort: "number")
@@ -85,6 +91,9 @@ view ScreenTable(rack: List<ShownScreen>) {
           "{row.number}"
         </a>
         "stage" => <StageName stage={screen.stage}/>
+        "hold" => if not row.hold.is_empty() {
+          <span class="badge warning"><Icon name={icons.lock}/>{row.hold}</span>
+        }
         "actions" => <NextStepButton screen={screen}/>
         else => "{@table.cell_text(row, field)}"
       }

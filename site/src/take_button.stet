@@ -33,9 +33,9 @@ view TakeButton(color: JobColor, screen: ShownScreen) {
   live decision = calls.deciding_on(screen.version)
 
   <button
-    class="small"
+    class="small take"
     aria-label="Take for {name_of(color)}"
-    on.click={await take_for(color, @decision.seen)}
+    on.click={await take_for(color, copy @decision.seen)}
   >
     "Take"
   </button>
@@ -46,7 +46,7 @@ view OtherScreen(color: JobColor, screen: ShownScreen) {
 
   <menus.MenuItem
     aria-label="Take screen {screen.number}"
-    on.click={await take_for(color, @decision.seen)}
+    on.click={await take_for(color, copy @decision.seen)}
   >
     <span class="choice">
       "Take screen {screen.number}"
