@@ -8,7 +8,10 @@ const inks: List<(Text, Text)> = [
   ("Green", "#16a34a"), ("Brown", "#78350f"), ("Gray", "#6b7280"), ("Black", "#111111"),
 ]
 
-pub fn names() -> List<Text> { inks.map(((name, _)) => name) }
+pub fn starting_with(typed: Str) -> List<Text> {
+  start = typed.trim().lower_ascii()
+  inks.map(((name, _)) => name).filter(name => name.lower_ascii().starts_with(start))
+}
 
 pub fn swatch_for(typed: Str) -> Swatch? {
   (_, swatch) = try inks.first_where(((name, _)) => name.equals_no_case_ascii(typed.trim()))
@@ -16,4 +19,5 @@ pub fn swatch_for(typed: Str) -> Swatch? {
 }
 
 expect swatch_for(" navy") == "#1e3a8a" and swatch_for("PMS 286") is none
-expect names().all(name => swatch_for(name) is not none)
+expect starting_with("gR") == ["Green", "Gray"]
+expect starting_with("").all(name => swatch_for(name) is not none)

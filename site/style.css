@@ -8,6 +8,11 @@
 
 .logo { width: 1.6em; height: 1.6em }
 .me { display: flex; align-items: center; gap: 0.5rem; color: inherit; text-decoration: none }
+.my-name { max-width: 10rem; overflow: hidden; text-overflow: ellipsis; white-space: nowrap }
+
+/* A tablet's bar needs its room for the links, which a phone has at the bottom. */
+@media (max-width: 66rem) { .my-name { display: none } }
+@media (min-width: 36rem) and (max-width: 58rem) { .brand-name { display: none } }
 
 /* Signing in */
 .doorstep { max-width: 27rem; padding-top: 12vh }

@@ -77,7 +77,7 @@ test "the rack says what each screen is for" with test_tabs {
     tab = as_printer().open_tab("/screens")
     expect tab.texts(css(".stats dd")) == ["4", "2", "4", "6"]
     expect tab.texts(css("tbody tr"))[..7] == [
-      "1 110 Finished with Used for Station 9 tees · White Repeat order expected",
+      "1 110 Finished with Used for Station 9 tees · White Held: Repeat order expected",
       "2 110 Finished with Used for Chess club · Black",
       "3 110 Carrying a design Harbor 10K · White",
       "4 110 Carrying a design Bakery aprons · Cream",

@@ -2,7 +2,7 @@
 // here.
 import calls { CallError }
 import site
-import ./layout { Doorstep }
+import ./layout { Doorstep, Layout }
 import ./account_page
 import ./board_page
 import ./darkroom_page
@@ -20,12 +20,14 @@ const config = site.Config {}
 
 // This takes a page's place if there's no such address, or if a query that the page awaits is
 // refused.
-view ErrorPage(error: CallError) at else in Doorstep {
-  // If a session has just ended, the layout is already offering a sign-in.
-  if error.kind is :signed_out and not Server.session_ended {
-    <SignInForm/>
-  } else {
-    <h1>{error.message}</h1>
-    <a href="/">"Go to the board"</a>
-  }
+view ErrorPage(error: CallError) at else in Layout {
+  <Doorstep>
+    // If a session has just ended, the layout is already offering a sign-in.
+    if error.kind is :signed_out and not Server.session_ended {
+      <SignInForm/>
+    } else {
+      <h1>{error.message}</h1>
+      <a href="/">"Go to the board"</a>
+    }
+  </Doorstep>
 }

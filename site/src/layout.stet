@@ -29,7 +29,9 @@ pub view Shell(children: view()) in Layout {
 
   <div class="shell">
     <header>
-      <a class="brand" href="/"><Logo/>"Screens Ready"</a>
+      <a class="brand" href="/" aria-label="Screens Ready">
+        <Logo/><span class="brand-name">"Screens Ready"</span>
+      </a>
       <nav>
         <a href="/" aria-current={current("")}><Icon name={icons.shirt}/>"Board"</a>
         <a href="/darkroom" aria-current={current("darkroom")}>
@@ -44,7 +46,7 @@ pub view Shell(children: view()) in Layout {
       <div class="row">
         <a class="me" href="/account" aria-label="Your account">
           <Avatar name={@name}/>
-          <span class="wide-only">{@name}</span>
+          <span class="my-name">{@name}</span>
         </a>
         <button class="ghost small" on.click={Server.sign_out("/")}>"Sign out"</button>
       </div>
@@ -59,8 +61,10 @@ fn current(section: Str) -> Literal? {
   if (router.segments().first() else "") == section { "page" } else { none }
 }
 
-// Goes around what a visitor can see.
-pub view Doorstep(children: view()) in Layout {
+// Goes around the pages that a visitor can see.
+pub view VisitorLayout(children: view()) in Layout { <Doorstep>children()</Doorstep> }
+
+pub view Doorstep(children: view()) {
   <main class="flow doorstep">
     <p class="wordmark"><Logo/>"Screens Ready for Press"</p>
     children()

@@ -1,7 +1,6 @@
 // The fields of a job, for entering one or changing it.
 import editing { Draft }
 import icons { Icon }
-import text_search
 import widgets/combobox { Combobox }
 import ../../share/orders { Ink, Order, max_inks }
 import ../../share/usual_inks
@@ -71,7 +70,7 @@ view InkFields(edit order: Draft<Order>, at: Int, id: Int?, meshes: [Int]) {
         aria-label="Ink {position}"
         form-part={edit @order.inks[at].name}
         text={ink.name.text()}
-        options={usual_inks.names().filter(name => text_search.contains(name, ink.name.text()))}
+        options={usual_inks.starting_with(ink.name.text())}
         on.input={enter_name(value)}
         on.pick={enter_name(value)}
         required

@@ -52,7 +52,7 @@ fn row_for(screen: ShownScreen) -> Row {
     mesh: screen.mesh,
     stage: screen.stage.label,
     job: screen.planned else job_of(screen),
-    hold: screen.hold else "",
+    hold: if screen.hold is some(reason) { "Held: {reason}" } else { "" },
   }
 }
 
@@ -73,8 +73,7 @@ view ScreenTable(rack: List<ShownScreen>) {
       width: 100,
     ),
     data_table.column("stage", "Stage", filter: true),
-    data_table.column("job", "Job", cell_class: "wrap"),
-    data_table.column("hold", "Hold", cell_class: "wrap"),
+    data_table.column("job", "Job", cell_class: "wrap", also_shows: ["hold"]),
     data_table.actions_column("Next step", width: 150),
   ]
   live table = data_table.table(@rows, row => "{row.number}", @columns, default_sort: "number")
@@ -91,8 +90,9 @@ view ScreenTable(rack: List<ShownScreen>) {
           "{row.number}"
         </a>
         "stage" => <StageName stage={screen.stage}/>
-        "hold" => if not row.hold.is_empty() {
-          <span class="badge warning"><Icon name={icons.lock}/>{row.hold}</span>
+        "job" => {
+          {row.job}
+          if not row.hold.is_empty() { <div class="warning">{row.hold}</div> }
         }
         "actions" => <NextStepButton screen={screen}/>
         else => "{@table.cell_text(row, field)}"
