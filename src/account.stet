@@ -1,4 +1,5 @@
 // Signing in, and a user's own account.
+import calls { Edit }
 import server/backend { Password, Session, User }
 import ./access { Action }
 import ./state { database, State }
@@ -7,7 +8,15 @@ pub type UserName = state.UserName
 
 pub fn name_of(db: State, user_id: Str) -> Text { db.names.get(user_id) else "" }
 
-export query my_name(user: User, db: State) -> Text { name_of(db, user.id) }
+export query my_name(user: User, db: State) -> UserName {
+  db.names.get(user.id) else panic("every account is given a name")
+}
+
+export mutation rename(user: User, edit db: State, change: Edit<UserName>) -> UserName {
+  name = change.over(my_name(user, db))
+  db.names.put(user.id, name)
+  name
+}
 
 // The page offers only these, so that it doesn't have to know about roles.
 export query my_actions(user: User) -> List<Action> { access.allowed(user) }

@@ -1,4 +1,4 @@
-import test_tabs { BrowserTab, open_tab }
+import test_tabs { BrowserTab, css, open_tab }
 import server/scenarios {
   Checkpoint, Reply, TestClient, anonymous, as_user, becomes_true, checkpoint, last_as_reply,
 }
@@ -45,5 +45,14 @@ test "nobody gets in without the link that was mailed to them" with scenarios {
     signed_in("admin").send(Server.people.invite("bo", "bo@example.com", :printer))
     expect anonymous().send(Server.reset.set_password("a-guess", "a-password")) fails _
     expect anonymous().send(Server.account.sign_in("bo@example.com", "a-password")) fails _
+  })
+}
+
+test "the first manager can give their real name" with scenarios, test_tabs {
+  play(() => {
+    tab = signed_in("admin").open_tab("/account")
+    tab.type("Your name", "Marisol")
+    tab.click("Save name")
+    expect tab.has_text(css(".me"), "Marisol")
   })
 }
