@@ -5,8 +5,10 @@ import server/two_worlds
 import ./account { signed_in }
 import ./main { play }
 import ./people { invited }
-import ./shop { add_job, add_screens, prepare }
+import ./shop { add_job, add_screens, mark_steps, prepare, seen_screen, taking }
 import ./jobs
+import ./holds
+import ./screens
 
 // This finds each export by itself, and fails if a visitor, a leaver or the wrong role can use it.
 // The shop's jobs and screens are meant for everyone in it, so they're listed as shared.
@@ -79,4 +81,21 @@ fn run_a_job(manager: TestClient, worker: TestClient, printer: TestClient) {
   }
 
   printer.send(Server.jobs.mark_printed(Seen.of(job)))
+  _ = manager.send(Server.jobs.repeat(job.number, job.order.date, 10))
+  tidy_up(manager, worker, job.number * 2)
+}
+
+fn tidy_up(manager: TestClient, worker: TestClient, number: Int) {
+  worker.send(Server.holds.place(seen_screen(worker, number), "May"))
+  manager.send(Server.holds.release(seen_screen(manager, number)))
+  mark_steps(worker, number, [:wash])
+  job = add_job(manager, "Caps", 2, [110])
+  worker.send(taking(worker, number, job))
+  mark_steps(worker, number, [:put_back, :coat, :spoil, :wash])
+  prepare(worker, number, job)
+  mark_steps(worker, number, [:finish])
+  manager.send(Server.jobs.cancel(Seen.of(job)))
+  manager.send(Server.jobs.reopen(Seen.of(jobs.ShownJob { ..job, status: :canceled })))
+  _ = worker.send(Server.screens.change_mesh(number, Edit.of(110, 156)))
+  worker.send(Server.screens.retire(seen_screen(worker, number)))
 }
