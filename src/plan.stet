@@ -12,6 +12,13 @@ pub data Pick { source: Source, number: ScreenNumber, screen: Screen }
 pub fn open_jobs(db: State) -> List<(Int, Job)> { db.jobs.all_by(it => it.open_by_date).to_list() }
 
 pub fn picks(db: State) -> Map<Slot, Pick> {
+  // This says of the saved rows what `share_out` says of its lists.
+  claim every _, pick in result {
+    db.screens.row(pick.number) is some(saved)
+      and saved.taken_for is none
+      and (pick.source is not :washing or (saved.stage is :finished and saved.hold is none))
+  }
+
   (needs, rack) = (unmet_needs(db), preferred_first(db))
   slots = needs.keys()
   var picked = Map<Slot, Pick>()

@@ -24,8 +24,8 @@ pub view OrderFields(edit order: Draft<Order>, meshes: [Int]) {
     <div class="ink-row muted" aria-hidden="true">
       <span>"Ink"</span><span></span><span>"Mesh"</span>
     </div>
-    for i, ink in @order.inks {
-      <InkFields order={edit @order} at={i} id={ink.id.value()} meshes={meshes}/>
+    for ink in @order.inks {
+      <InkFields order={edit @order} id={ink.id.value()} meshes={meshes}/>
     }
     <button
       type="button"
@@ -48,20 +48,23 @@ pub view OrderFields(edit order: Draft<Order>, meshes: [Int]) {
 // first color has 0.
 fn new_ink_id() -> Int { 1 + Random.below(1 << 50) }
 
-// A row may move while one of its suggestions is being picked, so the handlers find it by its id.
-view InkFields(edit order: Draft<Order>, at: Int, id: Int?, meshes: [Int]) {
+// A row may move while one of its suggestions is being picked, so it's found by its id.
+view InkFields(edit order: Draft<Order>, id: Int?, meshes: [Int]) {
+  live place = @order.inks.find_where(it => it.id.value() == id)
+
   fn enter_name(name: Str) {
-    i = @order.inks.find_where(it => it.id.value() == id) else return
+    i = @place else return
     editing.enter(edit @order.inks[i].name, name)
     if usual_inks.swatch_for(name) is some(swatch) { @order.inks[i].swatch.set(swatch) }
   }
 
   fn enter_mesh(mesh: Str) {
-    i = @order.inks.find_where(it => it.id.value() == id) else return
+    i = @place else return
     editing.enter(edit @order.inks[i].mesh, mesh)
   }
 
-  ink = @order.inks.get(at) else return
+  at = @place else return
+  ink = @order.inks[at]
   position = at + 1
 
   <div class="ink-row">
