@@ -1,0 +1,70 @@
+#!/usr/bin/env python3
+"""Fills the built server with every screen number and 300 twelve-color jobs, and reads the board.
+
+The screens all have one mesh, which is the most work for the matching.
+"""
+import json
+import os
+import subprocess
+import tempfile
+import time
+import urllib.request
+
+URL = os.environ["URL"]
+LOGIN = {"email": "manager@example.com", "password": "a-long-password"}
+browser = urllib.request.build_opener(
+    urllib.request.ProxyHandler({}), urllib.request.HTTPCookieProcessor()
+)
+
+
+def call(name, **arguments):
+    headers = {"content-type": "application/json", "origin": URL}
+    request = urllib.request.Request(f"{URL}/_calls/{name}", json.dumps(arguments).encode(), headers)
+    with browser.open(request, timeout=30) as reply:
+        return json.load(reply)
+
+
+def wait_for_server():
+    for _ in range(300):
+        try:
+            return browser.open(f"{URL}/healthz", timeout=5).close()
+        except OSError:
+            time.sleep(0.1)
+    raise SystemExit("The server didn't start.")
+
+
+def fill_shop():
+    for first in range(1, 10_000, 100):
+        stage = "clean" if first <= 2_000 else "finished"
+        count = min(100, 10_000 - first)
+        call("screens/add", batch={"first": first, "count": count, "mesh": 156, "stage": stage})
+
+    inks = [{"id": i, "name": "i" * 40, "mesh": 156} for i in range(12)]
+    order = {"name": "n" * 80, "date": "2027-03-02", "inks": inks, "notes": "x" * 1_000}
+    for _ in range(300):
+        call("jobs/add", order=order)
+
+
+def check_board():
+    started = time.monotonic()
+    [shortfall] = call("board/overview")["shortfalls"]
+    print(f"The board took {time.monotonic() - started:.2f} s.")
+    assert (shortfall["needed"], shortfall["on_hand"]) == (3_600, 2_000)
+    assert [color["screen"]["number"] for color in shortfall["to_wash"]] == list(range(2_001, 3_601))
+    assert len(call("screens/list")) == 9_999
+
+
+with tempfile.TemporaryDirectory() as folder:
+    settings = {
+        "ADMIN_EMAIL": LOGIN["email"],
+        "ADMIN_PASSWORD": LOGIN["password"],
+        "DATA": f"{folder}/data",
+    }
+    with subprocess.Popen([os.environ["PROGRAM"]], env=os.environ | settings) as server:
+        try:
+            wait_for_server()
+            call("account/sign_in", **LOGIN)
+            fill_shop()
+            check_board()
+        finally:
+            server.terminate()
