@@ -20,6 +20,9 @@ test "a screen moves through the lists as it's taken, coated and exposed" {
       "6 For Spring Fair Black · 110 · In 8 days Take",
     ]
 
+    expect tab.is_visible("Other screens for Robotics team · Green")
+    expect not tab.is_visible("Other screens for Moth Club tour · Teal")
+
     for ink in ["Green", "Black"] { tab.click("Take for Robotics team · {ink}") }
     expect tab.texts(css("#coat .frame")) == ["5", "12"]
     expect tab.texts(css("#expose .frame")) == ["11", "13"]

@@ -40,6 +40,9 @@ test "a manager enters a job once, even if the reply is lost, and is warned of l
       "Sunday, February 28, 2027 · 1 day late",
       "No repeat order is expected",
     ]
+
+    for link in ["Board", "New job"] { tab.click(link) }
+    expect tab.value("Job name") == "" and tab.value("Ink 1") == "" and not tab.is_visible("Ink 2")
   })
 }
 

@@ -1,14 +1,15 @@
 // Repeat orders and reopened jobs, which use designs that are still on screens.
-import calls { Seen }
+import calls { Edit, Seen }
 import test_tabs { css }
 import server/scenarios
 import ./board { summary }
 import ./busy_shop { busy }
+import ./holds
 import ./jobs { ShownJob }
 import ./main { play }
 import ./shop {
-  add_job, add_screens, as_manager, as_printer, as_worker, look_at, mark_steps, prepare, refusal_of,
-  taking,
+  add_job, add_screens, as_manager, as_printer, as_worker, mark_steps, order_for, prepare,
+  refusal_of, seen_screen, taking,
 }
 
 with scenarios
@@ -77,5 +78,51 @@ test "only a manager repeats a printed job, or reopens a closed one" {
       expect other.send(repeating) fails e and e.kind is :forbidden
       expect other.send(reopening) fails e and e.kind is :forbidden
     }
+  })
+}
+
+test "the darkroom counts a repeat's held screens as on hand, and is asked to take them"
+    with test_tabs {
+  play(() => {
+    manager = busy()
+    _ = manager.send(Server.jobs.repeat(1_001, order_for("Any", 20, [110]).date, none))
+    tab = manager.open_tab("/darkroom")
+    expect tab.texts(css("#take .frame")) == ["13", "12", "16", "6", "1", "14"]
+    expect tab.texts(css(".frame:has(.lock)")) == ["1", "14"]
+    expect tab.texts(css("#wash-out h3"))[1] == "230 mesh 4 needed, 2 on hand"
+    expect tab.has_text(css(".still-short"), "There's nothing more to wash out.")
+  })
+}
+
+test "of two screens with one design, a repeat gets the held one, so the other can be washed" {
+  play(() => {
+    manager = as_manager()
+    add_screens(manager, 1, 110, count: 2)
+    tees = add_job(manager, "Tees", 2, [110])
+    prepare(manager, 1, tees)
+    mark_steps(manager, 1, [:finish])
+    prepare(manager, 2, tees)
+    manager.send(Server.holds.place(seen_screen(manager, 2), "May"))
+    manager.send(Server.jobs.mark_printed(Seen.of(tees)))
+
+    _ = manager.send(Server.jobs.repeat(tees.number, tees.order.date, none))
+    _ = add_job(manager, "Caps", 3, [110])
+    expect summary(manager) == ["Tees preparing: to_reuse 2", "Caps needs_washing: to_wash 1"]
+  })
+}
+
+test "a design is no use on the mesh that its color used to have" {
+  play(() => {
+    manager = as_manager()
+    add_screens(manager, 1, 110)
+    var tees = add_job(manager, "Tees", 2, [110])
+    prepare(manager, 1, tees)
+    finer = Edit.of(tees.order, order_for("Tees", 2, [230]))
+    tees.order = manager.send(Server.jobs.update(tees.number, finer))
+    expect summary(manager) == ["Tees short: missing"]
+
+    manager.send(Server.jobs.cancel(Seen.of(tees)))
+    expect manager.send(Server.board.one_job(tees.number)) is :closed(_, leftovers)
+      and leftovers[0].screen is none
   })
 }
