@@ -27,19 +27,55 @@
 .with-aside { display: grid; gap: 2rem; align-items: start; grid-template-columns: minmax(0, 1fr) }
 @media (min-width: 60rem) { .with-aside { grid-template-columns: minmax(0, 1fr) 23rem } }
 
-.field-pair { display: grid; gap: 1rem; align-items: start; grid-template-columns: repeat(2, minmax(0, 1fr)) }
+.field-pair {
+  display: grid;
+  gap: 1rem;
+  align-items: start;
+  grid-template-columns: repeat(2, minmax(0, 1fr));
+}
+
 .roomy { --gap: 2rem }
 .roomy > * { --gap: 0.75rem }
 .notes { white-space: pre-wrap; overflow-wrap: anywhere }
 
 /* A list of chores, each of which is a screen, what it's for, and a button */
-.panel { display: grid; gap: 0.75rem; align-content: start; padding: 1rem; border: 0; border-radius: calc(var(--radius) * 1.5); background: var(--muted) }
+.panel {
+  display: grid;
+  gap: 0.75rem;
+  align-content: start;
+  padding: 1rem;
+  border: 0;
+  border-radius: calc(var(--radius) * 1.5);
+  background: var(--muted);
+}
+
 .panel > * { margin-block: 0 }
 .panel h2 { display: flex; align-items: center; gap: 0.5rem }
 .panel h2 .badge { margin-inline-start: auto; background: var(--card) }
-.chore { display: flex; flex-wrap: wrap; align-items: center; gap: 0.5rem 0.7rem; padding: 0.65rem; border-radius: var(--radius); background: var(--card); break-inside: avoid }
-.chore button:not([role=menuitem]) { min-height: 2.25rem; background: var(--selected); color: var(--primary-text); font-weight: 600 }
-.chore button:not([role=menuitem]):hover { background: var(--primary); color: var(--primary-foreground) }
+
+.chore {
+  display: flex;
+  flex-wrap: wrap;
+  align-items: center;
+  gap: 0.5rem 0.7rem;
+  padding: 0.65rem;
+  border-radius: var(--radius);
+  background: var(--card);
+  break-inside: avoid;
+}
+
+.chore button:not([role=menuitem]) {
+  min-height: 2.25rem;
+  background: var(--selected);
+  color: var(--primary-text);
+  font-weight: 600;
+}
+
+.chore button:not([role=menuitem]):hover {
+  background: var(--primary);
+  color: var(--primary-foreground);
+}
+
 .destination { flex: 1 1 8rem; min-width: 0; line-height: 1.35; overflow-wrap: anywhere }
 .destination a { color: inherit; font-weight: 600; text-decoration: none }
 .destination a:hover { text-decoration: underline }

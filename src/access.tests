@@ -3,12 +3,12 @@ import server/access_test { Customer }
 import server/scenarios { TestClient, anonymous }
 import server/two_worlds
 import ./account { signed_in }
+import ./holds
+import ./jobs
 import ./main { play }
 import ./people { invited }
-import ./shop { add_job, add_screens, mark_steps, prepare, seen_screen, taking }
-import ./jobs
-import ./holds
 import ./screens
+import ./shop { add_job, add_screens, mark_steps, prepare, seen_screen, taking }
 
 // This finds each export by itself, and fails if a visitor, a leaver or the wrong role can use it.
 // The shop's jobs and screens are meant for everyone in it, so they're listed as shared.

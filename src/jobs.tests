@@ -1,10 +1,10 @@
 import server/scenarios
 import ./main { play }
+import ./screens
 import ./shop {
   add_job, add_screens, as_manager, as_printer, as_worker, look_at, mark_steps, order_for, prepare,
   refusal_of, taking,
 }
-import ./screens
 
 with scenarios
 

@@ -13,10 +13,10 @@ pub fn refusal(screen: Screen, step: Step) -> Str? {
   )
 }
 
-pub const is_on_hold = "is held for a repeat order. A manager has to release it first."
+pub const held_refusal = "is held for a repeat order. A manager has to release it first."
 
 table refusals(step: Step, stage: Stage, is_taken: Bool, is_held: Bool) -> Str? {
-  :wash or :spoil   | _         | _     | true => is_on_hold
+  :wash or :spoil   | _         | _     | true => held_refusal
   :coat             | :clean    | _     | _    => none
   :coat             | :coated   | _     | _    => "has already been coated."
   :coat             | _         | _     | _    => "has to be washed out before it's coated."

@@ -94,7 +94,9 @@ export mutation retire(user: User, edit db: State, seen: Seen<Version>) {
 
 fn check_spare(db: State, number: ScreenNumber, screen: Screen) {
   check_not_taken(db, number, screen)
-  if screen.hold is not none { fail calls.invalid("Screen {number} {lifecycle.is_on_hold}") }
+  if screen.hold is not none {
+    fail calls.invalid("Screen {number} {lifecycle.held_refusal}")
+  }
 }
 
 pub fn check_not_taken(db: State, number: ScreenNumber, screen: Screen) {

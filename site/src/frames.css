@@ -22,16 +22,48 @@
   print-color-adjust: exact;
 }
 
-.frame b { grid-row: 2; background: #57534e; color: #fff; font-size: 0.85em; line-height: 1.2; padding-top: 0.1em; text-align: center }
+.frame b {
+  grid-row: 2;
+  background: #57534e;
+  color: #fff;
+  font-size: 0.85em;
+  line-height: 1.2;
+  padding-top: 0.1em;
+  text-align: center;
+}
 
 .frame.offered { border-style: dashed; border-color: #8c857e; background-clip: padding-box }
 .frame.offered b { background: #fff; color: #1c1917 }
-.frame.gap { place-content: center; grid-template-rows: auto; border: 0.12em dashed; background: none; color: var(--destructive); font-weight: 700 }
+
+.frame.gap {
+  place-content: center;
+  grid-template-rows: auto;
+  border: 0.12em dashed;
+  background: none;
+  color: var(--destructive);
+  font-weight: 700;
+}
 
 .stencil { display: grid; place-items: center }
-.stencil :global(svg) { width: 1.6em; height: 1.6em; fill: currentColor; stroke: #1c1917; stroke-width: 1 }
 
-.lock { position: absolute; inset: -0.55em -0.55em auto auto; display: grid; padding: 0.2em; border-radius: 50%; background: #fbbf24; color: #451a03 }
+.stencil :global(svg) {
+  width: 1.6em;
+  height: 1.6em;
+  fill: currentColor;
+  stroke: #1c1917;
+  stroke-width: 1;
+}
+
+.lock {
+  position: absolute;
+  inset: -0.55em -0.55em auto auto;
+  display: grid;
+  padding: 0.2em;
+  border-radius: 50%;
+  background: #fbbf24;
+  color: #451a03;
+}
+
 .lock :global(svg) { width: 0.75em; height: 0.75em; stroke-width: 3 }
 
 .stage-name { display: inline-flex; align-items: center; gap: 0.5em }

@@ -1,5 +1,21 @@
 .shortfall { display: grid; gap: 0.5rem }
-h3 { display: flex; align-items: baseline; justify-content: space-between; gap: 0.5rem; font-size: 0.95rem }
+
+h3 {
+  display: flex;
+  align-items: baseline;
+  justify-content: space-between;
+  gap: 0.5rem;
+  font-size: 0.95rem;
+}
+
 h3 small { color: var(--muted-foreground); font-weight: 400 }
-.still-short { padding: 0.65rem; border: 1px dashed var(--destructive); border-radius: var(--radius); font-size: 0.85rem; overflow-wrap: anywhere }
+
+.still-short {
+  padding: 0.65rem;
+  border: 1px dashed var(--destructive);
+  border-radius: var(--radius);
+  font-size: 0.85rem;
+  overflow-wrap: anywhere;
+}
+
 .still-short strong { color: var(--destructive) }
