@@ -7,6 +7,7 @@ The brief leaves these open. Each has the answer that the app gives today.
 - **May a worker overrule the date order?** Yes. The app's choice is only an offer until someone takes a screen, and they may take any free one of the right mesh.
 - **Is a screen washed for an early job if a later job needs the design on it?** No. It's kept for the later job, as if it were held, and the early job shows as short.
 - **Does a hold end when the repeat order is printed?** No. It lasts until a manager releases it.
+- **What about a stencil that was made before the shop used this app?** Its screen can be added as finished with, and held. But no job is known to match it, so it can't be taken until it has been released and washed out.
 - **Will a nearby mesh do, such as 160 for 156?** No. The counts have to be equal. Frame sizes aren't tracked.
 
 ## Rules that always hold
@@ -33,11 +34,13 @@ Jobs and screens:
 ## Other rules
 - A screen goes from clean to coated, to carrying a design, to finished with, and is then washed clean. It has to be taken for a color before it's exposed.
 - A coating or a stencil that has gone wrong is marked as spoiled. The screen is then finished with, and has no design to use again.
+- Marking a screen as finished with doesn't close its job. The job stops being ready, and is offered that screen again.
 - Jobs with the same date go in the order in which they were entered. A date may be in the past, and the job then shows as late, by the reader's own calendar. It has to be in the years 2000 to 2099.
 - A color is offered a finished screen that still has its design, or else a coated one, or else a clean one, or else one to wash out.
 - Among blank screens, the lowest number goes first. Among those to wash, ones with no usable design go first, and then those that have gone untouched for longest.
 - When a job is printed or canceled, or one of its colors is removed or given another mesh, the screens are let go. Blank ones go back in the rack, and exposed ones are finished with.
 - If a job is expected to repeat, each of its screens is held as soon as it's finished with, unless it's spoiled.
+- Only an open job can be edited, and only a printed one repeated.
 - A repeat order has the same designs as the job that it repeats. Renaming an ink keeps its design, so for new artwork, remove the color and add another.
 - A reopened job doesn't get its screens back by itself. It's offered those that still have its designs.
 - A job has 1 to 12 colors. Jobs are numbered from 1001, and are canceled but never deleted.
