@@ -19,7 +19,7 @@ To check it, run `stet prove --thorough` and `stet test --thorough --scripts`. T
 ## What's proved, and what's tested
 These are proved, trusting Stet's store:
 
-- A job only counts as ready if each color has its own exposed screen of the right mesh, and no other job can be marked as printed. That such a job does count, and that the board shows it, is only tested.
+- A job only counts as ready if each color has its own exposed screen of the right mesh, and only a ready job can be marked as printed. That a job with all its screens does count as ready, and that the board shows it, is only tested.
 - No change passes a taken screen straight to another job, or retires it. That exactly one of two racing workers wins, and the other is told, is only tested.
 - The plan never picks a held screen for washing, or one that isn't finished with. Turning the plan into the wash list is only tested.
 - No change washes, spoils or retires a held screen, and only a manager can release one.
@@ -33,7 +33,7 @@ Everything else is only tested, including the pages, signing in, who can see ema
 ## Reading the code
 Start with src/rows.stet and src/state.stet, which have the data and its rules. src/lifecycle.stet moves a screen through its stages, src/matching.stet shares out screens, and src/board.stet makes the board. src/access.stet says who may do what. No table is private, since everyone in the shop may read all of them. The pages are in site/src/, and what both sides use is in share/.
 
-The pages use Stet's look, data table, dialogs, menus, toasts, combobox and icons. The darkroom's columns are plain lists, since dates decide their order and there's nothing to drag. They aren't tabs either, so that a worker can see a screen move from one to the next.
+The pages use Stet's look, data table, dialogs, menus, toasts, combobox and icons. The darkroom's columns don't use extra/sortable, since dates decide their order. They don't use widgets/tabs either, so that a worker can see a screen move from one to the next.
 
 ## Putting it online
 Stet's pages are experimental, and `stet doc KNOWN.pages` lists their known bugs.

@@ -82,6 +82,7 @@
 .destination p { font-size: 0.82rem }
 
 main > .stats { margin-bottom: 2rem }
+@media (min-width: 44rem) { main > .stats { grid-template-columns: repeat(4, 1fr); gap: 1rem } }
 main.narrow { max-width: 37rem }
 form > p { margin-block: 0 }
 
