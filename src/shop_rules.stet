@@ -15,6 +15,12 @@ pub fn may_change_job(role: Role, was: Job?, now: Job?) -> Bool {
   }
 }
 
+// Reopening is all that can happen to a job that has been printed or canceled.
+pub fn is_edited_while_open(was: Job?, now: Job?) -> Bool {
+  job = was else return true
+  job.status is :open or now == job or now == Job { ..job, status: :open }
+}
+
 // A printer only lets screens go, by printing the job that they're on.
 pub fn may_change_screen(role: Role, after: State, was: Screen?, now: Screen?) -> Bool {
   if role is not :printer { return true }
@@ -42,6 +48,7 @@ pub fn respects_hold(role: Role, was: Screen?, now: Screen?) -> Bool {
   if held.hold is none { return true }
   now is some(screen)
     and screen.stage is :exposed | :finished
+    and screen.mesh == held.mesh
     and screen.design == held.design
     and (screen.hold is not none or role is :manager)
 }

@@ -9,8 +9,8 @@ import ../share/roles { Role }
 import ../share/stages { ScreenNumber }
 import ./rows { Event, Job, Screen }
 import ./shop_rules {
-  is_not_taken_twice, is_printed_when_ready, may_change_job, may_change_screen, respects_hold,
-  suits_its_job,
+  is_edited_while_open, is_not_taken_twice, is_printed_when_ready, may_change_job,
+  may_change_screen, respects_hold, suits_its_job,
 }
 
 // A form shows the message that follows each `where`.
@@ -81,6 +81,15 @@ pub State is saved_state.Stored {
     kept_by_manager = tx.keeps_rule("a manager changes jobs, and a printer prints them", by_manager)
     proved require kept_by_manager
 
+    // The next job's number comes from how many there are, and designs are named by job numbers.
+    still_there = jobs.all_changes(before.jobs, (_, _, now) => now is not none)
+    kept_still_there = tx.keeps_rule("a job is never deleted", still_there)
+    proved require kept_still_there
+
+    while_open = jobs.all_changes(before.jobs, (_, was, now) => is_edited_while_open(was, now))
+    kept_while_open = tx.keeps_rule("a closed job isn't edited", while_open)
+    proved require kept_while_open
+
     by_darkroom = screens.all_changes(before.screens, (_, was, now) => {
       may_change_screen(role, after, was, now)
     })
@@ -93,7 +102,7 @@ pub State is saved_state.Stored {
     proved require kept_taken_once
 
     held = screens.all_changes(before.screens, (_, was, now) => respects_hold(role, was, now))
-    kept_held = tx.keeps_rule("a held screen keeps its design until a manager releases it", held)
+    kept_held = tx.keeps_rule("a held screen is kept intact until a manager releases it", held)
     proved require kept_held
 
     when_ready = jobs.all_changes(before.jobs, (number, was, now) => {

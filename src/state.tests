@@ -77,6 +77,28 @@ test "only a manager enters or cancels a job" {
   expect is_allowed(role, db => close_first_job(edit db, :canceled)) == (role is :manager)
 }
 
+test "a job is never deleted, even one that's closed or has no screens" {
+  var before = sample_state()
+  before.jobs.put(2, two_color_job(2, each(Status.open, Status.printed, Status.canceled)))
+  expect broken_rule(before, :manager, db => db.jobs.remove(2)) == "a job is never deleted"
+}
+
+test "a closed job can be reopened, but not edited" {
+  closed = two_color_job(2, each(Status.printed, Status.canceled))
+  var before = sample_state()
+  before.jobs.put(2, closed)
+  expect broken_rule(before, :manager, db => db.jobs.put(2, two_color_job(2))) is none
+
+  order = Order { ..closed.order, name: "Polos" }
+  edited = each(
+    Job { ..closed, order },
+    Job { ..closed, order, status: :open },
+    Job { ..closed, original: 1 },
+    Job { ..closed, status: if closed.status is :printed { :canceled } else { :printed } },
+  )
+  expect broken_rule(before, :manager, db => db.jobs.put(2, edited)) == "a closed job isn't edited"
+}
+
 test "a printer only changes screens by printing" {
   (role, number) = (each(Role.printer, Role.darkroom), each(1, 9))
   finished = Screen { mesh: 110, stage: :finished }
@@ -89,10 +111,11 @@ test "a taken screen isn't taken again, or retired" {
   expect not is_allowed(:manager, db => db.screens.remove(2))
 }
 
-test "a held screen keeps its design until a manager releases it" {
+test "a held screen is kept intact until a manager releases it" {
   expect not is_allowed(:manager, db => db.screens.put(3, Screen { mesh: 110 }))
   expect not is_allowed(:manager, db => db.screens.remove(3))
   expect not may_edit(:manager, 3, screen => { screen.design = none })
+  expect not may_edit(:manager, 3, screen => { screen.mesh = 156 })
   expect not may_edit(:darkroom, 3, screen => { screen.hold = none })
   expect may_edit(:manager, 3, screen => { screen.hold = none })
 }
