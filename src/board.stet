@@ -80,7 +80,7 @@ fn card_for(db: State, user: User, picks: Map<Slot, Pick>, number: Int, job: Job
   shown = jobs.show(number, job)
   colors = job.order.inks.map(ink => color_for(db, user, picks, shown, ink))
   readiness = readiness_of(
-    is_ready(db, number, job.order.inks),
+    is_ready(db, number, job),
     colors.any(color => color.progress is :missing),
     colors.any(color => color.progress is :to_wash),
   )

@@ -75,7 +75,7 @@ export mutation mark_printed(user: User, edit db: State, edit tx: Tx, seen: Seen
   number = seen.value.number
   job = access.job_to_change(db, user, number, :print_jobs)
   check_open(job)
-  if not readiness.is_ready(db, number, job.order.inks) {
+  if not readiness.is_ready(db, number, job) {
     fail calls.invalid("{job.order.name} isn't ready. Every color needs its own exposed screen.")
   }
 

@@ -57,7 +57,7 @@ pub fn is_printed_when_ready(before: State, number: Int, was: Job?, now: Job?) -
   job = now else return true
   job.status is not :printed
     or was?.status == :printed
-    or readiness.is_ready(before, number, job.order.inks)
+    or readiness.is_ready(before, number, job)
 }
 
 // Whether the screen is free, or else is right for the color that it's taken for.

@@ -45,6 +45,14 @@ pub type State {
 }
 
 pub fn State.screen_for(self, slot: Slot) -> (ScreenNumber, Screen)? {
+  claim if result is some((number, screen)) {
+    identical(@screens.row(number), some(screen)) and screen.taken_for == slot
+  }
+
+  claim every number: ScreenNumber {
+    if @screens.row(number)?.taken_for == slot { result is some((found, _)) and found == number }
+  }
+
   @screens.find(it => it.slot, (slot.job, slot.ink))
 }
 

@@ -130,10 +130,18 @@ test "only a job that's ready is printed, and not by the darkroom" {
   expect broken_rule(before, :darkroom, db => close_first_job(edit db, :printed)) is not none
 }
 
-test "a screen of the wrong mesh doesn't make a job ready" {
+test "a screen of the wrong mesh, or with another design, doesn't make a job ready" {
   var db = sample_state()
-  db.screens.put(2, exposed_for(navy, 110))
-  expect not readiness.is_ready(db, 1, two_color_job(1).order.inks)
+  db.screens.put(2, exposed_for(navy, 156))
+  expect readiness.is_ready(db, 1, two_color_job(1))
+
+  wrong = each(
+    exposed_for(navy, 110),
+    Screen { ..exposed_for(white, 156), taken_for: navy },
+    Screen { ..exposed_for(Slot { job: 2, ink: 2 }, 156), taken_for: navy },
+  )
+  db.screens.put(2, wrong)
+  expect not readiness.is_ready(db, 1, two_color_job(1))
 }
 
 test "a screen is only taken for an open job's color that it suits" {
