@@ -2,6 +2,7 @@
 import calls { Edit, Seen }
 import server/backend { Tx, User }
 import ../share/orders { Order, PrintDate, Shirts, Status }
+import ../share/roles
 import ../share/stages { ScreenNumber }
 import ./access
 import ./history
@@ -72,6 +73,9 @@ export mutation update(
 }
 
 export mutation mark_printed(user: User, edit db: State, edit tx: Tx, seen: Seen<ShownJob>) {
+  claim succeeds == may_print(old db, user, seen.value)
+  claim if succeeds { db.jobs.row(seen.value.number)?.status == :printed }
+
   number = seen.value.number
   job = access.job_to_change(db, user, number, :print_jobs)
   check_open(job)
@@ -81,6 +85,16 @@ export mutation mark_printed(user: User, edit db: State, edit tx: Tx, seen: Seen
 
   seen.check_unchanged(show(number, job))
   save(edit db, edit tx, number, Job { ..job, status: :printed }, "printed")
+}
+
+// A printer or a manager may print an open job that has all its screens, and is as they saw it.
+spec fn may_print(db: State, user: User, seen: ShownJob) -> Bool {
+  roles.with_rank(user.role) is :printer | :manager
+    and db.jobs.row(seen.number) is some(job)
+    and job.status is :open
+    and seen.status is :open
+    and seen.order == job.order
+    and readiness.has_all_its_screens(db, seen.number, job)
 }
 
 export mutation cancel(user: User, edit db: State, edit tx: Tx, seen: Seen<ShownJob>) {

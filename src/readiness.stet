@@ -35,7 +35,8 @@ spec fn is_prepared(db: State, number: ScreenNumber, job_number: Int, job: Job, 
 pub proof fn colors_never_share(db: State, number: ScreenNumber, job_number: Int, job: Job) {
   claim every i, ink in job.order.inks {
     every earlier in job.order.inks[..i] {
-      not (is_prepared(db, number, job_number, job, ink) and is_prepared(db, number, job_number, job, earlier))
+      not (is_prepared(db, number, job_number, job, ink)
+        and is_prepared(db, number, job_number, job, earlier))
     }
   }
 }

@@ -55,9 +55,7 @@ pub fn respects_hold(role: Role, was: Screen?, now: Screen?) -> Bool {
 
 pub fn is_printed_when_ready(before: State, number: Int, was: Job?, now: Job?) -> Bool {
   job = now else return true
-  job.status is not :printed
-    or was?.status == :printed
-    or readiness.is_ready(before, number, job)
+  job.status is not :printed or was?.status == :printed or readiness.is_ready(before, number, job)
 }
 
 // Whether the screen is free, or else is right for the color that it's taken for.

@@ -56,6 +56,10 @@ pub fn State.screen_for(self, slot: Slot) -> (ScreenNumber, Screen)? {
   @screens.find(it => it.slot, (slot.job, slot.ink))
 }
 
+pub spec fn State.has_screen_for(self, slot: Slot) -> Bool {
+  any number: ScreenNumber { @screens.row(number)?.taken_for == slot }
+}
+
 pub State is store.Tables
 
 pub const database = saved_state.Database<State>.new()
