@@ -62,6 +62,25 @@ pub fn share_out(needs: [Need], rack: [Screen]) -> List<Offer?> {
     }
   }
 
+  // Each offer says truly what has to be done to its screen.
+  claim every i, offered in result {
+    if offered is some(offer) { can_supply(offer.source, rack[offer.at], needs[i]) }
+  }
+
+  // A color only misses a screen that would be less work if that went to an earlier color, or is
+  // wanted for the design that washing would destroy.
+  claim every source: Source {
+    every i, need in needs {
+      every at, screen in rack {
+        if can_supply(source, screen, need) and is_better(source, result[i]?.source) {
+          any j, other in result {
+            other is some(offer) and offer.at == at and (j < i or spares(offer.source, source))
+          }
+        }
+      }
+    }
+  }
+
   var deal = Deal { offers: List<Offer?>.filled(needs.size, none) }
   deal_round(edit deal, :same_design, needs, rack)
   deal_round(edit deal, :coated, needs, rack)
@@ -72,6 +91,33 @@ pub fn share_out(needs: [Need], rack: [Screen]) -> List<Offer?> {
 
 spec fn is_free_for(screen: Screen, need: Need) -> Bool {
   screen.taken_for is none and screen.mesh == need.mesh
+}
+
+// The claims use this, and the code uses `fits`, so that one slip can't change both.
+pub spec fn can_supply(source: Source, screen: Screen, need: Need) -> Bool {
+  is_free_for(screen, need) and match screen.stage {
+    :clean => source is :clean
+    :coated => source is :coated
+    :exposed => false
+    :finished => (source is :same_design and screen.design == need.design)
+      or (source is :washing and screen.hold is none)
+  }
+}
+
+// Whether a screen from `source` is less work than what was offered. Any is better than none.
+pub spec fn is_better(source: Source, offered: Source?) -> Bool {
+  match offered {
+    none => true
+    some(:washing) => source is not :washing
+    some(:clean) => source is :same_design | :coated
+    some(:coated) => source is :same_design
+    some(:same_design) => false
+  }
+}
+
+// Whether one color uses the design on a screen that another would have washed out.
+pub spec fn spares(used_as: Source, wanted_as: Source) -> Bool {
+  used_as is :same_design and wanted_as is :washing
 }
 
 // `receivers` says which need each offered screen went to.

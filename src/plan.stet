@@ -2,39 +2,237 @@
 // and never saved, so it can't fall out of step with the jobs and screens.
 import ../share/orders { Slot }
 import ../share/stages { ScreenNumber }
-import ./matching { Need, Source }
-import ./rows { Job, Screen }
+import ./matching { Need, Offer, Source, can_supply, is_better, spares }
+import ./rows { Design, Job, Screen }
 import ./state { State }
 
 pub data Pick { source: Source, number: ScreenNumber, screen: Screen }
 
 // These are in date order, and then in the order that they were entered.
-pub fn open_jobs(db: State) -> List<(Int, Job)> { db.jobs.all_by(it => it.open_by_date).to_list() }
+pub fn open_jobs(db: State) -> List<(Int, Job)> {
+  claim every entry in result {
+    identical(db.jobs.row(entry.0), some(entry.1)) and entry.1.status is :open
+  }
+
+  claim every number: Int {
+    if db.jobs.row(number)?.status == :open {
+      any entry in result { entry.0 == number }
+    }
+  }
+
+  claim every i in 0..result.size {
+    every j in 0..i { goes_before(db, result[j].0, result[i].0) }
+  }
+
+  // The index has this order too, but a proof can't tell how it breaks a tie or that it has no
+  // repeats.
+  by_number = db.jobs.all_by(it => it.open_by_date).to_map()
+  by_number
+    .map((number, job) => (number, job))
+    .sorted_by(((number, job)) => (job.order.date, number))
+}
+
+pub spec fn goes_before(db: State, first: Int, second: Int) -> Bool {
+  db.jobs.row(first) is some(a)
+    and db.jobs.row(second) is some(b)
+    and (a.order.date < b.order.date or (a.order.date == b.order.date and first < second))
+}
+
+// What a color is waiting for. That's none if it has a screen, or isn't part of an open job.
+pub spec fn need_of(db: State, slot: Slot) -> Need? {
+  job = try db.jobs.row(slot.job)
+  ink = try job.order.inks.first_where(it => it.id == slot.ink)
+  if job.status is not :open or db.has_screen_for(slot) { return none }
+  Need { mesh: ink.mesh, design: Design { original: job.original, ink: ink.id } }
+}
 
 pub fn picks(db: State) -> Map<Slot, Pick> {
-  // This says of the saved rows what `share_out` says of its lists.
+  // No taken screen is offered, and none is washed out unless it's finished with and isn't held.
   claim every _, pick in result {
     db.screens.row(pick.number) is some(saved)
       and saved.taken_for is none
       and (pick.source is not :washing or (saved.stage is :finished and saved.hold is none))
   }
 
+  // Only a color that's waiting is offered a screen, which has its mesh and will do for it.
+  claim every slot, pick in result {
+    identical(db.screens.row(pick.number), some(pick.screen))
+      and need_of(db, slot) is some(need)
+      and can_supply(pick.source, pick.screen, need)
+  }
+
+  // No screen is offered twice.
+  claim every slot, pick in result {
+    every other, rival in result { other == slot or rival.number != pick.number }
+  }
+
+  // Screens go in date order, and no more are washed out than are needed. If a screen would be less
+  // work for a color than what it's offered, then the same job or an earlier one has been offered
+  // it, or else it's being spared for its design.
+  claim every slot: Slot {
+    every number: ScreenNumber {
+      every source: Source {
+        if would_rather_have(db, result, slot, number, source) {
+          is_spoken_for(db, result, slot, number, source)
+        }
+      }
+    }
+  }
+
   (needs, rack) = (unmet_needs(db), preferred_first(db))
   slots = needs.keys()
   var picked = Map<Slot, Pick>()
-  for i, offered in matching.share_out(needs.values(), rack.map(((_, screen)) => screen)) {
+  (wanted, screens) = (needs.values(), rack.map(((_, screen)) => screen))
+  offers = matching.share_out(wanted, screens)
+  for i, offered in offers {
+    invariant every j, slot in slots {
+      identical(picked.get(slot), if j < i { pick_for(offers[j], rack) } else { none })
+    }
+
+    invariant every slot, _ in picked { needs.has(slot) }
+
     offer = offered else continue
     (number, screen) = rack[offer.at]
     picked[slots[i]] = Pick { source: offer.source, number, screen }
   }
 
+  prove every slot, pick in picked {
+    any j in 0..slots.size {
+      slots[j] == slot and offers[j] is some(offer) and rack[offer.at].0 == pick.number
+    }
+  }
+
+  prove every j, offered in offers {
+    if offered is some(offer) {
+      picked.get(slots[j]) is some(pick)
+        and pick.number == rack[offer.at].0
+        and pick.source == offer.source
+    }
+  }
+
+  prove every i in 0..slots.size {
+    every j in 0..slots.size {
+      if offers[i] is some(a) and offers[j] is some(b) and i != j {
+        a.at != b.at and rack[a.at].0 != rack[b.at].0
+      }
+    }
+  }
+
+  prove every i, slot in slots {
+    need_of(db, slot) == wanted[i] and picked.get(slot)?.source == offers[i]?.source
+  }
+
+  prove every at, entry in rack { identical(db.screens.row(entry.0), some(screens[at])) }
+  prove every i, slot in slots {
+    every at, entry in rack {
+      every source: Source {
+        if can_supply(source, screens[at], wanted[i]) and is_better(source, offers[i]?.source) {
+          is_spoken_for(db, picked, slot, entry.0, source)
+        }
+      }
+    }
+  }
+
   picked
 }
 
+// No job is offered a blank screen while one with an earlier date has to wait for that mesh.
+pub proof fn nobody_jumps_the_queue(db: State, early: Slot, late: Slot) {
+  require db.jobs.row(early.job) is some(a)
+    and db.jobs.row(late.job) is some(b)
+    and a.order.date < b.order.date
+
+  claim if picks(db) returns picked {
+    if picked.get(late) is some(pick)
+        and pick.screen.stage is :clean | :coated
+        and need_of(db, early)?.mesh == pick.screen.mesh {
+      picked.get(early) is some(own) and own.source is not :washing
+    }
+  }
+}
+
+// Nobody is sent to wash out a screen while a blank one of that mesh lies idle.
+pub proof fn nothing_is_washed_in_vain(db: State, slot: Slot, number: ScreenNumber, blank: Screen) {
+  require db.screens.row(number) == blank
+    and blank.stage is :clean | :coated
+    and blank.taken_for is none
+
+  claim if picks(db) returns picked {
+    if picked.get(slot) is some(pick)
+        and pick.source is :washing
+        and pick.screen.mesh == blank.mesh {
+      any _, other in picked { other.number == number }
+    }
+  }
+}
+
+spec fn pick_for(offered: Offer?, rack: [(ScreenNumber, Screen)]) -> Pick? {
+  offer = try offered
+  (number, screen) = try rack.get(offer.at)
+  Pick { source: offer.source, number, screen }
+}
+
+spec fn would_rather_have(
+  db: State,
+  picked: Map<Slot, Pick>,
+  slot: Slot,
+  number: ScreenNumber,
+  source: Source,
+) -> Bool {
+  need_of(db, slot) is some(need)
+    and db.screens.row(number) is some(screen)
+    and can_supply(source, screen, need)
+    and is_better(source, picked.get(slot)?.source)
+}
+
+spec fn is_spoken_for(
+  db: State,
+  picked: Map<Slot, Pick>,
+  slot: Slot,
+  number: ScreenNumber,
+  source: Source,
+) -> Bool {
+  any other, pick in picked {
+    pick.number == number
+      and (other.job == slot.job
+        or goes_before(db, other.job, slot.job)
+        or spares(pick.source, source))
+  }
+}
+
 fn unmet_needs(db: State) -> Map<Slot, Need> {
+  claim every slot: Slot { result.get(slot) == need_of(db, slot) }
+  claim is_in_date_order(db, result.keys())
+
   var needs = Map<Slot, Need>()
-  for (number, job) in open_jobs(db) {
-    for ink in job.order.inks {
+  queue = open_jobs(db)
+  for done, (number, job) in queue {
+    invariant every slot, need in needs {
+      need_of(db, slot) == need and any j in 0..done { queue[j].0 == slot.job }
+    }
+
+    invariant every j in 0..done {
+      every slot: Slot {
+        if slot.job == queue[j].0 and need_of(db, slot) is not none { needs.has(slot) }
+      }
+    }
+
+    invariant is_in_date_order(db, needs.keys())
+
+    spec earlier = needs
+    for at, ink in job.order.inks {
+      invariant every slot, need in needs {
+        need_of(db, slot) == need and (earlier.has(slot) or slot.job == number)
+      }
+
+      invariant every slot, _ in earlier { needs.has(slot) }
+      invariant every k in 0..at {
+        slot = Slot { job: number, ink: job.order.inks[k].id }
+        needs.has(slot) or db.has_screen_for(slot)
+      }
+
+      invariant is_in_date_order(db, needs.keys())
+
       slot = Slot { job: number, ink: ink.id }
       if db.screen_for(slot) is none {
         needs[slot] = Need { mesh: ink.mesh, design: job.design_for(ink.id) }
@@ -45,10 +243,29 @@ fn unmet_needs(db: State) -> Map<Slot, Need> {
   needs
 }
 
+spec fn is_in_date_order(db: State, slots: [Slot]) -> Bool {
+  every i, slot in slots {
+    every j in 0..i {
+      slots[j].job == slot.job or goes_before(db, slots[j].job, slot.job)
+    }
+  }
+}
+
 // A design that was printed lately is the likeliest to be wanted again, so it's washed out last. If
 // two screens have the same design, using the held one leaves the other free to wash. The sort is
 // stable, so blank screens stay in the order of their numbers.
 fn preferred_first(db: State) -> List<(ScreenNumber, Screen)> {
+  claim every entry in result { identical(db.screens.row(entry.0), some(entry.1)) }
+  claim every number: ScreenNumber {
+    if db.screens.row(number) is not none {
+      any entry in result { entry.0 == number }
+    }
+  }
+
+  claim every i in 0..result.size {
+    every j in 0..i { result[j].0 != result[i].0 }
+  }
+
   db.screens.all().to_list().sorted_by(((_, screen)) => {
     last_touched = if screen.stage is :finished { screen.revision[..] } else { "" }
     (screen.hold is none, screen.design is not none, last_touched)
