@@ -44,21 +44,54 @@ pub data Leftover { ink: Ink, screen: ShownScreen? }
 pub type JobDetails = open(JobCard) | closed(ShownJob, List<Leftover>)
 
 export query overview(user: User, db: State) -> Board {
+  claim succeeds and identical(result, board_for(db, user))
+
+  board_for(db, user)
+}
+
+fn board_for(db: State, user: User) -> Board {
+  // Each open job has one card, and they're in date order.
+  claim result.cards.map(card => card.job.number) == plan.open_jobs(db).map(entry => entry.0)
+
+  // A card says that its job is ready just when it is.
+  claim every card in result.cards { shows_its_job(db, card) }
+
+  claim if plan.picks(db) returns picks {
+    every card in result.cards {
+      every color in card.colors { shows_its_screen(db, picks, color) }
+    }
+  }
+
+  // The wash list only has screens that are finished with, and none that's held.
+  claim every listed in result.shortfalls {
+    every color in listed.to_wash { color.ink.mesh == listed.mesh and is_safe_to_wash(db, color) }
+  }
+
+  claim covers_what_is_short(result.shortfalls, result.cards.flat_map(card => card.colors))
+
   picks = plan.picks(db)
   cards = plan.open_jobs(db).map(((number, job)) => card_for(db, user, picks, number, job))
   colors = cards.flat_map(card => card.colors)
-
-  // The mesh that's needed soonest comes first.
-  var short_meshes = Set<Mesh>(), shortfalls = List<Shortfall>()
-  for color in colors {
-    if color.progress is :to_wash | :missing { short_meshes.add(color.ink.mesh) }
+  prove every color in colors { shows_its_screen(db, picks, color) }
+  prove every card in cards {
+    every color in card.colors {
+      if plan.need_of(db, color.slot) is some(need) { need.mesh == color.ink.mesh }
+    }
   }
 
-  for mesh in short_meshes { shortfalls.push(shortfall(db, mesh, colors)) }
+  prove every color in colors {
+    if color.progress is :to_wash { is_safe_to_wash(db, color) }
+  }
+
+  shortfalls = shortfalls_of(db, colors)
   Board { cards, shortfalls }
 }
 
 export query one_job(user: User, db: State, number: Int) -> JobDetails {
+  claim if succeeds and result is :open(card) {
+    card.job.number == number and shows_its_job(db, card)
+  }
+
   job = access.job(db, user, number)
   if job.status is :open {
     return :open(card_for(db, user, plan.picks(db), number, job))
@@ -77,6 +110,11 @@ export query one_job(user: User, db: State, number: Int) -> JobDetails {
 }
 
 fn card_for(db: State, user: User, picks: Map<Slot, Pick>, number: Int, job: Job) -> JobCard {
+  proved require every _, pick in picks { pick.screen.taken_for is none }
+  proved require identical(db.jobs.row(number), some(job))
+  claim result.job.number == number and shows_its_job(db, result)
+  claim every color in result.colors { shows_its_screen(db, picks, color) }
+
   shown = jobs.show(number, job)
   colors = job.order.inks.map(ink => color_for(db, user, picks, shown, ink))
   readiness = readiness_of(
@@ -95,6 +133,10 @@ table readiness_of(can_print: Bool, has_missing: Bool, has_washing: Bool) -> Rea
 }
 
 fn color_for(db: State, user: User, picks: Map<Slot, Pick>, job: ShownJob, ink: Ink) -> JobColor {
+  proved require every _, pick in picks { pick.screen.taken_for is none }
+  claim result.slot == Slot { job: job.number, ink: ink.id } and identical(result.ink, ink)
+  claim shows_its_screen(db, picks, result)
+
   slot = Slot { job: job.number, ink: ink.id }
   var color = JobColor { slot, job_name: job.order.name, date: job.order.date, ink }
   if db.screen_for(slot) is some((number, screen)) {
@@ -121,12 +163,30 @@ table progress_of_offered(source: Source) -> Progress {
   :washing          => :to_wash
 }
 
+// The mesh that's needed soonest comes first.
+fn shortfalls_of(db: State, colors: [JobColor]) -> List<Shortfall> {
+  claim covers_what_is_short(result, colors)
+
+  var short_meshes = Set<Mesh>()
+  for at, color in colors {
+    invariant every earlier in colors[..at] {
+      if earlier.progress is :to_wash | :missing { short_meshes.has(earlier.ink.mesh) }
+    }
+
+    if color.progress is :to_wash | :missing { short_meshes.add(color.ink.mesh) }
+  }
+
+  short_meshes.keys().map(mesh => shortfall(db, mesh, colors))
+}
+
 fn shortfall(db: State, mesh: Mesh, all_colors: [JobColor]) -> Shortfall {
-  colors = all_colors.filter(color => color.ink.mesh == mesh and color.screen?.is_taken != true)
+  claim result.mesh == mesh and lists_its_colors(result, all_colors)
+
+  colors = all_colors.filter(color => color.ink.mesh == mesh)
   offered = Set.of(colors.filter_map(color => color.screen?.number))
   Shortfall {
     mesh,
-    needed: colors.size,
+    needed: colors.count(color => color.screen?.is_taken != true),
     on_hand: colors.count(color => color.progress is :to_take | :to_reuse),
     to_wash: colors.filter(color => color.progress is :to_wash),
     missing: colors.filter(color => color.progress is :missing),
@@ -135,4 +195,66 @@ fn shortfall(db: State, mesh: Mesh, all_colors: [JobColor]) -> Shortfall {
       is_shelved and screen.mesh == mesh and not offered.has(number)
     }),
   }
+}
+
+// The card has each of its job's colors, and its verdict is true of them.
+spec fn shows_its_job(db: State, card: JobCard) -> Bool {
+  number = card.job.number
+  db.jobs.row(number) is some(job)
+    and (card.readiness is :ready) == readiness.has_all_its_screens(db, number, job)
+    and identical(card.job.order, job.order)
+    and card.colors.size == job.order.inks.size
+    and every i, color in card.colors {
+      identical(color.ink, job.order.inks[i])
+        and color.slot == Slot { job: number, ink: color.ink.id }
+    }
+}
+
+// A color shows the screen that it has, or else the one that the plan offers it.
+spec fn shows_its_screen(db: State, picks: Map<Slot, Pick>, color: JobColor) -> Bool {
+  shown = color.screen
+    else return color.progress is :missing
+      and not db.has_screen_for(color.slot)
+      and not picks.has(color.slot)
+
+  if shown.is_taken {
+    db.screens.row(shown.number) is some(screen)
+      and screen.taken_for == color.slot
+      and (screen.stage, color.progress) is (:clean, :to_coat)
+        | (:coated, :to_expose)
+        | (:exposed, :ready)
+  } else {
+    picks.get(color.slot) is some(pick)
+      and pick.number == shown.number
+      and (pick.source, color.progress) is (:same_design, :to_reuse)
+        | (:coated | :clean, :to_take)
+        | (:washing, :to_wash)
+  }
+}
+
+spec fn is_safe_to_wash(db: State, color: JobColor) -> Bool {
+  color.screen is some(shown)
+    and db.screens.row(shown.number) is some(screen)
+    and screen.stage is :finished
+    and screen.hold is none
+    and screen.mesh == color.ink.mesh
+}
+
+// Each mesh that's short is listed once.
+spec fn covers_what_is_short(shortfalls: [Shortfall], colors: [JobColor]) -> Bool {
+  has_every_mesh = every color in colors {
+    if color.progress is :to_wash | :missing {
+      any listed in shortfalls { listed.mesh == color.ink.mesh }
+    }
+  }
+
+  has_every_mesh and every i, listed in shortfalls {
+    lists_its_colors(listed, colors) and every j in 0..i { shortfalls[j].mesh != listed.mesh }
+  }
+}
+
+spec fn lists_its_colors(listed: Shortfall, colors: [JobColor]) -> Bool {
+  of_mesh = colors.filter(color => color.ink.mesh == listed.mesh)
+  identical(listed.to_wash, of_mesh.filter(color => color.progress is :to_wash))
+    and identical(listed.missing, of_mesh.filter(color => color.progress is :missing))
 }
