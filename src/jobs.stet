@@ -123,12 +123,23 @@ pub fn check_open(job: Job) {
 
 // Saves the job, and lets go of the screens that it no longer has a use for.
 fn save(edit db: State, edit tx: Tx, job_number: Int, job: Job, verb: Str) {
+  claim if (old db).is_valid() { db.is_valid() }
+
   db.jobs.put(job_number, job)
   spec stock = db.screens
-  for number in db.screens.all_with_key(it => it.job, job_number).keys() {
+  taken = db.screens.all_with_key(it => it.job, job_number).keys()
+  for done, number in taken {
     invariant every other: ScreenNumber {
       (was, now) = (stock.row(other), db.screens.row(other))
       identical(was, now) or (was?.taken_for?.job == job_number and shop_rules.is_let_go(was, now))
+    }
+
+    invariant every other: ScreenNumber {
+      if db.screens.row(other) is some(left)
+          and left.taken_for is some(slot)
+          and slot.job == job_number {
+        shop_rules.suits(job, slot, left) or any i in done..taken.size { taken[i] == other }
+      }
     }
 
     screen = db.screens.get(number) else panic("the index has just listed it")

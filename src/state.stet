@@ -60,6 +60,20 @@ pub spec fn State.has_screen_for(self, slot: Slot) -> Bool {
   any number: ScreenNumber { @screens.row(number)?.taken_for == slot }
 }
 
+// Each taken screen is on a color of an open job, with that color's mesh and no other's design.
+pub spec fn State.is_valid(self) -> Bool {
+  every number: ScreenNumber {
+    if @screens.row(number) is some(screen) and screen.taken_for is some(slot) {
+      @jobs.row(slot.job) is some(job)
+        and job.status is :open
+        and any ink in job.order.inks { ink.id == slot.ink and ink.mesh == screen.mesh }
+        and (screen.design is none or screen.design == job.design_for(slot.ink))
+    }
+  }
+}
+
+pub proof fn new_shop_is_valid() { claim State {}.is_valid() }
+
 pub State is store.Tables
 
 pub const database = saved_state.Database<State>.new()
@@ -123,6 +137,11 @@ pub State is saved_state.Stored {
 
     kept_when_ready = tx.keeps_rule("only a job that's ready is printed", when_ready)
     proved require kept_when_ready
+
+    // So no route relies on `invariants` to stop it.
+    if not tx.skips_proof {
+      proved require if before.is_valid() { after.is_valid() }
+    }
   }
 
   // A screen can be made wrong for its job by a change to either one, so this takes two rules.
@@ -143,5 +162,6 @@ pub State is saved_state.Stored {
     })
 
     checks.guard_rule("a job lets go of the screens that no longer suit it", jobs_suit)
+    proved require if before.is_valid() and checks.have_passed() { after.is_valid() }
   }
 }
