@@ -53,6 +53,19 @@ pub fn respects_hold(role: Role, was: Screen?, now: Screen?) -> Bool {
     and (screen.hold is not none or role is :manager)
 }
 
+// Otherwise a job could count as ready on a screen that has no stencil, or has another job's.
+pub fn follows_the_stages(was: Screen?, now: Screen?) -> Bool {
+  (some(earlier), some(later)) = (was, now) else return true
+  keeps_design = later.design == earlier.design
+  match (earlier.stage, later.stage) {
+    (:clean, :coated) | (:finished, :clean) => true
+    (:coated, :exposed) => earlier.taken_for is not none
+    (:coated | :exposed, :finished) => keeps_design or later.design is none
+    (:finished, :exposed) => keeps_design
+    else => later.stage == earlier.stage and keeps_design
+  }
+}
+
 pub fn is_printed_when_ready(before: State, number: Int, was: Job?, now: Job?) -> Bool {
   job = now else return true
   job.status is not :printed or was?.status == :printed or readiness.is_ready(before, number, job)

@@ -9,8 +9,8 @@ import ../share/roles { Role }
 import ../share/stages { ScreenNumber }
 import ./rows { Event, Job, Screen }
 import ./shop_rules {
-  is_edited_while_open, is_not_taken_twice, is_printed_when_ready, may_change_job,
-  may_change_screen, respects_hold, suits_its_job,
+  follows_the_stages, is_edited_while_open, is_not_taken_twice, is_printed_when_ready,
+  may_change_job, may_change_screen, respects_hold, suits_its_job,
 }
 
 // A form shows the message that follows each `where`.
@@ -130,6 +130,10 @@ pub State is saved_state.Stored {
     held = screens.all_changes(before.screens, (_, was, now) => respects_hold(role, was, now))
     kept_held = tx.keeps_rule("a held screen is kept intact until a manager releases it", held)
     proved require kept_held
+
+    in_turn = screens.all_changes(before.screens, (_, was, now) => follows_the_stages(was, now))
+    kept_in_turn = tx.keeps_rule("a screen doesn't skip a stage, or swap its design", in_turn)
+    proved require kept_in_turn
 
     when_ready = jobs.all_changes(before.jobs, (number, was, now) => {
       is_printed_when_ready(before, number, was, now)

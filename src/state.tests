@@ -54,8 +54,13 @@ fn is_allowed(role: Role, make_edit: fn(edit State)) -> Bool {
   broken_rule(sample_state(), role, make_edit) is none
 }
 
-fn may_edit(role: Role, number: Int, make_edit: fn(edit Screen)) -> Bool {
-  is_allowed(role, db => { _ = db.screens.update(number, make_edit) })
+// One bad change can break several rules, so naming the rule shows that it's still at work.
+fn rule_against(role: Role, make_edit: fn(edit State)) -> Text? {
+  broken_rule(sample_state(), role, make_edit)
+}
+
+fn rule_against_edit(role: Role, number: Int, make_edit: fn(edit Screen)) -> Text? {
+  rule_against(role, db => { _ = db.screens.update(number, make_edit) })
 }
 
 fn close_first_job(edit db: State, status: Status) {
@@ -106,18 +111,43 @@ test "a printer only changes screens by printing" {
 }
 
 test "a taken screen isn't taken again, or retired" {
-  expect may_edit(:darkroom, 2, screen => { screen.taken_for = none })
-  expect not may_edit(:manager, 2, screen => { screen.taken_for = Slot { job: 2, ink: 2 } })
-  expect not is_allowed(:manager, db => db.screens.remove(2))
+  rule = "a taken screen isn't taken again, or retired"
+  expect rule_against_edit(:darkroom, 2, it => { it.taken_for = none }) is none
+  expect rule_against_edit(:manager, 2, it => { it.taken_for = Slot { job: 2, ink: 2 } }) == rule
+  expect rule_against(:manager, db => db.screens.remove(2)) == rule
 }
 
 test "a held screen is kept intact until a manager releases it" {
-  expect not is_allowed(:manager, db => db.screens.put(3, Screen { mesh: 110 }))
-  expect not is_allowed(:manager, db => db.screens.remove(3))
-  expect not may_edit(:manager, 3, screen => { screen.design = none })
-  expect not may_edit(:manager, 3, screen => { screen.mesh = 156 })
-  expect not may_edit(:darkroom, 3, screen => { screen.hold = none })
-  expect may_edit(:manager, 3, screen => { screen.hold = none })
+  rule = "a held screen is kept intact until a manager releases it"
+  expect rule_against(:manager, db => db.screens.put(3, Screen { mesh: 110 })) == rule
+  expect rule_against(:manager, db => db.screens.remove(3)) == rule
+  expect rule_against_edit(:manager, 3, screen => { screen.design = none }) == rule
+  expect rule_against_edit(:manager, 3, screen => { screen.mesh = 156 }) == rule
+  expect rule_against_edit(:darkroom, 3, screen => { screen.hold = none }) == rule
+  expect rule_against_edit(:manager, 3, screen => { screen.hold = none }) is none
+}
+
+test "a screen doesn't skip a stage, or swap its design" {
+  (clean, coated) = (Screen { mesh: 110 }, Screen { mesh: 110, stage: :coated })
+  spoiled = Screen { mesh: 110, stage: :finished }
+  from_first_job = Screen { ..spoiled, design: Design { original: 1, ink: 1 } }
+  exposed = exposed_for(other_white, 110)
+  (was, now) = each(
+    (Screen { ..clean, taken_for: other_white }, exposed),
+    (clean, spoiled),
+    (coated, exposed),
+    (coated, from_first_job),
+    (exposed, clean),
+    (exposed, from_first_job),
+    (spoiled, coated),
+    (spoiled, exposed),
+    (spoiled, from_first_job),
+    (from_first_job, exposed),
+  )
+  var before = sample_state()
+  before.screens.put(9, was)
+  expect broken_rule(before, :manager, db => db.screens.put(9, now))
+    == "a screen doesn't skip a stage, or swap its design"
 }
 
 test "only a job that's ready is printed, and not by the darkroom" {
@@ -128,6 +158,28 @@ test "only a job that's ready is printed, and not by the darkroom" {
   before.screens.put(2, exposed_for(navy, 156))
   expect broken_rule(before, :printer, db => close_first_job(edit db, :printed)) is none
   expect broken_rule(before, :darkroom, db => close_first_job(edit db, :printed)) is not none
+}
+
+test "a printer can't slip another change in with the printing" {
+  var before = sample_state()
+  before.screens.put(2, exposed_for(navy, 156))
+  before.screens.put(4, exposed_for(other_white, 110))
+  number = each(1, 3, 4)
+  expect broken_rule(before, :printer, db => {
+    close_first_job(edit db, :printed)
+    _ = db.screens.update(number, screen => {
+      if number == 4 {
+        screen = lifecycle.let_go(screen, two_color_job(2))
+      } else {
+        screen.mesh = 230
+      }
+    })
+  }) == "a printer only changes screens by printing"
+
+  expect broken_rule(before, :printer, db => {
+    close_first_job(edit db, :printed)
+    _ = db.jobs.update(1, job => { job.order.name = "Polos" })
+  }) == "a manager changes jobs, and a printer prints them"
 }
 
 test "a screen of the wrong mesh, or with another design, doesn't make a job ready" {
@@ -152,11 +204,17 @@ test "a screen is only taken for an open job's color that it suits" {
     exposed_for(Slot { job: 7, ink: 1 }, 110),
     Screen { ..exposed_for(white, 110), taken_for: other_white },
   )
-  expect not is_allowed(:manager, db => db.screens.put(9, wrong))
+  expect rule_against(:manager, db => db.screens.put(9, wrong))
+    == "a screen is only taken for an open job's color that it suits"
 }
 
 test "a job lets go of the screens that no longer suit it" {
-  expect not is_allowed(:manager, db => db.jobs.put(1, two_color_job(1, :canceled)))
+  var finer = two_color_job(1), fewer = two_color_job(1)
+  finer.order.inks[1].mesh = 230
+  fewer.order.inks = [fewer.order.inks[0]]
+  changed = each(two_color_job(1, :canceled), two_color_job(2), finer, fewer)
+  expect rule_against(:manager, db => db.jobs.put(1, changed))
+    == "a job lets go of the screens that no longer suit it"
   expect not is_allowed(:manager, db => db.jobs.remove(1))
 }
 
