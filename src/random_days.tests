@@ -1,72 +1,137 @@
-// Generated days in a small shop, in which people try anything in any order. Each call has to work
-// or be refused in words, and the board has to agree with the rack afterward.
+// Generated days in a small shop, in which people try anything in any order. Each call has to end
+// as it does in the plain shop, and the board has to agree with the rack afterward.
 import calls { Edit, Seen }
 import server/scenarios { TestClient }
-import ../share/orders { Order }
-import ../share/stages { Step }
+import ../share/orders { Slot }
+import ../share/roles { Role }
 import ./board { Board }
 import ./darkroom
 import ./holds
 import ./jobs { ShownJob }
 import ./main { play }
+import ./plain_shop { Deed, JobDeed, Outcome, PlainShop, ScreenDeed, edited, new_order }
 import ./screens
-import ./shop { add_job, add_screens, as_manager, order_for, prepare, seen_screen, taking }
-import ./shown_screens { ShownScreen }
+import ./shop { add_screens, as_manager, as_printer, as_worker }
+import ./shown_screens { ShownScreen, Version }
 
-type Number = Int where 1 <= it <= 4
-type JobNumber = Int where 1_001 <= it <= 1_002
-type InkId = Int where 0 <= it <= 1
+with scenarios
 
-type Deed =
-  | mark(Number, Step)
-  | take_for(Number, JobNumber, InkId)
-  | hold(Number)
-  | release(Number)
-  | print(JobNumber)
-  | cancel(JobNumber)
-  | reopen(JobNumber)
-  | repeat(JobNumber)
-  | recolor(JobNumber, Bool)
+// Job 1001 is ready and 1002 is half ready. 1004 repeats 1003, whose screen is held.
+const morning: List<Deed> = [
+  :add(1, 2, :coarse, :coated),
+  :add(3, 1, :coarse, :clean),
+  :add(4, 2, :fine, :coated),
+  :enter(3, :one(:coarse), true),
+  :enter(2, :two(:coarse, :fine), false),
+  :enter(1, :one(:fine), true),
+  :screen(1, :take_for(1_001, 0)),
+  :screen(2, :take_for(1_002, 0)),
+  :screen(5, :take_for(1_003, 0)),
+  :screen(1, :mark(:expose)),
+  :screen(2, :mark(:expose)),
+  :screen(5, :mark(:expose)),
+  :job(1_003, :print),
+  :job(1_003, :repeat(2)),
+]
 
-test "whatever happens in a day, the board agrees with the rack" (deeds: List<Deed>)
-    with scenarios {
+test "whatever anyone tries in a day, the server agrees with the plain shop" (
+  turns: List<(Role, Deed)>,
+) {
   set_time_limit(5m)
   play(() => {
-    manager = as_manager()
-    add_screens(manager, 1, 110, count: 3)
-    add_screens(manager, 4, 230, :coated)
-    prepare(manager, 1, add_job(manager, "Tees", 3, [110], will_repeat: true))
-    prepare(manager, 2, add_job(manager, "Caps", 2, [110, 230]))
-    for deed in deeds {
-      attempt(manager, deed) catch refusal { expect refusal.kind is :invalid }
-      compare(manager.send(Server.board.overview()), manager.send(Server.screens.list()))
+    var day = open_shop()
+    for (role, deed) in turns {
+      // Someone who may not do it asks the manager to.
+      if day.take_turn(role, deed) is :forbidden { _ = day.take_turn(:manager, deed) }
     }
   })
 }
 
-fn attempt(who: TestClient, deed: Deed) {
+// The server and the plain shop, side by side. `rack` is what the server last showed.
+type Workday {
+  people: Map<Role, TestClient>,
+  plain: PlainShop = PlainShop {},
+  rack: List<ShownScreen> = [],
+}
+
+fn open_shop() -> Workday {
+  var day = Workday { people: Map() }
+  day.people[:manager] = as_manager()
+  day.people[:darkroom] = as_worker()
+  day.people[:printer] = as_printer()
+  for deed in morning { expect day.take_turn(:manager, deed) is :done }
+  day
+}
+
+fn Workday.take_turn(edit self, role: Role, deed: Deed) -> Outcome {
+  outcome = @outcome_of(role, deed)
+  expected = @plain.attempt(role, deed)
+  expect (role, deed, outcome) == (role, deed, expected)
+  @check_pages(@people[role])
+  outcome
+}
+
+fn Workday.outcome_of(self, role: Role, deed: Deed) -> Outcome {
+  @send(role, deed) catch refusal {
+    return match refusal.kind {
+      :forbidden => :forbidden
+      :not_found => :not_found
+      :invalid => :invalid
+      else => panic("a call has to work, or be refused in words")
+    }
+  }
+
+  :done
+}
+
+// Nobody has seen a screen or a job that doesn't exist, so what they saw of one is made up.
+fn Workday.send(self, role: Role, deed: Deed) {
+  who = @people[role]
   match deed {
-    :mark(number, step) => who.send(Server.darkroom.mark(seen_screen(who, number), step))
-    :take_for(number, job, ink) => who.send(taking(who, number, current(who, job), ink))
-    :hold(number) => who.send(Server.holds.place(seen_screen(who, number), "May"))
-    :release(number) => who.send(Server.holds.release(seen_screen(who, number)))
-    :print(job) => who.send(Server.jobs.mark_printed(Seen.of(current(who, job))))
-    :cancel(job) => who.send(Server.jobs.cancel(Seen.of(current(who, job))))
-    :reopen(job) => who.send(Server.jobs.reopen(Seen.of(current(who, job))))
-    :repeat(job) => _ = who.send(Server.jobs.repeat(job, current(who, job).order.date, none))
-    :recolor(job, is_fine) => {
-      was = current(who, job).order
-      other = if is_fine { order_for("Any", 1, [230]) } else { order_for("Any", 1, [110, 110]) }
-      _ = who.send(Server.jobs.update(job, Edit.of(was, Order { ..was, inks: other.inks })))
+    :add(first, count, fineness, stage) => add_screens(who, first, fineness.mesh, stage, count)
+    :enter(day, colors, will_repeat) =>
+      _ = who.send(Server.jobs.add(new_order(day, colors, will_repeat)))
+    :screen(number, what) => {
+      screen = @rack.first_where(it => it.number == number)
+      version = screen?.version else Version { number, revision: "" }
+      send_for_screen(who, version, screen?.mesh else 110, what)
+    }
+    :job(number, what) => {
+      job = @plain.job(number) else @plain.jobs[0]
+      send_for_job(who, ShownJob { number, order: job.order, status: job.status }, what)
     }
   }
 }
 
-fn current(who: TestClient, number: Int) -> ShownJob {
-  match who.send(Server.board.one_job(number)) {
-    :open(card) => card.job
-    :closed(job, _) => job
+fn send_for_screen(who: TestClient, version: Version, mesh: Int, what: ScreenDeed) {
+  seen = Seen.of(version)
+  match what {
+    :mark(step) => who.send(Server.darkroom.mark(seen, step))
+    :take_for(job, ink) => who.send(Server.darkroom.take_screen(seen, Slot { job, ink }))
+    :hold => who.send(Server.holds.place(seen, "May"))
+    :release => who.send(Server.holds.release(seen))
+    :change_mesh(to) =>
+      _ = who.send(Server.screens.change_mesh(version.number, Edit.of(mesh, to.mesh)))
+    :retire => who.send(Server.screens.retire(seen))
   }
+}
+
+fn send_for_job(who: TestClient, job: ShownJob, what: JobDeed) {
+  match what {
+    :print => who.send(Server.jobs.mark_printed(Seen.of(job)))
+    :cancel => who.send(Server.jobs.cancel(Seen.of(job)))
+    :reopen => who.send(Server.jobs.reopen(Seen.of(job)))
+    :repeat(day) => _ = who.send(Server.jobs.repeat(job.number, job.order.date.with_day(day), none))
+    :change(change) =>
+      _ = who.send(Server.jobs.update(job.number, Edit.of(job.order, edited(job.order, change))))
+  }
+}
+
+fn Workday.check_pages(edit self, take who: TestClient) {
+  @rack = who.send(Server.screens.list())
+  expect @rack.map(it => (Int(it.number), Int(it.mesh), it.stage, it.is_taken, it.hold is not none))
+    == @plain.screens.map(it => (it.number, it.mesh, it.stage, it.color is not none, it.is_held))
+  compare(who.send(Server.board.overview()), @rack)
 }
 
 fn compare(shown: Board, rack: [ShownScreen]) {
@@ -76,7 +141,7 @@ fn compare(shown: Board, rack: [ShownScreen]) {
     expect (card.readiness is :ready) == (exposed == card.job.order.inks.size)
     for color in card.colors {
       number = color.screen?.number else continue
-      screen = rack[number - 1]
+      screen = rack.first_where(it => it.number == number) else panic("it isn't in the rack")
       expect screen.mesh == color.ink.mesh and not used.has(number)
       if color.progress is :to_wash { expect screen.stage is :finished and screen.hold is none }
       used.push(number)
