@@ -1,38 +1,23 @@
 // Generated days in a small shop, in which people try anything in any order. Each call has to end
 // as it does in the plain shop, and the board has to agree with the rack afterward.
 import calls { Edit, Seen }
+import random
 import server/scenarios { TestClient }
 import ../share/orders { Slot }
 import ../share/roles { Role }
-import ./board { Board }
+import ./board { Board, JobCard, JobColor }
 import ./darkroom
+import ./drawn_deeds { any_deed, morning, turns_in_a_day, valid_turn }
 import ./holds
 import ./jobs { ShownJob }
 import ./main { play }
+import ./plain_board { PlainCard, PlainColor, plain_cards }
 import ./plain_shop { Deed, JobDeed, Outcome, PlainShop, ScreenDeed, edited, new_order }
 import ./screens
 import ./shop { add_screens, as_manager, as_printer, as_worker }
 import ./shown_screens { ShownScreen, Version }
 
 with scenarios
-
-// Job 1001 is ready and 1002 is half ready. 1004 repeats 1003, whose screen is held.
-const morning: List<Deed> = [
-  :add(1, 2, :coarse, :coated),
-  :add(3, 1, :coarse, :clean),
-  :add(4, 2, :fine, :coated),
-  :enter(3, :one(:coarse), true),
-  :enter(2, :two(:coarse, :fine), false),
-  :enter(1, :one(:fine), true),
-  :screen(1, :take_for(1_001, 0)),
-  :screen(2, :take_for(1_002, 0)),
-  :screen(5, :take_for(1_003, 0)),
-  :screen(1, :mark(:expose)),
-  :screen(2, :mark(:expose)),
-  :screen(5, :mark(:expose)),
-  :job(1_003, :print),
-  :job(1_003, :repeat(2)),
-]
 
 test "whatever anyone tries in a day, the server agrees with the plain shop" (
   turns: List<(Role, Deed)>,
@@ -43,6 +28,21 @@ test "whatever anyone tries in a day, the server agrees with the plain shop" (
     for (role, deed) in turns {
       // Someone who may not do it asks the manager to.
       if day.take_turn(role, deed) is :forbidden { _ = day.take_turn(:manager, deed) }
+    }
+  })
+}
+
+// Most generated deeds are refused, so those days don't get far. These mostly do what can be done.
+test "through a long, busy day, the server agrees with the plain shop" (seed: u32) {
+  set_time_limit(5m)
+  play(() => {
+    var day = open_shop(), rng = random.new(seed)
+    for _ in 0..turns_in_a_day {
+      (role, deed) = valid_turn(edit rng, day.plain)
+      expect day.take_turn(role, deed) is :done
+      if rng.below(2) == 0 {
+        _ = day.take_turn(Role.all[rng.below(3)], any_deed(edit rng))
+      }
     }
   })
 }
@@ -131,7 +131,31 @@ fn Workday.check_pages(edit self, take who: TestClient) {
   @rack = who.send(Server.screens.list())
   expect @rack.map(it => (Int(it.number), Int(it.mesh), it.stage, it.is_taken, it.hold is not none))
     == @plain.screens.map(it => (it.number, it.mesh, it.stage, it.color is not none, it.is_held))
-  compare(who.send(Server.board.overview()), @rack)
+
+  shown = who.send(Server.board.overview())
+  expect shown.cards.map(as_plain) == plain_cards(@plain)
+  expect shown.cards.all(card => card.job.order == @plain.job(card.job.number)?.order)
+  compare(shown, @rack)
+  check_date_order(shown.cards.flat_map(card => card.colors))
+}
+
+fn as_plain(card: JobCard) -> PlainCard {
+  colors = card.colors.map(it => PlainColor {
+    slot: it.slot,
+    progress: it.progress,
+    screen: it.screen.map(screen => Int(screen.number)),
+  })
+
+  PlainCard { job: card.job.number, readiness: card.readiness, colors }
+}
+
+// This and `compare` don't use the plain shop, in case that has the same mistake as the server.
+fn check_date_order(colors: [JobColor]) {
+  for waiting in colors.filter(color => color.progress is :to_wash | :missing) {
+    rivals = colors.filter(it => it.ink.mesh == waiting.ink.mesh and it.date > waiting.date)
+    expect not rivals.any(it => it.progress is :to_take)
+    expect waiting.progress is :to_wash or not rivals.any(it => it.progress is :to_wash)
+  }
 }
 
 fn compare(shown: Board, rack: [ShownScreen]) {

@@ -1,0 +1,73 @@
+// The board that NOTES.md asks for, worked out from the plain shop without the server's code.
+import ../share/orders { Ink, Slot }
+import ../share/progress { Progress, Readiness }
+import ./plain_shop { PlainJob, PlainScreen, PlainShop }
+
+pub data PlainColor { slot: Slot, progress: Progress, screen: Int? }
+pub data PlainCard { job: Int, readiness: Readiness, colors: List<PlainColor> }
+
+type Supply = own_design | coated | clean | dirty
+
+pub fn plain_cards(shop: PlainShop) -> List<PlainCard> {
+  queue = shop.jobs.filter(job => job.status is :open).sorted_by(job => job.order.date)
+  var placed = shop.screens.filter_map(screen => screen.color.map(slot => {
+    progress: Progress = match screen.stage {
+      :clean => :to_coat
+      :coated => :to_expose
+      else => :ready
+    }
+
+    PlainColor { slot, progress, screen: screen.number }
+  }))
+
+  for supply in Supply.all {
+    for job in queue {
+      for ink in job.order.inks { offer(edit placed, shop.screens, supply, job, ink) }
+    }
+  }
+
+  queue.map(job => card_for(job, placed))
+}
+
+fn offer(
+  edit placed: List<PlainColor>,
+  rack: [PlainScreen],
+  supply: Supply,
+  job: PlainJob,
+  ink: Ink,
+) {
+  slot = Slot { job: job.number, ink: ink.id }
+  if placed.any(color => color.slot == slot) { return }
+  free =
+    rack.filter(it => it.mesh == ink.mesh and not placed.any(color => color.screen == it.number))
+  finished = free.filter(it => it.stage is :finished).sorted_by(it => it.touched)
+  (progress, choices) = match supply {
+    :own_design => (
+      Progress.to_reuse,
+      finished.filter(it => it.design == (job.original, ink.id)).sorted_by(it => not it.is_held),
+    )
+    :coated => (Progress.to_take, free.filter(it => it.stage is :coated))
+    :clean => (Progress.to_take, free.filter(it => it.stage is :clean))
+    :dirty => (
+      Progress.to_wash,
+      finished.filter(it => not it.is_held).sorted_by(it => it.design is not none),
+    )
+  }
+
+  best = choices.first() else return
+  placed.push(PlainColor { slot, progress, screen: best.number })
+}
+
+fn card_for(job: PlainJob, placed: [PlainColor]) -> PlainCard {
+  colors = job.order.inks.map(ink => {
+    slot = Slot { job: job.number, ink: ink.id }
+    placed.first_where(it => it.slot == slot)
+      else PlainColor { slot, progress: :missing, screen: none }
+  })
+
+  var readiness = Readiness.preparing
+  if colors.all(color => color.progress is :ready) { readiness = :ready }
+  if colors.any(color => color.progress is :to_wash) { readiness = :needs_washing }
+  if colors.any(color => color.progress is :missing) { readiness = :short }
+  PlainCard { job: job.number, readiness, colors }
+}
