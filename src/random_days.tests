@@ -2,8 +2,9 @@
 // as it does in the plain shop, and the board has to agree with the rack afterward.
 import calls { Edit, Seen }
 import random
+import tasks
 import server/scenarios { TestClient }
-import ../share/orders { Slot }
+import ../share/orders { Order, Slot }
 import ../share/roles { Role }
 import ./board { Board, JobCard, JobColor }
 import ./darkroom
@@ -47,6 +48,22 @@ test "through a long, busy day, the server agrees with the plain shop" (seed: u3
   })
 }
 
+// Each of the three deeds would work by itself, and all are sent from pages that show the same
+// shop.
+test "what several people do at once is as if those who succeeded had taken turns" (seed: u32) {
+  set_time_limit(5m)
+  play(() => {
+    var day = open_shop(), rng = random.new(seed)
+    for _ in 0..12 {
+      turns = List.filled_by(3, _ => valid_turn(edit rng, day.plain))
+      outcomes =
+        simulate(only: [], () => tasks.map(turns, ((role, deed)) => day.outcome_of(role, deed)))
+      expect outcomes.has(:done) and not outcomes.has(:forbidden)
+      day.catch_up(turns, outcomes)
+    }
+  })
+}
+
 // The server and the plain shop, side by side. `rack` is what the server last showed.
 type Workday {
   people: Map<Role, TestClient>,
@@ -69,6 +86,24 @@ fn Workday.take_turn(edit self, role: Role, deed: Deed) -> Outcome {
   expect (role, deed, outcome) == (role, deed, expected)
   @check_pages(@people[role])
   outcome
+}
+
+// Finds an order of the deeds that were done, in which the plain shop ends as the server did.
+fn Workday.catch_up(edit self, turns: [(Role, Deed)], outcomes: [Outcome]) {
+  manager = copy @people[:manager]
+  actual = server_view(manager.send(Server.screens.list()), manager.send(Server.board.overview()))
+  for order in [[0, 1, 2], [0, 2, 1], [1, 0, 2], [1, 2, 0], [2, 0, 1], [2, 1, 0]] {
+    var trial = copy @plain
+    all_fit =
+      order.all(i => outcomes[i] is not :done or trial.attempt(turns[i].0, turns[i].1) is :done)
+    if all_fit and plain_view(trial) == actual {
+      @plain = trial
+      @check_pages(manager)
+      return
+    }
+  }
+
+  panic("no order of the deeds explains the rack and the board")
 }
 
 fn Workday.outcome_of(self, role: Role, deed: Deed) -> Outcome {
@@ -129,14 +164,35 @@ fn send_for_job(who: TestClient, job: ShownJob, what: JobDeed) {
 
 fn Workday.check_pages(edit self, take who: TestClient) {
   @rack = who.send(Server.screens.list())
-  expect @rack.map(it => (Int(it.number), Int(it.mesh), it.stage, it.is_taken, it.hold is not none))
-    == @plain.screens.map(it => (it.number, it.mesh, it.stage, it.color is not none, it.is_held))
-
   shown = who.send(Server.board.overview())
-  expect shown.cards.map(as_plain) == plain_cards(@plain)
-  expect shown.cards.all(card => card.job.order == @plain.job(card.job.number)?.order)
+  expect server_view(@rack, shown) == plain_view(@plain)
   compare(shown, @rack)
   check_date_order(shown.cards.flat_map(card => card.colors))
+}
+
+// What the server and the plain shop have to agree on. The last screen is the latest to be touched.
+data ShopView { rack: List<Text>, orders: List<Order>, cards: List<PlainCard> }
+
+fn server_view(rack: [ShownScreen], shown: Board) -> ShopView {
+  ShopView {
+    rack: rack.sorted_by(it => it.version.revision).map(it => {
+      "{it.number} {it.mesh} {it.stage.name} {it.is_taken} {it.hold is not none} {it.purpose?.job else 0}"
+    }),
+    orders: shown.cards.map(card => card.job.order),
+    cards: shown.cards.map(as_plain),
+  }
+}
+
+fn plain_view(plain: PlainShop) -> ShopView {
+  cards = plain_cards(plain)
+  ShopView {
+    rack: plain.screens.sorted_by(it => it.touched).map(it => {
+      job = it.color?.job else it.design.map(design => design.0) else 0
+      "{it.number} {it.mesh} {it.stage.name} {it.color is not none} {it.is_held} {job}"
+    }),
+    orders: cards.filter_map(card => plain.job(card.job)?.order),
+    cards,
+  }
 }
 
 fn as_plain(card: JobCard) -> PlainCard {
