@@ -1,12 +1,13 @@
 import calls { Edit, Seen }
 import server/access_test { Customer }
-import server/scenarios { TestClient, anonymous }
+import server/scenarios { Reply, TestClient, anonymous, checkpoint }
 import server/two_worlds
-import ./account { signed_in }
+import ./account { mailed_code, signed_in }
 import ./holds
 import ./jobs
 import ./main { play }
 import ./people { invited }
+import ./reset
 import ./screens
 import ./shop { add_job, add_screens, mark_steps, prepare, seen_screen, taking }
 
@@ -29,15 +30,51 @@ test "each route keeps users apart" with scenarios {
 // a secret, and fails if any route then sends an outsider something different.
 test "only a manager can tell what a member's email address is" with scenarios {
   set_time_limit(5m)
-  two_worlds.run(play, worlds => {
-    (admin, (bo, _)) = (signed_in("admin"), invited("bo"))
-    _ = worlds.secretly_either(
-      owner: admin,
-      outsiders: [bo, anonymous()],
-      () => admin.post_call(Server.people.invite("Ann", "ann@example.com", :printer)),
-      () => admin.post_call(Server.people.invite("Ann", "amy@example.com", :printer)),
-    )
-  })
+  two_worlds.run(play, worlds => hide_an_address(edit worlds, has_worked: false))
+}
+
+// The outsiders try every word in a scene, and this one has Ann's password. So signing in is left
+// to the test above.
+test "the work that a member does doesn't give away their email address" with scenarios {
+  set_time_limit(5m)
+  two_worlds.run(play, worlds => hide_an_address(edit worlds, has_worked: true), except: [
+    "POST /_calls/account/sign_in",
+  ])
+}
+
+fn hide_an_address(edit worlds: two_worlds.Worlds, has_worked: Bool) {
+  (admin, (bo, _), (dana, _)) = (signed_in("admin"), invited("bo"), invited("dana", :darkroom))
+  _ = worlds.secretly_either(
+    owner: admin,
+    outsiders: [bo, dana, anonymous()],
+    () => add_ann(admin, "ann", has_worked),
+    () => add_ann(admin, "amy", has_worked),
+  )
+
+  // The test can't make up these calls by itself.
+  add_screens(dana, 2, 110)
+  (job, seen) = (add_job(admin, "Caps", 2, [110]), seen_screen(dana, 2))
+  for outsider in [bo, dana, anonymous()] {
+    _ = outsider.post_call(Server.screens.one(1))
+    _ = outsider.post_call(Server.jobs.update(job.number, Edit.of(job.order, job.order)))
+    _ = outsider.post_call(Server.screens.change_mesh(2, Edit.of(110, 110)))
+    _ = outsider.post_call(taking(admin, 2, job))
+    _ = outsider.post_call(Server.holds.place(seen, "May"))
+    _ = outsider.post_call(Server.holds.release(seen))
+    _ = outsider.post_call(Server.screens.retire(seen))
+  }
+}
+
+// Her work puts her in screen 1's history, which everyone can read.
+fn add_ann(admin: TestClient, mailbox: Str, has_worked: Bool) -> Reply {
+  since = checkpoint()
+  invitation = admin.post_call(Server.people.invite("Ann", "{mailbox}@example.com", :darkroom))
+  if has_worked {
+    anonymous().send(Server.reset.set_password(mailed_code(mailbox, since), "a-password"))
+    add_screens(signed_in(mailbox), 1, 110)
+  }
+
+  invitation
 }
 
 // What a role may use comes after `except`, so that a route that's added later is refused too.
