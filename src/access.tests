@@ -53,15 +53,16 @@ fn hide_an_address(edit worlds: two_worlds.Worlds, has_worked: Bool) {
 
   // The test can't make up these calls by itself.
   add_screens(dana, 2, 110)
-  (job, seen) = (add_job(admin, "Caps", 2, [110]), seen_screen(dana, 2))
+  add_screens(dana, 3, 110, :finished, count: 2)
+  (job, kept, torn) = (add_job(admin, "Caps", 2, [110]), seen_screen(dana, 3), seen_screen(dana, 4))
   for outsider in [bo, dana, anonymous()] {
     _ = outsider.post_call(Server.screens.one(1))
     _ = outsider.post_call(Server.jobs.update(job.number, Edit.of(job.order, job.order)))
     _ = outsider.post_call(Server.screens.change_mesh(2, Edit.of(110, 110)))
     _ = outsider.post_call(taking(admin, 2, job))
-    _ = outsider.post_call(Server.holds.place(seen, "May"))
-    _ = outsider.post_call(Server.holds.release(seen))
-    _ = outsider.post_call(Server.screens.retire(seen))
+    _ = outsider.post_call(Server.holds.place(kept, "May"))
+    _ = outsider.post_call(Server.holds.release(kept))
+    _ = outsider.post_call(Server.screens.retire(torn))
   }
 }
 
