@@ -56,6 +56,7 @@ fn board_for(db: State, user: User) -> Board {
   // A card says that its job is ready just when it is.
   claim every card in result.cards { shows_its_job(db, card) }
 
+  // The cards offer just what the plan does, so its claims are true of them too.
   claim if plan.picks(db) returns picks {
     every card in result.cards {
       every color in card.colors { shows_its_screen(db, picks, color) }
@@ -67,6 +68,7 @@ fn board_for(db: State, user: User) -> Board {
     every color in listed.to_wash { color.ink.mesh == listed.mesh and is_safe_to_wash(db, color) }
   }
 
+  // It leaves out nothing that a card is waiting for.
   claim covers_what_is_short(result.shortfalls, result.cards.flat_map(card => card.colors))
 
   picks = plan.picks(db)

@@ -81,21 +81,20 @@ pub fn picks(db: State) -> Map<Slot, Pick> {
 
   (needs, rack) = (unmet_needs(db), preferred_first(db))
   slots = needs.keys()
-  var picked = Map<Slot, Pick>()
   (wanted, screens) = (needs.values(), rack.map(((_, screen)) => screen))
   offers = matching.share_out(wanted, screens)
+  var picked = Map<Slot, Pick>()
   for i, offered in offers {
     invariant every j, slot in slots {
       identical(picked.get(slot), if j < i { pick_for(offers[j], rack) } else { none })
     }
-
-    invariant every slot, _ in picked { needs.has(slot) }
 
     offer = offered else continue
     (number, screen) = rack[offer.at]
     picked[slots[i]] = Pick { source: offer.source, number, screen }
   }
 
+  // The picks and the offers match one to one.
   prove every slot, pick in picked {
     any j in 0..slots.size {
       slots[j] == slot and offers[j] is some(offer) and rack[offer.at].0 == pick.number
@@ -110,19 +109,7 @@ pub fn picks(db: State) -> Map<Slot, Pick> {
     }
   }
 
-  prove every i in 0..slots.size {
-    every j in 0..slots.size {
-      if offers[i] is some(a) and offers[j] is some(b) and i != j {
-        a.at != b.at and rack[a.at].0 != rack[b.at].0
-      }
-    }
-  }
-
-  prove every i, slot in slots {
-    need_of(db, slot) == wanted[i] and picked.get(slot)?.source == offers[i]?.source
-  }
-
-  prove every at, entry in rack { identical(db.screens.row(entry.0), some(screens[at])) }
+  // An earlier place among the needs means the same job, or an earlier one.
   prove every i, slot in slots {
     every at, entry in rack {
       every source: Source {
@@ -207,6 +194,7 @@ fn unmet_needs(db: State) -> Map<Slot, Need> {
   var needs = Map<Slot, Need>()
   queue = open_jobs(db)
   for done, (number, job) in queue {
+    // `needs` has just the waiting colors of the jobs that are done.
     invariant every slot, need in needs {
       need_of(db, slot) == need and any j in 0..done { queue[j].0 == slot.job }
     }
@@ -217,15 +205,12 @@ fn unmet_needs(db: State) -> Map<Slot, Need> {
       }
     }
 
-    invariant is_in_date_order(db, needs.keys())
-
     spec earlier = needs
     for at, ink in job.order.inks {
       invariant every slot, need in needs {
         need_of(db, slot) == need and (earlier.has(slot) or slot.job == number)
       }
 
-      invariant every slot, _ in earlier { needs.has(slot) }
       invariant every k in 0..at {
         slot = Slot { job: number, ink: job.order.inks[k].id }
         needs.has(slot) or db.has_screen_for(slot)
