@@ -13,7 +13,7 @@ import ./holds
 import ./jobs { ShownJob }
 import ./main { play }
 import ./plain_board { PlainCard, PlainColor, plain_cards }
-import ./plain_shop { Deed, JobDeed, Outcome, PlainShop, ScreenDeed, edited, new_order }
+import ./plain_shop { Deed, JobDeed, Outcome, PlainJob, PlainShop, ScreenDeed, edited, new_order }
 import ./screens
 import ./shop { add_screens, as_manager, as_printer, as_worker }
 import ./shown_screens { ShownScreen, Version }
@@ -85,6 +85,10 @@ fn Workday.take_turn(edit self, role: Role, deed: Deed) -> Outcome {
   expected = @plain.attempt(role, deed)
   expect (role, deed, outcome) == (role, deed, expected)
   @check_pages(@people[role])
+  if deed is :job(number, _) and @plain.job(number) is some(job) {
+    @check_job_page(@people[role], job)
+  }
+
   outcome
 }
 
@@ -168,6 +172,14 @@ fn Workday.check_pages(edit self, take who: TestClient) {
   expect server_view(@rack, shown) == plain_view(@plain)
   compare(shown, @rack)
   check_date_order(shown.cards.flat_map(card => card.colors))
+}
+
+fn Workday.check_job_page(self, who: TestClient, job: PlainJob) {
+  expected = ShownJob { number: job.number, order: job.order, status: job.status }
+  match who.send(Server.board.one_job(job.number)) {
+    :open(card) => expect card.job == expected and plain_cards(@plain).has(as_plain(card))
+    :closed(shown, _) => expect shown == expected and job.status is not :open
+  }
 }
 
 // What the server and the plain shop have to agree on. The last screen is the latest to be touched.
