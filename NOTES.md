@@ -28,8 +28,9 @@ Jobs and screens:
 - A color never has two screens.
 - A screen is only taken for a color of an open job, and has the mesh that the color needs.
 - No screen is offered for two colors, and no job is offered a blank screen while an earlier job goes without one of that mesh.
-- A screen held for a repeat order is never suggested for washing. It can't be washed out, spoiled or retired either.
+- A screen held for a repeat order is never suggested for washing. It can't be washed out, spoiled, retired or given another mesh either.
 - Only finished screens are suggested for washing, and only as many as are needed.
+- A job is never deleted, and one that's printed or canceled can't be edited until it's reopened.
 
 ## Other rules
 - A screen goes from clean to coated, to carrying a design, to finished with, and is then washed clean. It has to be taken for a color before it's exposed.
@@ -38,12 +39,13 @@ Jobs and screens:
 - Jobs with the same date go in the order in which they were entered. A date may be in the past, and the job then shows as late, by the reader's own calendar. It has to be in the years 2000 to 2099.
 - A color is offered a finished screen that still has its design, or else a coated one, or else a clean one, or else one to wash out.
 - Among blank screens, the lowest number goes first. Among those to wash, ones with no usable design go first, and then those that have gone untouched for longest.
+- If several screens have a color's design, a held one goes first, and then the one that has gone untouched for longest.
 - When a job is printed or canceled, or one of its colors is removed or given another mesh, the screens are let go. Blank ones go back in the rack, and exposed ones are finished with.
 - If a job is expected to repeat, each of its screens is held as soon as it's finished with, unless it's spoiled.
-- Only an open job can be edited, and only a printed one repeated.
+- Only a printed job can be repeated.
 - A repeat order has the same designs as the job that it repeats. Renaming an ink keeps its design, so for new artwork, remove the color and add another.
 - A reopened job doesn't get its screens back by itself. It's offered those that still have its designs.
-- A job has 1 to 12 colors. Jobs are numbered from 1001, and are canceled but never deleted.
+- A job has 1 to 12 colors. Jobs are numbered from 1001.
 - Screens are numbered from 1 to 9999, have a mesh count from 20 to 500, and are added up to 100 at a time. If any of those numbers is in use, none is added.
 - A screen that's taken or held can't be retired or given another mesh. Retiring one frees its number and erases its history.
 - A screen's history has its last 30 changes.

@@ -17,18 +17,35 @@ That needs Node 22.15 or later. Open http://127.0.0.1:8081 and sign in as that f
 To check it, run `stet prove --thorough` and `stet test --thorough --scripts`. The tests also need Chromium and Python 3.
 
 ## What's proved, and what's tested
-These are proved, trusting Stet's store:
+The proofs stop at the server's queries and mutations. They trust Stet's store, and the role that signing in gives. They say nothing about a call that panics or runs out of time, or about what a page draws.
 
-- A job only counts as ready if each color has its own exposed screen of the right mesh, and only a ready job can be marked as printed. That a job with all its screens does count as ready, and that the board shows it, is only tested.
-- No change passes a taken screen straight to another job, or retires it. That exactly one of two racing workers wins, and the other is told, is only tested.
-- The plan never picks a held screen for washing, or one that isn't finished with. Turning the plan into the wash list is only tested.
-- No change washes, spoils or retires a held screen, and only a manager can release one.
-- The matching offers a color only a free screen of its mesh, and no screen twice. A color only waits for a washout, or goes without, if every blank screen of its mesh went to a color ahead of it. Putting the colors in date order is only tested.
+**Proved of the board** (src/readiness.stet, src/plan.stet and src/board.stet):
+
+- Each open job has one card, in order of date and then of number. It says ready just when every color has its own exposed screen, with the right mesh and design. Which of the other three labels it gets is only tested.
+- A color is only offered a free screen of its mesh, and no screen is offered twice.
+- A color only misses a screen that would be less work if that went to the same job or an earlier one, or is being spared from washing because another color needs its design. So no job is offered a blank screen while an earlier one waits for that mesh, and nothing is listed for washing while a blank screen of its mesh lies idle. The choice among screens that take the same work is only tested.
+- The wash list has just the screens that the cards are waiting to have washed. Each is finished with, and none is held. The counts beside it, and the offers on the pages for jobs and screens, are only tested.
+
+**Proved of taking and printing** (src/darkroom.stet and src/jobs.stet):
+
+- Taking a screen succeeds just when a darkroom worker or a manager asks for a free one that's as they saw it, and it suits a color of an open job that has none. It's then on that color, no other screen has changed, and nobody else can take it. That racing requests take turns, and that the loser is told who won, is only tested.
+- Marking a job as printed succeeds just when a printer or a manager asks, and the job is open, ready and as they saw it.
+
+**Proved of every change, whichever route makes it** (src/state.stet). These are also checked as each change is saved.
+
+- A taken screen is on a color of an open job, with that color's mesh and no other's design. It never passes straight to another job, and isn't retired.
+- A held screen isn't washed, spoiled, retired or given another mesh, and only a manager can release it.
+- Once it's in the rack, a screen is only coated when it's clean, only washed when it's finished with, and only gets a design by being exposed when it's coated and taken.
+- Only a ready job is marked as printed. No job is deleted, and all that can happen to a closed one is reopening.
 - Only a manager changes a job, except that a printer can mark one as printed. A printer changes no screen but those which that lets go.
 
-These are checked on every change, which isn't saved if it breaks one: a color has at most one screen, and a taken screen has the mesh, and any design, that its open job needs.
+**Only checked as each change is saved:** a color has at most one screen, and only a manager sets someone else's name.
 
-Everything else is only tested, including the pages, signing in, who can see email addresses, stale pages, lost replies and crashes. test/full_rack.py runs 9,999 screens and 300 jobs through the built server, but not through the page.
+**Everything else is only tested,** including that the other mutations accept what's valid, job numbers, the pages, signing in, lost replies and crashes.
+
+- src/random_days.tests has all three roles play generated days, one at a time and several at once. It compares each outcome, the rack and the board with a plain shop that's written from NOTES.md. When several act at once, it checks the deeds that were done, and not why the others were refused.
+- src/access.tests looks for any reply that gives away an email address to someone who isn't a manager.
+- test/full_rack.py runs 9,999 screens and 300 jobs through the built server, but not through the page.
 
 ## Reading the code
 Start with src/rows.stet and src/state.stet, which have the data and its rules. src/lifecycle.stet moves a screen through its stages, src/matching.stet shares out screens, and src/board.stet makes the board. src/access.stet says who may do what. No table is private, since everyone in the shop may read all of them. The pages are in site/src/, and what both sides use is in share/.
