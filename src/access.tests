@@ -2,6 +2,7 @@ import calls { Edit, Seen }
 import server/access_test { Customer }
 import server/scenarios { Reply, TestClient, anonymous, checkpoint }
 import server/two_worlds
+import ../share/orders { Order }
 import ./account { mailed_code, signed_in }
 import ./holds
 import ./jobs
@@ -110,8 +111,9 @@ fn set_up_users(name: Str) -> Customer {
 
 // The test can't make up calls that depend on earlier ones, so this shows it some that work.
 fn run_a_job(manager: TestClient, worker: TestClient, printer: TestClient) {
-  job = add_job(manager, "Tees", 2, [110, 110])
-  _ = manager.send(Server.jobs.update(job.number, Edit.of(job.order, job.order)))
+  var job = add_job(manager, "Tees", 2, [110, 110])
+  counted = Order { ..job.order, shirts: 40 }
+  job.order = manager.send(Server.jobs.update(job.number, Edit.of(job.order, counted)))
   for ink in 0..2 {
     number = job.number * 2 + ink
     add_screens(worker, number, 110)
