@@ -7,6 +7,7 @@ import ./busy_shop { busy }
 import ./holds
 import ./jobs { ShownJob }
 import ./main { play }
+import ./screens
 import ./shop {
   add_job, add_screens, as_manager, as_printer, as_worker, mark_steps, order_for, prepare,
   refusal_of, seen_screen, taking,
@@ -124,5 +125,21 @@ test "a design is no use on the mesh that its color used to have" {
     manager.send(Server.jobs.cancel(Seen.of(tees)))
     expect manager.send(Server.board.one_job(tees.number)) is :closed(_, leftovers)
       and leftovers[0].screen is none
+  })
+}
+
+test "a frame that's restretched with its color's new mesh needs a new stencil" {
+  play(() => {
+    manager = as_manager()
+    add_screens(manager, 1, 110)
+    tees = add_job(manager, "Tees", 2, [110])
+    prepare(manager, 1, tees)
+    finer = Edit.of(tees.order, order_for("Tees", 2, [230]))
+    _ = manager.send(Server.jobs.update(tees.number, finer))
+    _ = manager.send(Server.screens.change_mesh(1, Edit.of(110, 230)))
+
+    expect refusal_of(manager, taking(manager, 1, tees))
+      == "Screen 1 hasn't been washed out, and doesn't have this design."
+    expect summary(manager) == ["Tees needs_washing: to_wash 1"]
   })
 }
