@@ -46,7 +46,8 @@ export mutation add(user: User, edit db: State, edit tx: Tx, batch: Batch) {
   spec stock = db.screens
   for number in batch.first..=last {
     invariant every other: ScreenNumber {
-      stock.row(other) is none or identical(db.screens.row(other), stock.row(other))
+      (was, now) = (stock.row(other), db.screens.row(other))
+      identical(now, was) or (was is none and now?.design is none)
     }
 
     history.save(edit db, edit tx, number, Screen { mesh: batch.mesh, stage: batch.stage }, "Added")

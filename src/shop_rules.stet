@@ -66,6 +66,16 @@ pub fn follows_the_stages(was: Screen?, now: Screen?) -> Bool {
   }
 }
 
+// A stencil is part of the mesh that it was exposed on. Readiness trusts a screen's design, so one
+// mustn't outlast its mesh, or arrive with a new screen.
+pub fn has_real_stencil(was: Screen?, now: Screen?) -> Bool {
+  later = now else return true
+  if later.design is none { return true }
+  was is some(earlier)
+    and earlier.mesh == later.mesh
+    and (earlier.design == later.design or (earlier.stage, later.stage) is (:coated, :exposed))
+}
+
 pub fn is_printed_when_ready(before: State, number: Int, was: Job?, now: Job?) -> Bool {
   job = now else return true
   job.status is not :printed or was?.status == :printed or readiness.is_ready(before, number, job)

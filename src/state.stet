@@ -9,8 +9,8 @@ import ../share/roles { Role }
 import ../share/stages { ScreenNumber }
 import ./rows { Event, Job, Screen }
 import ./shop_rules {
-  follows_the_stages, is_edited_while_open, is_not_taken_twice, is_printed_when_ready,
-  may_change_job, may_change_screen, respects_hold, suits_its_job,
+  follows_the_stages, has_real_stencil, is_edited_while_open, is_not_taken_twice,
+  is_printed_when_ready, may_change_job, may_change_screen, respects_hold, suits_its_job,
 }
 
 // A form shows the message that follows each `where`.
@@ -134,6 +134,10 @@ pub State is saved_state.Stored {
     in_turn = screens.all_changes(before.screens, (_, was, now) => follows_the_stages(was, now))
     kept_in_turn = tx.keeps_rule("a screen doesn't skip a stage, or swap its design", in_turn)
     proved require kept_in_turn
+
+    is_real = screens.all_changes(before.screens, (_, was, now) => has_real_stencil(was, now))
+    kept_real = tx.keeps_rule("a design is only on the mesh that it was exposed on", is_real)
+    proved require kept_real
 
     when_ready = jobs.all_changes(before.jobs, (number, was, now) => {
       is_printed_when_ready(before, number, was, now)

@@ -63,6 +63,13 @@ fn rule_against_edit(role: Role, number: Int, make_edit: fn(edit Screen)) -> Tex
   rule_against(role, db => { _ = db.screens.update(number, make_edit) })
 }
 
+// Screen 9 is finished with, and is then taken for the design that it still has.
+fn rule_against_reusing(role: Role, taken: Screen) -> Text? {
+  var before = sample_state()
+  before.screens.put(9, Screen { ..taken, stage: :finished, taken_for: none })
+  broken_rule(before, role, db => db.screens.put(9, taken))
+}
+
 fn close_first_job(edit db: State, status: Status) {
   db.jobs.put(1, two_color_job(1, status))
   for number in 1..=2 {
@@ -150,6 +157,18 @@ test "a screen doesn't skip a stage, or swap its design" {
     == "a screen doesn't skip a stage, or swap its design"
 }
 
+test "a design is only on the mesh that it was exposed on" {
+  rule = "a design is only on the mesh that it was exposed on"
+  used = Screen { mesh: 110, stage: :finished, design: Design { original: 1, ink: 1 } }
+  expect rule_against(:manager, db => db.screens.put(9, used)) == rule
+
+  var before = sample_state()
+  before.screens.put(9, used)
+  (finer, bare) = (Screen { ..used, mesh: 230 }, Screen { mesh: 230, stage: :finished })
+  expect broken_rule(before, :manager, db => db.screens.put(9, finer)) == rule
+  expect broken_rule(before, :manager, db => db.screens.put(9, bare)) is none
+}
+
 test "only a job that's ready is printed, and not by the darkroom" {
   var before = sample_state()
   expect broken_rule(before, :manager, db => close_first_job(edit db, :printed))
@@ -197,14 +216,14 @@ test "a screen of the wrong mesh, or with another design, doesn't make a job rea
 }
 
 test "a screen is only taken for an open job's color that it suits" {
-  expect is_allowed(:darkroom, db => db.screens.put(9, exposed_for(other_white, 110)))
+  expect rule_against_reusing(:darkroom, exposed_for(other_white, 110)) is none
   wrong = each(
     exposed_for(other_white, 156),
     exposed_for(Slot { job: 2, ink: 7 }, 110),
     exposed_for(Slot { job: 7, ink: 1 }, 110),
     Screen { ..exposed_for(white, 110), taken_for: other_white },
   )
-  expect rule_against(:manager, db => db.screens.put(9, wrong))
+  expect rule_against_reusing(:manager, wrong)
     == "a screen is only taken for an open job's color that it suits"
 }
 
