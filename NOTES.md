@@ -26,6 +26,7 @@ Jobs and screens:
 - A job that isn't ready can't be marked as printed.
 - If two workers take the same screen for different jobs, only one succeeds. The other is told which job has it.
 - A color never has two screens.
+- A design is only on the mesh that it was exposed on. A screen that's given another mesh keeps its stage and loses its design, even if the count was only mistyped.
 - A screen is only taken for a color of an open job, and has the mesh that the color needs.
 - No screen is offered for two colors, and no job is offered a blank screen while an earlier job goes without one of that mesh.
 - A screen held for a repeat order is never suggested for washing. It can't be washed out, spoiled, retired or given another mesh either.

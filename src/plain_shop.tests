@@ -128,7 +128,7 @@ fn PlainShop.work_on_screen(edit self, screen: PlainScreen, what: ScreenDeed) ->
       @put(PlainScreen { ..screen, is_held: true })
     :release if screen.is_held => @put(PlainScreen { ..screen, is_held: false })
     :change_mesh(fineness) if is_spare => if fineness.mesh != screen.mesh {
-      @put(PlainScreen { ..screen, mesh: fineness.mesh })
+      @put(PlainScreen { ..screen, mesh: fineness.mesh, design: none })
     }
     :retire if is_spare => @screens.retain(it => it.number != screen.number)
     else => return false

@@ -66,6 +66,7 @@ fn check_unused(db: State, first: ScreenNumber, last: ScreenNumber) {
   }
 }
 
+// A mistyped count can't be told from a restretched frame, whose stencil went with its old mesh.
 export mutation change_mesh(
   user: User,
   edit db: State,
@@ -78,7 +79,7 @@ export mutation change_mesh(
   mesh = change.over(screen.mesh)
   if mesh != screen.mesh {
     what = "Mesh changed from {screen.mesh} to {mesh}"
-    history.save(edit db, edit tx, number, Screen { ..screen, mesh }, what)
+    history.save(edit db, edit tx, number, Screen { ..screen, mesh, design: none }, what)
   }
 
   mesh

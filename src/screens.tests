@@ -111,6 +111,17 @@ test "a worker spoils a screen, changes its mesh and retires it" with test_tabs 
   })
 }
 
+test "a worker is told that another mesh will cost a screen its design" with test_tabs {
+  play(() => {
+    tab = busy().open_tab("/screens/2")
+    tab.click("Change mesh")
+    expect tab.is_visible("It will no longer count as having the design of Chess club · Black.")
+    tab.type("Mesh count", "156")
+    tab.click("Save")
+    expect look_at(as_manager(), 2).purpose is none
+  })
+}
+
 test "a taken screen can't be retired or given another mesh" {
   play(() => {
     manager = busy()

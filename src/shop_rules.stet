@@ -62,6 +62,7 @@ pub fn follows_the_stages(was: Screen?, now: Screen?) -> Bool {
     (:coated, :exposed) => earlier.taken_for is not none
     (:coated | :exposed, :finished) => keeps_design or later.design is none
     (:finished, :exposed) => keeps_design
+    (:finished, :finished) => keeps_design or (later.mesh != earlier.mesh and later.design is none)
     else => later.stage == earlier.stage and keeps_design
   }
 }

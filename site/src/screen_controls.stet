@@ -76,6 +76,9 @@ view MeshDialog(screen: ShownScreen, on.close) {
     >
       <h2>"New mesh"</h2>
       <p class="muted">"Use this if the frame has been restretched, or its mesh was mistyped."</p>
+      if screen.purpose is some(purpose) {
+        <p class="warning">"It will no longer count as having the design of {purpose.label}."</p>
+      }
       <Field label="Mesh count" inputmode="numeric" value={edit @draft} required autofocus/>
       <footer>
         <button type="button" on.click={on.close()}>"Cancel"</button>
