@@ -2,8 +2,10 @@ import calls { Edit }
 import tasks
 import test_tabs { css }
 import server/scenarios
+import ../share/orders { Ink }
 import ./board { summary }
 import ./darkroom
+import ./jobs
 import ./main { play }
 import ./shop {
   add_job, add_screens, as_manager, as_printer, as_worker, look_at, mark_steps, prepare, refusal_of,
@@ -63,6 +65,22 @@ test "a repeating job's screen is held even if the darkroom finishes with it fir
     prepare(manager, 1, add_job(manager, "Tees", 2, [110], will_repeat: true))
     mark_steps(as_worker(), 1, [:finish])
     expect look_at(manager, 1).hold == "Repeat order expected"
+  })
+}
+
+test "a stencil that a repeating job has stopped using isn't held, so it can be washed out" {
+  play(() => {
+    manager = as_manager()
+    add_screens(manager, 1, 110)
+    tees = add_job(manager, "Tees", 2, [110], will_repeat: true)
+    prepare(manager, 1, tees)
+    _ = add_job(manager, "Caps", 1, [110])
+
+    var changed = copy tees.order
+    white = tees.order.inks[0]
+    changed.inks = [each(Ink { ..white, id: 7 }, Ink { ..white, mesh: 230 })]
+    _ = manager.send(Server.jobs.update(tees.number, Edit.of(tees.order, changed)))
+    expect summary(manager)[0] == "Caps needs_washing: to_wash 1"
   })
 }
 
