@@ -131,7 +131,10 @@ fn save(edit db: State, edit tx: Tx, job_number: Int, job: Job, verb: Str) {
   for done, number in taken {
     invariant every other: ScreenNumber {
       (was, now) = (stock.row(other), db.screens.row(other))
-      identical(was, now) or (was?.taken_for?.job == job_number and shop_rules.is_let_go(was, now))
+      identical(was, now)
+        or (was?.taken_for?.job == job_number
+          and shop_rules.is_let_go(was, now)
+          and shop_rules.is_held_if_wanted(job, was, now))
     }
 
     invariant every other: ScreenNumber {

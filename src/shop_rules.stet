@@ -53,6 +53,19 @@ pub fn respects_hold(role: Role, was: Screen?, now: Screen?) -> Bool {
     and (screen.hold is not none or role is :manager)
 }
 
+// A screen that leaves its job gets a hold just when the expected repeat could print with it. One
+// hold too few would lose a design, and one too many would leave other jobs short.
+pub fn is_held_if_wanted(job: Job, was: Screen?, now: Screen?) -> Bool {
+  (some(taken), some(freed)) = (was, now) else return true
+  slot = taken.taken_for else return true
+  if freed.taken_for is not none or taken.hold is not none { return true }
+
+  is_wanted = job.order.will_repeat
+    and freed.design is not none
+    and job.order.inks.any(ink => ink.id == slot.ink and ink.mesh == freed.mesh)
+  (freed.hold is not none) == is_wanted
+}
+
 // Otherwise a job could count as ready on a screen that has no stencil, or has another job's.
 pub fn follows_the_stages(was: Screen?, now: Screen?) -> Bool {
   (some(earlier), some(later)) = (was, now) else return true

@@ -9,7 +9,7 @@ import ../share/roles { Role }
 import ../share/stages { ScreenNumber }
 import ./rows { Event, Job, Screen }
 import ./shop_rules {
-  follows_the_stages, has_real_stencil, is_edited_while_open, is_not_taken_twice,
+  follows_the_stages, has_real_stencil, is_edited_while_open, is_held_if_wanted, is_not_taken_twice,
   is_printed_when_ready, may_change_job, may_change_screen, respects_hold, suits_its_job,
 }
 
@@ -130,6 +130,15 @@ pub State is saved_state.Stored {
     held = screens.all_changes(before.screens, (_, was, now) => respects_hold(role, was, now))
     kept_held = tx.keeps_rule("a held screen is kept intact until a manager releases it", held)
     proved require kept_held
+
+    if_wanted = screens.all_changes(before.screens, (_, was, now) => {
+      slot = was?.taken_for else return true
+      job = jobs.get(slot.job) else return true
+      is_held_if_wanted(job, was, now)
+    })
+
+    kept_if_wanted = tx.keeps_rule("a job holds just the screens that its repeat needs", if_wanted)
+    proved require kept_if_wanted
 
     in_turn = screens.all_changes(before.screens, (_, was, now) => follows_the_stages(was, now))
     kept_in_turn = tx.keeps_rule("a screen doesn't skip a stage, or swap its design", in_turn)

@@ -134,6 +134,25 @@ test "a held screen is kept intact until a manager releases it" {
   expect rule_against_edit(:manager, 3, screen => { screen.hold = none }) is none
 }
 
+test "a job holds just the screens that its repeat needs" {
+  (will_repeat, mesh, is_held) = (each(true, false), each(110, 230), each(true, false))
+  broken = rule_against(:manager, db => {
+    _ = db.jobs.update(1, job => {
+      job.order.will_repeat = will_repeat
+      job.order.inks[0].mesh = mesh
+    })
+
+    hold: Text? = if is_held { "May" } else { none }
+    db.screens.put(1, Screen { ..exposed_for(white, 110), stage: :finished, taken_for: none, hold })
+  })
+
+  if is_held == (will_repeat and mesh == 110) {
+    expect broken is none
+  } else {
+    expect broken == "a job holds just the screens that its repeat needs"
+  }
+}
+
 test "a screen doesn't skip a stage, or swap its design" {
   (clean, coated) = (Screen { mesh: 110 }, Screen { mesh: 110, stage: :coated })
   spoiled = Screen { mesh: 110, stage: :finished }
