@@ -42,7 +42,7 @@ Jobs and screens:
 - Among blank screens, the lowest number goes first. Among those to wash, ones with no usable design go first, and then those that have gone untouched for longest.
 - If several screens have a color's design, a held one goes first, and then the one that has gone untouched for longest.
 - When a job is printed or canceled, or one of its colors is removed or given another mesh, the screens are let go. Blank ones go back in the rack, and exposed ones are finished with.
-- If a job is expected to repeat, each of its screens is held as soon as it's finished with, unless it's spoiled.
+- If a job is expected to repeat, each of its screens is held as soon as it's finished with, unless it's spoiled, or its color has been removed or given another mesh. A hold that it already had stays.
 - Only a printed job can be repeated.
 - A repeat order has the same designs as the job that it repeats. Renaming an ink keeps its design, so for new artwork, remove the color and add another.
 - A reopened job doesn't get its screens back by itself. It's offered those that still have its designs.

@@ -2,6 +2,7 @@
 import ../share/orders { Slot }
 import ../share/stages { Stage, Step }
 import ./rows { Job, Screen }
+import ./shop_rules
 
 // Says why the step can't be taken, in words that follow "Screen 12", or gives none if it can.
 pub fn refusal(screen: Screen, step: Step) -> Str? {
@@ -63,10 +64,16 @@ pub fn taken(screen: Screen, slot: Slot) -> Screen {
 // What becomes of a screen once its job has no more use for it.
 pub fn let_go(screen: Screen, job: Job) -> Screen {
   claim result.taken_for is none and result.design == screen.design
-  claim if job.order.will_repeat and screen.stage is :exposed { result.hold is not none }
+  claim shop_rules.is_held_if_wanted(job, screen, result)
 
   if screen.stage is not :exposed { return Screen { ..screen, taken_for: none } }
   var finished = Screen { ..screen, stage: :finished, taken_for: none }
-  if job.order.will_repeat and screen.hold is none { finished.hold = "Repeat order expected" }
+
+  // The screen's color may just have been removed, or given another mesh.
+  ink = job.order.inks.first_where(it => it.id == screen.taken_for?.ink)
+  if job.order.will_repeat and ink?.mesh == screen.mesh and screen.hold is none {
+    finished.hold = "Repeat order expected"
+  }
+
   finished
 }

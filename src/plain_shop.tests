@@ -177,8 +177,12 @@ fn let_go(screen: PlainScreen, job: PlainJob) -> PlainScreen {
     ..screen,
     color: none,
     stage: :finished,
-    is_held: screen.is_held or job.order.will_repeat,
+    is_held: screen.is_held or (job.order.will_repeat and has_color_for(job, screen)),
   }
+}
+
+fn has_color_for(job: PlainJob, screen: PlainScreen) -> Bool {
+  job.order.inks.any(it => it.id == screen.color?.ink and it.mesh == screen.mesh)
 }
 
 fn PlainShop.enter(edit self, order: Order, original: Int?) {
@@ -202,7 +206,6 @@ fn PlainShop.work_on_job(edit self, job: PlainJob, what: JobDeed) -> Bool {
 fn PlainShop.put_job(edit self, job: PlainJob) {
   @jobs[job.number - 1_001] = job
   for screen in @screens.filter(it => it.color?.job == job.number) {
-    has_color = job.order.inks.any(it => it.id == screen.color?.ink and it.mesh == screen.mesh)
-    if job.status is not :open or not has_color { @put(let_go(screen, job)) }
+    if job.status is not :open or not has_color_for(job, screen) { @put(let_go(screen, job)) }
   }
 }
