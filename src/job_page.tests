@@ -46,6 +46,36 @@ test "a manager enters a job once, even if the reply is lost, and is warned of l
   })
 }
 
+test "a job that's half entered or edited is still there after a reload, or a look at the screens" {
+  (path, number) = each(("/jobs/new", 1_002), ("/jobs/1001/edit", 1_001))
+  is_reloaded = each(true, false)
+  play(() => {
+    manager = as_manager()
+    _ = add_job(manager, "Tees", 2, [110])
+    tab = manager.open_tab(path)
+    tab.type("Job name", "Polos")
+    tab.type("Print date", "2027-03-05")
+    tab.click("Add a color")
+    for (row, ink, mesh) in [(1, "PMS 186", 156), (2, "PMS 300", 230)] {
+      tab.type("Ink {row}", ink)
+      tab.type("Mesh {row}", "{mesh}")
+    }
+
+    if is_reloaded {
+      tab.reload()
+    } else {
+      tab.click("Screens")
+      tab.back()
+    }
+
+    expect tab.value("Job name") == "Polos"
+    tab.click(css("form .primary"))
+    saved = manager.send(Server.jobs.order_to_edit(number))
+    expect "{saved.name} {saved.date}" == "Polos 2027-03-05"
+    expect saved.inks.map(ink => "{ink.name} {ink.mesh}") == ["PMS 186 156", "PMS 300 230"]
+  })
+}
+
 test "a job's page says where each color stands" {
   play(() => {
     tab = busy().open_tab("/jobs/1004")
