@@ -46,6 +46,7 @@ Jobs and screens:
 - Only a printed job can be repeated.
 - A repeat order has the same designs as the job that it repeats. Renaming an ink keeps its design, so for new artwork, remove the color and add another.
 - A reopened job doesn't get its screens back by itself. It's offered those that still have its designs.
+- What's typed in a job's form stays on that device, for that account, until it's saved, canceled or discarded. Signing out doesn't erase it.
 - A job has 1 to 12 colors. Jobs are numbered from 1001.
 - Screens are numbered from 1 to 9999, have a mesh count from 20 to 500, and are added up to 100 at a time. If any of those numbers is in use, none is added.
 - A screen that's taken or held can't be retired or given another mesh. Retiring one frees its number and erases its history.

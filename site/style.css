@@ -85,6 +85,8 @@ main > .stats { margin-bottom: 2rem }
 @media (min-width: 44rem) { main > .stats { grid-template-columns: repeat(4, 1fr); gap: 1rem } }
 main.narrow { max-width: 37rem }
 form > p { margin-block: 0 }
+.unsaved { width: min(100% - 2rem, 37rem); margin-inline: auto }
+.unsaved:has(a, button) { margin-top: 1.5rem }
 
 .facts dt { color: var(--muted-foreground); font-size: 0.85rem }
 .facts dd { margin: 0.1rem 0 0 }

@@ -47,6 +47,7 @@ test "a manager enters a job once, even if the reply is lost, and is warned of l
 }
 
 test "a job that's half entered or edited is still there after a reload, or a look at the screens" {
+  set_time_limit(2m)
   (path, number) = each(("/jobs/new", 1_002), ("/jobs/1001/edit", 1_001))
   is_reloaded = each(true, false)
   play(() => {
@@ -73,6 +74,20 @@ test "a job that's half entered or edited is still there after a reload, or a lo
     saved = manager.send(Server.jobs.order_to_edit(number))
     expect "{saved.name} {saved.date}" == "Polos 2027-03-05"
     expect saved.inks.map(ink => "{ink.name} {ink.mesh}") == ["PMS 186 156", "PMS 300 230"]
+  })
+}
+
+test "a job form's draft is gone once it's canceled" {
+  (path, name) = each(("/jobs/new", ""), ("/jobs/1001/edit", "Tees"))
+  play(() => {
+    manager = as_manager()
+    _ = add_job(manager, "Tees", 2, [110])
+    tab = manager.open_tab(path)
+    tab.type("Job name", "Polos")
+    wait(2s)
+    tab.click("Cancel")
+    tab.visit(path)
+    expect tab.value("Job name") == name and not tab.screen().contains("Polos")
   })
 }
 

@@ -1,4 +1,5 @@
 // The pages where a manager enters a job or changes one.
+import drafts
 import editing { Draft }
 import router
 import ../../share/orders { Order }
@@ -24,8 +25,9 @@ view NewJobPage() at "/jobs/new" in Shell {
       }
     >
       <OrderFields order={edit @draft} meshes={@meshes}/>
+      <drafts.Autosave name="new job"/>
       <footer>
-        <button type="button" on.click={router.push("/")}>"Cancel"</button>
+        <button type="button" on.click={form.reset(); router.push("/")}>"Cancel"</button>
         <button class="primary">"Add job"</button>
       </footer>
     </form>
@@ -53,8 +55,9 @@ view EditJobPage(number: Int) at "/jobs/{number}/edit" in Shell {
       <p class="muted">
         "A color gives up its screen if you remove it or change its mesh. Renaming it keeps the design, so for new artwork, remove the color and add another."
       </p>
+      <drafts.Autosave name="job {number}"/>
       <footer>
-        <button type="button" on.click={router.push("/jobs/{number}")}>"Cancel"</button>
+        <button type="button" on.click={form.reset(); router.push("/jobs/{number}")}>"Cancel"</button>
         <button class="primary">"Save"</button>
       </footer>
     </form>

@@ -1,6 +1,7 @@
 // What the pages share. In this app a screen is a frame of mesh, so what has an address is called a
 // page.
 import avatar { Avatar }
+import drafts
 import icons { Icon }
 import router
 import widgets/dialog
@@ -51,6 +52,7 @@ pub view Shell(children: view()) in Layout {
         <button class="ghost small" on.click={Server.sign_out("/")}>"Sign out"</button>
       </div>
     </header>
+    <div class="unsaved"><drafts.UnsavedDrafts/></div>
     children()
   </div>
   <dialog.ConfirmDialog/>
