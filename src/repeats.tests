@@ -95,6 +95,28 @@ test "the darkroom counts a repeat's held screens as on hand, and is asked to ta
   })
 }
 
+test "a job that's short isn't told that there's nothing to wash out, when a screen is being spared"
+    with test_tabs {
+  play(() => {
+    manager = as_manager()
+    add_screens(manager, 1, 110)
+    tees = add_job(manager, "Tees", 1, [110])
+    prepare(manager, 1, tees)
+    manager.send(Server.jobs.mark_printed(Seen.of(tees)))
+    _ = manager.send(Server.jobs.repeat(tees.number, tees.order.date.with_day(31), none))
+    _ = add_job(manager, "Rush", 1, [110])
+
+    short = "Still 1 short, starting with Rush on Mar 1."
+    spared = "1 finished screen is kept for a job that needs its design."
+    expect manager.open_tab("/").texts(css(".still-short")) == ["{short} {spared}"]
+
+    add_screens(manager, 2, 110, :finished)
+    manager.send(Server.holds.place(seen_screen(manager, 2), "May"))
+    expect manager.open_tab("/").texts(css(".still-short"))
+      == ["{short} 1 finished screen is held for a repeat order. {spared}"]
+  })
+}
+
 test "of two screens with one design, a repeat gets the held one, so the other can be washed" {
   play(() => {
     manager = as_manager()
