@@ -34,6 +34,7 @@ pub data Shortfall {
   to_wash: List<JobColor>,
   missing: List<JobColor>,
   held: Int,  // This many more could be washed out if their holds were released.
+  spared: Int = 0,  // This many aren't held, but are kept for the open jobs that need their designs.
 }
 
 pub data Board { cards: List<JobCard>, shortfalls: List<Shortfall> }

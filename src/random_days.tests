@@ -246,5 +246,10 @@ fn compare(shown: Board, rack: [ShownScreen]) {
     expect shortfall.held == idle.count(it => it.hold is not none)
     expect shortfall.missing.is_empty() or shortfall.held == idle.size
     expect shortfall.needed == shortfall.on_hand + shortfall.to_wash.size + shortfall.missing.size
+
+    // If a color goes without, the list accounts for every screen that the darkroom could wash.
+    washable =
+      rack.count(it => it.mesh == shortfall.mesh and it.stage is :finished and it.hold is none)
+    expect shortfall.missing.is_empty() or washable == shortfall.to_wash.size + shortfall.spared
   }
 }
