@@ -5,7 +5,7 @@ The brief leaves these open. Each has the answer that the app gives today.
 
 - **Should an early job keep its screens if it can't be completed anyway?** It does. Screens go out strictly by date, even when a later job could have started with them.
 - **May a worker overrule the date order?** Yes. The app's choice is only an offer until someone takes a screen, and they may take any free one of the right mesh.
-- **Is a screen washed for an early job if a later job needs the design on it?** No. It's kept for the later job, as if it were held, and the early job shows as short.
+- **Is a screen washed for an early job if a later job needs the design on it?** No. It's kept for the later job, however far off that is, and the early job shows as short. The board says how many are kept, and the darkroom may still wash one from its own page.
 - **Does a hold end when the repeat order is printed?** No. It lasts until a manager releases it.
 - **What about a stencil that was made before the shop used this app?** Its screen can be added as finished with, and held. But no job is known to match it, so it can't be taken until it has been released and washed out.
 - **Will a nearby mesh do, such as 160 for 156?** No. The counts have to be equal. Frame sizes aren't tracked.

@@ -34,7 +34,7 @@ pub data Shortfall {
   to_wash: List<JobColor>,
   missing: List<JobColor>,
   held: Int,  // This many more could be washed out if their holds were released.
-  spared: Int = 0,  // This many aren't held, but are kept for the open jobs that need their designs.
+  spared: Int,  // This many aren't held, but are kept for the open jobs that need their designs.
 }
 
 pub data Board { cards: List<JobCard>, shortfalls: List<Shortfall> }
@@ -197,6 +197,7 @@ fn shortfall(db: State, mesh: Mesh, all_colors: [JobColor]) -> Shortfall {
       is_shelved = screen.stage is :finished and screen.hold is not none
       is_shelved and screen.mesh == mesh and not offered.has(number)
     }),
+    spared: colors.count(color => color.progress is :to_reuse and color.screen?.hold is none),
   }
 }
 

@@ -37,14 +37,27 @@ view MeshShortfall(shortfall: Shortfall) {
         <strong>"Still {shortfall.missing.size} short"</strong>
         ", starting with {first.job_name} on {locale.date(first.date, :month_and_day)}. "
         <br/>
-        match shortfall.held {
-          0 => "There's nothing more to wash out."
-          1 => "1 finished screen is held for a repeat order."
-          else => "{shortfall.held} finished screens are held for repeat orders."
-        }
+        {why_not_washed(shortfall)}
       </p>
     }
   </div>
+}
+
+fn why_not_washed(shortfall: Shortfall) -> Text {
+  var reasons = List<Text>()
+  match shortfall.held {
+    0 => {}
+    1 => reasons.push("1 finished screen is held for a repeat order.")
+    else => reasons.push("{shortfall.held} finished screens are held for repeat orders.")
+  }
+
+  match shortfall.spared {
+    0 => {}
+    1 => reasons.push("1 finished screen is kept for a job that needs its design.")
+    else => reasons.push("{shortfall.spared} finished screens are kept for jobs that need their designs.")
+  }
+
+  if reasons.is_empty() { "There's nothing more to wash out." } else { reasons.join(" ") }
 }
 
 // Says which color a screen is being made ready for.
