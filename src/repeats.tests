@@ -1,7 +1,7 @@
 // Repeat orders and reopened jobs, which use designs that are still on screens.
 import calls { Edit, Seen }
 import test_tabs { css }
-import server/scenarios
+import server/scenarios { TestClient }
 import ./board { summary }
 import ./busy_shop { busy }
 import ./holds
@@ -117,20 +117,33 @@ test "a job that's short isn't told that there's nothing to wash out, when a scr
   })
 }
 
+// Leaves the same design on screens 1 and 2, and only 2 held.
+fn print_with_a_second_stencil(manager: TestClient) -> ShownJob {
+  add_screens(manager, 1, 110, count: 2)
+  tees = add_job(manager, "Tees", 2, [110])
+  prepare(manager, 1, tees)
+  mark_steps(manager, 1, [:finish])
+  prepare(manager, 2, tees)
+  manager.send(Server.holds.place(seen_screen(manager, 2), "May"))
+  manager.send(Server.jobs.mark_printed(Seen.of(tees)))
+  tees
+}
+
 test "of two screens with one design, a repeat gets the held one, so the other can be washed" {
   play(() => {
     manager = as_manager()
-    add_screens(manager, 1, 110, count: 2)
-    tees = add_job(manager, "Tees", 2, [110])
-    prepare(manager, 1, tees)
-    mark_steps(manager, 1, [:finish])
-    prepare(manager, 2, tees)
-    manager.send(Server.holds.place(seen_screen(manager, 2), "May"))
-    manager.send(Server.jobs.mark_printed(Seen.of(tees)))
-
+    tees = print_with_a_second_stencil(manager)
     _ = manager.send(Server.jobs.repeat(tees.number, tees.order.date, none))
     _ = add_job(manager, "Caps", 3, [110])
     expect summary(manager) == ["Tees preparing: to_reuse 2", "Caps needs_washing: to_wash 1"]
+  })
+}
+
+test "of two screens with one design, a printed job's page shows the held one" with test_tabs {
+  play(() => {
+    manager = as_manager()
+    _ = print_with_a_second_stencil(manager)
+    expect manager.open_tab("/jobs/1001").texts(css(".chore")) == ["2 White · 110 mesh Held: May"]
   })
 }
 
