@@ -27,7 +27,15 @@ view NewJobPage() at "/jobs/new" in Shell {
       <OrderFields order={edit @draft} meshes={@meshes}/>
       <drafts.Autosave name="new job"/>
       <footer>
-        <button type="button" on.click={form.reset(); router.push("/")}>"Cancel"</button>
+        <button
+          type="button"
+          on.click={
+            form.reset()
+            router.push("/")
+          }
+        >
+          "Cancel"
+        </button>
         <button class="primary">"Add job"</button>
       </footer>
     </form>
@@ -57,7 +65,15 @@ view EditJobPage(number: Int) at "/jobs/{number}/edit" in Shell {
       </p>
       <drafts.Autosave name="job {number}"/>
       <footer>
-        <button type="button" on.click={form.reset(); router.push("/jobs/{number}")}>"Cancel"</button>
+        <button
+          type="button"
+          on.click={
+            form.reset()
+            router.push("/jobs/{number}")
+          }
+        >
+          "Cancel"
+        </button>
         <button class="primary">"Save"</button>
       </footer>
     </form>

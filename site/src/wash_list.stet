@@ -54,7 +54,8 @@ fn why_not_washed(shortfall: Shortfall) -> Text {
   match shortfall.spared {
     0 => {}
     1 => reasons.push("1 finished screen is kept for a job that needs its design.")
-    else => reasons.push("{shortfall.spared} finished screens are kept for jobs that need their designs.")
+    else =>
+      reasons.push("{shortfall.spared} finished screens are kept for jobs that need their designs.")
   }
 
   if reasons.is_empty() { "There's nothing more to wash out." } else { reasons.join(" ") }
