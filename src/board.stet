@@ -4,13 +4,13 @@ import time
 import server/backend { User }
 import ../share/orders { Ink, Slot }
 import ../share/progress { Progress, Readiness }
-import ../share/stages { Mesh, Stage }
+import ../share/stages { Mesh, ScreenNumber, Stage }
 import ./access
 import ./jobs { ShownJob }
 import ./matching { Source }
 import ./plan { Pick }
 import ./readiness { is_ready }
-import ./rows { Job }
+import ./rows { Design, Job, Screen }
 import ./shown_screens { ShownScreen }
 import ./state { State }
 
@@ -33,7 +33,7 @@ pub data Shortfall {
   on_hand: Int,
   to_wash: List<JobColor>,
   missing: List<JobColor>,
-  held: Int,  // This many more could be washed out if their holds were released.
+  held: Int,    // This many more could be washed out if their holds were released.
   spared: Int,  // This many aren't held, but are kept for the open jobs that need their designs.
 }
 
@@ -95,21 +95,29 @@ export query one_job(user: User, db: State, number: Int) -> JobDetails {
     card.job.number == number and shows_its_job(db, card)
   }
 
+  claim if succeeds and result is :closed(_, leftovers) and db.jobs.row(number) is some(closed) {
+    leftovers.size == closed.order.inks.size and every i, leftover in leftovers {
+      shows_its_design(db, closed, closed.order.inks[i], leftover)
+    }
+  }
+
   job = access.job(db, user, number)
   if job.status is :open {
     return :open(card_for(db, user, plan.picks(db), number, job))
   }
 
-  rack = db.screens.all().to_list()
-  leftovers = job.order.inks.map(ink => {
-    found = rack.first_where(((_, screen)) => {
-      screen.design == job.design_for(ink.id) and screen.mesh == ink.mesh
-    })
+  :closed(jobs.show(number, job), job.order.inks.map(ink => leftover_of(db, user, job, ink)))
+}
 
-    Leftover { ink, screen: found.map(it => shown_screens.show(db, user, it.0, it.1)) }
+fn leftover_of(db: State, user: User, job: Job, ink: Ink) -> Leftover {
+  claim shows_its_design(db, job, ink, result)
+
+  stencils = db.screens.all().to_list().filter(((_, screen)) => {
+    screen.design == job.design_for(ink.id) and screen.mesh == ink.mesh
   })
 
-  :closed(jobs.show(number, job), leftovers)
+  (number, screen) = stencils.first() else return Leftover { ink, screen: none }
+  Leftover { ink, screen: shown_screens.show(db, user, number, screen) }
 }
 
 fn card_for(db: State, user: User, picks: Map<Slot, Pick>, number: Int, job: Job) -> JobCard {
@@ -234,6 +242,25 @@ spec fn shows_its_screen(db: State, picks: Map<Slot, Pick>, color: JobColor) -> 
         | (:coated | :clean, :to_take)
         | (:washing, :to_wash)
   }
+}
+
+// A design is only shown as gone if no screen has it, and as unheld if no held screen has it.
+spec fn shows_its_design(db: State, job: Job, ink: Ink, leftover: Leftover) -> Bool {
+  misses_none = every number: ScreenNumber {
+    if db.screens.row(number) is some(screen) and has_design(screen, job, ink) {
+      leftover.screen is some(chosen) and (screen.hold is none or chosen.hold is not none)
+    }
+  }
+
+  shown = leftover.screen else return misses_none
+  misses_none
+    and db.screens.row(shown.number) is some(screen)
+    and has_design(screen, job, ink)
+    and (shown.hold is none) == (screen.hold is none)
+}
+
+spec fn has_design(screen: Screen, job: Job, ink: Ink) -> Bool {
+  screen.mesh == ink.mesh and screen.design == Design { original: job.original, ink: ink.id }
 }
 
 spec fn is_safe_to_wash(db: State, color: JobColor) -> Bool {
