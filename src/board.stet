@@ -116,7 +116,8 @@ fn leftover_of(db: State, user: User, job: Job, ink: Ink) -> Leftover {
     screen.design == job.design_for(ink.id) and screen.mesh == ink.mesh
   })
 
-  (number, screen) = stencils.first() else return Leftover { ink, screen: none }
+  held = stencils.first_where(((_, screen)) => screen.hold is not none)
+  (number, screen) = held else stencils.first() else return Leftover { ink, screen: none }
   Leftover { ink, screen: shown_screens.show(db, user, number, screen) }
 }
 
