@@ -147,6 +147,26 @@ test "of two screens with one design, a printed job's page shows the held one" w
   })
 }
 
+test "a color that was added to a repeat order is still named on its screen afterward"
+    with test_tabs {
+  play(() => {
+    manager = busy()
+    order = order_for("Chess finals", 1, [110, 110])
+    number = manager.send(Server.jobs.repeat(1_003, order.date, none))
+    repeated = manager.send(Server.jobs.order_to_edit(number))
+    _ = manager.send(Server.jobs.update(number, Edit.of(repeated, order)))
+    finals = ShownJob { number, order, status: :open }
+    manager.send(taking(manager, 2, finals))
+    prepare(manager, 6, finals, ink: 1)
+    manager.send(Server.jobs.mark_printed(Seen.of(finals)))
+
+    tab = manager.open_tab("/screens/6")
+    expect tab.texts(css(".facts dd")) == ["Finished with", "110", "Chess finals · Navy"]
+    tab.click("Chess finals · Navy")
+    expect tab.address() == "/jobs/{number}"
+  })
+}
+
 test "a design is no use on the mesh that its color used to have" {
   play(() => {
     manager = as_manager()
