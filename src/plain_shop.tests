@@ -61,6 +61,15 @@ pub fn PlainShop.job(self, number: Int) -> PlainJob? {
   @jobs.first_where(it => it.number == number)
 }
 
+// This is the job that it's taken for, or else the first that has a color with its design. If that
+// color has been removed from them all, it's the original.
+pub fn PlainShop.job_named_on(self, screen: PlainScreen) -> Int? {
+  if screen.color is some(color) { return color.job }
+  (original, ink) = try screen.design
+  orders = @jobs.filter(job => job.original == original)
+  orders.first_where(job => job.order.inks.any(it => it.id == ink))?.number else original
+}
+
 pub fn PlainShop.is_ready(self, job: PlainJob) -> Bool {
   @screens.count(it => it.color?.job == job.number and it.stage is :exposed) == job.order.inks.size
 }

@@ -199,7 +199,7 @@ fn plain_view(plain: PlainShop) -> ShopView {
   cards = plain_cards(plain)
   ShopView {
     rack: plain.screens.sorted_by(it => it.touched).map(it => {
-      job = it.color?.job else it.design.map(design => design.0) else 0
+      job = plain.job_named_on(it) else 0
       "{it.number} {it.mesh} {it.stage.name} {it.color is not none} {it.is_held} {job}"
     }),
     orders: cards.filter_map(card => plain.job(card.job)?.order),
