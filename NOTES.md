@@ -45,6 +45,7 @@ Jobs and screens:
 - If a job is expected to repeat, each of its screens is held as soon as it's finished with, unless it's spoiled, or its color has been removed or given another mesh. A hold that it already had stays.
 - Only a printed job can be repeated.
 - A repeat order has the same designs as the job that it repeats. Renaming an ink keeps its design, so for new artwork, remove the color and add another.
+- A finished screen is labeled with the first job that has its design, which is a repeat order if the color was added there.
 - A reopened job doesn't get its screens back by itself. It's offered those that still have its designs.
 - What's typed in a job's form stays on that device, for that account, until it's saved, canceled or discarded. Signing out doesn't erase it.
 - A job has 1 to 12 colors. Jobs are numbered from 1001.

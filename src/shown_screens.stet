@@ -6,7 +6,7 @@ import ./access
 import ./lifecycle
 import ./matching { Source }
 import ./plan
-import ./rows { Screen }
+import ./rows { Design, Screen }
 import ./state { State }
 
 // The page sends this back with each decision. Stages come round again, so without the revision a
@@ -69,7 +69,16 @@ table intention(source: Source) -> Str {
 fn purpose_of(db: State, screen: Screen) -> Purpose? {
   if screen.taken_for is some(slot) { return describe(db, slot) }
   design = try screen.design
-  describe(db, Slot { job: design.original, ink: design.ink })
+  describe(db, Slot { job: first_job_with(db, design) else design.original, ink: design.ink })
+}
+
+// That's a repeat order if the color was added there, and none if it has been removed since.
+fn first_job_with(db: State, design: Design) -> Int? {
+  for row in db.jobs.all_with_key(it => it.original, design.original) {
+    if row.value().order.inks.any(ink => ink.id == design.ink) { return row.key() }
+  }
+
+  none
 }
 
 fn describe(db: State, slot: Slot) -> Purpose? {

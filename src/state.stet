@@ -17,11 +17,12 @@ import ./shop_rules {
 pub type UserName = Text
   where not it.is_blank() and it.char_count() <= 100, "Enter a name of up to 100 characters."
 
-pub data JobIndexes { open_by_date: store.Index<time.Date> }
+pub data JobIndexes { open_by_date: store.Index<time.Date>, original: store.Index<Int> }
 
 pub JobIndexes is store.Indexes<Int, Job> {
   fn add_keys(edit self, _number: Int, job: Job) {
     if job.status is :open { @open_by_date.add(job.order.date) }
+    @original.add(job.original)
   }
 }
 
