@@ -9,6 +9,12 @@ The brief leaves these open. Each has the answer that the app gives today.
 - **Does a hold end when the repeat order is printed?** No. It lasts until a manager releases it.
 - **What about a stencil that was made before the shop used this app?** Its screen can be added as finished with, and held. But no job is known to match it, so it can't be taken until it has been released and washed out.
 - **Will a nearby mesh do, such as 160 for 156?** No. The counts have to be equal. Frame sizes aren't tracked.
+- **Should the darkroom be able to report a held stencil as spoiled?** It can't until a manager releases the hold. Meanwhile the job still shows as ready, unless the screen is marked as finished with, and then it's offered again.
+- **Should a job still be ready after an ink is renamed?** It is, since the app can't tell a corrected name from new artwork. The form says so, but doesn't ask.
+- **Should a job close when the darkroom has finished with its screens?** It stays open, and its screens stay off the wash list. They have to be taken again before it can be marked as printed.
+- **Should a canceled job hold its screens, if it was expected to repeat?** It does, though it has to be reopened and printed before it can be repeated. The question before canceling doesn't mention the holds.
+- **Should disabling a manager end the invitations that they sent?** It doesn't, so one who had invited another address of their own could come back. Those invitations show in People, and can be withdrawn.
+- **May two people have the same name?** They may, and anyone can change their own. A screen's history shows only current names, so a worker could pass as someone else there.
 
 ## Rules that always hold
 Who may do what:
@@ -40,7 +46,7 @@ Jobs and screens:
 - Jobs with the same date go in the order in which they were entered. A date may be in the past, and the job then shows as late, by the reader's own calendar. It has to be in the years 2000 to 2099.
 - A color is offered a finished screen that still has its design, or else a coated one, or else a clean one, or else one to wash out.
 - Among blank screens, the lowest number goes first. Among those to wash, ones with no usable design go first, and then those that have gone untouched for longest.
-- If several screens have a color's design, a held one goes first, and then the one that has gone untouched for longest.
+- If several screens have a color's design, a held one goes first, and then the one that has gone untouched for longest. A closed job's page shows just one, which is held if any is.
 - When a job is printed or canceled, or one of its colors is removed or given another mesh, the screens are let go. Blank ones go back in the rack, and exposed ones are finished with.
 - If a job is expected to repeat, each of its screens is held as soon as it's finished with, unless it's spoiled, or its color has been removed or given another mesh. A hold that it already had stays.
 - Only a printed job can be repeated.

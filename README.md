@@ -25,6 +25,7 @@ The proofs stop at the server's queries and mutations. They trust Stet's store, 
 - A color is only offered a free screen of its mesh, and no screen is offered twice.
 - A color only misses a screen that would be less work if that went to the same job or an earlier one, or is being spared from washing because another color needs its design. So no job is offered a blank screen while an earlier one waits for that mesh, and nothing is listed for washing while a blank screen of its mesh lies idle. The choice among screens that take the same work is only tested.
 - The wash list has just the screens that the cards are waiting to have washed. Each is finished with, and none is held. The counts beside it, and the offers on the pages for jobs and screens, are only tested.
+- On a closed job's page, a screen that's shown for a color has its design and mesh. None is shown only if there's none, and a held one is shown if any is held.
 
 **Proved of taking and printing** (src/darkroom.stet and src/jobs.stet):
 
@@ -34,14 +35,16 @@ The proofs stop at the server's queries and mutations. They trust Stet's store, 
 **Proved of every change, whichever route makes it** (src/state.stet). These are also checked as each change is saved.
 
 - A taken screen is on a color of an open job, with that color's mesh and no other's design. It never passes straight to another job, and isn't retired.
-- A held screen isn't washed, spoiled, retired or given another mesh, and only a manager can release it.
-- Once it's in the rack, a screen is only coated when it's clean, only washed when it's finished with, and only gets a design by being exposed when it's coated and taken.
+- A held screen isn't washed, spoiled, retired or given another mesh, and only a manager can release it. That asking for a hold places one is only tested.
+- A screen that leaves its job with no hold gets one just when the job is expected to repeat, and the screen still has the design and mesh of one of its colors.
+- Once it's in the rack, a screen is only coated when it's clean, and only washed when it's finished with.
+- A screen only gets a design by being exposed when it's coated and taken, and never keeps one through a change of mesh.
 - Only a ready job is marked as printed. No job is deleted, and all that can happen to a closed one is reopening.
 - Only a manager changes a job, except that a printer can mark one as printed. A printer changes no screen but those which that lets go.
 
 **Only checked as each change is saved:** a color has at most one screen, and only a manager sets someone else's name.
 
-**Everything else is only tested,** including that the other mutations accept what's valid, job numbers, the pages, signing in, lost replies and crashes.
+**Everything else is only tested,** including that the other mutations accept what's valid, job numbers, that only repeat orders share a job's designs, that a screen's buttons act on that screen, the pages, signing in, lost replies and crashes.
 
 - src/random_days.tests has all three roles play generated days, one at a time and several at once. It compares each outcome, the rack and the board with a plain shop that's written from NOTES.md. When several act at once, it checks the deeds that were done, and not why the others were refused.
 - src/access.tests looks for any reply that gives away an email address to someone who isn't a manager.
@@ -50,7 +53,7 @@ The proofs stop at the server's queries and mutations. They trust Stet's store, 
 ## Reading the code
 Start with src/rows.stet and src/state.stet, which have the data and its rules. src/lifecycle.stet moves a screen through its stages, src/matching.stet shares out screens, and src/board.stet makes the board. src/access.stet says who may do what. No table is private, since everyone in the shop may read all of them. The pages are in site/src/, and what both sides use is in share/.
 
-The pages use Stet's look, data table, dialogs, menus, toasts, combobox and icons. The darkroom's columns don't use extra/sortable, since dates decide their order. They don't use widgets/tabs either, so that a worker can see a screen move from one to the next.
+The pages use Stet's look, data table, dialogs, menus, toasts, combobox, drafts and icons. The darkroom's columns don't use extra/sortable, since dates decide their order. They don't use widgets/tabs either, so that a worker can see a screen move from one to the next.
 
 ## Putting it online
 Stet's pages are experimental, and `stet doc KNOWN.pages` lists their known bugs.
