@@ -134,7 +134,7 @@ pub State is saved_state.Stored {
 
     if_wanted = screens.all_changes(before.screens, (_, was, now) => {
       slot = was?.taken_for else return true
-      job = jobs.get(slot.job) else return true
+      job = jobs.get(slot.job) else return true  // Another rule keeps it from being deleted.
       is_held_if_wanted(job, was, now)
     })
 
