@@ -5,6 +5,7 @@ import server/scenarios { TestClient }
 import ../share/orders { Ink, Order, Slot }
 import ../share/stages { Stage, Step }
 import ./account { signed_in }
+import ./board
 import ./darkroom
 import ./jobs { ShownJob }
 import ./people { invited }
@@ -60,6 +61,12 @@ pub fn taking(who: TestClient, number: Int, job: ShownJob, ink: Int = 0) -> Expo
 pub fn prepare(who: TestClient, number: Int, job: ShownJob, ink: Int = 0) {
   who.send(taking(who, number, job, ink))
   mark_steps(who, number, [:coat, :expose])
+}
+
+// Gives a line for each screen that's listed for washing, as in "4 for Tees".
+pub fn wash_list(who: TestClient) -> List<Text> {
+  colors = who.send(Server.board.overview()).shortfalls.flat_map(it => it.to_wash)
+  colors.map(color => "{color.screen?.number else panic("it has no screen")} for {color.job_name}")
 }
 
 // Gives what the person is told when their call is refused.
