@@ -14,6 +14,14 @@ import ./shown_screens { Version }
 import ./state { State }
 
 export mutation mark(user: User, edit db: State, edit tx: Tx, seen: Seen<Version>, step: Step) {
+  spec marked = seen.value.number
+  claim if step is :spoil { succeeds == may_spoil(old db, user, seen.value) }
+  claim if step is :spoil and succeeds {
+    is_now_spoiled((old db).screens.row(marked), db.screens.row(marked))
+  }
+
+  claim db.screens.differs_only_at((old db).screens, marked) and identical(db.jobs, (old db).jobs)
+
   number = seen.value.number
   screen = access.screen_to_change(db, user, number)
   if lifecycle.refusal(screen, step) is some(reason) {
@@ -23,6 +31,24 @@ export mutation mark(user: User, edit db: State, edit tx: Tx, seen: Seen<Version
   screens.check_unchanged(seen, screen)
   job = if screen.taken_for is some(slot) { db.jobs.get(slot.job) } else { none }
   history.save(edit db, edit tx, number, lifecycle.after_step(screen, step, job), step.done)
+}
+
+// A darkroom worker or a manager may report any coating or known design that's as they saw it.
+spec fn may_spoil(db: State, user: User, seen: Version) -> Bool {
+  roles.with_rank(user.role) is :darkroom | :manager
+    and db.screens.row(seen.number) is some(screen)
+    and screen.revision == seen.revision
+    and (screen.stage is :coated or screen.design is not none)
+}
+
+// The screen is off its job and finished with. It has no design, and just the hold that it had.
+spec fn is_now_spoiled(was: Screen?, now: Screen?) -> Bool {
+  was is some(ruined)
+    and now is some(spoiled)
+    and spoiled.stage is :finished
+    and spoiled.taken_for is none
+    and spoiled.design is none
+    and (spoiled.mesh, spoiled.hold) == (ruined.mesh, ruined.hold)
 }
 
 // Changes are made one at a time, so of two workers who take the same screen, the second finds it

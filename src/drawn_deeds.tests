@@ -80,6 +80,7 @@ test "ten long days have every kind of deed, and every kind of color on the boar
   others = """
     add enter take reuse_for_repeat hold release change_mesh retire
     print cancel reopen repeat recolor move_to expect_repeat
+    spoil_held_on_job spoil_held_in_rack spoil_in_rack
     """
   for kind in others.words() { expect met.has(kind) }
   for step in Step.all { expect met.has(step.name) }
@@ -90,6 +91,14 @@ fn kind_of(deed: Deed, shop: PlainShop) -> Text {
   match deed {
     :add(_, _, _, _) => "add"
     :enter(_, _, _) => "enter"
+    :screen(number, :mark(:spoil)) if shop.screen(number) is some(screen) => {
+      match (screen.stage, screen.is_held) {
+        (:exposed, true) => "spoil_held_on_job"
+        (:finished, true) => "spoil_held_in_rack"
+        (:finished, false) => "spoil_in_rack"
+        else => "spoil"
+      }
+    }
     :screen(_, :mark(step)) => step.name
     :screen(number, :take_for(job, _)) => {
       is_repeat = shop.job(job)?.original != job

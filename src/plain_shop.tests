@@ -155,7 +155,7 @@ fn PlainShop.marked(self, screen: PlainScreen, step: Step) -> PlainScreen? {
     }
     (:finish, :exposed) | (:put_back, :clean | :coated) =>
       let_go(screen, try @job((try screen.color).job))
-    (:spoil, :coated | :exposed) if not screen.is_held => PlainScreen {
+    (:spoil, _) if screen.stage is :coated or screen.design is not none => PlainScreen {
       ..screen,
       stage: :finished,
       color: none,
