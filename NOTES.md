@@ -9,7 +9,6 @@ The brief leaves these open. Each has the answer that the app gives today.
 - **Does a hold end when the repeat order is printed?** No. It lasts until a manager releases it.
 - **What about a stencil that was made before the shop used this app?** Its screen can be added as finished with, and held. But no job is known to match it, so it can't be taken until it has been released and washed out.
 - **Will a nearby mesh do, such as 160 for 156?** No. The counts have to be equal. Frame sizes aren't tracked.
-- **Should the darkroom be able to report a held stencil as spoiled?** It can't until a manager releases the hold. Meanwhile the job still shows as ready, unless the screen is marked as finished with, and then it's offered again.
 - **Should a job still be ready after an ink is renamed?** It is, since the app can't tell a corrected name from new artwork. The form says so, but doesn't ask.
 - **Should a job close when the darkroom has finished with its screens?** It stays open, and its screens stay off the wash list. They have to be taken again before it can be marked as printed.
 - **Should a canceled job hold its screens, if it was expected to repeat?** It does, though it has to be reopened and printed before it can be repeated. The question before canceling doesn't mention the holds.
@@ -35,13 +34,14 @@ Jobs and screens:
 - A design is only on the mesh that it was exposed on. A screen that's given another mesh keeps its stage and loses its design, even if the count was only mistyped.
 - A screen is only taken for a color of an open job, and has the mesh that the color needs.
 - No screen is offered for two colors, and no job is offered a blank screen while an earlier job goes without one of that mesh.
-- A screen held for a repeat order is never suggested for washing. It can't be washed out, spoiled, retired or given another mesh either.
+- A stencil that has been marked as spoiled never makes a job ready, and is never offered as having a design.
+- A held screen, spoiled or not, is never suggested for washing. It can't be washed out, retired or given another mesh either.
 - Only finished screens are suggested for washing, and only as many as are needed.
 - A job is never deleted, and one that's printed or canceled can't be edited until it's reopened.
 
 ## Other rules
 - A screen goes from clean to coated, to carrying a design, to finished with, and is then washed clean. It has to be taken for a color before it's exposed.
-- A coating or a stencil that has gone wrong is marked as spoiled. The screen is then finished with, and has no design to use again.
+- A coating, or any screen with a known design, can be marked as spoiled, on a job or in the rack, held or not. The screen leaves its job and is finished with, with no design. Its color is supplied like any other that has no screen, and a hold that it had stays.
 - Marking a screen as finished with doesn't close its job. The job stops being ready, and is offered that screen again.
 - Jobs with the same date go in the order in which they were entered. A date may be in the past, and the job then shows as late, by the reader's own calendar. It has to be in the years 2000 to 2099.
 - A color is offered a finished screen that still has its design, or else a coated one, or else a clean one, or else one to wash out.

@@ -45,6 +45,7 @@ spec fn may_spoil(db: State, user: User, seen: Version) -> Bool {
 spec fn is_now_spoiled(was: Screen?, now: Screen?) -> Bool {
   was is some(ruined)
     and now is some(spoiled)
+    and spoiled.is_spoiled
     and spoiled.stage is :finished
     and spoiled.taken_for is none
     and spoiled.design is none

@@ -35,7 +35,7 @@ test "a hold takes a screen off the wash list until a manager releases it" with 
   })
 }
 
-test "nobody can lose a held screen's design, and only a manager can release it" {
+test "a held screen can't be washed, retired or given another mesh, and only a manager can release it" {
   play(() => {
     (manager, dana) = (as_manager(), as_worker())
     add_screens(dana, 1, 110)
@@ -47,7 +47,6 @@ test "nobody can lose a held screen's design, and only a manager can release it"
     dana.send(holding)
 
     held = "Screen 1 is held for a repeat order. A manager has to release it first."
-    expect refusal_of(manager, Server.darkroom.mark(seen_screen(dana, 1), :spoil)) == held
     mark_steps(dana, 1, [:finish])
     seen = seen_screen(dana, 1)
     expect refusal_of(manager, Server.darkroom.mark(seen, :wash)) == held

@@ -11,30 +11,32 @@ pub fn refusal(screen: Screen, step: Step) -> Str? {
     screen.stage,
     is_taken: screen.taken_for is not none,
     is_held: screen.hold is not none,
+    has_design: screen.design is not none,
   )
 }
 
 pub const held_refusal = "is held for a repeat order. A manager has to release it first."
 
-table refusals(step: Step, stage: Stage, is_taken: Bool, is_held: Bool) -> Str? {
-  :wash or :spoil   | _         | _     | true => held_refusal
-  :coat             | :clean    | _     | _    => none
-  :coat             | :coated   | _     | _    => "has already been coated."
-  :coat             | _         | _     | _    => "has to be washed out before it's coated."
-  :expose           | :coated   | true  | _    => none
-  :expose           | :coated   | false | _    => "has to be taken for a job before it's exposed."
-  :expose           | :exposed  | _     | _    => "has already been exposed."
-  :expose           | _         | _     | _    => "has to be coated before it's exposed."
-  :finish or :spoil | :exposed  | _     | _    => none
-  :finish or :spoil | :finished | _     | _    => "is already finished with."
-  :spoil            | :coated   | _     | _    => none
-  :finish or :spoil | _         | _     | _    => "has no design on it."
-  :wash             | :finished | _     | _    => none
-  :wash             | :clean    | _     | _    => "has already been washed out."
-  :wash             | _         | _     | _    => "isn't finished with, so don't wash it out."
-  :put_back         | :exposed  | _     | _    => "has been exposed, so it can't go back in the rack."
-  :put_back         | _         | true  | _    => none
-  :put_back         | _         | false | _    => "isn't taken for a job."
+table refusals(step: Step, stage: Stage, is_taken: Bool, is_held: Bool, has_design: Bool) -> Str? {
+  :wash             | _         | _     | true | _    => held_refusal
+  :coat             | :clean    | _     | _    | _    => none
+  :coat             | :coated   | _     | _    | _    => "has already been coated."
+  :coat             | _         | _     | _    | _    => "has to be washed out before it's coated."
+  :expose           | :coated   | true  | _    | _    => none
+  :expose           | :coated   | false | _    | _    => "has to be taken for a job before it's exposed."
+  :expose           | :exposed  | _     | _    | _    => "has already been exposed."
+  :expose           | _         | _     | _    | _    => "has to be coated before it's exposed."
+  :spoil            | :coated   | _     | _    | _    => none
+  :spoil            | _         | _     | _    | true => none
+  :finish           | :exposed  | _     | _    | _    => none
+  :finish or :spoil | :finished | _     | _    | _    => "is already finished with."
+  :finish or :spoil | _         | _     | _    | _    => "has no design on it."
+  :wash             | :finished | _     | _    | _    => none
+  :wash             | :clean    | _     | _    | _    => "has already been washed out."
+  :wash             | _         | _     | _    | _    => "isn't finished with, so don't wash it out."
+  :put_back         | :exposed  | _     | _    | _    => "has been exposed, so it can't go back in the rack."
+  :put_back         | _         | true  | _    | _    => none
+  :put_back         | _         | false | _    | _    => "isn't taken for a job."
 }
 
 // `job` is the one that the screen is taken for.
@@ -45,8 +47,8 @@ pub fn after_step(screen: Screen, step: Step, job: Job?) -> Screen {
     :coat => Screen { ..screen, stage: :coated }
     :expose => exposed(screen, job else panic("a taken screen has a job"))
     :finish | :put_back => let_go(screen, job else panic("a taken screen has a job"))
-    :spoil => Screen { mesh: screen.mesh, stage: :finished }
-    :wash => Screen { mesh: screen.mesh, stage: :clean }
+    :spoil => Screen { mesh: screen.mesh, stage: :finished, hold: screen.hold, is_spoiled: true }
+    :wash => Screen { mesh: screen.mesh, stage: :clean, is_spoiled: false }
   }
 }
 

@@ -21,11 +21,12 @@ pub data Screen {
   design: Design? = none,  // A finished screen has none if it's spoiled, or was dirty when it came.
   hold: HoldReason? = none,
   revision: Text = "",  // Each change sets this to a new id, which sorts after the earlier ones.
+  is_spoiled: Bool = false,  // This tells a ruined stencil from one that's older than the app.
 }
   where match stage {
-    :clean | :coated => design is none and hold is none
-    :exposed => taken_for is not none and design is not none
-    :finished => taken_for is none
+    :clean | :coated => design is none and hold is none and not is_spoiled
+    :exposed => taken_for is not none and design is not none and not is_spoiled
+    :finished => taken_for is none and (design is none or not is_spoiled)
   }
 
 // A line in a screen's history.

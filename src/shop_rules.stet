@@ -49,7 +49,7 @@ pub fn respects_hold(role: Role, was: Screen?, now: Screen?) -> Bool {
   now is some(screen)
     and screen.stage is :exposed | :finished
     and screen.mesh == held.mesh
-    and screen.design == held.design
+    and (screen.design == held.design or screen.is_spoiled)
     and (screen.hold is not none or role is :manager)
 }
 
@@ -75,7 +75,8 @@ pub fn follows_the_stages(was: Screen?, now: Screen?) -> Bool {
     (:coated, :exposed) => earlier.taken_for is not none
     (:coated | :exposed, :finished) => keeps_design or later.design is none
     (:finished, :exposed) => keeps_design
-    (:finished, :finished) => keeps_design or (later.mesh != earlier.mesh and later.design is none)
+    (:finished, :finished) =>
+      keeps_design or later.is_spoiled or (later.mesh != earlier.mesh and later.design is none)
     else => later.stage == earlier.stage and keeps_design
   }
 }
@@ -88,6 +89,13 @@ pub fn has_real_stencil(was: Screen?, now: Screen?) -> Bool {
   was is some(earlier)
     and earlier.mesh == later.mesh
     and (earlier.design == later.design or (earlier.stage, later.stage) is (:coated, :exposed))
+}
+
+// A spoiled screen has no design, so until it's washed, it can't be offered for one or make a job
+// ready.
+pub fn stays_spoiled(was: Screen?, now: Screen?) -> Bool {
+  (some(earlier), some(later)) = (was, now) else return true
+  not earlier.is_spoiled or later.is_spoiled or later.stage is :clean
 }
 
 pub fn is_printed_when_ready(before: State, number: Int, was: Job?, now: Job?) -> Bool {

@@ -1,5 +1,6 @@
 // Stencils that are found ruined, on a job or in the rack.
 import calls { Edit, Seen }
+import tasks
 import test_tabs { css }
 import server/scenarios { TestClient }
 import ./board { summary }
@@ -90,5 +91,21 @@ test "a stencil that's found torn in the rack is no longer offered, whether or n
 
     expect refusal_of(dana, Server.darkroom.mark(seen_screen(dana, 1), :spoil))
       == "Screen 1 is already finished with."
+  })
+}
+
+test "if a stencil is reported just as it's taken, its job is only ready if the report is refused" {
+  play(() => {
+    people = [as_manager(), as_worker()]
+    add_screens(people[0], 1, 110)
+    again = repeat_club(people[0], will_repeat: true)
+    requests = [
+      taking(people[0], 1, again),
+      Server.darkroom.mark(seen_screen(people[0], 1), :spoil),
+    ]
+    replies = simulate(only: [], () => tasks.map_index(2, i => people[i].post_call(requests[i])))
+    expect replies.count(reply => reply.status() == 200) == 1
+    expect summary(people[0])
+      == [if replies[1].status() == 200 { "Club short: missing" } else { "Club ready: ready 1" }]
   })
 }

@@ -10,7 +10,8 @@ import ../share/stages { ScreenNumber }
 import ./rows { Event, Job, Screen }
 import ./shop_rules {
   follows_the_stages, has_real_stencil, is_edited_while_open, is_held_if_wanted, is_not_taken_twice,
-  is_printed_when_ready, may_change_job, may_change_screen, respects_hold, suits_its_job,
+  is_printed_when_ready, may_change_job, may_change_screen, respects_hold, stays_spoiled,
+  suits_its_job,
 }
 
 // A form shows the message that follows each `where`.
@@ -129,7 +130,7 @@ pub State is saved_state.Stored {
     proved require kept_taken_once
 
     held = screens.all_changes(before.screens, (_, was, now) => respects_hold(role, was, now))
-    kept_held = tx.keeps_rule("a held screen is kept intact until a manager releases it", held)
+    kept_held = tx.keeps_rule("a held screen is kept until a manager releases it", held)
     proved require kept_held
 
     if_wanted = screens.all_changes(before.screens, (_, was, now) => {
@@ -148,6 +149,10 @@ pub State is saved_state.Stored {
     is_real = screens.all_changes(before.screens, (_, was, now) => has_real_stencil(was, now))
     kept_real = tx.keeps_rule("a design is only on the mesh that it was exposed on", is_real)
     proved require kept_real
+
+    until_washed = screens.all_changes(before.screens, (_, was, now) => stays_spoiled(was, now))
+    kept_until_washed = tx.keeps_rule("a screen is spoiled until it's washed out", until_washed)
+    proved require kept_until_washed
 
     when_ready = jobs.all_changes(before.jobs, (number, was, now) => {
       is_printed_when_ready(before, number, was, now)

@@ -124,14 +124,36 @@ test "a taken screen isn't taken again, or retired" {
   expect rule_against(:manager, db => db.screens.remove(2)) == rule
 }
 
-test "a held screen is kept intact until a manager releases it" {
-  rule = "a held screen is kept intact until a manager releases it"
+test "a held screen is kept until a manager releases it" {
+  rule = "a held screen is kept until a manager releases it"
   expect rule_against(:manager, db => db.screens.put(3, Screen { mesh: 110 })) == rule
   expect rule_against(:manager, db => db.screens.remove(3)) == rule
   expect rule_against_edit(:manager, 3, screen => { screen.design = none }) == rule
   expect rule_against_edit(:manager, 3, screen => { screen.mesh = 156 }) == rule
   expect rule_against_edit(:darkroom, 3, screen => { screen.hold = none }) == rule
   expect rule_against_edit(:manager, 3, screen => { screen.hold = none }) is none
+}
+
+test "a held screen can be spoiled, but that doesn't end its hold or change its mesh" {
+  rule = "a held screen is kept until a manager releases it"
+  torn = Screen { mesh: 110, stage: :finished, hold: "May", is_spoiled: true }
+  expect is_allowed(:darkroom, db => db.screens.put(3, torn))
+  wrong = each(Screen { ..torn, hold: none }, Screen { ..torn, mesh: 156 }, Screen { mesh: 110 })
+  expect rule_against(:darkroom, db => db.screens.put(3, wrong)) == rule
+
+  var before = sample_state()
+  before.screens.put(3, torn)
+  expect broken_rule(before, :darkroom, db => db.screens.put(3, wrong)) == rule
+}
+
+test "a screen is spoiled until it's washed out" {
+  var before = sample_state()
+  before.screens.put(9, Screen { mesh: 110, stage: :finished, is_spoiled: true })
+  expect broken_rule(before, :manager, db => db.screens.put(9, Screen { mesh: 110 })) is none
+  expect broken_rule(before, :manager, db => db.screens.put(9, Screen {
+    mesh: 110,
+    stage: :finished,
+  })) == "a screen is spoiled until it's washed out"
 }
 
 test "a job holds just the screens that its repeat needs" {
