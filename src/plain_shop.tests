@@ -45,6 +45,7 @@ pub data PlainScreen {
   color: Slot? = none,
   design: (Int, Int)? = none,  // the original job, and the ink
   is_held: Bool = false,
+  is_spoiled: Bool = false,
   touched: Int = 0,
 }
 
@@ -160,11 +161,13 @@ fn PlainShop.marked(self, screen: PlainScreen, step: Step) -> PlainScreen? {
       stage: :finished,
       color: none,
       design: none,
+      is_spoiled: true,
     }
     (:wash, :finished) if not screen.is_held => PlainScreen {
       ..screen,
       stage: :clean,
       design: none,
+      is_spoiled: false,
     }
     else => none
   }

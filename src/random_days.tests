@@ -188,7 +188,8 @@ data ShopView { rack: List<Text>, orders: List<Order>, cards: List<PlainCard> }
 fn server_view(rack: [ShownScreen], shown: Board) -> ShopView {
   ShopView {
     rack: rack.sorted_by(it => it.version.revision).map(it => {
-      "{it.number} {it.mesh} {it.stage.name} {it.is_taken} {it.hold is not none} {it.purpose?.job else 0}"
+      (job, is_held) = (it.purpose?.job else 0, it.hold is not none)
+      "{it.number} {it.mesh} {it.stage.name} {it.is_taken} {is_held} {it.is_spoiled} {job}"
     }),
     orders: shown.cards.map(card => card.job.order),
     cards: shown.cards.map(as_plain),
@@ -199,8 +200,8 @@ fn plain_view(plain: PlainShop) -> ShopView {
   cards = plain_cards(plain)
   ShopView {
     rack: plain.screens.sorted_by(it => it.touched).map(it => {
-      job = plain.job_named_on(it) else 0
-      "{it.number} {it.mesh} {it.stage.name} {it.color is not none} {it.is_held} {job}"
+      (job, is_taken) = (plain.job_named_on(it) else 0, it.color is not none)
+      "{it.number} {it.mesh} {it.stage.name} {is_taken} {it.is_held} {it.is_spoiled} {job}"
     }),
     orders: cards.filter_map(card => plain.job(card.job)?.order),
     cards,

@@ -24,6 +24,7 @@ pub data ShownScreen {
   is_taken: Bool,
   purpose: Purpose?,  // This is what it's taken for, or else whose design it still has.
   hold: Text?,
+  is_spoiled: Bool,
   steps: List<Step>,  // These are what this user may mark, with the usual one first.
   // Only `show_all` fills in these two, since the board shows the plan itself.
   planned: Text? = none,
@@ -40,6 +41,7 @@ pub fn show(db: State, user: User, number: ScreenNumber, screen: Screen) -> Show
     is_taken: screen.taken_for is not none,
     purpose: purpose_of(db, screen),
     hold: screen.hold,
+    is_spoiled: screen.is_spoiled,
     steps: Step.all.filter(step => may_work and lifecycle.refusal(screen, step) is none),
   }
 }

@@ -2,7 +2,7 @@
 import calls { Edit, Seen }
 import tasks
 import test_tabs { css }
-import server/scenarios { TestClient }
+import server/scenarios { TestClient, kill, start }
 import ./board { summary }
 import ./darkroom
 import ./holds
@@ -91,6 +91,44 @@ test "a stencil that's found torn in the rack is no longer offered, whether or n
 
     expect refusal_of(dana, Server.darkroom.mark(seen_screen(dana, 1), :spoil))
       == "Screen 1 is already finished with."
+  })
+}
+
+test "a worker is told that the hold stays, and a manager is shown that it's on a spoiled screen"
+    with test_tabs {
+  is_taken = each(true, false)
+  play(() => {
+    (manager, dana) = (as_manager(), as_worker())
+    add_screens(dana, 1, 110)
+    again = repeat_club(manager, will_repeat: true)
+    if is_taken { dana.send(taking(dana, 1, again)) }
+
+    // This one has no known design either, but isn't spoiled.
+    add_screens(dana, 2, 110, :finished)
+    dana.send(Server.holds.place(seen_screen(dana, 2), "Scouts"))
+
+    tab = dana.open_tab("/screens/1")
+    tab.click("Mark spoiled: screen 1")
+    expect tab.has_text(css("dialog"), "Its hold stays until a manager releases it")
+    tab.click("Yes, mark it")
+    expect tab.is_visible("Held but spoiled: Repeat order expected")
+    expect tab.texts(css(".facts dd")) == ["Finished with", "110"]
+    expect tab.count(css("main button")) == 0
+
+    kill()
+    start([])
+    office = manager.open_tab("/screens")
+    expect office.texts(css("tbody tr")) == [
+      "1 110 Finished with Held but spoiled: Repeat order expected",
+      "2 110 Finished with Held: Scouts",
+    ]
+    office.click("Screen 1")
+    office.click("Release hold")
+    expect office.is_visible("It's spoiled, and may then be washed out.")
+    office.click("Release it")
+    office.click("Screens")
+    expect office.texts(css("tbody tr"))[0]
+      == "1 110 Finished with To wash out for Club · White Mark clean"
   })
 }
 

@@ -104,11 +104,7 @@ view Leftovers(leftovers: [Leftover]) {
 fn fate(leftover: Leftover) -> Text {
   screen = leftover.screen else return "No screen has this design now."
   if screen.is_taken { return "It's in use for another order of this job." }
-  if screen.hold is some(reason) {
-    "Held: {reason}"
-  } else {
-    "It isn't held, so it may be washed out."
-  }
+  words.hold_on(screen) else "It isn't held, so it may be washed out."
 }
 
 view InkNote(ink: Ink, note: Str) {

@@ -7,20 +7,26 @@ import ../../src/holds
 import ../../src/screens
 import ../../src/shown_screens { ShownScreen }
 import ./layout { Field }
+import ./words
 
 pub view HoldCard(screen: ShownScreen, may_hold: Bool, may_release: Bool) {
   live decision = calls.deciding_on(screen.version)
 
   fn release() {
-    detail = "It may then be washed out, and its design lost."
+    detail = if screen.is_spoiled {
+      "It's spoiled, and may then be washed out."
+    } else {
+      "It may then be washed out, and its design lost."
+    }
+
     if await dialog.confirm("Release screen {screen.number}?", detail, accept: "Release it") {
       await Server.holds.release(@decision.seen)
     }
   }
 
-  if screen.hold is some(reason) {
+  if words.hold_on(screen) is some(hold) {
     <div class="card stack">
-      <h2>"Held: {reason}"</h2>
+      <h2>{hold}</h2>
       <p class="muted">"It won't be washed out until a manager releases it."</p>
       if may_release {
         <div><button on.click={await release()}>"Release hold"</button></div>

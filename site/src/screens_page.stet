@@ -10,6 +10,7 @@ import ./add_screens { AddScreens }
 import ./frames { StageName }
 import ./layout { Shell }
 import ./step_button { NextStepButton }
+import ./words
 
 view ScreensPage() at "/screens" in Shell {
   live rack = await Server.screens.list()
@@ -52,7 +53,7 @@ fn row_for(screen: ShownScreen) -> Row {
     mesh: screen.mesh,
     stage: screen.stage.label,
     job: screen.planned else job_of(screen),
-    hold: if screen.hold is some(reason) { "Held: {reason}" } else { "" },
+    hold: words.hold_on(screen) else "",
   }
 }
 

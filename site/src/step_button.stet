@@ -25,6 +25,7 @@ pub view StepButton(screen: ShownScreen, step: Step, ...button) {
 // A step that would set a job back is worth a second thought.
 fn warning(screen: ShownScreen, step: Step) -> Text? {
   match step {
+    :spoil if screen.hold is not none => "Its design can't be used again. Its hold stays until a manager releases it, and only then can it be washed out."
     :spoil => "It will have to be washed out before it's used again."
     :finish => "Its job hasn't been marked as printed, and won't be ready without it."
     :wash if screen.is_needed_again => "An open job needs the design that's on it."
