@@ -1,0 +1,84 @@
+// What becomes of an invitation when the manager who sent it is removed.
+import calls { ExportCall }
+import server/scenarios { TestClient, anonymous, checkpoint, consistently, kill, start }
+import ../share/roles { Role }
+import ./account { mailed_code, signed_in }
+import ./main { play }
+import ./people { invited }
+import ./reset
+import ./shop { as_manager }
+
+with scenarios
+
+// Returns the code in the link that's mailed.
+pub fn send_invitation(sender: TestClient, name: Str, role: Role) -> Text {
+  since = checkpoint()
+  sender.send(Server.people.invite(name, "{name}@example.com", role))
+  mailed_code(name, since)
+}
+
+// Opens the link, and says whether it worked.
+pub fn accept(code: Str) -> Bool {
+  anonymous().send(Server.reset.set_password(code, "a-password")) catch refusal {
+    expect refusal.code == "bad-link"
+    return false
+  }
+
+  true
+}
+
+// Gives the mailbox of everyone in People, in the order that they were added.
+fn listed(manager: TestClient) -> List<Text> {
+  manager.send(Server.people.list()).map(person => Text(person.email.cut('@').0))
+}
+
+fn removing(id: Str, is_disabled: Bool) -> ExportCall<()> {
+  if is_disabled {
+    Server.people.set_disabled(id, true)
+  } else {
+    Server.people.set_role(id, :printer)
+  }
+}
+
+test "a manager who is disabled or demoted can't come back by inviting another address" {
+  is_disabled = each(true, false)
+  play(() => {
+    (ann, (bo, bo_id)) = (as_manager(), invited("bo", :manager))
+    spare = send_invitation(bo, "spare", :manager)
+    expect accept(send_invitation(bo, "cy", :printer))
+    di = send_invitation(ann, "di", :darkroom)
+    kill()
+    start([])
+
+    ann.send(removing(bo_id, is_disabled))
+    expect not accept(spare)
+    expect listed(ann) == ["admin", "bo", "cy", "di"]
+    expect signed_in("cy").send(Server.account.my_name()) == "cy" and accept(di)
+
+    // Cy's mail shows that mail is being sent.
+    since = checkpoint()
+    for name in ["spare", "cy"] {
+      anonymous().send(Server.reset.send_link("{name}@example.com"))
+    }
+
+    _ = mailed_code("cy", since)
+    expect consistently(1m, () => since.outgoing_calls("MAIL").size == 1)
+
+    ann.send(Server.people.set_disabled(bo_id, false))
+    ann.send(Server.people.set_role(bo_id, :manager))
+    expect not accept(spare)
+  })
+}
+
+test "an invitation belongs to the manager who last sent it" {
+  role = each(Role.printer, Role.manager)
+  play(() => {
+    (ann, (bo, bo_id)) = (as_manager(), invited("bo", :manager))
+    _ = send_invitation(bo, "eve", role)
+    eve = send_invitation(ann, "eve", role)
+    _ = send_invitation(ann, "flo", role)
+    flo = send_invitation(bo, "flo", role)
+    ann.send(Server.people.set_disabled(bo_id, true))
+    expect accept(eve) and not accept(flo)
+  })
+}
