@@ -12,7 +12,6 @@ The brief leaves these open. Each has the answer that the app gives today.
 - **Should a job still be ready after an ink is renamed?** It is, since the app can't tell a corrected name from new artwork. The form says so, but doesn't ask.
 - **Should a job close when the darkroom has finished with its screens?** It stays open, and its screens stay off the wash list. They have to be taken again before it can be marked as printed.
 - **Should a canceled job hold its screens, if it was expected to repeat?** It does, though it has to be reopened and printed before it can be repeated. The question before canceling doesn't mention the holds.
-- **Should disabling a manager end the invitations that they sent?** It doesn't, so one who had invited another address of their own could come back. Those invitations show in People, and can be withdrawn.
 - **May two people have the same name?** They may, and anyone can change their own. A screen's history shows only current names, so a worker could pass as someone else there.
 
 ## Rules that always hold
@@ -20,6 +19,7 @@ Who may do what:
 
 - Only people whom a manager has invited can sign in. They all see every job and every screen, and a visitor sees none.
 - Only managers see email addresses, invite people and give roles.
+- An invitation can't be accepted once its known sender has been disabled, or has stopped being a manager.
 - Only managers enter, change, cancel, reopen and repeat jobs.
 - Only printers and managers mark a job as printed.
 - Only darkroom workers and managers add, take, mark, hold and retire screens. A printer changes a screen only by printing its job.
@@ -40,6 +40,7 @@ Jobs and screens:
 - A job is never deleted, and one that's printed or canceled can't be edited until it's reopened.
 
 ## Other rules
+- An invitation belongs to the manager who last sent it. Changing the invitee's role, or their asking for a new link, doesn't change that.
 - A screen goes from clean to coated, to carrying a design, to finished with, and is then washed clean. It has to be taken for a color before it's exposed.
 - A coating, or any screen with a known design, can be marked as spoiled, on a job or in the rack, held or not. The screen leaves its job and is finished with, with no design. Its color is supplied like any other that has no screen, and a hold that it had stays.
 - A held screen that has been spoiled shows as "Held but spoiled", on its page and in the Screens list, even if the hold came afterward. One that was spoiled before the app recorded that, or whose stencil is older than the app, shows only as held.

@@ -6,6 +6,11 @@ A shirt printing shop's readiness board. It lines up free screens with jobs in d
 - **Darkroom workers** have four lists: wash out, take, coat and expose. They also add, hold and retire screens.
 - **Printers** see what can start, and mark it printed.
 
+When a manager is disabled or given another role, every invitation of theirs that hasn't been accepted is withdrawn in the same step. Enabling or promoting them again doesn't bring it back. That has two limits, so look through People when you remove a manager:
+
+- People who have already accepted stay, even if the account is a second address of that manager's.
+- Invitations that were saved before the app recorded senders stay too, since their sender isn't known. Withdraw one by hand, or send it again to make it yours.
+
 NOTES.md has the rules, and the questions that the brief left open.
 
 ## Starting it
@@ -44,16 +49,17 @@ The proofs stop at the server's queries and mutations. They trust Stet's store, 
 - Only a ready job is marked as printed. No job is deleted, and all that can happen to a closed one is reopening.
 - Only a manager changes a job, except that a printer can mark one as printed. A printer changes no screen but those which that lets go.
 
-**Only checked as each change is saved:** a color has at most one screen, and only a manager sets someone else's name.
+**Only checked as each change is saved:** a color has at most one screen, only a manager sets someone else's name, and the known sender of each waiting invitation is a manager who isn't disabled. That the right sender is recorded, and that a withdrawn link is refused, is only tested.
 
 **Everything else is only tested,** including that the other mutations accept what's valid, job numbers, that only repeat orders share a job's designs, that a screen's buttons act on that screen, the pages, signing in, lost replies and crashes.
 
 - src/random_days.tests has all three roles play generated days, one at a time and several at once. It compares each outcome, the rack and the board with a plain shop that's written from NOTES.md. When several act at once, it checks the deeds that were done, and not why the others were refused.
+- src/random_staff.tests has managers invite, demote and disable each other in generated orders, and compares People and every mailed link with a plain list.
 - src/access.tests looks for any reply that gives away an email address to someone who isn't a manager.
 - test/full_rack.py runs 9,999 screens and 300 jobs through the built server, but not through the page.
 
 ## Reading the code
-Start with src/rows.stet and src/state.stet, which have the data and its rules. src/lifecycle.stet moves a screen through its stages, src/matching.stet shares out screens, and src/board.stet makes the board. src/access.stet says who may do what. No table is private, since everyone in the shop may read all of them. The pages are in site/src/, and what both sides use is in share/.
+Start with src/rows.stet and src/state.stet, which have the data and its rules. src/lifecycle.stet moves a screen through its stages, src/matching.stet shares out screens, and src/board.stet makes the board. src/access.stet says who may do what. No table is private, since everyone in the shop may read the jobs and screens, and no query shows who sent an invitation. The pages are in site/src/, and what both sides use is in share/.
 
 The pages use Stet's look, data table, dialogs, menus, toasts, combobox, drafts and icons. The darkroom's columns don't use extra/sortable, since dates decide their order. They don't use widgets/tabs either, so that a worker can see a screen move from one to the next.
 

@@ -1,11 +1,16 @@
 // The tests behind `State.rules` and `State.invariants`. Most compare one row as it `was` with how
 // it is `now`, where none means that it's being added or removed.
+import server/members { Member }
 import ../share/orders { Slot }
 import ../share/roles { Role }
 import ../share/stages { Stage }
 import ./readiness
 import ./rows { Job, Screen }
 import ./state { State }
+
+pub fn is_active_manager(account: Member?) -> Bool {
+  account is some(member) and not member.disabled and roles.with_rank(member.role) is :manager
+}
 
 pub fn may_change_job(role: Role, was: Job?, now: Job?) -> Bool {
   match role {

@@ -9,9 +9,9 @@ import ../share/roles { Role }
 import ../share/stages { ScreenNumber }
 import ./rows { Event, Job, Screen }
 import ./shop_rules {
-  follows_the_stages, has_real_stencil, is_edited_while_open, is_held_if_wanted, is_not_taken_twice,
-  is_printed_when_ready, may_change_job, may_change_screen, respects_hold, stays_spoiled,
-  suits_its_job,
+  follows_the_stages, has_real_stencil, is_active_manager, is_edited_while_open, is_held_if_wanted,
+  is_not_taken_twice, is_printed_when_ready, may_change_job, may_change_screen, respects_hold,
+  stays_spoiled, suits_its_job,
 }
 
 // A form shows the message that follows each `where`.
@@ -37,13 +37,16 @@ pub ScreenIndexes is store.Indexes<ScreenNumber, Screen> {
   }
 }
 
-// Everyone in the shop may see all of these rows.
+// Everyone in the shop may see all of these rows, apart from the invitations.
 pub type State {
   // By user id. Show these to others, and not email addresses.
   pub names: store.Table<Text, UserName> = store.Table(),
   pub jobs: store.Table<Int, Job, store.InMemory, JobIndexes> = store.Table(),  // by number
   pub screens: store.Table<ScreenNumber, Screen, store.InMemory, ScreenIndexes> = store.Table(),
   pub history: store.Table<ScreenNumber, List<Event>> = store.Table(),  // newest first
+  // Who last sent each invitation that's yet to be accepted, as one user id by another. Those from
+  // before this table was added have no row.
+  pub invitations: store.Table<Text, Text> = store.Table(),
 }
 
 pub fn State.screen_for(self, slot: Slot) -> (ScreenNumber, Screen)? {
@@ -99,11 +102,22 @@ pub State is saved_state.Stored {
   // nothing is saved.
   fn rules(before: State, after: State, edit tx: saved_state.Tx) {
     // A new table won't compile until it's listed here.
-    State { names, jobs, screens, history: _ } = after
+    State { names, jobs, screens, history: _, invitations } = after
     role = roles.with_rank(tx.role)
 
     only_own_name = names.all_changes(before.names, (member_id, _, _) => member_id == tx.user_id)
     tx.guard_rule("only a manager can set someone else's name", only_own_name or role is :manager)
+
+    // Accounts aren't in the State, so a change to a sender can only be seen by looking at them
+    // all.
+    has_senders = invitations.all().values().all(id => is_active_manager(tx.members.get(id)))
+    tx.guard_rule("an invitation's sender is still a manager", has_senders)
+
+    until_ended = invitations.all_changes(before.invitations, (id, _, now) => {
+      now is not none or tx.members.get(id)?.invited != true
+    })
+
+    tx.guard_rule("an invitation keeps its sender until it's accepted or withdrawn", until_ended)
 
     by_manager = jobs.all_changes(before.jobs, (_, was, now) => may_change_job(role, was, now))
     kept_by_manager = tx.keeps_rule("a manager changes jobs, and a printer prints them", by_manager)

@@ -83,6 +83,36 @@ test "only a manager can set someone else's name" {
   expect is_allowed(:manager, db => db.names.put("bo", "Bo"))
 }
 
+fn add_member(edit tx: saved_state.Tx, name: Str, role: Role) -> Text {
+  member = members.add_account(edit tx, "{name}@example.com", members.no_password(), database)
+  members.set_role(edit tx, member.id, role.rank(), members.allowed_by_app(), database)
+  member.id
+}
+
+test "an invitation's sender is still a manager" {
+  (role, is_disabled) = (each(Role.printer, Role.darkroom, Role.manager), each(false, true))
+  var db = State {}, tx = saved_state.fake_tx("ann", Moment.epoch(), Role.manager.rank())
+  sender = add_member(edit tx, "bo", role)
+  db.invitations.put(add_member(edit tx, "cy", :printer), sender)
+  if is_disabled {
+    members.disable(edit tx, sender, members.allowed_by_app(), database)
+  }
+
+  saved_state.run_rules(db, db, edit tx)
+  if role is :manager and not is_disabled {
+    expect tx.broken_rule is none
+  } else {
+    expect tx.broken_rule?.text() == "an invitation's sender is still a manager"
+  }
+}
+
+test "an invitation keeps its sender until it's accepted or withdrawn" {
+  var before = State {}, tx = saved_state.fake_tx("ann", Moment.epoch(), Role.manager.rank())
+  before.invitations.put(add_member(edit tx, "cy", :printer), "bo")
+  saved_state.run_rules(before, State {}, edit tx)
+  expect tx.broken_rule?.text() == "an invitation keeps its sender until it's accepted or withdrawn"
+}
+
 test "only a manager enters or cancels a job" {
   role = each(Role.printer, Role.darkroom, Role.manager)
   expect is_allowed(role, db => db.jobs.put(3, two_color_job(3))) == (role is :manager)
