@@ -1,12 +1,18 @@
 // What becomes of an invitation when the manager who sent it is removed.
 import calls { ExportCall }
-import server/scenarios { TestClient, anonymous, checkpoint, consistently, kill, start }
+import tasks
+import server/members
+import server/password_reset
+import server/rules
+import server/saved_state
+import server/scenarios { Checkpoint, TestClient, anonymous, checkpoint, consistently, kill, start }
 import ../share/roles { Role }
 import ./account { mailed_code, signed_in }
 import ./main { play }
 import ./people { invited }
 import ./reset
 import ./shop { as_manager }
+import ./state { database }
 
 with scenarios
 
@@ -80,5 +86,74 @@ test "an invitation belongs to the manager who last sent it" {
     flo = send_invitation(bo, "flo", role)
     ann.send(Server.people.set_disabled(bo_id, true))
     expect accept(eve) and not accept(flo)
+  })
+}
+
+test "an invitation that's sent just as its sender is removed doesn't outlast them" {
+  is_disabled = each(true, false)
+  play(() => {
+    (ann, (bo, bo_id)) = (as_manager(), invited("bo", :manager))
+    (removal, invitation) = simulate(
+      only: [],
+      () => tasks.all(
+        () => ann.post_call(removing(bo_id, is_disabled)),
+        () => bo.post_call(Server.people.invite("spare", "spare@example.com", :manager)),
+      ),
+    )
+    expect removal.status() == 200 and listed(ann) == ["admin", "bo"]
+    expect invitation.status() is 200 | 401 | 403  // A 500 would mean that a rule had to stop it.
+  })
+}
+
+test "someone who accepts just as their sender is removed is either in, or refused and gone" {
+  play(() => {
+    (ann, (bo, bo_id)) = (as_manager(), invited("bo", :manager))
+    cy = send_invitation(bo, "cy", :printer)
+    (_, is_in) = simulate(
+      only: [],
+      () => tasks.all(() => ann.send(Server.people.set_disabled(bo_id, true)), () => accept(cy)),
+    )
+    expect listed(ann).has("cy") == is_in
+    if is_in {
+      expect signed_in("cy").send(Server.account.my_name()) == "cy"
+    }
+  })
+}
+
+test "a crash never leaves a manager disabled and their invitation waiting, or the reverse" {
+  set_time_limit(2m)
+  play(() => {
+    (ann, (bo, bo_id)) = (as_manager(), invited("bo", :manager))
+    spare = send_invitation(bo, "spare", :manager)
+    _ = simulate(() => ann.post_call(Server.people.set_disabled(bo_id, true)))
+    kill()
+    start([])
+    is_disabled = ann.send(Server.people.list()).any(it => it.id == bo_id and it.is_disabled)
+    expect accept(spare) != is_disabled
+  })
+}
+
+// Saves an invitation with no sender, as releases used to, and then starts the server.
+fn main_with_old_invitation() -> u8 {
+  save_old_invitation() catch e { panic("the store has just been made: {e}") }
+  main.main()
+}
+
+fn save_old_invitation() {
+  with saved_state.Store = database.open(state.store_options) {
+    database.change(rules.no_caller(), (_, tx) => {
+      _ = password_reset.invite(edit tx, "old@example.com", members.allowed_by_app(), database)
+    })
+  }
+}
+
+test "an invitation from before senders were recorded stays, unless it's sent again" {
+  is_sent_again = each(false, true)
+  scenarios.run(main_with_old_invitation, settings: main.test_settings(), () => {
+    var code = mailed_code("old", Checkpoint {})
+    (ann, (bo, bo_id)) = (as_manager(), invited("bo", :manager))
+    if is_sent_again { code = send_invitation(bo, "old", :printer) }
+    ann.send(Server.people.set_disabled(bo_id, true))
+    expect accept(code) != is_sent_again
   })
 }
