@@ -1,4 +1,4 @@
-import calls { Edit }
+import calls { Edit, Seen }
 import tasks
 import test_tabs { css }
 import server/scenarios
@@ -9,7 +9,7 @@ import ./jobs
 import ./main { play }
 import ./shop {
   add_job, add_screens, as_manager, as_printer, as_worker, look_at, mark_steps, prepare, refusal_of,
-  seen_screen,
+  repeat_club, seen_screen, taking, wash_list,
 }
 
 with scenarios
@@ -80,6 +80,38 @@ test "a stencil that a repeating job has stopped using isn't held, so it can be 
     changed.inks = [each(Ink { ..white, id: 7 }, Ink { ..white, mesh: 230 })]
     _ = manager.send(Server.jobs.update(tees.number, Edit.of(tees.order, changed)))
     expect summary(manager)[0] == "Caps needs_washing: to_wash 1"
+  })
+}
+
+test "canceling a job that was expected to repeat frees its screens for other jobs" {
+  play(() => {
+    manager = as_manager()
+    add_screens(manager, 1, 230)
+    fair = add_job(manager, "Fair", 2, [230], will_repeat: true)
+    prepare(manager, 1, fair)
+    _ = add_job(manager, "Rush", 1, [230])
+    expect summary(manager) == ["Rush short: missing", "Fair ready: ready 1"]
+
+    manager.send(Server.jobs.cancel(Seen.of(fair)))
+    screen = look_at(manager, 1)
+    expect screen.stage is :finished and screen.hold is none
+    expect wash_list(manager) == ["1 for Rush"]
+  })
+}
+
+test "canceling a repeat order leaves its screen the hold and the design that it had" {
+  play(() => {
+    manager = as_manager()
+    add_screens(manager, 1, 110)
+    again = repeat_club(manager, will_repeat: true)
+    manager.send(taking(manager, 1, again))
+    manager.send(Server.jobs.cancel(Seen.of(again)))
+    screen = look_at(manager, 1)
+    expect screen.stage is :finished and screen.hold == "Repeat order expected"
+    expect screen.purpose?.label == "Club · White"
+
+    _ = add_job(manager, "Caps", 3, [110])
+    expect summary(manager) == ["Caps short: missing"] and wash_list(manager).is_empty()
   })
 }
 

@@ -63,6 +63,14 @@ pub fn prepare(who: TestClient, number: Int, job: ShownJob, ink: Int = 0) {
   mark_steps(who, number, [:coat, :expose])
 }
 
+// Prints Club with screen 1, and returns its repeat order.
+pub fn repeat_club(manager: TestClient, will_repeat: Bool) -> ShownJob {
+  club = add_job(manager, "Club", 2, [110], will_repeat)
+  prepare(manager, 1, club)
+  manager.send(Server.jobs.mark_printed(Seen.of(club)))
+  ShownJob { ..club, number: manager.send(Server.jobs.repeat(club.number, club.order.date, none)) }
+}
+
 // Gives a line for each screen that's listed for washing, as in "4 for Tees".
 pub fn wash_list(who: TestClient) -> List<Text> {
   colors = who.send(Server.board.overview()).shortfalls.flat_map(it => it.to_wash)

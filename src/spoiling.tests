@@ -2,27 +2,19 @@
 import calls { Edit, Seen }
 import tasks
 import test_tabs { css }
-import server/scenarios { TestClient, kill, start }
+import server/scenarios { kill, start }
 import ./board { summary }
 import ./darkroom
 import ./holds
-import ./jobs { ShownJob }
+import ./jobs
 import ./main { play }
 import ./screens
 import ./shop {
-  add_job, add_screens, as_manager, as_printer, as_worker, look_at, mark_steps, prepare, refusal_of,
-  seen_screen, taking, wash_list,
+  add_screens, as_manager, as_printer, as_worker, look_at, mark_steps, prepare, refusal_of,
+  repeat_club, seen_screen, taking, wash_list,
 }
 
 with scenarios
-
-// Prints Club with screen 1, and returns its repeat order.
-fn repeat_club(manager: TestClient, will_repeat: Bool) -> ShownJob {
-  club = add_job(manager, "Club", 2, [110], will_repeat)
-  prepare(manager, 1, club)
-  manager.send(Server.jobs.mark_printed(Seen.of(club)))
-  ShownJob { ..club, number: manager.send(Server.jobs.repeat(club.number, club.order.date, none)) }
-}
 
 test "a repeat whose held stencil tears stops being ready, and is given another screen"
     with test_tabs {
