@@ -98,6 +98,11 @@ spec fn may_print(db: State, user: User, seen: ShownJob) -> Bool {
 }
 
 export mutation cancel(user: User, edit db: State, edit tx: Tx, seen: Seen<ShownJob>) {
+  // Canceling neither places a hold nor ends one.
+  claim every screen: ScreenNumber {
+    db.screens.row(screen)?.hold == (old db).screens.row(screen)?.hold
+  }
+
   number = seen.value.number
   job = access.job_to_change(db, user, number, :manage_jobs)
   check_open(job)

@@ -66,6 +66,7 @@ pub fn is_held_if_wanted(job: Job, was: Screen?, now: Screen?) -> Bool {
   if freed.taken_for is not none or taken.hold is not none { return true }
 
   is_wanted = job.order.will_repeat
+    and job.status is not :canceled
     and freed.design is not none
     and job.order.inks.any(ink => ink.id == slot.ink and ink.mesh == freed.mesh)
   (freed.hold is not none) == is_wanted

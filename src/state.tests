@@ -205,6 +205,17 @@ test "a job holds just the screens that its repeat needs" {
   }
 }
 
+test "a canceled job holds nothing, even if it was expected to repeat" {
+  hold = each(some("May"), none)
+  broken = rule_against(:manager, db => {
+    close_first_job(edit db, :canceled)
+    _ = db.jobs.update(1, job => { job.order.will_repeat = true })
+    _ = db.screens.update(1, screen => { screen.hold = hold })
+  })
+
+  expect broken == hold.map(_ => "a job holds just the screens that its repeat needs")
+}
+
 test "a screen doesn't skip a stage, or swap its design" {
   (clean, coated) = (Screen { mesh: 110 }, Screen { mesh: 110, stage: :coated })
   spoiled = Screen { mesh: 110, stage: :finished }
