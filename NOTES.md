@@ -11,7 +11,6 @@ The brief leaves these open. Each has the answer that the app gives today.
 - **Will a nearby mesh do, such as 160 for 156?** No. The counts have to be equal. Frame sizes aren't tracked.
 - **Should a job still be ready after an ink is renamed?** It is, since the app can't tell a corrected name from new artwork. The form says so, but doesn't ask.
 - **Should a job close when the darkroom has finished with its screens?** It stays open, and its screens stay off the wash list. They have to be taken again before it can be marked as printed.
-- **Should a canceled job hold its screens, if it was expected to repeat?** It does, though it has to be reopened and printed before it can be repeated. The question before canceling doesn't mention the holds.
 - **May two people have the same name?** They may, and anyone can change their own. A screen's history shows only current names, so a worker could pass as someone else there.
 
 ## Rules that always hold
@@ -50,7 +49,7 @@ Jobs and screens:
 - Among blank screens, the lowest number goes first. Among those to wash, ones with no usable design go first, and then those that have gone untouched for longest.
 - If several screens have a color's design, a held one goes first, and then the one that has gone untouched for longest. A closed job's page shows just one, which is held if any is.
 - When a job is printed or canceled, or one of its colors is removed or given another mesh, the screens are let go. Blank ones go back in the rack, and exposed ones are finished with.
-- If a job is expected to repeat, each of its screens is held as soon as it's finished with, unless it's spoiled, or its color has been removed or given another mesh. A hold that it already had stays.
+- If a job is expected to repeat, each of its screens is held as soon as it's finished with, unless it's spoiled, the job is being canceled, or its color has been removed or given another mesh. A hold that it already had stays.
 - Only a printed job can be repeated.
 - A repeat order has the same designs as the job that it repeats. Renaming an ink keeps its design, so for new artwork, remove the color and add another.
 - A finished screen is labeled with the first job that has its design, which is a repeat order if the color was added there.

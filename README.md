@@ -32,17 +32,18 @@ The proofs stop at the server's queries and mutations. They trust Stet's store, 
 - The wash list has just the screens that the cards are waiting to have washed. Each is finished with, and none is held. The counts beside it, and the offers on the pages for jobs and screens, are only tested.
 - On a closed job's page, a screen that's shown for a color has its design and mesh. None is shown only if there's none, and a held one is shown if any is held.
 
-**Proved of taking, spoiling and printing** (src/darkroom.stet and src/jobs.stet):
+**Proved of taking, spoiling, printing and canceling** (src/darkroom.stet and src/jobs.stet):
 
 - Taking a screen succeeds just when a darkroom worker or a manager asks for a free one that's as they saw it, and it suits a color of an open job that has none. It's then on that color, no other screen has changed, and nobody else can take it. That racing requests take turns, and that the loser is told who won, is only tested.
 - Marking a screen as spoiled succeeds just when a darkroom worker or a manager asks, and it's as they saw it, and is coated or has a known design. It's then off its job and finished with, with no design and just the hold that it had. No other screen has changed.
 - Marking a job as printed succeeds just when a printer or a manager asks, and the job is open, ready and as they saw it.
+- Canceling a job neither places a hold nor ends one.
 
 **Proved of every change, whichever route makes it** (src/state.stet). These are also checked as each change is saved.
 
 - A taken screen is on a color of an open job, with that color's mesh and no other's design. It never passes straight to another job, and isn't retired.
 - A held screen, spoiled or not, isn't washed, retired or given another mesh, and only a manager can release it. It only loses its design by being spoiled. That asking for a hold places one is only tested.
-- A screen that leaves its job with no hold gets one just when the job is expected to repeat, and the screen still has the design and mesh of one of its colors.
+- A screen that leaves its job with no hold gets one just when the job is expected to repeat and isn't canceled, and the screen still has the design and mesh of one of its colors.
 - Once it's in the rack, a screen is only coated when it's clean, and only washed when it's finished with.
 - A screen only gets a design by being exposed when it's coated and taken, and never keeps one through a change of mesh.
 - A spoiled screen stays so, with no design, until it's washed out or retired. So it can't make a job ready, or be offered as having a design.

@@ -70,6 +70,7 @@ pub fn let_go(screen: Screen, job: Job) -> Screen {
 
   if screen.stage is not :exposed { return Screen { ..screen, taken_for: none } }
   var finished = Screen { ..screen, stage: :finished, taken_for: none }
+  if job.status is :canceled { return finished }  // Only a printed job can be repeated.
 
   // The screen's color may just have been removed, or given another mesh.
   ink = job.order.inks.first_where(it => it.id == screen.taken_for?.ink)
