@@ -1,11 +1,14 @@
 // The longest text that the forms accept has to fit on a page, even with nowhere to break it.
+import calls { Edit, Seen }
 import test_tabs { BrowserTab, css }
 import server/scenarios { TestClient }
 import ../share/orders { Ink, Order }
+import ../share/stages { Step }
+import ./account
 import ./holds
 import ./jobs { ShownJob }
 import ./main { play }
-import ./shop { add_job, add_screens, as_manager, order_for, prepare, seen_screen }
+import ./shop { add_job, add_screens, as_manager, mark_steps, order_for, prepare, seen_screen }
 
 with scenarios, test_tabs
 
@@ -13,11 +16,11 @@ const phone_width = 375
 
 fn widest(size: Int) -> Text { "W".repeat(size) }
 
-fn add_widest_job(manager: TestClient) -> ShownJob {
+fn add_widest_job(manager: TestClient, mesh: Int = 110) -> ShownJob {
   order = Order {
-    ..order_for(widest(80), 2, [110]),
+    ..order_for(widest(80), 2, [mesh]),
     customer: widest(80),
-    inks: [Ink { id: 0, name: widest(40), mesh: 110 }],
+    inks: [Ink { id: 0, name: widest(40), mesh }],
     notes: widest(1_000),
   }
 
@@ -60,4 +63,78 @@ fn check_readable(tab: BrowserTab, selector: Str, text: Str) {
   box = tab.bounding_box(target)
   expect 0.0 <= box.x and box.x + box.width <= F64(phone_width)
   expect not tab.overflows_horizontally(target) and not tab.overflows_horizontally(css("html"))
+}
+
+// Each is a page's address, and what's then pressed there.
+fn places() -> List<(Text, List<Text>)> {
+  (job, color) = (widest(80), "{widest(80)} · {widest(40)}")
+  [
+    ("/", []),
+    ("/", ["Mark printed: {job}"]),
+    ("/darkroom", []),
+    ("/jobs", []),
+    ("/jobs/1001", ["Order a repeat"]),
+    ("/jobs/1001/edit", []),  // This is refused, with the job's name.
+    ("/jobs/1002", ["Cancel job"]),
+    ("/jobs/1003", ["Other screens for {color}"]),
+    ("/jobs/1003", ["Take for {color}"]),
+    ("/screens", []),
+    ("/screens/1", ["Release hold"]),
+    ("/screens/2", []),
+    ("/screens/3", ["Change mesh"]),
+    ("/screens/4", []),
+    ("/screens/6", []),
+    ("/screens/7", []),
+    ("/people", []),
+  ]
+}
+
+// Job 1001 is printed, and its screens are 1, which is held, and 3. 1002 is ready with 2. 1003 is
+// offered 4 or 5, 1004 needs 6 washed, and 1005 is short. 7 is held but spoiled.
+fn shop_of_widest_text() -> TestClient {
+  manager = as_manager()
+  _ = manager.send(Server.account.rename(Edit.of("Manager", widest(100))))
+  add_screens(manager, 1, 110, count: 5)
+  add_screens(manager, 6, 230, :finished)
+  add_screens(manager, 7, 110)
+  printed = add_widest_job(manager)
+  for (number, step) in [(7, Step.spoil), (3, Step.finish)] {
+    prepare(manager, number, printed)
+    mark_steps(manager, number, [step])
+  }
+
+  prepare(manager, 1, printed)
+  manager.send(Server.jobs.mark_printed(Seen.of(printed)))
+  for number in [1, 7] {
+    manager.send(Server.holds.place(seen_screen(manager, number), widest(80)))
+  }
+
+  prepare(manager, 2, add_widest_job(manager))
+  for mesh in [110, 230, 230] { _ = add_widest_job(manager, mesh) }
+  manager
+}
+
+test "the longest text fits wherever it's shown, in any page, dialog, menu or toast" {
+  set_time_limit(5m)
+  width = each(phone_width, 768, 1_280)
+  play(() => {
+    tab = shop_of_widest_text().open_tab("/")
+    tab.resize(width, 800)
+    for (path, presses) in places() {
+      tab.visit(path)
+      expect (path, fits(tab, width)) == (path, true)
+      for target in presses {
+        tab.click(target)
+        expect (target, fits(tab, width)) == (target, true)
+      }
+    }
+  })
+}
+
+// The bar shortens the reader's own name on purpose.
+fn fits(tab: BrowserTab, width: Int) -> Bool {
+  long = css("body *:not(.me, .my-name)", showing: widest(40))
+  tab.bounding_boxes(long).all(box => 0.0 <= box.x and box.x + box.width <= F64(width))
+    and not tab.overflows_horizontally(long)
+    and not tab.overflows_horizontally(css("html"))
 }
