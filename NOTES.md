@@ -58,4 +58,5 @@ Jobs and screens:
 - A job has 1 to 12 colors. Jobs are numbered from 1001.
 - Screens are numbered from 1 to 9999, have a mesh count from 20 to 500, and are added up to 100 at a time. If any of those numbers is in use, none is added.
 - A screen that's taken or held can't be retired or given another mesh. Retiring one frees its number and erases its history.
+- Any name, customer, ink, note or hold reason that the forms accept can be read in full on the pages for jobs and screens, on a phone 375 pixels wide, with no sideways scrolling. A long word is broken to fit.
 - A screen's history has its last 30 changes.

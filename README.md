@@ -57,6 +57,7 @@ The proofs stop at the server's queries and mutations. They trust Stet's store, 
 - src/random_days.tests has all three roles play generated days, one at a time and several at once. It compares each outcome, the rack and the board with a plain shop that's written from NOTES.md. When several act at once, it checks the deeds that were done, and not why the others were refused.
 - src/random_staff.tests has managers invite, demote and disable each other in generated orders, and compares People and every mailed link with a plain list.
 - src/access.tests looks for any reply that gives away an email address to someone who isn't a manager.
+- src/long_text.tests measures the longest text that the forms accept, in Chromium at three widths.
 - test/full_rack.py runs 9,999 screens and 300 jobs through the built server, but not through the page.
 
 ## Reading the code

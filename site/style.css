@@ -6,6 +6,9 @@
 /* The board is read from a few steps away. */
 :root { --font-size: 15px }
 
+/* A name may be one long word, such as a file's. */
+body { overflow-wrap: anywhere }
+
 .logo { width: 1.6em; height: 1.6em }
 .me { display: flex; align-items: center; gap: 0.5rem; color: inherit; text-decoration: none }
 .my-name { max-width: 10rem; overflow: hidden; text-overflow: ellipsis; white-space: nowrap }
@@ -36,7 +39,7 @@
 
 .roomy { --gap: 2rem }
 .roomy > * { --gap: 0.75rem }
-.notes { white-space: pre-wrap; overflow-wrap: anywhere }
+.notes { white-space: pre-wrap }
 
 /* A list of chores, each of which is a screen, what it's for, and a button */
 .panel {
@@ -76,7 +79,7 @@
   color: var(--primary-foreground);
 }
 
-.destination { flex: 1 1 8rem; min-width: 0; line-height: 1.35; overflow-wrap: anywhere }
+.destination { flex: 1 1 8rem; min-width: 0; line-height: 1.35 }
 .destination a { color: inherit; font-weight: 600; text-decoration: none }
 .destination a:hover { text-decoration: underline }
 .destination p { font-size: 0.82rem }

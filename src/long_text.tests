@@ -1,7 +1,7 @@
 // The longest text that the forms accept has to fit on a page, even with nowhere to break it.
 import calls { Edit, Seen }
 import test_tabs { BrowserTab, css }
-import server/scenarios { TestClient }
+import server/scenarios { TestClient, wait }
 import ../share/orders { Ink, Order }
 import ../share/stages { Step }
 import ./account
@@ -76,6 +76,7 @@ fn places() -> List<(Text, List<Text>)> {
     ("/jobs/1001", ["Order a repeat"]),
     ("/jobs/1001/edit", []),  // This is refused, with the job's name.
     ("/jobs/1002", ["Cancel job"]),
+    ("/jobs/1002/edit", []),
     ("/jobs/1003", ["Other screens for {color}"]),
     ("/jobs/1003", ["Take for {color}"]),
     ("/screens", []),
@@ -89,8 +90,8 @@ fn places() -> List<(Text, List<Text>)> {
   ]
 }
 
-// Job 1001 is printed, and its screens are 1, which is held, and 3. 1002 is ready with 2. 1003 is
-// offered 4 or 5, 1004 needs 6 washed, and 1005 is short. 7 is held but spoiled.
+// Job 1001 is printed, and its screens are 1, which is held, and 3. 1002 is ready with 2. 1003 and
+// 1004 are offered 4 and 5, 1005 needs 6 washed, and 1006 is short. 7 is held but spoiled.
 fn shop_of_widest_text() -> TestClient {
   manager = as_manager()
   _ = manager.send(Server.account.rename(Edit.of("Manager", widest(100))))
@@ -110,7 +111,7 @@ fn shop_of_widest_text() -> TestClient {
   }
 
   prepare(manager, 2, add_widest_job(manager))
-  for mesh in [110, 230, 230] { _ = add_widest_job(manager, mesh) }
+  for mesh in [110, 110, 230, 230] { _ = add_widest_job(manager, mesh) }
   manager
 }
 
@@ -131,10 +132,27 @@ test "the longest text fits wherever it's shown, in any page, dialog, menu or to
   })
 }
 
-// The bar shortens the reader's own name on purpose.
+test "the longest text fits when two managers' edits of a job clash" {
+  play(() => {
+    manager = as_manager()
+    job = add_widest_job(manager)
+    tab = manager.open_tab("/jobs/1001/edit")
+    tab.resize(phone_width, 800)
+    tab.type("Job name", "{widest(79)}A")
+    theirs = Order { ..job.order, name: "{widest(79)}B" }
+    _ = manager.send(Server.jobs.update(job.number, Edit.of(job.order, theirs)))
+    wait(2s)
+    tab.click("Save")
+    expect tab.screen().contains(theirs.name) and fits(tab, phone_width)
+  })
+}
+
+// This leaves out the bar, which shortens the reader's own name on purpose, and two of a data
+// table's boxes, which are overhung whatever the text. Its scroller, rows and cells are measured.
 fn fits(tab: BrowserTab, width: Int) -> Bool {
-  long = css("body *:not(.me, .my-name)", showing: widest(40))
-  tab.bounding_boxes(long).all(box => 0.0 <= box.x and box.x + box.width <= F64(width))
-    and not tab.overflows_horizontally(long)
-    and not tab.overflows_horizontally(css("html"))
+  layers = "main, dialog, .floating-panel, .toast"
+  long = css(":is({layers}) :not(.table-layout, table)", showing: widest(40))
+  tab.bounding_boxes(css(layers)).all(box => 0.0 <= box.x and box.x + box.width <= F64(width))
+    and not tab.overflows_horizontally(css("html, {layers}"))
+    and (tab.count(long) == 0 or not tab.overflows_horizontally(long))
 }

@@ -8,7 +8,7 @@
 h3, p, .heading { margin: 0 }
 
 .heading { display: flex; flex-wrap: wrap; align-items: center; gap: 0.6rem 0.85rem }
-.names { flex: 1 1 12rem; min-width: 0; overflow-wrap: anywhere }
+.names { flex: 1 1 12rem; min-width: 0 }
 h3 { font-size: 1.1rem }
 h3 a { color: inherit; text-decoration: none }
 h3 a:hover { text-decoration: underline }
@@ -23,7 +23,7 @@ h3 a:hover { text-decoration: underline }
 }
 
 .colors li { display: flex; align-items: center; gap: 0.6rem; margin: 0 }
-.colors p { font-size: 0.82rem; line-height: 1.3; overflow-wrap: anywhere }
+.colors p { font-size: 0.82rem; line-height: 1.3 }
 .colors .ink { font-size: 0.9rem; font-weight: 600 }
 
 .progress { font-weight: 500 }

@@ -2,3 +2,6 @@
 .enlarged { font-size: 2.4rem }
 .facts { display: block; margin: 0 }
 .steps { grid-column: 1 / -1 }
+
+/* The look would cut off a long name in the history, and the time after it. */
+small { white-space: normal }

@@ -15,7 +15,6 @@ h3 small { color: var(--muted-foreground); font-weight: 400 }
   border: 1px dashed var(--destructive);
   border-radius: var(--radius);
   font-size: 0.85rem;
-  overflow-wrap: anywhere;
 }
 
 .still-short strong { color: var(--destructive) }
