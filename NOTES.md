@@ -1,17 +1,7 @@
 # Notes
 
 ## Open questions
-The brief leaves these open. Each has the answer that the app gives today.
-
-- **Should an early job keep its screens if it can't be completed anyway?** It does. Screens go out strictly by date, even when a later job could have started with them.
-- **May a worker overrule the date order?** Yes. The app's choice is only an offer until someone takes a screen, and they may take any free one of the right mesh.
-- **Is a screen washed for an early job if a later job needs the design on it?** No. It's kept for the later job, however far off that is, and the early job shows as short. The board says how many are kept, and the darkroom may still wash one from its own page.
-- **Does a hold end when the repeat order is printed?** No. It lasts until a manager releases it.
-- **What about a stencil that was made before the shop used this app?** Its screen can be added as finished with, and held. But no job is known to match it, so it can't be taken until it has been released and washed out.
-- **Will a nearby mesh do, such as 160 for 156?** No. The counts have to be equal. Frame sizes aren't tracked.
-- **Should a job still be ready after an ink is renamed?** It is, since the app can't tell a corrected name from new artwork. The form says so, but doesn't ask.
-- **Should a job close when the darkroom has finished with its screens?** It stays open, and its screens stay off the wash list. They have to be taken again before it can be marked as printed.
-- **May two people have the same name?** They may, and anyone can change their own. A screen's history shows only current names, so a worker could pass as someone else there.
+There are none.
 
 ## Rules that always hold
 Who may do what:
@@ -22,7 +12,7 @@ Who may do what:
 - Only managers enter, change, cancel, reopen and repeat jobs.
 - Only printers and managers mark a job as printed.
 - Only darkroom workers and managers add, take, mark, hold and retire screens. A printer changes a screen only by printing its job.
-- Only managers release a hold.
+- A hold ends only when a manager releases it, and not when its repeat order is printed or canceled, or its screen is spoiled.
 
 Jobs and screens:
 
@@ -40,10 +30,15 @@ Jobs and screens:
 
 ## Other rules
 - An invitation belongs to the manager who last sent it. Changing the invitee's role, or their asking for a new link, doesn't change that.
+- Two people may share a name, and anyone can change their own. A screen's history shows current names.
 - A screen goes from clean to coated, to carrying a design, to finished with, and is then washed clean. It has to be taken for a color before it's exposed.
 - A coating, or any screen with a known design, can be marked as spoiled, on a job or in the rack, held or not. The screen leaves its job and is finished with, with no design. Its color is supplied like any other that has no screen, and a hold that it had stays.
 - A held screen that has been spoiled shows as "Held but spoiled", on its page and in the Screens list, even if the hold came afterward. One that was spoiled before the app recorded that, or whose stencil is older than the app, shows only as held.
-- Marking a screen as finished with doesn't close its job. The job stops being ready, and is offered that screen again.
+- Marking a screen as finished with doesn't close its job. The job stops being ready, and is offered that screen again. It has to be taken again before the job can be marked as printed.
+- Screens are offered strictly by date, even to an early job that can't be completed. That's only an offer, and a worker may overrule it by taking any free screen that suits the color.
+- A design that an open job needs isn't suggested for washing, however far off that job is, and even if an earlier one goes short. The board says how many are kept, and the darkroom may still wash one that isn't held from its own page.
+- Mesh counts must be equal, so 160 won't do for 156. Frame sizes aren't tracked.
+- A stencil that's older than the app matches no job. Its screen can be added as finished with, and held, but can't be taken until it has been washed out.
 - Jobs with the same date go in the order in which they were entered. A date may be in the past, and the job then shows as late, by the reader's own calendar. It has to be in the years 2000 to 2099.
 - A color is offered a finished screen that still has its design, or else a coated one, or else a clean one, or else one to wash out.
 - Among blank screens, the lowest number goes first. Among those to wash, ones with no usable design go first, and then those that have gone untouched for longest.
@@ -51,7 +46,7 @@ Jobs and screens:
 - When a job is printed or canceled, or one of its colors is removed or given another mesh, the screens are let go. Blank ones go back in the rack, and exposed ones are finished with.
 - If a job is expected to repeat, each of its screens is held as soon as it's finished with, unless it's spoiled, the job is being canceled, or its color has been removed or given another mesh. A hold that it already had stays.
 - Only a printed job can be repeated.
-- A repeat order has the same designs as the job that it repeats. Renaming an ink keeps its design, so for new artwork, remove the color and add another.
+- A repeat order has the same designs as the job that it repeats. Renaming an ink keeps its design, and a ready job stays ready. So for new artwork, remove the color and add another.
 - A finished screen is labeled with the first job that has its design, which is a repeat order if the color was added there.
 - A reopened job doesn't get its screens back by itself. It's offered those that still have its designs.
 - What's typed in a job's form stays on that device, for that account, until it's saved, canceled or discarded. Signing out doesn't erase it.

@@ -11,7 +11,7 @@ When a manager is disabled or given another role, every invitation of theirs tha
 - People who have already accepted stay, even if the account is a second address of that manager's.
 - Invitations that were saved before the app recorded senders stay too, since their sender isn't known. Withdraw one by hand, or send it again to make it yours.
 
-NOTES.md has the rules, and the questions that the brief left open.
+NOTES.md has the rules.
 
 ## Starting it
 
