@@ -35,7 +35,7 @@ test "a hold takes a screen off the wash list until a manager releases it" with 
   })
 }
 
-test "a held screen can't be washed, retired or given another mesh, and only a manager can release it" {
+test "a held screen can't be washed, retired or restretched, and only a manager releases it" {
   play(() => {
     (manager, dana) = (as_manager(), as_worker())
     add_screens(dana, 1, 110)

@@ -185,7 +185,10 @@ fn PlainShop.taken(self, screen: PlainScreen, color: Slot) -> PlainScreen? {
 
 fn let_go(screen: PlainScreen, job: PlainJob) -> PlainScreen {
   if screen.stage is not :exposed { return PlainScreen { ..screen, color: none } }
-  if job.status is :canceled { return PlainScreen { ..screen, color: none, stage: :finished } }
+  if job.status is :canceled {
+    return PlainScreen { ..screen, color: none, stage: :finished }
+  }
+
   PlainScreen {
     ..screen,
     color: none,

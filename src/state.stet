@@ -44,8 +44,8 @@ pub type State {
   pub jobs: store.Table<Int, Job, store.InMemory, JobIndexes> = store.Table(),  // by number
   pub screens: store.Table<ScreenNumber, Screen, store.InMemory, ScreenIndexes> = store.Table(),
   pub history: store.Table<ScreenNumber, List<Event>> = store.Table(),  // newest first
-  // Who last sent each invitation that's yet to be accepted, as one user id by another. Those from
-  // before this table was added have no row.
+  // The id of the manager who last sent each waiting invitation, by the invitee's id. Invitations
+  // from before this table was added have no row.
   pub invitations: store.Table<Text, Text> = store.Table(),
 }
 
@@ -108,8 +108,7 @@ pub State is saved_state.Stored {
     only_own_name = names.all_changes(before.names, (member_id, _, _) => member_id == tx.user_id)
     tx.guard_rule("only a manager can set someone else's name", only_own_name or role is :manager)
 
-    // Accounts aren't in the State, so a change to a sender can only be seen by looking at them
-    // all.
+    // Accounts aren't in the State, so this has to look at every sender.
     has_senders = invitations.all().values().all(id => is_active_manager(tx.members.get(id)))
     tx.guard_rule("an invitation's sender is still a manager", has_senders)
 
