@@ -10,6 +10,7 @@ Who may do what:
 - Only managers see email addresses, invite people and give roles.
 - An invitation can't be accepted once its known sender has been disabled, or has stopped being a manager.
 - Only managers enter, change, cancel, reopen and repeat jobs.
+- Only managers change the turnaround.
 - Only printers and managers mark a job as printed.
 - Only darkroom workers and managers add, take, mark, hold and retire screens. A printer changes a screen only by printing its job.
 - A hold ends only when a manager releases it, and not when its repeat order is printed or canceled, or its screen is spoiled.
@@ -28,6 +29,12 @@ Jobs and screens:
 - Only finished screens are suggested for washing, and only as many as are needed.
 - A job is never deleted, and one that's printed or canceled can't be edited until it's reopened.
 
+Looking ahead:
+
+- A screen is never counted on by two jobs at once. Each follows the one before it by at least the turnaround, unless the design is the same.
+- A screen that's held, or will be by then, is never counted on for another design.
+- Looking ahead never makes a job ready, and never changes which screens are offered or listed for washing. Waiting reserves nothing.
+
 ## Other rules
 - An invitation belongs to the manager who last sent it. Changing the invitee's role, or their asking for a new link, doesn't change that.
 - Two people may share a name, and anyone can change their own. A screen's history shows current names.
@@ -36,13 +43,21 @@ Jobs and screens:
 - A held screen that has been spoiled shows as "Held but spoiled", on its page and in the Screens list, even if the hold came afterward. One that was spoiled before the app recorded that, or whose stencil is older than the app, shows only as held.
 - Marking a screen as finished with doesn't close its job. The job stops being ready, and is offered that screen again. It has to be taken again before the job can be marked as printed.
 - Screens are offered strictly by date, even to an early job that can't be completed. That's only an offer, and a worker may overrule it by taking any free screen that suits the color.
-- A design that an open job needs isn't suggested for washing, however far off that job is, and even if an earlier one goes short. The board says how many are kept, and the darkroom may still wash one that isn't held from its own page.
+- A design that an open job needs isn't suggested for washing, however far off that job is, and even if an earlier one goes short. While that mesh is still short, the board says how many are kept, and the darkroom may still wash one that isn't held from its own page.
 - Mesh counts must be equal, so 160 won't do for 156. Frame sizes aren't tracked.
 - A stencil that's older than the app matches no job. Its screen can be added as finished with, and held, but can't be taken until it has been washed out.
 - Jobs with the same date go in the order in which they were entered. A date may be in the past, and the job then shows as late, by the reader's own calendar. It has to be in the years 2000 to 2099.
 - A color is offered a finished screen that still has its design, or else a coated one, or else a clean one, or else one to wash out.
 - Among blank screens, the lowest number goes first. Among those to wash, ones with no usable design go first, and then those that have gone untouched for longest.
 - If several screens have a color's design, a held one goes first, and then the one that has gone untouched for longest. A closed job's page shows just one, which is held if any is.
+- The turnaround is the working days, Monday to Friday, that it takes to wash out a printed screen and prepare it again. It's a whole number from 1 to 10, starts at 2, and is shown to everyone on the board. Counting starts the day after printing, so with 2, a screen that's printed on Friday, Saturday or Sunday is due on Tuesday.
+- Only a color that has no screen, and is offered none, can wait for one. The open jobs are gone through in date order, ready or not, and each job's colors in their order. Every job is assumed to print on its date, even a short one, and a late one today, by the reader's calendar. It then gives back the screens that it has, is offered or is waiting for.
+  1. A screen that's given back is kept for the next such color that has the same design and mesh and isn't already waiting. It's due on the giving job's date, held or not.
+  2. Otherwise it's due one turnaround after that date. It doesn't come back if it's held, or will be because this job, or an earlier one that uses it, is expected to repeat.
+  3. Any other such color waits for a screen of its mesh that's due by its job's date, and that no other color is waiting for. The one that's due soonest goes first, and then the lowest number. If there's none it says "No screen", and its job's other colors keep what they're waiting for.
+- A color that waits says "Due back", with the day. Its job's page gives the screen's number, links to the giving job, and says so if that job is short. A screen's page lists the jobs that are waiting for it, in order.
+- A job is "Short of screens" if a color says "No screen". Otherwise, if a color is waiting, it's "Screens due back", even if another needs a washout.
+- In the wash list, "Still N short" counts and names only the colors that say "No screen", and goes if there are none. A mesh that has colors waiting says how many, and they still count as needed.
 - When a job is printed or canceled, or one of its colors is removed or given another mesh, the screens are let go. Blank ones go back in the rack, and exposed ones are finished with.
 - If a job is expected to repeat, each of its screens is held as soon as it's finished with, unless it's spoiled, the job is being canceled, or its color has been removed or given another mesh. A hold that it already had stays.
 - Only a printed job can be repeated.
