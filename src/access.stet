@@ -12,6 +12,7 @@ pub table Action | refusal: Str {
   print_jobs     | "Only a printer or a manager can mark a job as printed."
   manage_jobs    | "Only a manager can enter or change jobs."
   release_holds  | "Only a manager can release a hold."
+  set_turnaround | "Only a manager can change the turnaround."
   manage_people  | "Only a manager can see or change accounts."
 }
 

@@ -11,6 +11,7 @@ import ./people { invited }
 import ./reset
 import ./screens
 import ./shop { add_job, add_screens, mark_steps, prepare, seen_screen, taking }
+import ./turnaround
 
 // This finds each export by itself, and fails if a visitor, a leaver or the wrong role can use it.
 // The shop's jobs and screens are meant for everyone in it, so they're listed as shared.
@@ -24,6 +25,7 @@ test "each route keeps users apart" with scenarios {
     :shared("/_calls/job_search/*"),
     :shared("/_calls/jobs/*"),
     :shared("/_calls/screens/*"),
+    :shared("/_calls/turnaround/*"),
   ])
 }
 
@@ -64,6 +66,7 @@ fn hide_an_address(edit worlds: two_worlds.Worlds, has_worked: Bool) {
     _ = outsider.post_call(Server.holds.place(kept, "May"))
     _ = outsider.post_call(Server.holds.release(kept))
     _ = outsider.post_call(Server.screens.retire(torn))
+    _ = outsider.post_call(Server.turnaround.update(Edit.of(2, 3)))
   }
 }
 
@@ -86,7 +89,7 @@ const not_for_printers = """
   /_calls/jobs/mark_printed
   """
 
-const not_for_darkroom = "/_calls/jobs/* /_calls/holds/release"
+const not_for_darkroom = "/_calls/jobs/* /_calls/holds/release /_calls/turnaround/*"
 
 // This is called for each of two users, on one server. If the test can't make an export work, it
 // prints a line to add here, and a release waits for that.
@@ -96,6 +99,7 @@ fn set_up_users(name: Str) -> Customer {
   ((printer, _), (worker, _)) = (invited(name), invited("darkroom-{name}", :darkroom))
   (leaver, leaver_id) = invited("left-{name}", :manager)
   run_a_job(manager, worker, printer)
+  _ = manager.send(Server.turnaround.update(Edit.of(2, 2)))
   Customer {
     people: [copy printer, copy worker],
     staff: [copy manager],

@@ -5,6 +5,7 @@ import server/backend { User }
 import ../share/orders { Ink, Slot }
 import ../share/progress { Progress, Readiness }
 import ../share/stages { Mesh, ScreenNumber, Stage }
+import ../share/turnarounds { Turnaround }
 import ./access
 import ./jobs { ShownJob }
 import ./matching { Source }
@@ -37,7 +38,7 @@ pub data Shortfall {
   spared: Int,  // This many aren't held, but are kept for the open jobs that need their designs.
 }
 
-pub data Board { cards: List<JobCard>, shortfalls: List<Shortfall> }
+pub data Board { cards: List<JobCard>, shortfalls: List<Shortfall>, turnaround: Turnaround }
 
 // A color of a job that's over, with a screen that still has its design.
 pub data Leftover { ink: Ink, screen: ShownScreen? }
@@ -87,7 +88,7 @@ fn board_for(db: State, user: User) -> Board {
   }
 
   shortfalls = shortfalls_of(db, colors)
-  Board { cards, shortfalls }
+  Board { cards, shortfalls, turnaround: db.turnaround }
 }
 
 export query one_job(user: User, db: State, number: Int) -> JobDetails {

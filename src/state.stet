@@ -7,6 +7,7 @@ import server/store
 import ../share/orders { Slot }
 import ../share/roles { Role }
 import ../share/stages { ScreenNumber }
+import ../share/turnarounds { Turnaround }
 import ./rows { Event, Job, Screen }
 import ./shop_rules {
   follows_the_stages, has_real_stencil, is_active_manager, is_edited_while_open, is_held_if_wanted,
@@ -47,6 +48,7 @@ pub type State {
   // The id of the manager who last sent each waiting invitation, by the invitee's id. Invitations
   // from before this table was added have no row.
   pub invitations: store.Table<Text, Text> = store.Table(),
+  pub turnaround: Turnaround = 2,
 }
 
 pub fn State.screen_for(self, slot: Slot) -> (ScreenNumber, Screen)? {
@@ -102,7 +104,7 @@ pub State is saved_state.Stored {
   // nothing is saved.
   fn rules(before: State, after: State, edit tx: saved_state.Tx) {
     // A new table won't compile until it's listed here.
-    State { names, jobs, screens, history: _, invitations } = after
+    State { names, jobs, screens, history: _, invitations, turnaround } = after
     role = roles.with_rank(tx.role)
 
     only_own_name = names.all_changes(before.names, (member_id, _, _) => member_id == tx.user_id)
@@ -117,6 +119,10 @@ pub State is saved_state.Stored {
     })
 
     tx.guard_rule("an invitation keeps its sender until it's accepted or withdrawn", until_ended)
+
+    is_in_charge = turnaround == before.turnaround or role is :manager
+    kept_in_charge = tx.keeps_rule("only a manager changes the turnaround", is_in_charge)
+    proved require kept_in_charge
 
     by_manager = jobs.all_changes(before.jobs, (_, was, now) => may_change_job(role, was, now))
     kept_by_manager = tx.keeps_rule("a manager changes jobs, and a printer prints them", by_manager)

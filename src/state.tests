@@ -119,6 +119,16 @@ test "only a manager enters or cancels a job" {
   expect is_allowed(role, db => close_first_job(edit db, :canceled)) == (role is :manager)
 }
 
+test "only a manager changes the turnaround" {
+  role = each(Role.printer, Role.darkroom, Role.manager)
+  broken = rule_against(role, db => { db.turnaround = 3 })
+  expect if role is :manager {
+    broken is none
+  } else {
+    broken == "only a manager changes the turnaround"
+  }
+}
+
 test "a job is never deleted, even one that's closed or has no screens" {
   var before = sample_state()
   before.jobs.put(2, two_color_job(2, each(Status.open, Status.printed, Status.canceled)))

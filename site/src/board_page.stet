@@ -8,6 +8,7 @@ import ./dates
 import ./job_card { Card }
 import ./job_controls { NewJobLink }
 import ./layout { Shell }
+import ./turnaround_setting { TurnaroundSetting }
 import ./wash_list { WashList }
 
 view BoardPage() at "/" in Shell {
@@ -18,6 +19,7 @@ view BoardPage() at "/" in Shell {
   <main class="flow">
     <header>
       <hgroup><h1>"Press board"</h1><p>{locale.date(dates.today, :full)}</p></hgroup>
+      <TurnaroundSetting days={@overview.turnaround} may_change={@actions.has(:set_turnaround)}/>
       if @actions.has(:manage_jobs) {
         <NewJobLink/>
       }
