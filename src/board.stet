@@ -4,14 +4,15 @@ import time
 import server/backend { User }
 import ../share/orders { Ink, Slot }
 import ../share/progress { Progress, Readiness }
+import ../share/schedules { Schedule }
 import ../share/stages { Mesh, ScreenNumber, Stage }
-import ../share/turnarounds { Turnaround }
 import ./access
 import ./jobs { ShownJob }
 import ./matching { Source }
 import ./plan { Pick }
 import ./readiness { is_ready }
 import ./rows { Design, Job, Screen }
+import ./schedule { schedule_for }
 import ./shown_screens { ShownScreen }
 import ./state { State }
 
@@ -38,7 +39,7 @@ pub data Shortfall {
   spared: Int,  // This many aren't held, but are kept for the open jobs that need their designs.
 }
 
-pub data Board { cards: List<JobCard>, shortfalls: List<Shortfall>, turnaround: Turnaround }
+pub data Board { cards: List<JobCard>, shortfalls: List<Shortfall>, schedule: Schedule }
 
 // A color of a job that's over, with a screen that still has its design.
 pub data Leftover { ink: Ink, screen: ShownScreen? }
@@ -88,7 +89,7 @@ fn board_for(db: State, user: User) -> Board {
   }
 
   shortfalls = shortfalls_of(db, colors)
-  Board { cards, shortfalls, turnaround: db.turnaround }
+  Board { cards, shortfalls, schedule: schedule_for(db, picks) }
 }
 
 export query one_job(user: User, db: State, number: Int) -> JobDetails {

@@ -5,6 +5,8 @@ import ../share/roles { Role }
 import ../share/stages { Stage, Step }
 import ./plain_board { plain_cards }
 import ./plain_shop { Colors, Deed, Fineness, PlainShop }
+import ./plain_waits { plain_waits }
+import ./shop { first_day }
 
 // Job 1001 is ready and 1002 is half ready. 1004 repeats 1003, whose screen is held.
 pub const morning: List<Deed> = [
@@ -57,6 +59,7 @@ pub fn any_deed(edit rng: Rng) -> Deed {
     37..=56 => :job(job, :print)
     57..=86 => :screen(number, :mark(:expose))
     87..=126 => :screen(number, :mark(one_of(edit rng, Step.all)))
+    127 => :set_turnaround(1 + rng.below(2))
     else => :screen(number, :take_for(job, rng.below(2)))
   }
 }
@@ -74,13 +77,14 @@ test "ten long days have every kind of deed, and every kind of color on the boar
       met.add(kind_of(deed, shop))
       _ = shop.attempt(role, deed)
       for color in plain_cards(shop).flat_map(card => card.colors) { met.add(color.progress.name) }
+      if not plain_waits(shop, first_day).is_empty() { met.add("wait") }
     }
   }
 
   others = """
     add enter take reuse_for_repeat hold release change_mesh retire
     print cancel reopen repeat recolor move_to expect_repeat
-    spoil_held_on_job spoil_held_in_rack spoil_in_rack
+    spoil_held_on_job spoil_held_in_rack spoil_in_rack set_turnaround wait
     """
   for kind in others.words() { expect met.has(kind) }
   for step in Step.all { expect met.has(step.name) }
@@ -119,5 +123,6 @@ fn kind_of(deed: Deed, shop: PlainShop) -> Text {
     :job(_, :change(:recolor(_))) => "recolor"
     :job(_, :change(:move_to(_))) => "move_to"
     :job(_, :change(:expect_repeat(_))) => "expect_repeat"
+    :set_turnaround(_) => "set_turnaround"
   }
 }

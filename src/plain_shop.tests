@@ -10,6 +10,7 @@ pub type Number = Int where 1 <= it <= 6
 pub type JobNumber = Int where 1_001 <= it <= 1_006
 pub type InkId = Int where 0 <= it <= 1
 pub type Day = Int where 1 <= it <= 3
+pub type Days = Int where 1 <= it <= 2
 pub type Count = Int where 1 <= it <= 2
 
 pub table Fineness | mesh: Int {
@@ -35,6 +36,7 @@ pub type Deed =
   | enter(Day, Colors, Bool)
   | screen(Number, ScreenDeed)
   | job(JobNumber, JobDeed)
+  | set_turnaround(Days)
 
 pub type Outcome = done | forbidden | not_found | invalid
 
@@ -52,7 +54,7 @@ pub data PlainScreen {
 pub data PlainJob { number: Int, order: Order, status: Status = :open, original: Int }
 
 // Both lists are in the order of their numbers.
-pub data PlainShop { screens: List<PlainScreen> = [], jobs: List<PlainJob> = [], clock: Int = 0 }
+pub data PlainShop { screens: List<PlainScreen> = [], jobs: List<PlainJob> = [], turnaround: Int = 2, clock: Int = 0 }
 
 pub fn PlainShop.screen(self, number: Int) -> PlainScreen? {
   @screens.first_where(it => it.number == number)
@@ -95,7 +97,7 @@ pub fn edited(order: Order, change: JobEdit) -> Order {
 fn is_allowed(role: Role, deed: Deed) -> Bool {
   role is :manager or match deed {
     :job(_, :print) => role is :printer
-    :enter(_, _, _) | :job(_, _) | :screen(_, :release) => false
+    :enter(_, _, _) | :job(_, _) | :screen(_, :release) | :set_turnaround(_) => false
     :add(_, _, _, _) | :screen(_, _) => role is :darkroom
   }
 }
@@ -111,6 +113,10 @@ pub fn PlainShop.attempt(edit self, role: Role, deed: Deed) -> Outcome {
     }
     :screen(number, what) => @work_on_screen(@screen(number) else return :not_found, what)
     :job(number, what) => @work_on_job(@job(number) else return :not_found, what)
+    :set_turnaround(days) => {
+      @turnaround = days
+      true
+    }
   }
 
   if is_done { :done } else { :invalid }

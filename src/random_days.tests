@@ -14,9 +14,12 @@ import ./jobs { ShownJob }
 import ./main { play }
 import ./plain_board { PlainCard, PlainColor, plain_cards }
 import ./plain_shop { Deed, JobDeed, Outcome, PlainJob, PlainShop, ScreenDeed, edited, new_order }
+import ./plain_waits { PlainWait, plain_waits }
+import ./schedule { waits_on }
 import ./screens
-import ./shop { add_screens, as_manager, as_printer, as_worker }
+import ./shop { add_screens, as_manager, as_printer, as_worker, first_day }
 import ./shown_screens { ShownScreen, Version }
+import ./turnaround
 
 with scenarios
 
@@ -139,6 +142,8 @@ fn Workday.send(self, role: Role, deed: Deed) {
       job = @plain.job(number) else @plain.jobs[0]
       send_for_job(who, ShownJob { number, order: job.order, status: job.status }, what)
     }
+    :set_turnaround(days) =>
+      _ = who.send(Server.turnaround.update(Edit.of(@plain.turnaround, days)))
   }
 }
 
@@ -183,7 +188,13 @@ fn Workday.check_job_page(self, who: TestClient, job: PlainJob) {
 }
 
 // What the server and the plain shop have to agree on. The last screen is the latest to be touched.
-data ShopView { rack: List<Text>, orders: List<Order>, cards: List<PlainCard> }
+data ShopView {
+  rack: List<Text>,
+  orders: List<Order>,
+  cards: List<PlainCard>,
+  turnaround: Int,
+  waits: List<PlainWait>,
+}
 
 fn server_view(rack: [ShownScreen], shown: Board) -> ShopView {
   ShopView {
@@ -193,6 +204,8 @@ fn server_view(rack: [ShownScreen], shown: Board) -> ShopView {
     }),
     orders: shown.cards.map(card => card.job.order),
     cards: shown.cards.map(as_plain),
+    turnaround: shown.schedule.turnaround,
+    waits: waits_on(shown.schedule, first_day),
   }
 }
 
@@ -205,6 +218,8 @@ fn plain_view(plain: PlainShop) -> ShopView {
     }),
     orders: cards.filter_map(card => plain.job(card.job)?.order),
     cards,
+    turnaround: plain.turnaround,
+    waits: plain_waits(plain, first_day),
   }
 }
 

@@ -12,6 +12,8 @@ import ./people { invited }
 import ./screens { Batch }
 import ./shown_screens { ShownScreen, Version }
 
+pub const first_day = time.Date { year: 2027, month: 3, day: 1 }
+
 pub fn as_manager() -> TestClient { signed_in("admin") }
 pub fn as_worker(name: Str = "dana") -> TestClient { invited(name, :darkroom).0 }
 pub fn as_printer() -> TestClient { invited("pat", :printer).0 }

@@ -9,7 +9,7 @@ import ./shop { as_manager, as_printer, as_worker, refusal_of }
 
 with scenarios, test_tabs
 
-fn turnaround_for(who: TestClient) -> Int { who.send(Server.board.overview()).turnaround }
+fn turnaround_for(who: TestClient) -> Int { who.send(Server.board.overview()).schedule.turnaround }
 
 test "everyone sees the turnaround, and a manager's change reaches an open board and is kept" {
   play(() => {

@@ -1,0 +1,108 @@
+// Generated shops that are booked weeks ahead, with few screens and many repeats.
+import random { Rng }
+import time
+import ../share/orders { Order }
+import ../share/stages { Stage }
+import ./plain_shop { PlainJob, PlainScreen, PlainShop }
+import ./plain_waits { PlainWait, plain_waits }
+import ./rows { Design, Screen }
+import ./shop { first_day, order_for }
+
+// Gives the page's waits in the plain shop's terms.
+pub fn waits_on(schedule: Schedule, today: time.Date) -> List<PlainWait> {
+  schedule.waiters_on(today).values().map(it => PlainWait {
+    slot: it.slot,
+    screen: it.wait.screen,
+    giver: it.wait.giver,
+    due: it.wait.due,
+    is_giver_short: it.is_giver_short,
+  })
+}
+
+test "whatever is booked, colors wait for what they do in the plain shop" (seed: u32) {
+  var rng = random.new(seed)
+  shop = booked_shop(edit rng)
+  (db, today) = (saved(shop), order_for("Any", 1 + rng.below(9), [110]).date)
+  expect waits_on(schedule_for(db, plan.picks(db)), today) == plain_waits(shop, today)
+}
+
+// Otherwise the test above could go on passing, while it tried less and less.
+test "twenty booked shops have every kind of wait" {
+  var met = Set<Text>()
+  for seed in 0..20 {
+    var rng = random.new(seed)
+    shop = booked_shop(edit rng)
+    waits = plain_waits(shop, first_day)
+    for wait in waits {
+      met.add(if wait.due == shop.job(wait.giver)?.order.date { "kept" } else { "washed" })
+      if shop.screen(wait.screen)?.is_held == true { met.add("held") }
+      if waits.count(other => other.screen == wait.screen) > 2 { met.add("long_queue") }
+      if wait.is_giver_short { met.add("short_giver") }
+    }
+  }
+
+  expect met.keys().sorted() == ["held", "kept", "long_queue", "short_giver", "washed"]
+}
+
+fn booked_shop(edit rng: Rng) -> PlainShop {
+  var shop = PlainShop { turnaround: 1 + rng.below(4) }
+  for at in 0..12 {
+    meshes = List.filled_by(1 + rng.below(3), _ => any_mesh(edit rng))
+    order = order_for("Tees", 1 + rng.below(21), meshes)
+    original = if rng.below(2) == 0 {
+      1_001 + at
+    } else {
+      shop.jobs.get(rng.below(3))?.original else 1_001
+    }
+
+    shop.jobs.push(PlainJob {
+      number: 1_001 + at,
+      order: Order { ..order, will_repeat: rng.below(5) == 0 },
+      status: if rng.below(8) == 0 { :printed } else { :open },
+      original,
+    })
+  }
+
+  for number in 1..=6 { shop.screens.push(any_screen(edit rng, shop, number)) }
+  shop
+}
+
+fn any_mesh(edit rng: Rng) -> Int {
+  if rng.below(4) == 0 { 230 } else { 110 }
+}
+
+fn any_screen(edit rng: Rng, shop: PlainShop, number: Int) -> PlainScreen {
+  job = shop.jobs[rng.below(shop.jobs.size)]
+  ink = job.order.inks[rng.below(job.order.inks.size)]
+  (color, stage) = (Slot { job: job.number, ink: ink.id }, Stage.all[rng.below(4)])
+  var screen = PlainScreen { number, mesh: ink.mesh, stage, touched: number }
+  is_lacking = job.status is :open and not shop.screens.any(it => it.color == color)
+  if stage is not :finished and is_lacking and rng.below(2) == 0 { screen.color = color }
+  if stage is :exposed | :finished {
+    if screen.color is none { screen.stage = :finished }
+    screen.design = (job.original, ink.id)
+    screen.is_held = rng.below(3) == 0
+  }
+
+  screen
+}
+
+fn saved(shop: PlainShop) -> State {
+  var db = State { turnaround: shop.turnaround }
+  for job in shop.jobs {
+    db.jobs.put(job.number, Job { order: job.order, status: job.status, original: job.original })
+  }
+
+  for it in shop.screens {
+    db.screens.put(it.number, Screen {
+      mesh: it.mesh,
+      stage: it.stage,
+      taken_for: it.color,
+      design: it.design.map(((original, ink)) => Design { original, ink }),
+      hold: if it.is_held { "May" } else { none },
+      revision: "{it.touched}",
+    })
+  }
+
+  db
+}
