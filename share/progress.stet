@@ -7,6 +7,7 @@ pub table Progress | label: Str {
   to_take          | "To take"
   to_reuse         | "To reuse"
   to_wash          | "To wash out"
+  due_back         | "Due back"
   missing          | "No screen"
 }
 
@@ -14,5 +15,6 @@ pub table Readiness | label: Str         | tone: Literal {
   ready             | "Ready for press"  | "success"
   preparing         | "In the darkroom"  | "primary"
   needs_washing     | "Needs a washout"  | "warning"
+  due_back          | "Screens due back" | ""  // It's left gray, since it's no alarm.
   short             | "Short of screens" | "danger"
 }

@@ -86,6 +86,7 @@ body { overflow-wrap: anywhere }
 
 main > .stats { margin-bottom: 2rem }
 @media (min-width: 44rem) { main > .stats { grid-template-columns: repeat(4, 1fr); gap: 1rem } }
+@media (min-width: 44rem) { main > .tally { grid-template-columns: repeat(5, 1fr) } }
 main.narrow { max-width: 37rem }
 form > p { margin-block: 0 }
 .unsaved { width: min(100% - 2rem, 37rem); margin-inline: auto }

@@ -4,7 +4,7 @@ import time
 import server/backend { User }
 import ../share/orders { Ink, Slot }
 import ../share/progress { Progress, Readiness }
-import ../share/schedules { Schedule }
+import ../share/schedules { Schedule, Waiter }
 import ../share/stages { Mesh, ScreenNumber, Stage }
 import ./access
 import ./jobs { ShownJob }
@@ -24,6 +24,7 @@ pub data JobColor {
   ink: Ink,
   progress: Progress = :missing,
   screen: ShownScreen? = none,
+  waiter: Waiter? = none,  // The page fills this in as it looks ahead.
 }
 
 pub data JobCard { job: ShownJob, readiness: Readiness, colors: List<JobColor> }
@@ -37,6 +38,7 @@ pub data Shortfall {
   missing: List<JobColor>,
   held: Int,    // This many more could be washed out if their holds were released.
   spared: Int,  // This many aren't held, but are kept for the open jobs that need their designs.
+  waiting: Int = 0,  // As the page looks ahead, it moves this many out of `missing`.
 }
 
 pub data Board { cards: List<JobCard>, shortfalls: List<Shortfall>, schedule: Schedule }

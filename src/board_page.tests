@@ -14,7 +14,7 @@ test "the board shows what can start, and how far along the rest are, in date or
     kill()
     start([])
     tab = as_printer().open_tab("/")
-    expect tab.texts(css(".stats dd")) == ["1", "2", "1", "1"]
+    expect tab.texts(css(".stats dd")) == ["1", "2", "1", "0", "1"]
     expect tab.texts(css("#ready .names"))
       == ["Harbor 10K Today · #1005 · Harbor Runners · 1,200 shirts"]
     expect tab.is_visible("Flash after the white.")

@@ -60,7 +60,7 @@ fn start_this_weeks_jobs(manager: TestClient) {
   manager.send(taking(manager, 5, start(manager, robots, [])))
 
   tour = order("Moth Club tour", "", 3, 400, [("Pink", 156), ("Teal", 230), ("Black", 230)])
-  _ = start(manager, tour, [])
+  _ = start(manager, Order { ..tour, will_repeat: true }, [])  // So Spring Fair can't wait for it.
 }
 
 // Enters the job, and exposes these screens for its first colors.

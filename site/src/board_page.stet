@@ -8,11 +8,13 @@ import ./dates
 import ./job_card { Card }
 import ./job_controls { NewJobLink }
 import ./layout { Shell }
+import ./outlook
 import ./turnaround_setting { TurnaroundSetting }
 import ./wash_list { WashList }
 
 view BoardPage() at "/" in Shell {
-  live overview = await Server.board.overview()
+  live current = await Server.board.overview()
+  live overview = outlook.board_on(@current, dates.today)
   live actions = await Server.account.my_actions()
 
   <title>"Press board"</title>
@@ -44,7 +46,7 @@ view BoardPage() at "/" in Shell {
 }
 
 view Tally(cards: [JobCard]) {
-  <dl class="stats">
+  <dl class="stats tally">
     for readiness in Readiness.all key readiness {
       <div>
         <dt><span class="status {readiness.tone}">{readiness.label}</span></dt>

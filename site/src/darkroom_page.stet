@@ -4,14 +4,17 @@ import icons { Icon }
 import ../../src/account
 import ../../src/board { JobColor }
 import ../../src/screens
+import ./dates
 import ./frames { ColorFrame }
 import ./layout { Shell }
+import ./outlook
 import ./step_button { NextStepButton }
 import ./take_button { TakeButtons }
 import ./wash_list { Destination, WashList }
 
 view DarkroomPage() at "/darkroom" in Shell {
-  live overview = await Server.board.overview()
+  live current = await Server.board.overview()
+  live overview = outlook.board_on(@current, dates.today)
   live rack = await Server.screens.list()
   live actions = await Server.account.my_actions()
   live colors = @overview.cards.flat_map(card => card.colors)

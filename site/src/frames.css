@@ -35,7 +35,7 @@
 .frame.offered { border-style: dashed; border-color: #8c857e; background-clip: padding-box }
 .frame.offered b { background: #fff; color: #1c1917 }
 
-.frame.gap {
+.frame.gap, .frame.awaited {
   place-content: center;
   grid-template-rows: auto;
   border: 0.12em dashed;
@@ -43,6 +43,8 @@
   color: var(--destructive);
   font-weight: 700;
 }
+
+.frame.awaited { color: var(--muted-foreground) }
 
 .stencil { display: grid; place-items: center }
 

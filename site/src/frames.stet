@@ -24,6 +24,8 @@ pub view Frame(screen: ShownScreen, is_offered: Bool = false) {
 pub view ColorFrame(color: JobColor) {
   if color.screen is some(screen) {
     <Frame screen={screen} is_offered={not screen.is_taken}/>
+  } else if color.progress is :due_back {
+    <span class="frame awaited" aria-hidden="true"><Icon name={icons.clock}/></span>
   } else {
     <span class="frame gap" aria-hidden="true">"?"</span>
   }

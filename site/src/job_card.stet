@@ -40,7 +40,7 @@ view ColorTile(color: JobColor) {
     <div>
       <p class="ink"><InkDot swatch={color.ink.swatch}/>{color.ink.name}</p>
       <p class="muted">"{color.ink.mesh} mesh"</p>
-      <p class="progress {color.progress.name}">{color.progress.label}</p>
+      <p class="progress {color.progress.name}">{words.progress_of(color)}</p>
     </div>
   </li>
 }

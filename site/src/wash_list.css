@@ -10,6 +10,9 @@ h3 {
 
 h3 small { color: var(--muted-foreground); font-weight: 400 }
 
+.waiting { margin: 0 0 0.4rem; font-size: 0.85rem }
+h3:has(+ .waiting) { margin-bottom: 0 }
+
 .still-short {
   padding: 0.65rem;
   border: 1px dashed var(--destructive);

@@ -32,6 +32,11 @@ view MeshShortfall(shortfall: Shortfall) {
         <NextStepButton screen={screen}/>
       </div>
     }
+    match shortfall.waiting {
+      0 => {}
+      1 => <p class="waiting muted">"1 color is waiting for a screen due back."</p>
+      else => <p class="waiting muted">"{shortfall.waiting} colors are waiting for screens due back."</p>
+    }
     if shortfall.missing.first() is some(first) {
       <p class="still-short">
         <strong>"Still {shortfall.missing.size} short"</strong>
