@@ -83,6 +83,7 @@ body { overflow-wrap: anywhere }
 .destination a { color: inherit; font-weight: 600; text-decoration: none }
 .destination a:hover { text-decoration: underline }
 .destination p { font-size: 0.82rem }
+.destination p a { text-decoration: underline }
 
 main > .stats { margin-bottom: 2rem }
 @media (min-width: 44rem) { main > .stats { grid-template-columns: repeat(4, 1fr); gap: 1rem } }

@@ -46,7 +46,7 @@ pub data Board { cards: List<JobCard>, shortfalls: List<Shortfall>, schedule: Sc
 // A color of a job that's over, with a screen that still has its design.
 pub data Leftover { ink: Ink, screen: ShownScreen? }
 
-pub type JobDetails = open(JobCard) | closed(ShownJob, List<Leftover>)
+pub type JobDetails = open(JobCard, Schedule) | closed(ShownJob, List<Leftover>)
 
 export query overview(user: User, db: State) -> Board {
   claim succeeds and identical(result, board_for(db, user))
@@ -95,7 +95,7 @@ fn board_for(db: State, user: User) -> Board {
 }
 
 export query one_job(user: User, db: State, number: Int) -> JobDetails {
-  claim if succeeds and result is :open(card) {
+  claim if succeeds and result is :open(card, _) {
     card.job.number == number and shows_its_job(db, card)
   }
 
@@ -107,7 +107,8 @@ export query one_job(user: User, db: State, number: Int) -> JobDetails {
 
   job = access.job(db, user, number)
   if job.status is :open {
-    return :open(card_for(db, user, plan.picks(db), number, job))
+    picks = plan.picks(db)
+    return :open(card_for(db, user, picks, number, job), schedule_for(db, picks))
   }
 
   :closed(jobs.show(number, job), job.order.inks.map(ink => leftover_of(db, user, job, ink)))

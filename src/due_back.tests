@@ -2,12 +2,13 @@
 import calls { Edit, Seen }
 import test_tabs { BrowserTab, css, open_blank_tab }
 import time
-import server/scenarios { TestClient, becomes_true, kill, start, wait }
+import server/scenarios { TestClient, kill, start, wait }
 import ../share/orders { Order }
 import ./account { sign_in_by_form }
 import ./holds
 import ./jobs { ShownJob }
 import ./main { play }
+import ./screens
 import ./shop {
   add_job, add_screens, as_manager, as_printer, as_worker, order_for, prepare, refusal_of,
   seen_screen, taking,
@@ -42,6 +43,12 @@ fn cards(tab: BrowserTab) -> List<Text> {
     label = tab.texts(css("{card} .badge")).first() else "Mark printed"
     "{name}, {label}: {tab.texts(css("{card} .progress")).join(", ")}"
   })
+}
+
+// Gives what a job's page says of each color.
+fn notes_on(tab: BrowserTab, job: Int) -> List<Text> {
+  tab.visit("/jobs/{job}")
+  tab.texts(css(".destination p"))
 }
 
 test "one screen serves three jobs in turn, and only the fourth is short" {
@@ -81,6 +88,45 @@ test "one screen serves three jobs in turn, and only the fourth is short" {
     expect cards(tab) == ["B, Needs a washout: To wash out", later[1], later[2]]
     expect tab.texts(css("#wash-out .chore")) == ["1 For B White · 110 · In 2 days"]
     expect tab.texts(css("#wash-out .waiting")) == ["1 color is waiting for a screen due back."]
+    expect notes_on(tab, 1_004) == ["Due back Mar 5: screen 1, from B."]
+  })
+}
+
+test "a waiting job's page links to its giver and its screen, whose page lists who is waiting" {
+  play(() => {
+    manager = one_screen_shop()
+    _ = add_four_jobs(manager)
+    tab = as_worker().open_tab("/")
+    expect notes_on(tab, 1_004) == ["Due back Mar 5: screen 1, from B."]
+    expect tab.texts(css(".facts .badge")) == ["Screens due back"]
+
+    // Nobody has taken the screen yet, so the darkroom may still overrule its offer, as it could.
+    expect tab.count(css("main button")) == 1 and tab.is_visible("Other screens for D · White")
+    tab.click("B")
+    expect tab.texts(css(".destination p")) == ["Due back Mar 3: screen 1, from A."]
+    tab.click("screen 1")
+    expect tab.texts(css("#waiters li"))
+      == ["B Dated Mar 3 · due back from A on Mar 3", "D Dated Mar 5 · due back from B on Mar 5"]
+
+    _ = manager.send(Server.turnaround.update(Edit.of(2, 1)))
+    wait(1s)
+    expect tab.texts(css("#waiters a")) == ["B", "C", "D"]
+    expect notes_on(tab, 1_003) == ["Due back Mar 4: screen 1, from B."]
+    expect notes_on(tab, 1_004) == ["Due back Mar 5: screen 1, from C."]
+    _ = manager.send(Server.turnaround.update(Edit.of(1, 3)))
+    wait(1s)
+    expect tab.texts(css(".facts .badge")) == ["Short of screens"]
+    expect notes_on(tab, 1_003) == ["Due back Mar 4: screen 1, from A."]
+  })
+}
+
+test "a screen that jobs are waiting for can still be retired" {
+  play(() => {
+    manager = one_screen_shop()
+    _ = add_four_jobs(manager)
+    tab = manager.open_tab("/")
+    manager.send(Server.screens.retire(seen_screen(manager, 1)))
+    expect cards(tab).count(card => card.ends_with("Short of screens: No screen")) == 4
   })
 }
 
@@ -126,6 +172,12 @@ test "a weekend doesn't count toward the turnaround" {
 }
 
 test "a late job counts as dated today, by the calendar of a page that's left open" {
+  (path, words) = each(
+    ("/", "Due back Mar 3"),
+    ("/darkroom", "1 color is waiting"),
+    ("/jobs/1002", "Due back Mar 3"),
+    ("/screens/1", "due back from A on Mar 3"),
+  )
   play(() => {
     manager = one_screen_shop()
     date = time.Date { year: 2027, month: 2, day: 22 }
@@ -133,10 +185,12 @@ test "a late job counts as dated today, by the calendar of a page that's left op
     _ = add_job(manager, "B", 3, [110])
     tab = open_blank_tab()
     tab.set_time_zone("Pacific/Kiritimati")  // It's 23:00 there.
-    tab.visit("/")
+    tab.visit(path)
     sign_in_by_form(tab, "admin", "a-password")
-    expect cards(tab)[1] == "B, Screens due back: Due back Mar 3"
+    expect tab.has_text(css("main"), words)
     wait(62m)
+    expect not tab.has_text(css("main"), words)
+    if path != "/" { tab.click("Board") }
     expect cards(tab)[1] == "B, Short of screens: No screen"
   })
 }
@@ -192,6 +246,8 @@ test "a held screen passes between repeats on one day, and to nobody else until 
     expect cards(tab) == both + ["Other, Short of screens: No screen"]
     manager.send(Server.holds.release(seen_screen(manager, 1)))
     expect cards(tab) == both + ["Other, Screens due back: Due back Mar 4"]
+    expect notes_on(tab, 1_003) == ["Due back Mar 2: screen 1, from First."]
+    expect notes_on(tab, 1_004) == ["Due back Mar 4: screen 1, from Second."]
   })
 }
 
@@ -208,6 +264,7 @@ test "a design is kept for its next repeat, even if a job between them goes shor
     ]
     manager.send(Server.jobs.cancel(Seen.of(repeats[1])))
     expect cards(tab)[1..] == ["Other, Screens due back: Due back Mar 3"]
+    expect notes_on(tab, 1_004) == ["Due back Mar 3: screen 1, from First."]
   })
 }
 
@@ -228,6 +285,16 @@ test "a short job gives its screens back, and keeps what it's waiting for" {
       "D, Short of screens: Due back Mar 4, No screen",
     ]
     expect tab.texts(css(".frame.offered")) == ["1", "2", "3"]
+    expect notes_on(tab, 1_003) == [
+      "Due back Mar 3: screen 1, from A, which is short of screens.",
+      "Due back Mar 4: screen 2, from B.",
+    ]
+    expect notes_on(tab, 1_004) == [
+      "Due back Mar 4: screen 3, from B.",
+      "No screen of this mesh is left to take or wash out.",
+    ]
+    tab.visit("/screens/3")
+    expect tab.texts(css("#waiters a")) == ["D"]
   })
 }
 

@@ -8,7 +8,9 @@ import ./account
 import ./holds
 import ./jobs { ShownJob }
 import ./main { play }
-import ./shop { add_job, add_screens, as_manager, mark_steps, order_for, prepare, seen_screen }
+import ./shop {
+  add_job, add_screens, as_manager, mark_steps, order_for, prepare, seen_screen, taking,
+}
 
 with scenarios, test_tabs
 
@@ -16,9 +18,9 @@ const phone_width = 375
 
 fn widest(size: Int) -> Text { "W".repeat(size) }
 
-fn add_widest_job(manager: TestClient, mesh: Int = 110) -> ShownJob {
+fn add_widest_job(manager: TestClient, mesh: Int = 110, day: Int = 2) -> ShownJob {
   order = Order {
-    ..order_for(widest(80), 2, [mesh]),
+    ..order_for(widest(80), day, [mesh]),
     customer: widest(80),
     inks: [Ink { id: 0, name: widest(40), mesh }],
     notes: widest(1_000),
@@ -58,6 +60,25 @@ test "all of the longest text can be read on a phone, on a job's page and its sc
   })
 }
 
+test "the longest names can be read on a phone when one job waits for another's screen" {
+  set_time_limit(2m)
+  play(() => {
+    manager = as_manager()
+    add_screens(manager, 1, 110)
+    manager.send(taking(manager, 1, add_widest_job(manager, day: 4)))
+    _ = add_widest_job(manager, day: 8)
+
+    tab = manager.open_tab("/")
+    tab.resize(phone_width, 800)
+    check_readable(tab, ".progress", "Due back Mar 8")
+    tab.visit("/jobs/1002")
+    check_readable(tab, ".destination p", "Due back Mar 8: screen 1, from {widest(80)}.")
+    tab.visit("/screens/1")
+    check_readable(tab, "#waiters small", "Dated Mar 8 · due back from {widest(80)} on Mar 8")
+    expect fits(tab, phone_width)
+  })
+}
+
 fn check_readable(tab: BrowserTab, selector: Str, text: Str) {
   target = css(selector, text: text)
   box = tab.bounding_box(target)
@@ -71,6 +92,7 @@ fn places() -> List<(Text, List<Text>)> {
   [
     ("/", []),
     ("/", ["Mark printed: {job}"]),
+    ("/", ["Change turnaround"]),
     ("/darkroom", []),
     ("/jobs", []),
     ("/jobs/1001", ["Order a repeat"]),
@@ -79,6 +101,7 @@ fn places() -> List<(Text, List<Text>)> {
     ("/jobs/1002/edit", []),
     ("/jobs/1003", ["Other screens for {color}"]),
     ("/jobs/1003", ["Take for {color}"]),
+    ("/jobs/1008", []),
     ("/screens", []),
     ("/screens/1", ["Release hold"]),
     ("/screens/2", []),
@@ -91,7 +114,8 @@ fn places() -> List<(Text, List<Text>)> {
 }
 
 // Job 1001 is printed, and its screens are 1, which is held, and 3. 1002 is ready with 2. 1003 and
-// 1004 are offered 4 and 5, 1005 needs 6 washed, and 1006 is short. 7 is held but spoiled.
+// 1004 are offered 4 and 5, 1005 needs 6 washed, and 1006 is short. 7 is held but spoiled. 1007
+// and 1008 wait for 6 in turn.
 fn shop_of_widest_text() -> TestClient {
   manager = as_manager()
   _ = manager.send(Server.account.rename(Edit.of("Manager", widest(100))))
@@ -112,6 +136,7 @@ fn shop_of_widest_text() -> TestClient {
 
   prepare(manager, 2, add_widest_job(manager))
   for mesh in [110, 110, 230, 230] { _ = add_widest_job(manager, mesh) }
+  for day in [10, 20] { _ = add_widest_job(manager, 230, day) }
   manager
 }
 

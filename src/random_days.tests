@@ -182,7 +182,10 @@ fn Workday.check_pages(edit self, take who: TestClient) {
 fn Workday.check_job_page(self, who: TestClient, job: PlainJob) {
   expected = ShownJob { number: job.number, order: job.order, status: job.status }
   match who.send(Server.board.one_job(job.number)) {
-    :open(card) => expect card.job == expected and plain_cards(@plain).has(as_plain(card))
+    :open(card, booked) => {
+      expect card.job == expected and plain_cards(@plain).has(as_plain(card))
+      expect waits_on(booked, first_day) == plain_waits(@plain, first_day)
+    }
     :closed(shown, _) => expect shown == expected and job.status is not :open
   }
 }

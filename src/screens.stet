@@ -1,22 +1,28 @@
 // The shop's stock of screens.
 import calls { Edit, Seen }
 import server/backend { Tx, User }
+import ../share/schedules { Schedule }
 import ../share/stages { Mesh, ScreenNumber, Stage }
 import ./access
 import ./account
 import ./history
 import ./lifecycle
+import ./plan
 import ./rows { Screen }
+import ./schedule { schedule_for }
 import ./shown_screens { ShownScreen, Version }
 import ./state { State }
 
-export query list(user: User, db: State) -> List<ShownScreen> { shown_screens.show_all(db, user) }
+export query list(user: User, db: State) -> List<ShownScreen> {
+  shown_screens.show_all(db, user, plan.picks(db))
+}
 
 pub data HistoryLine { at: Moment, who: Text, what: Text }
-pub data Details { screen: ShownScreen, history: List<HistoryLine> }
+pub data Details { screen: ShownScreen, history: List<HistoryLine>, schedule: Schedule }
 
 export query one(user: User, db: State, number: Int) -> Details {
-  screen = shown_screens.show_all(db, user).first_where(it => it.number == number)
+  picks = plan.picks(db)
+  screen = shown_screens.show_all(db, user, picks).first_where(it => it.number == number)
     else fail access.no_such_screen(number)
   events = db.history.get(screen.number) else []
   Details {
@@ -26,6 +32,7 @@ export query one(user: User, db: State, number: Int) -> Details {
       who: account.name_of(db, it.user_id),
       what: it.what,
     }),
+    schedule: schedule_for(db, picks),
   }
 }
 

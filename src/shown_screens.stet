@@ -5,7 +5,7 @@ import ../share/stages { Mesh, ScreenNumber, Stage, Step }
 import ./access
 import ./lifecycle
 import ./matching { Source }
-import ./plan
+import ./plan { Pick }
 import ./rows { Design, Screen }
 import ./state { State }
 
@@ -47,12 +47,12 @@ pub fn show(db: State, user: User, number: ScreenNumber, screen: Screen) -> Show
 }
 
 // Gives every screen in number order, each with what the plan has in mind for it.
-pub fn show_all(db: State, user: User) -> List<ShownScreen> {
+pub fn show_all(db: State, user: User, picks: Map<Slot, Pick>) -> List<ShownScreen> {
   var rack = Map.of(
     db.screens.all().to_list(),
     ((number, screen)) => (number, show(db, user, number, screen)),
   )
-  for slot, pick in plan.picks(db) {
+  for slot, pick in picks {
     if edit rack.get(pick.number) is some(screen) and describe(db, slot) is some(purpose) {
       screen.planned = "{intention(pick.source)} {purpose.label}"
       screen.is_needed_again = pick.source is :same_design

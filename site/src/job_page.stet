@@ -2,6 +2,7 @@
 import locale
 import ../../share/orders { Ink }
 import ../../share/progress { Readiness }
+import ../../share/schedules { Waiter }
 import ../../src/account
 import ../../src/board { JobColor, Leftover }
 import ../../src/jobs { ShownJob }
@@ -12,17 +13,19 @@ import ./frames { ColorFrame, Frame, InkDot }
 import ./job_card { PrintedButton, ReadinessBadge }
 import ./job_controls { ManagerButtons }
 import ./layout { Shell }
+import ./outlook
 import ./step_button { NextStepButton }
 import ./take_button { TakeButtons }
 import ./words
 
 view JobPage(number: Int) at "/jobs/{number}" in Shell {
-  live details = await Server.board.one_job(number)
+  live current = await Server.board.one_job(number)
+  live details = outlook.job_on(@current, dates.today)
   live actions = await Server.account.my_actions()
   live rack = await Server.screens.list()
-  live readiness = if @details is :open(card) { some(card.readiness) } else { none }
+  live readiness = if @details is :open(card, _) { some(card.readiness) } else { none }
   live job = match @details {
-    :open(card) => card.job
+    :open(card, _) => card.job
     :closed(closed, _) => closed
   }
 
@@ -37,7 +40,7 @@ view JobPage(number: Int) at "/jobs/{number}" in Shell {
     </header>
     <div class="with-aside">
       match @details {
-        :open(card) => <Colors
+        :open(card, _) => <Colors
           colors={card.colors}
           rack={@rack}
           may_take={@actions.has(:work_screens)}
@@ -66,13 +69,23 @@ view Colors(colors: [JobColor], rack: [ShownScreen], may_take: Bool) {
 view ColorRow(color: JobColor, rack: [ShownScreen], may_take: Bool) {
   <div class="chore" tabindex="-1">
     <ColorFrame color={color}/>
-    <InkNote ink={color.ink} note={situation(color)}/>
+    <InkNote ink={color.ink}>
+      if color.waiter is some(waiter) { <DueBack waiter={waiter}/> } else { {situation(color)} }
+    </InkNote>
     if color.screen is some(screen) and screen.is_taken {
       if color.progress is not :ready { <NextStepButton screen={screen}/> }
     } else if may_take {
       <TakeButtons color={color} rack={rack}/>
     }
   </div>
+}
+
+view DueBack(waiter: Waiter) {
+  "Due back {locale.date(waiter.wait.due, :month_and_day)}: "
+  <a href="/screens/{waiter.wait.screen}">"screen {waiter.wait.screen}"</a>
+  ", from "
+  <a href="/jobs/{waiter.wait.giver}">{waiter.giver_name}</a>
+  if waiter.is_giver_short { ", which is short of screens." } else { "." }
 }
 
 fn situation(color: JobColor) -> Text {
@@ -95,7 +108,7 @@ view Leftovers(leftovers: [Leftover]) {
     for leftover in leftovers key leftover.ink.id {
       <div class="chore">
         if leftover.screen is some(screen) { <Frame screen={screen}/> }
-        <InkNote ink={leftover.ink} note={fate(leftover)}/>
+        <InkNote ink={leftover.ink}>{fate(leftover)}</InkNote>
       </div>
     }
   </section>
@@ -107,10 +120,10 @@ fn fate(leftover: Leftover) -> Text {
   words.hold_on(screen) else "It isn't held, so it may be washed out."
 }
 
-view InkNote(ink: Ink, note: Str) {
+view InkNote(ink: Ink, children: view()) {
   <div class="destination">
     <b><InkDot swatch={ink.swatch}/>"{ink.name} · {ink.mesh} mesh"</b>
-    <p class="muted">{note}</p>
+    <p class="muted">children()</p>
   </div>
 }
 

@@ -3,7 +3,7 @@
 import time
 import ../../share/orders { Slot }
 import ../../share/schedules { Waiter }
-import ../../src/board { Board, JobCard, JobColor, Shortfall }
+import ../../src/board { Board, JobCard, JobColor, JobDetails, Shortfall }
 
 pub fn board_on(board: Board, today: time.Date) -> Board {
   waiters = board.schedule.waiters_on(today)
@@ -14,7 +14,12 @@ pub fn board_on(board: Board, today: time.Date) -> Board {
   }
 }
 
-pub fn card_with(waiters: Map<Slot, Waiter>, card: JobCard) -> JobCard {
+pub fn job_on(details: JobDetails, today: time.Date) -> JobDetails {
+  :open(card, schedule) = details else return details
+  :open(card_with(schedule.waiters_on(today), card), schedule)
+}
+
+fn card_with(waiters: Map<Slot, Waiter>, card: JobCard) -> JobCard {
   if card.readiness is not :short { return card }
   colors = card.colors.map(color => color_with(waiters, color))
   is_short = colors.any(color => color.progress is :missing)

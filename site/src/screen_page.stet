@@ -1,8 +1,11 @@
 // One screen: where it stands, what can be done with it, and who did what.
+import locale
 import widgets/relative_time { RelativeTime }
+import ../../share/schedules { Waiter }
 import ../../src/account
 import ../../src/screens { HistoryLine }
 import ../../src/shown_screens { ShownScreen }
+import ./dates
 import ./frames { Frame, StageName }
 import ./layout { Shell }
 import ./screen_controls { HoldCard, StockButtons }
@@ -12,6 +15,7 @@ view ScreenPage(number: Int) at "/screens/{number}" in Shell {
   live details = await Server.screens.one(number)
   live actions = await Server.account.my_actions()
   live screen = @details.screen
+  live waiters = @details.schedule.waiters_on(dates.today).values().filter(it => it.wait.screen == number)
 
   <title>"Screen {number}"</title>
   <main class="flow">
@@ -24,6 +28,7 @@ view ScreenPage(number: Int) at "/screens/{number}" in Shell {
     <div class="with-aside">
       <div class="stack">
         <Portrait screen={@screen}/>
+        if not @waiters.is_empty() { <Waiters waiters={@waiters}/> }
         if @screen.stage is :exposed | :finished {
           <HoldCard
             screen={@screen}
@@ -62,6 +67,25 @@ view Portrait(screen: ShownScreen) {
       </div>
     }
   </div>
+}
+
+view Waiters(waiters: [Waiter]) {
+  <section class="panel" id="waiters">
+    <h2>"Jobs waiting for it"</h2>
+    <ol class="list">
+      for waiter in waiters {
+        <li>
+          <div>
+            <a href="/jobs/{waiter.slot.job}">{waiter.job_name}</a>
+            <small>
+              "Dated {locale.date(waiter.date, :month_and_day)} · "
+              "due back from {waiter.giver_name} on {locale.date(waiter.wait.due, :month_and_day)}"
+            </small>
+          </div>
+        </li>
+      }
+    </ol>
+  </section>
 }
 
 view History(lines: [HistoryLine]) {
