@@ -36,7 +36,7 @@ pub data Shortfall {
   on_hand: Int,
   to_wash: List<JobColor>,
   missing: List<JobColor>,
-  held: Int,    // This many more could be washed out if their holds were released.
+  held: Int,  // This many more could be washed out if their holds were released.
   spared: Int,  // This many aren't held, but are kept for the open jobs that need their designs.
   waiting: Int = 0,  // As the page looks ahead, it moves this many out of `missing`.
 }

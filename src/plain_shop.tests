@@ -54,7 +54,12 @@ pub data PlainScreen {
 pub data PlainJob { number: Int, order: Order, status: Status = :open, original: Int }
 
 // Both lists are in the order of their numbers.
-pub data PlainShop { screens: List<PlainScreen> = [], jobs: List<PlainJob> = [], turnaround: Int = 2, clock: Int = 0 }
+pub data PlainShop {
+  screens: List<PlainScreen> = [],
+  jobs: List<PlainJob> = [],
+  turnaround: Int = 2,
+  clock: Int = 0,
+}
 
 pub fn PlainShop.screen(self, number: Int) -> PlainScreen? {
   @screens.first_where(it => it.number == number)

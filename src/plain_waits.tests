@@ -5,7 +5,13 @@ import ../share/orders { Ink, Slot }
 import ./plain_board { PlainCard, plain_cards }
 import ./plain_shop { PlainJob, PlainShop }
 
-pub data PlainWait { slot: Slot, screen: Int, giver: Int, due: time.Date, is_giver_short: Bool = false }
+pub data PlainWait {
+  slot: Slot,
+  screen: Int,
+  giver: Int,
+  due: time.Date,
+  is_giver_short: Bool = false,
+}
 
 // `lacking` are the colors that still say "No screen", in the board's order.
 type Forecast {

@@ -21,7 +21,10 @@ view BoardPage() at "/" in Shell {
   <main class="flow">
     <header>
       <hgroup><h1>"Press board"</h1><p>{locale.date(dates.today, :full)}</p></hgroup>
-      <TurnaroundSetting days={@overview.schedule.turnaround} may_change={@actions.has(:set_turnaround)}/>
+      <TurnaroundSetting
+        days={@overview.schedule.turnaround}
+        may_change={@actions.has(:set_turnaround)}
+      />
       if @actions.has(:manage_jobs) {
         <NewJobLink/>
       }

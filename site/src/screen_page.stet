@@ -15,7 +15,8 @@ view ScreenPage(number: Int) at "/screens/{number}" in Shell {
   live details = await Server.screens.one(number)
   live actions = await Server.account.my_actions()
   live screen = @details.screen
-  live waiters = @details.schedule.waiters_on(dates.today).values().filter(it => it.wait.screen == number)
+  live waiters =
+    @details.schedule.waiters_on(dates.today).values().filter(it => it.wait.screen == number)
 
   <title>"Screen {number}"</title>
   <main class="flow">

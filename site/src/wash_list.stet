@@ -35,7 +35,9 @@ view MeshShortfall(shortfall: Shortfall) {
     match shortfall.waiting {
       0 => {}
       1 => <p class="waiting muted">"1 color is waiting for a screen due back."</p>
-      else => <p class="waiting muted">"{shortfall.waiting} colors are waiting for screens due back."</p>
+      else => <p class="waiting muted">
+        "{shortfall.waiting} colors are waiting for screens due back."
+      </p>
     }
     if shortfall.missing.first() is some(first) {
       <p class="still-short">
