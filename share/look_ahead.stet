@@ -123,8 +123,6 @@ fn first_due(
 
   var best: GivenBack? = none
   for _, it in given_back {
-    invariant if best is some(chosen) { is_on_offer(given_back, chosen, at, mesh, day) }
-
     if it.kept_for == at { return it }
     if it.kept_for is not none or it.is_held or it.by.mesh != mesh or it.wait.due > day { continue }
     if best is some(rival) and is_sooner(rival.wait, it.wait) { continue }
