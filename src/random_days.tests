@@ -67,6 +67,20 @@ test "what several people do at once is as if those who succeeded had taken turn
   })
 }
 
+test "a new job isn't mistaken for a repeat with the same order that was entered just after it" {
+  play(() => {
+    var day = open_shop()
+    turns: List<(Role, Deed)> = [
+      (:manager, :job(1_003, :repeat(1))),
+      (:manager, :enter(1, :one(:fine), true)),
+      (:manager, :screen(3, :mark(:coat))),
+    ]
+    for (role, deed) in turns.reversed() { day.send(role, deed) }
+    day.catch_up(turns, [:done, :done, :done])
+    expect day.plain.jobs[4..].map(job => job.original) == [1_005, 1_003]
+  })
+}
+
 // The server and the plain shop, side by side. `rack` is what the server last showed.
 type Workday {
   people: Map<Role, TestClient>,
@@ -194,6 +208,7 @@ fn Workday.check_job_page(self, who: TestClient, job: PlainJob) {
 data ShopView {
   rack: List<Text>,
   orders: List<Order>,
+  originals: List<Int?>,  // for each color, since a new job and a repeat may have the same order
   cards: List<PlainCard>,
   turnaround: Int,
   waits: List<PlainWait>,
@@ -206,6 +221,7 @@ fn server_view(rack: [ShownScreen], shown: Board) -> ShopView {
       "{it.number} {it.mesh} {it.stage.name} {it.is_taken} {is_held} {it.is_spoiled} {job}"
     }),
     orders: shown.cards.map(card => card.job.order),
+    originals: shown.schedule.bookings.map(booking => some(booking.original)),
     cards: shown.cards.map(as_plain),
     turnaround: shown.schedule.turnaround,
     waits: waits_on(shown.schedule, first_day),
@@ -220,6 +236,7 @@ fn plain_view(plain: PlainShop) -> ShopView {
       "{it.number} {it.mesh} {it.stage.name} {is_taken} {it.is_held} {it.is_spoiled} {job}"
     }),
     orders: cards.filter_map(card => plain.job(card.job)?.order),
+    originals: cards.flat_map(card => card.colors).map(it => plain.job(it.slot.job)?.original),
     cards,
     turnaround: plain.turnaround,
     waits: plain_waits(plain, first_day),
