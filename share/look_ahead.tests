@@ -59,3 +59,14 @@ test "a hold that's there or expected follows the screen through later repeats" 
 }
 
 expect outlook([]).is_empty()
+
+test "of 300 twelve-color jobs, the later half each wait for the screens of one in the first" {
+  bookings = List.filled_by(3_600, at => {
+    job = at / 12
+    booking = if at < 1_800 { booked(job, 1, screen: at + 1) } else { booked(job, 3) }
+    Booking { ..booking, slot: Slot { job, ink: at % 12 } }
+  })
+
+  expect outlook(bookings)[1_800..]
+    == List.filled_by(1_800, at => "screen {at + 1} from {at / 12} on 3")
+}

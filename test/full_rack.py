@@ -47,11 +47,18 @@ def fill_shop():
 
 def check_board():
     started = time.monotonic()
-    [shortfall] = call("board/overview")["shortfalls"]
+    board = call("board/overview")
+    [shortfall] = board["shortfalls"]
     print(f"The board took {time.monotonic() - started:.2f} s.")
     assert (shortfall["needed"], shortfall["on_hand"]) == (3_600, 2_000)
     assert [color["screen"]["number"] for color in shortfall["to_wash"]] == list(range(2_001, 3_601))
     assert len(call("screens/list")) == 9_999
+
+    # A job's page and a screen's look ahead with the same schedule as the board.
+    schedule = board["schedule"]
+    assert [booking["screen"] for booking in schedule["bookings"]] == list(range(1, 3_601))
+    assert call("board/one_job", number=1_300)["open"][1] == schedule
+    assert call("screens/one", number=9_999)["schedule"] == schedule
 
 
 with tempfile.TemporaryDirectory() as folder:
