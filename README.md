@@ -2,9 +2,16 @@
 
 A shirt printing shop's readiness board. It lines up free screens with jobs in date order, shows which jobs can start, and lists the finished screens to wash out for the rest. Every page follows other people's work as it happens.
 
-- **Managers** enter jobs, order repeats, release holds and invite people. They can do everything else too, including demoting or disabling each other.
+- **Managers** enter jobs, order repeats, release holds, set the turnaround and invite people. They can do everything else too, including demoting or disabling each other.
 - **Darkroom workers** have four lists: wash out, take, coat and expose. They also add, hold and retire screens.
 - **Printers** see what can start, and mark it printed.
+
+The board also looks ahead. A color that has no screen today can wait for one that an earlier job will give back, and a job that only lacks those says "Screens due back". So "Short of screens" means that none is on its way. The *turnaround* is the working days that it takes to wash out a printed screen and prepare it again, and starts at 2. Looking ahead is a forecast, with these limits:
+
+- Holidays aren't known. Every Monday to Friday counts as a working day.
+- A color that's offered a screen today keeps that offer, even if it could have waited and left the screen to another.
+- Waiting reserves nothing, so the screen that finally arrives may be another one.
+- It assumes that every job prints on its date, even a short one, and that a late one prints today.
 
 When a manager is disabled or given another role, every invitation of theirs that hasn't been accepted is withdrawn in the same step. Enabling or promoting them again doesn't bring it back. That has two limits, so look through People when you remove a manager:
 
@@ -22,15 +29,25 @@ That needs Node 22.15 or later. Open http://127.0.0.1:8081 and sign in as that f
 To check it, run `stet prove --thorough` and `stet test --thorough --scripts`. The tests also need Chromium and Python 3.
 
 ## What's proved, and what's tested
-The proofs stop at the server's queries and mutations. They trust Stet's store, and the role that signing in gives. They say nothing about a call that panics or runs out of time, or about what a page draws.
+The proofs stop at the server's queries and mutations, and the page's working out of what's due back. They trust Stet's store, and the role that signing in gives. They say nothing about a call that panics or runs out of time, or about what a page draws.
 
 **Proved of the board** (src/readiness.stet, src/plan.stet and src/board.stet):
 
-- Each open job has one card, in order of date and then of number. It says ready just when every color has its own exposed screen, with the right mesh and design. Which of the other three labels it gets is only tested.
+- Each open job has one card, in order of date and then of number. It says ready just when every color has its own exposed screen, with the right mesh and design. Which of the other labels it gets is only tested.
 - A color is only offered a free screen of its mesh, and no screen is offered twice.
 - A color only misses a screen that would be less work if that went to the same job or an earlier one, or is being spared from washing because another color needs its design. So no job is offered a blank screen while an earlier one waits for that mesh, and nothing is listed for washing while a blank screen of its mesh lies idle. The choice among screens that take the same work is only tested.
 - The wash list has just the screens that the cards are waiting to have washed. Each is finished with, and none is held. The counts beside it, and the offers on the pages for jobs and screens, are only tested.
 - On a closed job's page, a screen that's shown for a color has its design and mesh. None is shown only if there's none, and a held one is shown if any is held.
+
+**Proved of looking ahead** (share/look_ahead.stet, share/turnarounds.stet, src/schedule.stet and site/src/outlook.stet). The page works this out by the reader's calendar, from a schedule that the server sends.
+
+- Each color in the schedule is an open job's, with its date, mesh and design, whether a repeat is expected, the screen that it has or is offered, and whether that's held. They're in date order, and no two have the same screen. That none is left out is only tested.
+- Only a color with no screen waits. It waits for a screen of its mesh that the giving job uses first, and that's due by its own job's date, or today if that has passed.
+- Of any two colors that count on one screen, the later comes at least the turnaround after the earlier, unless they have the same design.
+- A screen that's held, or that has been counted on by a job that's expected to repeat, is never counted on afterward for another design.
+- Looking ahead only changes a card by turning "No screen" into "Due back", and a short job with no "No screen" left into "Screens due back". It changes no offer, and nothing that's listed for washing.
+
+That a color does wait whenever it can, which screen it gets and the day that's shown are only tested. So are the counts, a screen's list of waiting jobs, the warning that a giving job is short, and that each page shows the waits that were worked out.
 
 **Proved of taking, spoiling, printing and canceling** (src/darkroom.stet and src/jobs.stet):
 
@@ -47,6 +64,7 @@ The proofs stop at the server's queries and mutations. They trust Stet's store, 
 - Once it's in the rack, a screen is only coated when it's clean, and only washed when it's finished with.
 - A screen only gets a design by being exposed when it's coated and taken, and never keeps one through a change of mesh.
 - A spoiled screen stays so, with no design, until it's washed out or retired. So it can't make a job ready, or be offered as having a design.
+- Only a manager changes the turnaround.
 - Only a ready job is marked as printed. No job is deleted, and all that can happen to a closed one is reopening.
 - Only a manager changes a job, except that a printer can mark one as printed. A printer changes no screen but those which that lets go.
 
@@ -54,14 +72,15 @@ The proofs stop at the server's queries and mutations. They trust Stet's store, 
 
 **Everything else is only tested,** including that the other mutations accept what's valid, job numbers, that only repeat orders share a job's designs, that a screen's buttons act on that screen, the pages, signing in, lost replies and crashes.
 
-- src/random_days.tests has all three roles play generated days, one at a time and several at once. It compares each outcome, the rack and the board with a plain shop that's written from NOTES.md. When several act at once, it checks the deeds that were done, and not why the others were refused.
+- src/random_days.tests has all three roles play generated days, one at a time and several at once. It compares each outcome, the rack, the board and the waits with a plain shop that's written from NOTES.md. When several act at once, it checks the deeds that were done, and not why the others were refused.
+- src/schedule.tests compares the waits with that plain shop's, in generated shops that are booked three weeks ahead. src/due_back.tests reads worked cases back from the pages.
 - src/random_staff.tests has managers invite, demote and disable each other in generated orders, and compares People and every mailed link with a plain list.
 - src/access.tests looks for any reply that gives away an email address to someone who isn't a manager.
 - src/long_text.tests measures the longest text that the forms accept, in Chromium at three widths.
 - test/full_rack.py runs 9,999 screens and 300 jobs through the built server, but not through the page.
 
 ## Reading the code
-Start with src/rows.stet and src/state.stet, which have the data and its rules. src/lifecycle.stet moves a screen through its stages, src/matching.stet shares out screens, and src/board.stet makes the board. src/access.stet says who may do what. No table is private, since everyone in the shop may read the jobs and screens, and no query shows who sent an invitation. The pages are in site/src/, and what both sides use is in share/.
+Start with src/rows.stet and src/state.stet, which have the data and its rules. src/lifecycle.stet moves a screen through its stages, src/matching.stet shares out screens, and src/board.stet makes the board. share/look_ahead.stet finds the screens that are due back, and site/src/outlook.stet adds them to the board. src/access.stet says who may do what. No table is private, since everyone in the shop may read the jobs and screens, and no query shows who sent an invitation. The pages are in site/src/, and what both sides use is in share/.
 
 The pages use Stet's look, data table, dialogs, menus, toasts, combobox, drafts and icons. The darkroom's columns don't use extra/sortable, since dates decide their order. They don't use widgets/tabs either, so that a worker can see a screen move from one to the next.
 
