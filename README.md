@@ -6,7 +6,7 @@ A shirt printing shop's readiness board. It lines up free screens with jobs in d
 - **Darkroom workers** have four lists: wash out, take, coat and expose. They also add, hold and retire screens.
 - **Printers** see what can start, and mark it printed.
 
-The board also looks ahead. A color that has no screen today can wait for one that an earlier job will give back, and a job that only lacks those says "Screens due back". So "Short of screens" means that none is on its way. The *turnaround* is the working days that it takes to wash out a printed screen and prepare it again, and starts at 2. Looking ahead is a forecast, with these limits:
+The board also looks ahead. A color that has no screen today can wait for one that an earlier job will give back, and a job that only lacks those says "Screens due back". So "Short of screens" means that some color has none coming in time. The *turnaround* is the working days that it takes to wash out a printed screen and prepare it again, and starts at 2. Looking ahead is a forecast, with these limits:
 
 - Holidays aren't known. Every Monday to Friday counts as a working day.
 - A color that's offered a screen today keeps that offer, even if it could have waited and left the screen to another.
