@@ -12,14 +12,17 @@ Who may do what:
 - Only managers enter, change, cancel, reopen and repeat jobs.
 - Only managers change the turnaround.
 - Only printers and managers mark a job as printed.
-- Only darkroom workers and managers add, take, mark, hold and retire screens. A printer changes a screen only by printing its job.
+- Only darkroom workers and managers add, take, move, mark, hold and retire screens. A printer changes a screen only by printing its job.
 - A hold ends only when a manager releases it, and not when its repeat order is printed or canceled, or its screen is spoiled.
 
 Jobs and screens:
 
 - A job is ready only when every color has its own screen, of the required mesh, carrying that color's design.
 - A job that isn't ready can't be marked as printed.
-- If two workers take the same screen for different jobs, only one succeeds. The other is told which job has it.
+- If two workers take or move the same screen for different jobs, only one succeeds. The other is told which job has it.
+- A screen that carries a design is never moved.
+- A screen is only moved to a job with an earlier date.
+- Moving a screen changes no other screen, and nothing moves by itself.
 - A color never has two screens.
 - A design is only on the mesh that it was exposed on. A screen that's given another mesh keeps its stage and loses its design, even if the count was only mistyped.
 - A screen is only taken for a color of an open job, and has the mesh that the color needs.
@@ -43,6 +46,10 @@ Looking ahead:
 - A held screen that has been spoiled shows as "Held but spoiled", on its page and in the Screens list, even if the hold came afterward. One that was spoiled before the app recorded that, or whose stencil is older than the app, shows only as held.
 - Marking a screen as finished with doesn't close its job. The job stops being ready, and is offered that screen again. It has to be taken again before the job can be marked as printed.
 - Screens are offered strictly by date, even to an early job that can't be completed. That's only an offer, and a worker may overrule it by taking any free screen that suits the color.
+- A color that hasn't taken a screen can be given a clean or coated one of its mesh that's taken for a later job, whatever it's offered or waiting for. That goes by the dates as they're entered when the move is made, even for late jobs, and the same date isn't later. The screen keeps its stage, and its history names both jobs. The color that loses it is supplied like any other that has no screen, and may wait for this one to come back.
+- A color's "Other screens" menu lists the free blank screens, and then those that can be moved to it, with the latest date first and then the lowest number. Each of those gives its number, its stage, and its job's name and date. Choosing one asks first, naming the job that loses it, and is refused if the screen has changed since it was chosen.
+- That menu is on the job's page and in the darkroom's Take list, which only has the colors that are offered a screen to take. Its button is an arrow beside a Take button, and otherwise reads "Other screens".
+- Where a color says "No screen", its job's page tells everyone if a later job has a blank one.
 - A design that an open job needs isn't suggested for washing, however far off that job is, and even if an earlier one goes short. While that mesh is still short, the board says how many are kept, and the darkroom may still wash one that isn't held from its own page.
 - Mesh counts must be equal, so 160 won't do for 156. Frame sizes aren't tracked.
 - A stencil that's older than the app matches no job. Its screen can be added as finished with, and held, but can't be taken until it has been washed out.
@@ -57,7 +64,7 @@ Looking ahead:
   3. Any other such color waits for a screen of its mesh that's due by its job's date, and that no other color is waiting for. The one that's due soonest goes first, and then the lowest number. If there's none it says "No screen", and its job's other colors keep what they're waiting for.
 - A color that waits says "Due back", with the day. Its job's page gives the screen's number, links to the giving job, and says so if that job is short. A screen's page lists the jobs that are waiting for it, in order.
 - A job is "Short of screens" if a color says "No screen". Otherwise, if a color is waiting, it's "Screens due back", even if another needs a washout.
-- In the wash list, "Still N short" counts and names only the colors that say "No screen", and goes if there are none. A mesh that has colors waiting says how many, and they still count as needed.
+- In the wash list, "Still N short" counts and names only the colors that say "No screen", and goes if there are none. It adds how many blank screens of that mesh are taken for jobs dated after the one that it names, if any are. A mesh that has colors waiting says how many, and they still count as needed.
 - When a job is printed or canceled, or one of its colors is removed or given another mesh, the screens are let go. Blank ones go back in the rack, and exposed ones are finished with.
 - If a job is expected to repeat, each of its screens is held as soon as it's finished with, unless it's spoiled, the job is being canceled, or its color has been removed or given another mesh. A hold that it already had stays.
 - Only a printed job can be repeated.
