@@ -10,7 +10,7 @@ import ./main { play }
 import ./people { invited }
 import ./reset
 import ./screens
-import ./shop { add_job, add_screens, mark_steps, prepare, seen_screen, taking }
+import ./shop { add_job, add_screens, mark_steps, moving, prepare, seen_screen, taking }
 import ./turnaround
 
 // This finds each export by itself, and fails if a visitor, a leaver or the wrong role can use it.
@@ -58,11 +58,13 @@ fn hide_an_address(edit worlds: two_worlds.Worlds, has_worked: Bool) {
   add_screens(dana, 2, 110)
   add_screens(dana, 3, 110, :finished, count: 2)
   (job, kept, torn) = (add_job(admin, "Caps", 2, [110]), seen_screen(dana, 3), seen_screen(dana, 4))
+  rush = add_job(admin, "Rush", 1, [110])
   for outsider in [bo, dana, anonymous()] {
     _ = outsider.post_call(Server.screens.one(1))
     _ = outsider.post_call(Server.jobs.update(job.number, Edit.of(job.order, job.order)))
     _ = outsider.post_call(Server.screens.change_mesh(2, Edit.of(110, 110)))
     _ = outsider.post_call(taking(admin, 2, job))
+    _ = outsider.post_call(moving(admin, 2, rush))
     _ = outsider.post_call(Server.holds.place(kept, "May"))
     _ = outsider.post_call(Server.holds.release(kept))
     _ = outsider.post_call(Server.screens.retire(torn))
@@ -135,6 +137,7 @@ fn tidy_up(manager: TestClient, worker: TestClient, number: Int) {
   mark_steps(worker, number, [:wash])
   job = add_job(manager, "Caps", 2, [110])
   worker.send(taking(worker, number, job))
+  worker.send(moving(worker, number, add_job(manager, "Rush", 1, [110])))
   mark_steps(worker, number, [:put_back, :coat, :spoil, :wash])
   prepare(worker, number, job)
   mark_steps(worker, number, [:finish])

@@ -8,7 +8,7 @@ import ./access
 import ./history
 import ./jobs
 import ./lifecycle
-import ./rows { Design, Screen }
+import ./rows { Design, Job, Screen }
 import ./screens
 import ./shown_screens { Version }
 import ./state { State }
@@ -72,19 +72,66 @@ export mutation take_screen(
   number = seen.value.number
   screen = access.screen_to_change(db, user, number)
   job = access.job(db, user, slot.job)
-  jobs.check_open(job)
-  ink = job.order.inks.first_where(it => it.id == slot.ink)
-    else fail calls.invalid("That color is no longer part of {job.order.name}.")
-
+  ink = open_color(job, slot)
   screens.check_not_taken(db, number, screen)
   check_suitable(number, screen, ink, job.design_for(ink.id))
-  if db.screen_for(slot) is some((other, _)) {
-    fail calls.invalid("{ink.name} already has screen {other}.")
-  }
-
+  check_has_no_screen(db, slot, ink)
   screens.check_unchanged(seen, screen)
   what = "Taken for {job.order.name} · {ink.name}"
   history.save(edit db, edit tx, number, lifecycle.taken(screen, slot), what)
+}
+
+// Gives a color a blank screen that's taken for a later job. This is apart from `take_screen`, so
+// that a worker who thinks that a screen is free never takes it from a job.
+export mutation move_screen(
+  user: User,
+  edit db: State,
+  edit tx: Tx,
+  seen: Seen<Version>,
+  slot: Slot,
+) {
+  number = seen.value.number
+  screen = access.screen_to_change(db, user, number)
+  job = access.job(db, user, slot.job)
+  ink = open_color(job, slot)
+  loser = job_to_move_from(db, seen, screen, job)
+  check_suitable(number, screen, ink, job.design_for(ink.id))
+  check_has_no_screen(db, slot, ink)
+  what = "Moved from {loser.order.name} to {job.order.name} · {ink.name}"
+  history.save(edit db, edit tx, number, lifecycle.taken(screen, slot), what)
+}
+
+// Each refusal says where the screen is now, for a worker who has lost a race for it.
+fn job_to_move_from(db: State, seen: Seen<Version>, screen: Screen, to: Job) -> Job {
+  number = seen.value.number
+  slot = screen.taken_for else fail calls.invalid("Screen {number} isn't taken for a job.")
+  owner = db.jobs.get(slot.job) else panic("a taken screen has a job")
+  name = owner.order.name
+  if screen.stage is :exposed {
+    fail calls.invalid("Screen {number} has been exposed for {name}, so it can't be moved.")
+  }
+
+  if owner.order.date <= to.order.date {
+    fail calls.invalid("Screen {number} is taken for {name}, which isn't a later job.")
+  }
+
+  seen.check_unchanged(
+    Version { number, revision: screen.revision },
+    message: "Screen {number} has changed since you saw it, and is taken for {name}. Have another look, and try again.",
+  )
+  owner
+}
+
+fn open_color(job: Job, slot: Slot) -> Ink {
+  jobs.check_open(job)
+  job.order.inks.first_where(it => it.id == slot.ink)
+    else fail calls.invalid("That color is no longer part of {job.order.name}.")
+}
+
+fn check_has_no_screen(db: State, slot: Slot, ink: Ink) {
+  if db.screen_for(slot) is some((other, _)) {
+    fail calls.invalid("{ink.name} already has screen {other}.")
+  }
 }
 
 fn check_suitable(number: ScreenNumber, screen: Screen, ink: Ink, design: Design) {

@@ -59,6 +59,10 @@ pub fn taking(who: TestClient, number: Int, job: ShownJob, ink: Int = 0) -> Expo
   Server.darkroom.take_screen(seen_screen(who, number), Slot { job: job.number, ink })
 }
 
+pub fn moving(who: TestClient, number: Int, job: ShownJob, ink: Int = 0) -> ExportCall<()> {
+  Server.darkroom.move_screen(seen_screen(who, number), Slot { job: job.number, ink })
+}
+
 // Takes a clean screen, and puts the color's design on it.
 pub fn prepare(who: TestClient, number: Int, job: ShownJob, ink: Int = 0) {
   who.send(taking(who, number, job, ink))

@@ -43,9 +43,20 @@ pub fn is_let_go(was: Screen?, now: Screen?) -> Bool {
     and (taken.hold is none or freed.hold == taken.hold)
 }
 
-pub fn is_not_taken_twice(was: Screen?, now: Screen?) -> Bool {
-  slot = was?.taken_for else return true
-  now is some(screen) and (screen.taken_for is none or screen.taken_for == slot)
+// A taken screen is never retired. It stays on its color or is let go, unless it's blank and goes as
+// it is to an earlier job.
+pub fn only_moves_earlier(after: State, was: Screen?, now: Screen?) -> Bool {
+  taken = was else return true
+  slot = taken.taken_for else return true
+  screen = now else return false
+  next = screen.taken_for else return true
+  if next == slot { return true }
+
+  taken.stage is :clean | :coated
+    and (screen.stage, screen.mesh) == (taken.stage, taken.mesh)
+    and after.jobs.get(slot.job) is some(loser)
+    and after.jobs.get(next.job) is some(winner)
+    and winner.order.date < loser.order.date
 }
 
 pub fn respects_hold(role: Role, was: Screen?, now: Screen?) -> Bool {

@@ -11,7 +11,7 @@ import ../share/turnarounds { Turnaround }
 import ./rows { Event, Job, Screen }
 import ./shop_rules {
   follows_the_stages, has_real_stencil, is_active_manager, is_edited_while_open, is_held_if_wanted,
-  is_not_taken_twice, is_printed_when_ready, may_change_job, may_change_screen, respects_hold,
+  is_printed_when_ready, may_change_job, may_change_screen, only_moves_earlier, respects_hold,
   stays_spoiled, suits_its_job,
 }
 
@@ -144,9 +144,11 @@ pub State is saved_state.Stored {
     kept_by_darkroom = tx.keeps_rule("a printer only changes screens by printing", by_darkroom)
     proved require kept_by_darkroom
 
-    taken_once = screens.all_changes(before.screens, (_, was, now) => is_not_taken_twice(was, now))
-    kept_taken_once = tx.keeps_rule("a taken screen isn't taken again, or retired", taken_once)
-    proved require kept_taken_once
+    earlier =
+      screens.all_changes(before.screens, (_, was, now) => { only_moves_earlier(after, was, now) })
+
+    kept_earlier = tx.keeps_rule("a taken screen only moves blank to an earlier job", earlier)
+    proved require kept_earlier
 
     held = screens.all_changes(before.screens, (_, was, now) => respects_hold(role, was, now))
     kept_held = tx.keeps_rule("a held screen is kept until a manager releases it", held)

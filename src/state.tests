@@ -157,11 +157,38 @@ test "a printer only changes screens by printing" {
   expect is_allowed(role, db => db.screens.put(number, finished)) == (role is :darkroom)
 }
 
-test "a taken screen isn't taken again, or retired" {
-  rule = "a taken screen isn't taken again, or retired"
+const moving_rule = "a taken screen only moves blank to an earlier job"
+
+test "a taken screen isn't taken again for a job with the same date, or retired" {
+  rule = moving_rule
   expect rule_against_edit(:darkroom, 2, it => { it.taken_for = none }) is none
   expect rule_against_edit(:manager, 2, it => { it.taken_for = Slot { job: 2, ink: 2 } }) == rule
   expect rule_against(:manager, db => db.screens.remove(2)) == rule
+}
+
+// Job 1 is dated 2 March. Job 2 is given this day, and repeats job 1, so its designs would suit.
+fn rule_against_moving(role: Role, day: Int, number: Int, moved: Screen) -> Text? {
+  var before = sample_state(), rush = two_color_job(1)
+  rush.order.date = rush.order.date.with_day(day)
+  before.jobs.put(2, rush)
+  broken_rule(before, role, db => db.screens.put(number, moved))
+}
+
+test "a screen only moves to an earlier job, while it's blank, and not for a printer" {
+  moved = Screen { mesh: 156, stage: :coated, taken_for: Slot { job: 2, ink: 2 } }
+  for role in [Role.darkroom, Role.manager] {
+    expect rule_against_moving(role, 1, 2, moved) is none
+  }
+
+  expect rule_against_moving(:printer, 1, 2, moved) == "a printer only changes screens by printing"
+
+  (day, number, wrong) = each(
+    (3, 2, moved),
+    (1, 1, Screen { ..exposed_for(white, 110), taken_for: other_white }),
+    (1, 2, Screen { ..exposed_for(navy, 156), taken_for: moved.taken_for }),
+    (1, 2, Screen { ..moved, mesh: 110, taken_for: other_white }),
+  )
+  expect rule_against_moving(:manager, day, number, wrong) == moving_rule
 }
 
 test "a held screen is kept until a manager releases it" {
