@@ -37,13 +37,13 @@ pub fn valid_turn(edit rng: Rng, shop: PlainShop) -> (Role, Deed) {
   }
 }
 
-// Taking, exposing and printing are drawn most, since they're seldom possible.
+// Taking, moving, exposing and printing are drawn most, since they're seldom possible.
 pub fn any_deed(edit rng: Rng) -> Deed {
   (number, job, day) = (1 + rng.below(6), 1_001 + rng.below(6), 1 + rng.below(3))
   (fineness, other) = (one_of(edit rng, Fineness.all), one_of(edit rng, Fineness.all))
   colors = one_of(edit rng, [Colors.one(fineness), Colors.two(fineness, other)])
   will_repeat = rng.below(2) == 0
-  match rng.below(200) {
+  match rng.below(300) {
     0 => :enter(day, colors, will_repeat)
     1..=8 => :add(number, 1 + rng.below(2), fineness, one_of(edit rng, Stage.all))
     9..=10 => :screen(number, :retire)
@@ -60,6 +60,7 @@ pub fn any_deed(edit rng: Rng) -> Deed {
     57..=86 => :screen(number, :mark(:expose))
     87..=126 => :screen(number, :mark(one_of(edit rng, Step.all)))
     127 => :set_turnaround(1 + rng.below(2))
+    128..=227 => :screen(number, :move_for(job, rng.below(2)))
     else => :screen(number, :take_for(job, rng.below(2)))
   }
 }
@@ -82,7 +83,7 @@ test "ten long days have every kind of deed, and every kind of color on the boar
   }
 
   others = """
-    add enter take reuse_for_repeat hold release change_mesh retire
+    add enter take move reuse_for_repeat hold release change_mesh retire
     print cancel reopen repeat recolor move_to expect_repeat
     spoil_held_on_job spoil_held_in_rack spoil_in_rack set_turnaround
     """
@@ -112,6 +113,7 @@ fn kind_of(deed: Deed, shop: PlainShop) -> Text {
         "take"
       }
     }
+    :screen(_, :move_for(_, _)) => "move"
     :screen(_, :hold) => "hold"
     :screen(_, :release) => "release"
     :screen(_, :change_mesh(_)) => "change_mesh"

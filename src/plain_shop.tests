@@ -23,6 +23,7 @@ pub type Colors = one(Fineness) | two(Fineness, Fineness)
 pub type ScreenDeed =
   | mark(Step)
   | take_for(JobNumber, InkId)
+  | move_for(JobNumber, InkId)
   | hold
   | release
   | change_mesh(Fineness)
@@ -109,7 +110,7 @@ fn is_allowed(role: Role, deed: Deed) -> Bool {
 
 pub fn PlainShop.attempt(edit self, role: Role, deed: Deed) -> Outcome {
   if not is_allowed(role, deed) { return :forbidden }
-  if deed is :screen(_, :take_for(job, _)) and @job(job) is none { return :not_found }
+  if deed is :screen(_, :take_for(job, _) | :move_for(job, _)) and @job(job) is none { return :not_found }
   is_done = match deed {
     :add(first, count, fineness, stage) => @add_screens(first, count, fineness.mesh, stage)
     :enter(day, colors, will_repeat) => {
@@ -145,6 +146,7 @@ fn PlainShop.work_on_screen(edit self, screen: PlainScreen, what: ScreenDeed) ->
   match what {
     :mark(step) => @put(@marked(screen, step) else return false)
     :take_for(job, ink) => @put(@taken(screen, Slot { job, ink }) else return false)
+    :move_for(job, ink) => @put(@moved(screen, Slot { job, ink }) else return false)
     :hold if screen.stage is :exposed | :finished and not screen.is_held =>
       @put(PlainScreen { ..screen, is_held: true })
     :release if screen.is_held => @put(PlainScreen { ..screen, is_held: false })
@@ -192,6 +194,12 @@ fn PlainShop.taken(self, screen: PlainScreen, color: Slot) -> PlainScreen? {
   if screen.stage is not :finished { return PlainScreen { ..screen, color } }
   if screen.design != (job.original, ink.id) { return none }
   PlainScreen { ..screen, color, stage: :exposed }
+}
+
+fn PlainShop.moved(self, screen: PlainScreen, color: Slot) -> PlainScreen? {
+  (loser, winner) = (try @job((try screen.color).job), try @job(color.job))
+  if screen.design is not none or not (loser.order.date > winner.order.date) { return none }
+  @taken(PlainScreen { ..screen, color: none }, color)
 }
 
 fn let_go(screen: PlainScreen, job: PlainJob) -> PlainScreen {

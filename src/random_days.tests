@@ -166,6 +166,7 @@ fn send_for_screen(who: TestClient, version: Version, mesh: Int, what: ScreenDee
   match what {
     :mark(step) => who.send(Server.darkroom.mark(seen, step))
     :take_for(job, ink) => who.send(Server.darkroom.take_screen(seen, Slot { job, ink }))
+    :move_for(job, ink) => who.send(Server.darkroom.move_screen(seen, Slot { job, ink }))
     :hold => who.send(Server.holds.place(seen, "May"))
     :release => who.send(Server.holds.release(seen))
     :change_mesh(to) =>
