@@ -28,7 +28,7 @@ fn add_four_jobs(manager: TestClient) -> List<ShownJob> {
   [("A", 1), ("B", 3), ("C", 4), ("D", 5)].map(((name, day)) => add_job(manager, name, day, [110]))
 }
 
-fn change(manager: TestClient, edit job: ShownJob, make_edit: fn(edit Order)) {
+pub fn change(manager: TestClient, edit job: ShownJob, make_edit: fn(edit Order)) {
   var order = copy job.order
   make_edit(edit order)
   job.order = manager.send(Server.jobs.update(job.number, Edit.of(job.order, order)))
@@ -36,7 +36,7 @@ fn change(manager: TestClient, edit job: ShownJob, make_edit: fn(edit Order)) {
 
 // Gives a line for each card, as in "B, Screens due back: Due back Mar 3". It lets the tab catch up
 // first.
-fn cards(tab: BrowserTab) -> List<Text> {
+pub fn cards(tab: BrowserTab) -> List<Text> {
   wait(1s)
   tab.texts(css(".job h3")).map(name => {
     card = ".job[aria-label={name}]"
@@ -46,7 +46,7 @@ fn cards(tab: BrowserTab) -> List<Text> {
 }
 
 // Gives what a job's page says of each color.
-fn notes_on(tab: BrowserTab, job: Int) -> List<Text> {
+pub fn notes_on(tab: BrowserTab, job: Int) -> List<Text> {
   tab.visit("/jobs/{job}")
   tab.texts(css(".destination p"))
 }

@@ -1,28 +1,19 @@
 // Moving a later job's blank screen to an earlier one, as the server does it.
 import calls { Seen }
 import tasks
-import server/scenarios { TestClient, kill, start }
+import server/scenarios { kill, start }
 import ../share/stages { Stage }
 import ./board { summary }
 import ./darkroom
-import ./jobs { ShownJob }
+import ./jobs
 import ./main { play }
 import ./screens
 import ./shop {
   add_job, add_screens, as_manager, as_printer, as_worker, look_at, mark_steps, moving, refusal_of,
-  taking,
+  start_later, taking,
 }
 
 with scenarios
-
-// Adds screen 1, which is 110 mesh, and has it taken and coated for Later.
-pub fn start_later(manager: TestClient, day: Int = 15) -> ShownJob {
-  add_screens(manager, 1, 110)
-  later = add_job(manager, "Later", day, [110])
-  manager.send(taking(manager, 1, later))
-  mark_steps(manager, 1, [:coat])
-  later
-}
 
 test "a moved screen keeps its stage, no other changes, and its history names both jobs" {
   (stage, progress) = each((Stage.clean, "to_coat"), (Stage.coated, "to_expose"))

@@ -110,7 +110,10 @@ fn is_allowed(role: Role, deed: Deed) -> Bool {
 
 pub fn PlainShop.attempt(edit self, role: Role, deed: Deed) -> Outcome {
   if not is_allowed(role, deed) { return :forbidden }
-  if deed is :screen(_, :take_for(job, _) | :move_for(job, _)) and @job(job) is none { return :not_found }
+  if deed is :screen(_, :take_for(job, _) | :move_for(job, _)) and @job(job) is none {
+    return :not_found
+  }
+
   is_done = match deed {
     :add(first, count, fineness, stage) => @add_screens(first, count, fineness.mesh, stage)
     :enter(day, colors, will_repeat) => {

@@ -69,6 +69,15 @@ pub fn prepare(who: TestClient, number: Int, job: ShownJob, ink: Int = 0) {
   mark_steps(who, number, [:coat, :expose])
 }
 
+// Adds screen 1, which is 110 mesh, and has it taken and coated for Later.
+pub fn start_later(manager: TestClient, day: Int = 15) -> ShownJob {
+  add_screens(manager, 1, 110)
+  later = add_job(manager, "Later", day, [110])
+  manager.send(taking(manager, 1, later))
+  mark_steps(manager, 1, [:coat])
+  later
+}
+
 // Prints Club with screen 1, and returns its repeat order.
 pub fn repeat_club(manager: TestClient, will_repeat: Bool) -> ShownJob {
   club = add_job(manager, "Club", 2, [110], will_repeat)

@@ -43,8 +43,8 @@ pub fn is_let_go(was: Screen?, now: Screen?) -> Bool {
     and (taken.hold is none or freed.hold == taken.hold)
 }
 
-// A taken screen is never retired. It stays on its color or is let go, unless it's blank and goes as
-// it is to an earlier job.
+// A taken screen is never retired. It stays on its color or is let go, unless it's blank and goes
+// as it is to an earlier job.
 pub fn only_moves_earlier(after: State, was: Screen?, now: Screen?) -> Bool {
   taken = was else return true
   slot = taken.taken_for else return true

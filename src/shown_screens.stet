@@ -1,4 +1,5 @@
 // A screen as the page gets it.
+import time
 import server/backend { User }
 import ../share/orders { Ink, Slot }
 import ../share/stages { Mesh, ScreenNumber, Stage, Step }
@@ -14,7 +15,7 @@ import ./state { State }
 pub data Version { number: ScreenNumber, revision: Text }
 
 // A job's color, by name. `ink` is none if that has since been removed from the job.
-pub data Purpose { job: Int, label: Text, ink: Ink? }
+pub data Purpose { job: Int, job_name: Text, date: time.Date, label: Text, ink: Ink? }
 
 pub data ShownScreen {
   key number: ScreenNumber,
@@ -87,5 +88,5 @@ fn describe(db: State, slot: Slot) -> Purpose? {
   order = (try db.jobs.get(slot.job)).order
   ink = order.inks.first_where(it => it.id == slot.ink)
   label: Text = if ink is some(found) { "{order.name} · {found.name}" } else { order.name }
-  Purpose { job: slot.job, label, ink }
+  Purpose { job: slot.job, job_name: order.name, date: order.date, label, ink }
 }

@@ -1,13 +1,17 @@
 // Taking a screen for a color.
 import calls
 import icons { Icon }
+import locale
+import widgets/dialog
 import widgets/menus
 import widgets/toasts
 import ../../src/board { JobColor }
 import ../../src/darkroom
-import ../../src/shown_screens { ShownScreen, Version }
+import ../../src/shown_screens { Purpose, ShownScreen, Version }
+import ./later_screens
 
 // Offers the screen that's lined up for the color, and any other blank one in `rack` that would do.
+// The free ones come before those that later jobs have taken.
 pub view TakeButtons(color: JobColor, rack: [ShownScreen]) {
   live others = rack.filter(screen => {
     is_blank = screen.stage is :clean | :coated and not screen.is_taken
@@ -18,10 +22,14 @@ pub view TakeButtons(color: JobColor, rack: [ShownScreen]) {
     if color.progress is :to_take | :to_reuse and color.screen is some(screen) {
       <TakeButton color={color} screen={screen}/>
     }
-    if not @others.is_empty() {
+    if not @others.is_empty() or rack.any(screen => later_screens.can_move(screen, color)) {
       <menus.Menu class="small icon" aria-label="Other screens for {name_of(color)}">
         view label() { <Icon name={icons.chevron_down}/> }
         for screen in @others { <OtherScreen color={color} screen={screen}/> }
+        for screen in later_screens.choices_for(color, rack) {
+          owner = screen.purpose else panic("a taken screen has a job")
+          <LaterScreen color={color} screen={screen} owner={owner}/>
+        }
       </menus.Menu>
     }
   </div>
@@ -55,9 +63,41 @@ view OtherScreen(color: JobColor, screen: ShownScreen) {
   </menus.MenuItem>
 }
 
+view LaterScreen(color: JobColor, screen: ShownScreen, owner: Purpose) {
+  live decision = calls.deciding_on(screen.version)
+
+  <menus.MenuItem
+    aria-label="Move screen {screen.number}"
+    on.click={await move_for(color, owner, copy @decision.seen)}
+  >
+    <span class="choice">
+      "Move screen {screen.number}"
+      <small class="muted">"{screen.stage.label} · Taken for {job_and_date(owner)}"</small>
+    </span>
+  </menus.MenuItem>
+}
+
 fn take_for(take color: JobColor, take seen: calls.Seen<Version>) {
   await Server.darkroom.take_screen(seen, color.slot)
-  toasts.show("Screen {seen.value.number} is yours, for {name_of(color)}.", kind: :success)
+  announce(seen.value.number, color)
+}
+
+// `seen` is from before the question, so the screen is only moved from the job that it names.
+fn move_for(take color: JobColor, take owner: Purpose, take seen: calls.Seen<Version>) {
+  question = "Move screen {seen.value.number} to {name_of(color)}?"
+  detail = "{job_and_date(owner)} will lose it, and may be left short."
+  if await dialog.confirm(question, detail, accept: "Move it") {
+    await Server.darkroom.move_screen(seen, color.slot)
+    announce(seen.value.number, color)
+  }
+}
+
+fn announce(number: Int, color: JobColor) {
+  toasts.show("Screen {number} is yours, for {name_of(color)}.", kind: :success)
+}
+
+fn job_and_date(owner: Purpose) -> Text {
+  "{owner.job_name} on {locale.date(owner.date, :month_and_day)}"
 }
 
 fn name_of(color: JobColor) -> Text { "{color.job_name} · {color.ink.name}" }
