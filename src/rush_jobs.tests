@@ -16,6 +16,8 @@ with scenarios, test_tabs
 
 const rush_menu = "Other screens for Rush · White"
 const no_screen = "No screen of this mesh is left to take or wash out."
+const has_later = "No screen of this mesh is left to take or wash out. A later job has a blank one."
+const still_short = "Still 1 short, starting with Rush on Mar 8. There's nothing more to wash out."
 
 fn add_rush(manager: TestClient) -> ShownJob { add_job(manager, "Rush", 8, [110]) }
 
@@ -40,8 +42,14 @@ test "a worker moves a later job's screen to a rush job, and the later job waits
       "Later, In the darkroom: To expose",
     ]
     expect cards(board) == at_first
+    for page in [board, dana.open_tab("/darkroom")] {
+      expect page.texts(css(".still-short"))
+        == ["{still_short} 1 blank screen is taken for a later job."]
+    }
 
-    tab = dana.open_tab("/jobs/1002")
+    tab = dana.open_tab("/")
+    expect notes_on(tab, 1_002) == [has_later]
+    expect tab.texts(css("main button")) == ["Other screens"]
     expect entries(tab) == ["Move screen 1 Coated · Taken for Later on Mar 15"]
     before = dana.send(Server.screens.one(1))
     tab.click("Move screen 1")
@@ -73,6 +81,8 @@ test "the job that loses a screen is short if that can't come back in time" {
     expect notes_on(tab, 1_001) == [no_screen] and tab.count(css("main button")) == 0
     tab.visit("/")
     expect cards(tab) == ["Rush, In the darkroom: To expose", "Later, Short of screens: No screen"]
+    expect tab.texts(css(".still-short"))
+      == ["Still 1 short, starting with Later on Mar {day}. There's nothing more to wash out."]
   })
 }
 
@@ -114,8 +124,9 @@ test "the same date isn't later, and an open page follows a change of date" {
     manager = as_manager()
     var later = start_later(manager, 8)
     (rush, dana) = (add_rush(manager), as_worker())
-    tab = dana.open_tab("/jobs/1002")
-    expect tab.count(css("main button")) == 0
+    tab = dana.open_tab("/")
+    expect tab.texts(css(".still-short")) == [still_short]
+    expect notes_on(tab, 1_002) == [no_screen] and tab.count(css("main button")) == 0
     expect refusal_of(dana, moving(dana, 1, rush))
       == "Screen 1 is taken for Later, which isn't a later job."
 
@@ -140,6 +151,8 @@ test "a printer can't move a screen, and nobody can once it's exposed" {
     manager = as_manager()
     (_, rush, pat) = (start_later(manager), add_rush(manager), as_printer())
     (press, office) = (pat.open_tab("/jobs/1002"), manager.open_tab("/jobs/1002"))
+    board = pat.open_tab("/")
+    expect press.texts(css(".destination p")) == [has_later]
     expect press.count(css("main button")) == 0 and office.is_visible(rush_menu)
     expect refusal_of(pat, moving(pat, 1, rush))
       == "Only the darkroom or a manager can change screens."
@@ -147,6 +160,8 @@ test "a printer can't move a screen, and nobody can once it's exposed" {
     mark_steps(manager, 1, [:expose])
     wait(1s)
     expect not office.is_visible(rush_menu)
+    expect press.texts(css(".destination p")) == [no_screen]
+    expect board.texts(css(".still-short")) == [still_short]
     expect refusal_of(manager, moving(manager, 1, rush))
       == "Screen 1 has been exposed for Later, so it can't be moved."
     expect summary(manager) == ["Rush short: missing", "Later ready: ready 1"]
@@ -163,6 +178,9 @@ test "a rush job gets a later job's two blank screens, but not its exposed one" 
     mark_steps(manager, 3, [:coat, :expose])
     _ = add_job(manager, "Rush", 8, [110, 110, 110])
     (tab, board) = (as_worker().open_tab("/jobs/1002"), manager.open_tab("/"))
+    expect board.texts(css(".shortfall p")) == [
+      "Still 3 short, starting with Rush on Mar 8. There's nothing more to wash out. 2 blank screens are taken for later jobs.",
+    ]
 
     move_by_menu(tab, 1)
     move_by_menu(tab, 2, "Other screens for Rush · Navy")
@@ -171,6 +189,49 @@ test "a rush job gets a later job's two blank screens, but not its exposed one" 
       "Rush, Short of screens: To coat, To expose, No screen",
       "Later, Screens due back: Due back Mar 10, Due back Mar 10, Ready",
     ]
+    expect tab.texts(css(".destination p"))[2] == no_screen
+    expect board.texts(css(".shortfall p"))
+      == ["2 colors are waiting for screens due back.", still_short]
+  })
+}
+
+// Waiter would be named if nothing were due back, and Middle's screen would then count too.
+test "the wash list only counts the mesh's blank screens for jobs after the one that it names" {
+  play(() => {
+    manager = as_manager()
+    add_screens(manager, 1, 110, count: 3)
+    add_screens(manager, 4, 230)
+    for number, (name, day, mesh) in [
+      ("Early", 1, 110), ("Middle", 8, 110), ("Later", 15, 110), ("Fine", 15, 230),
+    ] {
+      manager.send(taking(manager, number + 1, add_job(manager, name, day, [mesh])))
+    }
+
+    _ = (add_job(manager, "Waiter", 5, [110]), add_rush(manager))
+    tab = manager.open_tab("/")
+    expect tab.texts(css(".still-short"))
+      == ["{still_short} 1 blank screen is taken for a later job."]
+
+    // A color that waits has the menu, but no note.
+    expect notes_on(tab, 1_005) == ["Due back Mar 3: screen 1, from Early."]
+    expect tab.texts(css(".chore button")) == ["Other screens"]
+    expect entries(tab, "Other screens for Waiter · White") == [
+      "Move screen 3 Clean · Taken for Later on Mar 15",
+      "Move screen 2 Clean · Taken for Middle on Mar 8",
+    ]
+  })
+}
+
+test "a color that needs a washout can have a later job's screen instead" {
+  play(() => {
+    manager = as_manager()
+    _ = (start_later(manager), add_rush(manager))
+    add_screens(manager, 2, 110, :finished)
+    tab = as_worker().open_tab("/")
+    expect notes_on(tab, 1_002) == ["Screen 2 has to be washed out first."]
+    expect tab.texts(css("main button")) == ["Other screens"]
+    move_by_menu(tab, 1)
+    expect summary(manager) == ["Rush preparing: to_expose 1", "Later needs_washing: to_wash 2"]
   })
 }
 

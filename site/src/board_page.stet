@@ -42,7 +42,7 @@ view BoardPage() at "/" in Shell {
       <Tally cards={@overview.cards}/>
       <div class="with-aside">
         <JobLists cards={@overview.cards} may_print={@actions.has(:print_jobs)}/>
-        <WashList shortfalls={@overview.shortfalls}/>
+        <WashList shortfalls={@overview.shortfalls} cards={@overview.cards}/>
       </div>
     }
   </main>

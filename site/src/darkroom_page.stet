@@ -30,7 +30,7 @@ view DarkroomPage() at "/darkroom" in Shell {
       </hgroup>
     </header>
     <div class="queues">
-      <WashList shortfalls={@overview.shortfalls}/>
+      <WashList shortfalls={@overview.shortfalls} cards={@overview.cards}/>
       <Queue
         id="take"
         title="Take"

@@ -12,6 +12,7 @@ import ./dates { Due }
 import ./frames { ColorFrame, Frame, InkDot }
 import ./job_card { PrintedButton, ReadinessBadge }
 import ./job_controls { ManagerButtons }
+import ./later_screens
 import ./layout { Shell }
 import ./outlook
 import ./step_button { NextStepButton }
@@ -71,6 +72,9 @@ view ColorRow(color: JobColor, rack: [ShownScreen], may_take: Bool) {
     <ColorFrame color={color}/>
     <InkNote ink={color.ink}>
       if color.waiter is some(waiter) { <DueBack waiter={waiter}/> } else { {situation(color)} }
+      if color.progress is :missing and later_screens.has_any_for(color, rack) {
+        " A later job has a blank one."
+      }
     </InkNote>
     if color.screen is some(screen) and screen.is_taken {
       if color.progress is not :ready { <NextStepButton screen={screen}/> }

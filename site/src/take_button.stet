@@ -17,14 +17,18 @@ pub view TakeButtons(color: JobColor, rack: [ShownScreen]) {
     is_blank = screen.stage is :clean | :coated and not screen.is_taken
     is_blank and screen.mesh == color.ink.mesh and screen.number != color.screen?.number
   })
+  live has_offer = color.progress is :to_take | :to_reuse
 
   <div class="buttons">
-    if color.progress is :to_take | :to_reuse and color.screen is some(screen) {
+    if @has_offer and color.screen is some(screen) {
       <TakeButton color={color} screen={screen}/>
     }
-    if not @others.is_empty() or rack.any(screen => later_screens.can_move(screen, color)) {
-      <menus.Menu class="small icon" aria-label="Other screens for {name_of(color)}">
-        view label() { <Icon name={icons.chevron_down}/> }
+    if not @others.is_empty() or later_screens.has_any_for(color, rack) {
+      <menus.Menu class="small" class.icon={@has_offer} aria-label="Other screens for {name_of(color)}">
+        view label() {
+          if not @has_offer { "Other screens" }
+          <Icon name={icons.chevron_down}/>
+        }
         for screen in @others { <OtherScreen color={color} screen={screen}/> }
         for screen in later_screens.choices_for(color, rack) {
           owner = screen.purpose else panic("a taken screen has a job")

@@ -1,12 +1,13 @@
 // The screens to wash out, and whatever washing can't supply, for each mesh that's short.
 import icons { Icon }
 import locale
-import ../../src/board { JobColor, Shortfall }
+import ../../src/board { JobCard, JobColor, Shortfall }
 import ./dates { Due }
 import ./frames { Frame, InkDot }
+import ./later_screens
 import ./step_button { NextStepButton }
 
-pub view WashList(shortfalls: [Shortfall]) {
+pub view WashList(shortfalls: [Shortfall], cards: [JobCard]) {
   <section class="panel" id="wash-out" aria-label="Wash out">
     <h2>
       <Icon name={icons.droplets}/>
@@ -14,11 +15,11 @@ pub view WashList(shortfalls: [Shortfall]) {
       <span class="badge">"{shortfalls.sum(it => it.to_wash.size)}"</span>
     </h2>
     if shortfalls.is_empty() { <p class="muted">"No job is short of screens."</p> }
-    for shortfall in shortfalls { <MeshShortfall shortfall={shortfall}/> }
+    for shortfall in shortfalls { <MeshShortfall shortfall={shortfall} cards={cards}/> }
   </section>
 }
 
-view MeshShortfall(shortfall: Shortfall) {
+view MeshShortfall(shortfall: Shortfall, cards: [JobCard]) {
   <div class="shortfall">
     <h3>
       "{shortfall.mesh} mesh "
@@ -45,6 +46,11 @@ view MeshShortfall(shortfall: Shortfall) {
         ", starting with {first.job_name} on {locale.date(first.date, :month_and_day)}. "
         <br/>
         {why_not_washed(shortfall)}
+        match later_screens.count_for(first, cards) {
+          0 => {}
+          1 => " 1 blank screen is taken for a later job."
+          count => " {count} blank screens are taken for later jobs."
+        }
       </p>
     }
   </div>
