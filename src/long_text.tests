@@ -79,6 +79,32 @@ test "the longest names can be read on a phone when one job waits for another's 
   })
 }
 
+test "the longest names can be read on a phone while a later job's screen is moved" {
+  set_time_limit(2m)
+  play(() => {
+    manager = as_manager()
+    add_screens(manager, 1, 110, :coated)
+    manager.send(taking(manager, 1, add_widest_job(manager, day: 15)))
+    _ = add_widest_job(manager, day: 8)
+    (job, color) = (widest(80), "{widest(80)} · {widest(40)}")
+
+    tab = manager.open_tab("/jobs/1002")
+    tab.resize(phone_width, 800)
+    expect fits(tab, phone_width)
+    tab.click("Other screens for {color}")
+    check_readable(tab, ".choice small", "Coated · Taken for {job} on Mar 15")
+    expect fits(tab, phone_width)
+    tab.click("Move screen 1")
+    check_readable(tab, "dialog h2", "Move screen 1 to {color}?")
+    check_readable(tab, "dialog p", "{job} on Mar 15 will lose it, and may be left short.")
+    expect fits(tab, phone_width)
+    tab.click("Move it")
+    expect tab.is_visible("Screen 1 is yours, for {color}.") and fits(tab, phone_width)
+    tab.visit("/screens/1")
+    check_readable(tab, ".list li > div", "Moved from {job} to {color} Manager · now")
+  })
+}
+
 fn check_readable(tab: BrowserTab, selector: Str, text: Str) {
   target = css(selector, text: text)
   box = tab.bounding_box(target)
