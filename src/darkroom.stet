@@ -8,6 +8,7 @@ import ./access
 import ./history
 import ./jobs
 import ./lifecycle
+import ./readiness
 import ./rows { Design, Job, Screen }
 import ./screens
 import ./shown_screens { Version }
@@ -90,6 +91,22 @@ export mutation move_screen(
   seen: Seen<Version>,
   slot: Slot,
 ) {
+  spec wanted = seen.value.number
+  claim succeeds == may_move(old db, user, seen.value, slot)
+  claim if succeeds {
+    is_now_moved(slot, (old db).screens.row(wanted), db.screens.row(wanted))
+  }
+
+  claim db.screens.differs_only_at((old db).screens, wanted) and identical(db.jobs, (old db).jobs)
+
+  // No color loses a stencil, so a job that could go on the press still can.
+  claim every job_number: Int {
+    if db.jobs.row(job_number) is some(any_job) {
+      readiness.has_all_its_screens(db, job_number, any_job)
+        == readiness.has_all_its_screens(old db, job_number, any_job)
+    }
+  }
+
   number = seen.value.number
   screen = access.screen_to_change(db, user, number)
   job = access.job(db, user, slot.job)
@@ -166,6 +183,32 @@ spec fn is_now_on(slot: Slot, was: Screen?, now: Screen?) -> Bool {
     and taken.taken_for == slot
     and (taken.mesh, taken.design, taken.hold) == (free.mesh, free.design, free.hold)
     and if free.stage is :finished { taken.stage is :exposed } else { taken.stage == free.stage }
+}
+
+// A darkroom worker or a manager may move a blank screen that's still as they saw it, to a color of
+// an open job that has none. It has to have the color's mesh, and be taken for a later job.
+spec fn may_move(db: State, user: User, seen: Version, slot: Slot) -> Bool {
+  roles.with_rank(user.role) is :darkroom | :manager
+    and db.screens.row(seen.number) is some(screen)
+    and screen.revision == seen.revision
+    and screen.stage is :clean | :coated
+    and screen.taken_for is some(from)
+    and db.jobs.row(from.job) is some(later)
+    and db.jobs.row(slot.job) is some(job)
+    and later.order.date > job.order.date
+    and job.status is :open
+    and job.order.inks.any(ink => ink.id == slot.ink and ink.mesh == screen.mesh)
+    and not db.has_screen_for(slot)
+}
+
+// The screen had no design, and now it's on that color and is otherwise as it was.
+spec fn is_now_moved(slot: Slot, was: Screen?, now: Screen?) -> Bool {
+  was is some(blank)
+    and blank.design is none
+    and now is some(moved)
+    and moved.taken_for == slot
+    and (moved.mesh, moved.stage) == (blank.mesh, blank.stage)
+    and (moved.design, moved.hold) == (blank.design, blank.hold)
 }
 
 // Once a screen is on one color, nobody may take it, however fresh their page is.

@@ -17,6 +17,7 @@ pub view TakeButtons(color: JobColor, rack: [ShownScreen]) {
     is_blank = screen.stage is :clean | :coated and not screen.is_taken
     is_blank and screen.mesh == color.ink.mesh and screen.number != color.screen?.number
   })
+
   live has_offer = color.progress is :to_take | :to_reuse
 
   <div class="buttons">
@@ -24,7 +25,11 @@ pub view TakeButtons(color: JobColor, rack: [ShownScreen]) {
       <TakeButton color={color} screen={screen}/>
     }
     if not @others.is_empty() or later_screens.has_any_for(color, rack) {
-      <menus.Menu class="small" class.icon={@has_offer} aria-label="Other screens for {name_of(color)}">
+      <menus.Menu
+        class="small"
+        class.icon={@has_offer}
+        aria-label="Other screens for {name_of(color)}"
+      >
         view label() {
           if not @has_offer { "Other screens" }
           <Icon name={icons.chevron_down}/>
