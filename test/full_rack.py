@@ -1,5 +1,6 @@
 #!/usr/bin/env python3
 """Fills the built server with every screen number and 300 twelve-color jobs, and reads the board.
+Then a rush job has a later job's screen moved to it.
 
 The screens all have one mesh, which is the most work for the matching.
 """
@@ -61,6 +62,24 @@ def check_board():
     assert call("screens/one", number=9_999)["schedule"] == schedule
 
 
+def check_move():
+    # Every clean screen is taken for the color that it's offered to.
+    colors = [color for card in call("board/overview")["cards"] for color in card["colors"]]
+    for color in colors[:2_000]:
+        call("darkroom/take_screen", seen=color["screen"]["version"], slot=color["slot"])
+
+    inks = [{"id": 0, "name": "i" * 40, "mesh": 156}]
+    rush = call("jobs/add", order={"name": "r" * 80, "date": "2027-03-01", "inks": inks})
+    before = call("screens/list")
+    started = time.monotonic()
+    call("darkroom/move_screen", seen=before[1_999]["version"], slot={"job": rush, "ink": 0})
+    print(f"The move took {time.monotonic() - started:.3f} s.")
+    after = call("screens/list")
+    changed = [new["number"] for old, new in zip(before, after) if old["version"] != new["version"]]
+    assert changed == [2_000]
+    assert (after[1_999]["purpose"]["job"], after[1_999]["purpose"]["date"]) == (rush, "2027-03-01")
+
+
 with tempfile.TemporaryDirectory() as folder:
     settings = {
         "ADMIN_EMAIL": LOGIN["email"],
@@ -73,5 +92,6 @@ with tempfile.TemporaryDirectory() as folder:
             call("account/sign_in", **LOGIN)
             fill_shop()
             check_board()
+            check_move()
         finally:
             server.terminate()
