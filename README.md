@@ -3,7 +3,7 @@
 A shirt printing shop's readiness board. It lines up free screens with jobs in date order, shows which jobs can start, and lists the finished screens to wash out for the rest. Every page follows other people's work as it happens.
 
 - **Managers** enter jobs, order repeats, release holds, set the turnaround and invite people. They can do everything else too, including demoting or disabling each other.
-- **Darkroom workers** have four lists: wash out, take, coat and expose. They also add, hold and retire screens.
+- **Darkroom workers** have four lists: wash out, take, coat and expose. They also add, move, hold and retire screens.
 - **Printers** see what can start, and mark it printed.
 
 The board also looks ahead. A color that has no screen today can wait for one that an earlier job will give back, and a job that only lacks those says "Screens due back". So "Short of screens" means that some color has none coming in time. The *turnaround* is the working days that it takes to wash out a printed screen and prepare it again, and starts at 2. Looking ahead is a forecast, with these limits:
@@ -12,6 +12,8 @@ The board also looks ahead. A color that has no screen today can wait for one th
 - A color that's offered a screen today keeps that offer, even if it could have waited and left the screen to another.
 - Waiting reserves nothing, so the screen that finally arrives may be another one.
 - It assumes that every job prints on its date, even a short one, and that a late one prints today.
+
+A rush job can have a blank screen that's taken for a later job. The color's "Other screens" menu lists them after the free ones, and the job's page and the wash list say when there's one for a color that's short. A darkroom worker or a manager has to choose one and confirm, since nothing moves by itself. The later job may be left short.
 
 When a manager is disabled or given another role, every invitation of theirs that hasn't been accepted is withdrawn in the same step. Enabling or promoting them again doesn't bring it back. That has two limits, so look through People when you remove a manager:
 
@@ -29,7 +31,7 @@ That needs Node 22.15 or later. Open http://127.0.0.1:8081 and sign in as that f
 To check it, run `stet prove --thorough` and `stet test --thorough --scripts`. The tests also need Chromium and Python 3.
 
 ## What's proved, and what's tested
-The proofs stop at the server's queries and mutations, and the page's working out of what's due back. They trust Stet's store, and the role that signing in gives. They say nothing about a call that panics or runs out of time, or about what a page draws.
+The proofs stop at the server's queries and mutations, and the page's working out of what's due back and what can be moved. They trust Stet's store, and the role that signing in gives. They say nothing about a call that panics or runs out of time, or about what a page draws.
 
 **Proved of the board** (src/readiness.stet, src/plan.stet and src/board.stet):
 
@@ -49,16 +51,18 @@ The proofs stop at the server's queries and mutations, and the page's working ou
 
 That a color does wait whenever it can, which screen it gets and the day that's shown are only tested. So are the counts, a screen's list of waiting jobs, the warning that a giving job is short, and that each page shows the waits that were worked out.
 
-**Proved of taking, spoiling, printing and canceling** (src/darkroom.stet and src/jobs.stet):
+**Proved of taking, moving, spoiling, printing and canceling** (src/darkroom.stet, src/jobs.stet and site/src/later_screens.stet):
 
-- Taking a screen succeeds just when a darkroom worker or a manager asks for a free one that's as they saw it, and it suits a color of an open job that has none. It's then on that color, no other screen has changed, and nobody else can take it. That racing requests take turns, and that the loser is told who won, is only tested.
+- Taking a screen succeeds just when a darkroom worker or a manager asks for a free one that's as they saw it, and it suits a color of an open job that has none. It's then on that color, no other screen has changed, and nobody else can take it as a free screen. That racing requests take turns, and that the loser is told who won, is only tested.
+- Moving a screen succeeds just when a darkroom worker or a manager asks for a clean or coated one that's as they saw it, for a color of an open job that has none, and it has that color's mesh and is taken for a job with a later date. It's then on that color, at the same stage. No other screen has changed, and the same jobs are ready as before. Its history, and that only one of several racing moves succeeds, are only tested.
+- Of the screens that the page is sent, the ones that a color's menu offers to move are just the blank ones of its mesh that are taken for later jobs, with the latest date first and then the lowest number. That the server sends the right job and date with each, the notes on a job's page and in the wash list, and the question that's asked first are only tested.
 - Marking a screen as spoiled succeeds just when a darkroom worker or a manager asks, and it's as they saw it, and is coated or has a known design. It's then off its job and finished with, with no design and just the hold that it had. No other screen has changed.
 - Marking a job as printed succeeds just when a printer or a manager asks, and the job is open, ready and as they saw it.
 - Canceling a job neither places a hold nor ends one.
 
 **Proved of every change, whichever route makes it** (src/state.stet). These are also checked as each change is saved.
 
-- A taken screen is on a color of an open job, with that color's mesh and no other's design. It never passes straight to another job, and isn't retired.
+- A taken screen is on a color of an open job, with that color's mesh and no other's design. It isn't retired. It only passes straight to another color while it's clean or coated, at the same stage and mesh, and if that color's job has an earlier date.
 - A held screen, spoiled or not, isn't washed, retired or given another mesh, and only a manager can release it. It only loses its design by being spoiled. That asking for a hold places one is only tested.
 - A screen that leaves its job with no hold gets one just when the job is expected to repeat and isn't canceled, and the screen still has the design and mesh of one of its colors.
 - Once it's in the rack, a screen is only coated when it's clean, and only washed when it's finished with.
@@ -73,14 +77,14 @@ That a color does wait whenever it can, which screen it gets and the day that's 
 **Everything else is only tested,** including that the other mutations accept what's valid, job numbers, that only repeat orders share a job's designs, that a screen's buttons act on that screen, the pages, signing in, lost replies and crashes.
 
 - src/random_days.tests has all three roles play generated days, one at a time and several at once. It compares each outcome, the rack, the board and the waits with a plain shop that's written from NOTES.md. When several act at once, it checks the deeds that were done, and not why the others were refused.
-- src/schedule.tests compares the waits with that plain shop's, in generated shops that are booked three weeks ahead. src/due_back.tests reads worked cases back from the pages.
+- src/schedule.tests compares the waits with that plain shop's, in generated shops that are booked three weeks ahead. src/due_back.tests reads worked cases back from the pages, and so does src/rush_jobs.tests for moving screens.
 - src/random_staff.tests has managers invite, demote and disable each other in generated orders, and compares People and every mailed link with a plain list.
 - src/access.tests looks for any reply that gives away an email address to someone who isn't a manager.
 - src/long_text.tests measures the longest text that the forms accept, in Chromium at three widths.
 - test/full_rack.py runs 9,999 screens and 300 jobs through the built server, but not through the page.
 
 ## Reading the code
-Start with src/rows.stet and src/state.stet, which have the data and its rules. src/lifecycle.stet moves a screen through its stages, src/matching.stet shares out screens, and src/board.stet makes the board. share/look_ahead.stet finds the screens that are due back, and site/src/outlook.stet adds them to the board. src/access.stet says who may do what. No table is private, since everyone in the shop may read the jobs and screens, and no query shows who sent an invitation. The pages are in site/src/, and what both sides use is in share/.
+Start with src/rows.stet and src/state.stet, which have the data and its rules. src/lifecycle.stet moves a screen through its stages, src/matching.stet shares out screens, and src/board.stet makes the board. share/look_ahead.stet finds the screens that are due back, and site/src/outlook.stet adds them to the board. site/src/later_screens.stet finds the ones that can be moved to an earlier job. src/access.stet says who may do what. No table is private, since everyone in the shop may read the jobs and screens, and no query shows who sent an invitation. The pages are in site/src/, and what both sides use is in share/.
 
 The pages use Stet's look, data table, dialogs, menus, toasts, combobox, drafts and icons. The darkroom's columns don't use extra/sortable, since dates decide their order. They don't use widgets/tabs either, so that a worker can see a screen move from one to the next.
 
