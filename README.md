@@ -31,46 +31,54 @@ That needs Node 22.15 or later. Open http://127.0.0.1:8081 and sign in as that f
 To check it, run `stet prove --thorough` and `stet test --thorough --scripts`. The tests also need Chromium and Python 3.
 
 ## What's proved, and what's tested
-The proofs stop at the server's queries and mutations, and the page's working out of what's due back and what can be moved. They trust Stet's store, and the role that signing in gives. They say nothing about a call that panics or runs out of time, or about what a page draws.
+The proofs cover the server's queries and mutations, and two things that the page works out: what's due back, and what can be moved. They trust Stet's store, and the role that signing in gives. They say nothing about a call that panics or runs out of time, or about what a page draws.
+
+They're about what people have marked, so "ready" is only as true as those marks. Below, a screen or a job is *unchanged* if it's still the version that the page sent with the request. A page follows other people's work, so that may be newer than what the person last read. Stopping their press in that case is only tested, and the darkroom's lists don't do it after a move (see REVIEWS.md).
 
 **Proved of the board** (src/readiness.stet, src/plan.stet and src/board.stet):
 
 - Each open job has one card, in order of date and then of number. It says ready just when every color has its own exposed screen, with the right mesh and design. Which of the other labels it gets is only tested.
 - A color is only offered a free screen of its mesh, and no screen is offered twice.
-- A color only misses a screen that would be less work if that went to the same job or an earlier one, or is being spared from washing because another color needs its design. So no job is offered a blank screen while an earlier one waits for that mesh, and nothing is listed for washing while a blank screen of its mesh lies idle. The choice among screens that take the same work is only tested.
-- The wash list has just the screens that the cards are waiting to have washed. Each is finished with, and none is held. The counts beside it, and the offers on the pages for jobs and screens, are only tested.
-- On a closed job's page, a screen that's shown for a color has its design and mesh. None is shown only if there's none, and a held one is shown if any is held.
+- A color is offered the screen that takes the least work: one with its design, then a coated one, a clean one, and last one to wash out. It only misses a better one if that went to the same job or an earlier one, or if it would mean washing out a design that's offered to another color. The choice among screens that take the same work is only tested.
+- No job is offered a blank screen while an earlier one waits for that mesh. Nothing is listed for washing while a blank screen of its mesh is neither taken nor offered.
+- The wash list has just the screens that the cards are waiting to have washed. Each is finished with, and none is held.
+- On a closed job's page, a color shows a screen that has its design and mesh, if there is one. If any of those is held, it shows a held one.
 
-**Proved of looking ahead** (share/look_ahead.stet, share/turnarounds.stet, src/schedule.stet and site/src/outlook.stet). The page works this out by the reader's calendar, from a schedule that the server sends.
+Keeping a design off the wash list because a later job needs it is only tested, and isn't done once that color has taken a blank screen (see REVIEWS.md). The counts beside the wash list, and the offers on the pages for jobs and screens, are only tested too.
 
-- Each color in the schedule is an open job's, with its date, mesh and design, whether a repeat is expected, the screen that it has or is offered, and whether that's held. They're in date order, and no two have the same screen. That none is left out is only tested.
-- Only a color with no screen waits. It waits for a screen of its mesh that the giving job uses first, and that's due by its own job's date, or today if that has passed.
-- Of any two colors that count on one screen, the later comes at least the turnaround after the earlier, unless they have the same design.
-- A screen that's held, or that has been counted on by a job that's expected to repeat, is never counted on afterward for another design.
-- Looking ahead only changes a card by turning "No screen" into "Due back", and a short job with no "No screen" left into "Screens due back". It changes no offer, and nothing that's listed for washing.
+**Proved of looking ahead** (share/look_ahead.stet, share/turnarounds.stet, src/schedule.stet and site/src/outlook.stet). The server lists the open jobs' colors in a *schedule*, and the page works out the waits from that.
 
-That a color does wait whenever it can, which screen it gets and the day that's shown are only tested. So are the counts, a screen's list of waiting jobs, the warning that a giving job is short, and that each page shows the waits that were worked out.
+- The schedule is in date order, and gives no screen to two colors. It's right about each color's date, mesh and design, whether a repeat is expected, which screen it has or is offered, and whether that's held. That no color is left out is only tested.
+- Only a color with no screen waits. It waits for a screen of its mesh that the giving job uses first. That screen is due by the waiting job's date, or today if that job is late.
+- If two colors count on one screen, their jobs are at least the turnaround apart, unless they have the same design.
+- Once a screen is held, or is counted on by a job that's expected to repeat, it's never counted on for another design.
+- Looking ahead only changes a card by turning "No screen" into "Due back". A short job with no "No screen" left then says "Screens due back". No offer changes, and nor do the screens to wash out.
 
-**Proved of taking, moving, spoiling, printing and canceling** (src/darkroom.stet, src/jobs.stet and site/src/later_screens.stet):
+It's only tested that each page uses that schedule, the shop's turnaround and the reader's date, and shows the waits that were worked out. It's also only tested that a color waits whenever it can, and which screen and day it gets. The same goes for the counts, a screen's list of waiting jobs, and the warning that a giving job is short.
 
-- Taking a screen succeeds just when a darkroom worker or a manager asks for a free one that's as they saw it, and it suits a color of an open job that has none. It's then on that color, no other screen has changed, and nobody else can take it as a free screen. That racing requests take turns, and that the loser is told who won, is only tested.
-- Moving a screen succeeds just when a darkroom worker or a manager asks for a clean or coated one that's as they saw it, for a color of an open job that has none, and it has that color's mesh and is taken for a job with a later date. It's then on that color, at the same stage. No other screen has changed, and the same jobs are ready as before. Its history, and that only one of several racing moves succeeds, are only tested.
-- Of the screens that the page is sent, the ones that a color's menu offers to move are just the blank ones of its mesh that are taken for later jobs, with the latest date first and then the lowest number. That the server sends the right job and date with each, the notes on a job's page and in the wash list, and the question that's asked first are only tested.
-- Marking a screen as spoiled succeeds just when a darkroom worker or a manager asks, and it's as they saw it, and is coated or has a known design. It's then off its job and finished with, with no design and just the hold that it had. No other screen has changed.
-- Marking a job as printed succeeds just when a printer or a manager asks, and the job is open, ready and as they saw it.
+**Proved of taking, moving, spoiling, printing and canceling** (src/darkroom.stet, src/jobs.stet and site/src/later_screens.stet). Only a darkroom worker or a manager can take, move or spoil a screen, and only if it's unchanged. It's only taken or moved for a color of an open job that has no screen and needs that mesh. None of the three changes any other screen.
+
+- Within those limits, a screen can be taken just when it's free, and is blank or has the color's design. Afterward it's on that color, and nobody else can take it as a free screen.
+- It can be moved just when it's clean or coated, and is taken for a job with a later date. Afterward it's on the new color, at the same stage, and the same jobs are ready as before.
+- It can be marked as spoiled just when it's coated or has a known design. Afterward it's off its job and finished with. It has no design, and any hold stays.
+- A color's menu offers to move just the blank screens of its mesh that are taken for later jobs, with the latest date first and then the lowest number. That's of the screens that the page is sent. Sending the right job and date with each is only tested.
+- A job can be marked as printed just when a printer or a manager asks, and it's open, ready and unchanged.
 - Canceling a job neither places a hold nor ends one.
+
+It's only tested that racing requests take turns, and that the loser is told who won. So are a screen's history, the question before a move, the notes about later jobs' screens, and refusing the other steps, such as "Mark clean", for a screen that has changed.
 
 **Proved of every change, whichever route makes it** (src/state.stet). These are also checked as each change is saved.
 
-- A taken screen is on a color of an open job, with that color's mesh and no other's design. It isn't retired. It only passes straight to another color while it's clean or coated, at the same stage and mesh, and if that color's job has an earlier date.
+- A taken screen is on a color of an open job. It has that color's mesh, never has another color's design, and can't be retired.
+- It only passes straight to another color if it's clean or coated, and that color's job has an earlier date. It keeps its stage and its mesh.
 - A held screen, spoiled or not, isn't washed, retired or given another mesh, and only a manager can release it. It only loses its design by being spoiled. That asking for a hold places one is only tested.
-- A screen that leaves its job with no hold gets one just when the job is expected to repeat and isn't canceled, and the screen still has the design and mesh of one of its colors.
-- Once it's in the rack, a screen is only coated when it's clean, and only washed when it's finished with.
+- An unheld screen that leaves its job gets a hold just when a repeat could use it. That means that the job is expected to repeat and isn't canceled, and the screen still has the design and mesh of one of its colors.
+- Only a clean screen can be coated, and only a finished one can be washed out.
 - A screen only gets a design by being exposed when it's coated and taken, and never keeps one through a change of mesh.
 - A spoiled screen stays so, with no design, until it's washed out or retired. So it can't make a job ready, or be offered as having a design.
 - Only a manager changes the turnaround.
 - Only a ready job is marked as printed. No job is deleted, and all that can happen to a closed one is reopening.
-- Only a manager changes a job, except that a printer can mark one as printed. A printer changes no screen but those which that lets go.
+- Only a manager changes a job, except that a printer can mark one as printed. That lets the job's screens go, and a printer can't change a screen in any other way.
 
 **Only checked as each change is saved:** a color has at most one screen, only a manager sets someone else's name, and the known sender of each waiting invitation is a manager who isn't disabled. That the right sender is recorded, and that a withdrawn link is refused, is only tested.
 
