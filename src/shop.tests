@@ -78,12 +78,23 @@ pub fn start_later(manager: TestClient, day: Int = 15) -> ShownJob {
   later
 }
 
+// Puts a job's only design on a clean screen, and prints it.
+pub fn print_with(manager: TestClient, number: Int, job: ShownJob) {
+  prepare(manager, number, job)
+  manager.send(Server.jobs.mark_printed(Seen.of(job)))
+}
+
+pub fn order_repeat(manager: TestClient, job: ShownJob, day: Int) -> ShownJob {
+  order = Order { ..job.order, date: job.order.date.with_day(day) }
+  number = manager.send(Server.jobs.repeat(job.number, order.date, none))
+  ShownJob { number, order, status: :open }
+}
+
 // Prints Club with screen 1, and returns its repeat order.
 pub fn repeat_club(manager: TestClient, will_repeat: Bool) -> ShownJob {
   club = add_job(manager, "Club", 2, [110], will_repeat)
-  prepare(manager, 1, club)
-  manager.send(Server.jobs.mark_printed(Seen.of(club)))
-  ShownJob { ..club, number: manager.send(Server.jobs.repeat(club.number, club.order.date, none)) }
+  print_with(manager, 1, club)
+  order_repeat(manager, club, 2)
 }
 
 // Gives a line for each screen that's listed for washing, as in "4 for Tees".
