@@ -280,13 +280,13 @@ fn compare(shown: Board, rack: [ShownScreen]) {
   for shortfall in shown.shortfalls {
     idle = rack.filter(it => it.mesh == shortfall.mesh and not used.has(it.number))
     expect idle.all(it => it.stage is :finished)
-    expect shortfall.held == idle.count(it => it.hold is not none)
-    expect shortfall.missing.is_empty() or shortfall.held == idle.size
+    expect shortfall.missing.is_empty() or idle.all(it => it.hold is not none)
     expect shortfall.needed == shortfall.on_hand + shortfall.to_wash.size + shortfall.missing.size
 
-    // If a color goes without, the list accounts for every screen that the darkroom could wash.
-    washable =
-      rack.count(it => it.mesh == shortfall.mesh and it.stage is :finished and it.hold is none)
-    expect shortfall.missing.is_empty() or washable == shortfall.to_wash.size + shortfall.spared
+    // If a color goes without, the list accounts for each finished screen exactly once.
+    if shortfall.missing.is_empty() { continue }
+    finished = rack.filter(it => it.mesh == shortfall.mesh and it.stage is :finished)
+    expect finished.size == shortfall.to_wash.size + shortfall.held + shortfall.spared
+    expect shortfall.held == finished.count(it => it.hold is not none)
   }
 }
