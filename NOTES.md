@@ -50,7 +50,8 @@ Looking ahead:
 - A color's "Other screens" menu lists the free blank screens, and then those that can be moved to it, with the latest date first and then the lowest number. Each of those gives its number, its stage, and its job's name and date. Choosing one asks first, naming the job that loses it, and is refused if the screen has changed since it was chosen.
 - That menu is on the job's page and in the darkroom's Take list, which only has the colors that are offered a screen to take. Its button is an arrow beside a Take button, and otherwise reads "Other screens".
 - Where a color says "No screen", its job's page tells everyone if a later job has a blank one.
-- A design that an open job needs isn't suggested for washing, however far off that job is, and even if an earlier one goes short. While that mesh is still short, the board says how many are kept, and the darkroom may still wash one that isn't held from its own page.
+- A design that an open job needs isn't suggested for washing, however far off that job is, and even if an earlier one goes short. The darkroom may still wash one that isn't held from its own page.
+- While a mesh is still short, the wash list counts each of its finished screens that isn't listed once: as held if it is, even when it's offered to a repeat, and otherwise as kept.
 - Mesh counts must be equal, so 160 won't do for 156. Frame sizes aren't tracked.
 - A stencil that's older than the app matches no job. Its screen can be added as finished with, and held, but can't be taken until it has been washed out.
 - Jobs with the same date go in the order in which they were entered. A date may be in the past, and the job then shows as late, by the reader's own calendar. It has to be in the years 2000 to 2099.

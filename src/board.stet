@@ -36,8 +36,10 @@ pub data Shortfall {
   on_hand: Int,
   to_wash: List<JobColor>,
   missing: List<JobColor>,
-  held: Int,  // This many more could be washed out if their holds were released.
-  spared: Int,  // This many aren't held, but are kept for the open jobs that need their designs.
+  // These two count the finished screens that aren't listed. While a color is missing, each of
+  // those is held, or else is kept for an open job that needs its design.
+  held: Int,
+  spared: Int,
   waiting: Int = 0,  // As the page looks ahead, it moves this many out of `missing`.
 }
 
@@ -200,18 +202,17 @@ fn shortfall(db: State, mesh: Mesh, all_colors: [JobColor]) -> Shortfall {
   claim result.mesh == mesh and lists_its_colors(result, all_colors)
 
   colors = all_colors.filter(color => color.ink.mesh == mesh)
-  offered = Set.of(colors.filter_map(color => color.screen?.number))
+  to_wash = colors.filter(color => color.progress is :to_wash)
+  finished = db.screens.all().values().filter(it => it.mesh == mesh and it.stage is :finished)
+  held = finished.count(it => it.hold is not none)
   Shortfall {
     mesh,
     needed: colors.count(color => color.screen?.is_taken != true),
     on_hand: colors.count(color => color.progress is :to_take | :to_reuse),
-    to_wash: colors.filter(color => color.progress is :to_wash),
+    to_wash,
     missing: colors.filter(color => color.progress is :missing),
-    held: db.screens.all().to_list().count(((number, screen)) => {
-      is_shelved = screen.stage is :finished and screen.hold is not none
-      is_shelved and screen.mesh == mesh and not offered.has(number)
-    }),
-    spared: colors.count(color => color.progress is :to_reuse and color.screen?.hold is none),
+    held,
+    spared: finished.size - held - to_wash.size,
   }
 }
 

@@ -91,7 +91,7 @@ test "the darkroom counts a repeat's held screens as on hand, and is asked to ta
     expect tab.texts(css("#take .frame")) == ["13", "12", "16", "6", "1", "14"]
     expect tab.texts(css(".frame:has(.lock)")) == ["1", "14"]
     expect tab.texts(css("#wash-out h3"))[1] == "230 mesh 4 needed, 2 on hand"
-    expect tab.has_text(css(".still-short"), "There's nothing more to wash out.")
+    expect tab.has_text(css(".still-short"), "1 finished screen is held for a repeat order.")
   })
 }
 
