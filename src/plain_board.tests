@@ -22,24 +22,18 @@ pub fn plain_cards(shop: PlainShop) -> List<PlainCard> {
 
   for supply in Supply.all {
     for job in queue {
-      for ink in job.order.inks { offer(edit placed, shop.screens, supply, job, ink) }
+      for ink in job.order.inks { offer(edit placed, shop, supply, job, ink) }
     }
   }
 
   queue.map(job => card_for(job, placed))
 }
 
-fn offer(
-  edit placed: List<PlainColor>,
-  rack: [PlainScreen],
-  supply: Supply,
-  job: PlainJob,
-  ink: Ink,
-) {
+fn offer(edit placed: List<PlainColor>, shop: PlainShop, supply: Supply, job: PlainJob, ink: Ink) {
   slot = Slot { job: job.number, ink: ink.id }
   if placed.any(color => color.slot == slot) { return }
   free =
-    rack.filter(it => it.mesh == ink.mesh and not placed.any(color => color.screen == it.number))
+    shop.screens.filter(it => it.mesh == ink.mesh and not placed.any(color => color.screen == it.number))
   finished = free.filter(it => it.stage is :finished).sorted_by(it => it.touched)
   (progress, choices) = match supply {
     :own_design => (
@@ -50,12 +44,18 @@ fn offer(
     :clean => (Progress.to_take, free.filter(it => it.stage is :clean))
     :dirty => (
       Progress.to_wash,
-      finished.filter(it => not it.is_held).sorted_by(it => it.design is not none),
+      finished.filter(it => not it.is_held).sorted_by(it => is_usable(shop, it)),
     )
   }
 
   best = choices.first() else return
   placed.push(PlainColor { slot, progress, screen: best.number })
+}
+
+fn is_usable(shop: PlainShop, screen: PlainScreen) -> Bool {
+  shop.jobs.any(job => job.order.inks.any(ink => {
+    screen.design == (job.original, ink.id) and screen.mesh == ink.mesh
+  }))
 }
 
 fn card_for(job: PlainJob, placed: [PlainColor]) -> PlainCard {

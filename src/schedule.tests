@@ -87,7 +87,7 @@ fn any_screen(edit rng: Rng, shop: PlainShop, number: Int) -> PlainScreen {
   screen
 }
 
-fn saved(shop: PlainShop) -> State {
+pub fn saved(shop: PlainShop) -> State {
   var db = State { turnaround: shop.turnaround }
   for job in shop.jobs {
     db.jobs.put(job.number, Job { order: job.order, status: job.status, original: job.original })
@@ -100,7 +100,7 @@ fn saved(shop: PlainShop) -> State {
       taken_for: it.color,
       design: it.design.map(((original, ink)) => Design { original, ink }),
       hold: if it.is_held { "May" } else { none },
-      revision: "{it.touched}",
+      revision: it.touched.zero_pad(4),
     })
   }
 
