@@ -56,7 +56,7 @@ Looking ahead:
 - A stencil that's older than the app matches no job. Its screen can be added as finished with, and held, but can't be taken until it has been washed out.
 - Jobs with the same date go in the order in which they were entered. A date may be in the past, and the job then shows as late, by the reader's own calendar. It has to be in the years 2000 to 2099.
 - A color is offered a finished screen that still has its design, or else a coated one, or else a clean one, or else one to wash out.
-- Among blank screens, the lowest number goes first. Among those to wash, ones with no usable design go first, and then those that have gone untouched for longest.
+- Among blank screens, the lowest number goes first. Among those to wash, ones with no usable design go first, and then those that have gone untouched for longest. A design is usable only while some job, open or closed, has that color on that screen's mesh.
 - If several screens have a color's design, a held one goes first, and then the one that has gone untouched for longest. A closed job's page shows just one, which is held if any is.
 - The turnaround is the working days, Monday to Friday, that it takes to wash out a printed screen and prepare it again. It's a whole number from 1 to 10, starts at 2, and is shown to everyone on the board. Counting starts the day after printing, so with 2, a screen that's printed on Friday, Saturday or Sunday is due on Tuesday.
 - Only a color that has no screen, and is offered none, can wait for one. The open jobs are gone through in date order, ready or not, and each job's colors in their order. Every job is assumed to print on its date, even a short one, and a late one today, by the reader's calendar. It then gives back the screens that it has, is offered or is waiting for.

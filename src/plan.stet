@@ -251,8 +251,22 @@ fn preferred_first(db: State) -> List<(ScreenNumber, Screen)> {
     every j in 0..i { result[j].0 != result[i].0 }
   }
 
-  db.screens.all().to_list().sorted_by(((_, screen)) => {
+  rack = db.screens.all().to_list()
+  usable = Set.of(rack.filter(entry => has_usable_design(db, entry.1)).map(entry => entry.0))
+  rack.sorted_by(((number, screen)) => {
     last_touched = if screen.stage is :finished { screen.revision[..] } else { "" }
-    (screen.hold is none, screen.design is not none, last_touched)
+    (screen.hold is none, usable.has(number), last_touched)
   })
+}
+
+// A closed job counts too, since it can be repeated or reopened.
+fn has_usable_design(db: State, screen: Screen) -> Bool {
+  design = screen.design else return false
+  for row in db.jobs.all_with_key(it => it.original, design.original) {
+    if row.value().order.inks.any(it => it.id == design.ink and it.mesh == screen.mesh) {
+      return true
+    }
+  }
+
+  false
 }
