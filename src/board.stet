@@ -75,6 +75,13 @@ fn board_for(db: State, user: User) -> Board {
     every color in listed.to_wash { color.ink.mesh == listed.mesh and is_safe_to_wash(db, color) }
   }
 
+  // It never has the only stencil that an open job could use for a color that isn't exposed yet.
+  claim every listed in result.shortfalls {
+    every color in listed.to_wash {
+      color.screen is some(shown) and not plan.is_last_needed_stencil(db, shown.number)
+    }
+  }
+
   // It leaves out nothing that a card is waiting for.
   claim covers_what_is_short(result.shortfalls, result.cards.flat_map(card => card.colors))
 

@@ -3,7 +3,7 @@ import ../share/orders { Ink, Slot }
 import ../share/progress { Progress, Readiness }
 import ./plain_shop { PlainJob, PlainScreen, PlainShop }
 
-pub data PlainColor { slot: Slot, progress: Progress, screen: Int? }
+pub data PlainColor { slot: Slot, progress: Progress, screen: Int?, stencil: Int? = none }
 pub data PlainCard { job: Int, readiness: Readiness, colors: List<PlainColor> }
 
 type Supply = own_design | coated | clean | dirty
@@ -24,6 +24,11 @@ pub fn plain_cards(shop: PlainShop) -> List<PlainCard> {
     for job in queue {
       for ink in job.order.inks { offer(edit placed, shop, supply, job, ink) }
     }
+
+    if supply is not :own_design { continue }
+    for job in queue {
+      for ink in job.order.inks { keep_stencil(edit placed, shop, job, ink) }
+    }
   }
 
   queue.map(job => card_for(job, placed))
@@ -32,14 +37,10 @@ pub fn plain_cards(shop: PlainShop) -> List<PlainCard> {
 fn offer(edit placed: List<PlainColor>, shop: PlainShop, supply: Supply, job: PlainJob, ink: Ink) {
   slot = Slot { job: job.number, ink: ink.id }
   if placed.any(color => color.slot == slot) { return }
-  free =
-    shop.screens.filter(it => it.mesh == ink.mesh and not placed.any(color => color.screen == it.number))
+  free = unclaimed(placed, shop, ink)
   finished = free.filter(it => it.stage is :finished).sorted_by(it => it.touched)
   (progress, choices) = match supply {
-    :own_design => (
-      Progress.to_reuse,
-      finished.filter(it => it.design == (job.original, ink.id)).sorted_by(it => not it.is_held),
-    )
+    :own_design => (Progress.to_reuse, stencils_among(free, job, ink))
     :coated => (Progress.to_take, free.filter(it => it.stage is :coated))
     :clean => (Progress.to_take, free.filter(it => it.stage is :clean))
     :dirty => (
@@ -50,6 +51,25 @@ fn offer(edit placed: List<PlainColor>, shop: PlainShop, supply: Supply, job: Pl
 
   best = choices.first() else return
   placed.push(PlainColor { slot, progress, screen: best.number })
+}
+
+fn keep_stencil(edit placed: List<PlainColor>, shop: PlainShop, job: PlainJob, ink: Ink) {
+  at = placed.find_where(it => it.slot == Slot { job: job.number, ink: ink.id }) else return
+  if placed[at].progress is not :to_coat | :to_expose { return }
+  best = stencils_among(unclaimed(placed, shop, ink), job, ink).first()?.number
+  placed[at].stencil = best
+}
+
+fn unclaimed(placed: [PlainColor], shop: PlainShop, ink: Ink) -> List<PlainScreen> {
+  shop.screens.filter(it => {
+    is_claimed = placed.any(color => color.screen == it.number or color.stencil == it.number)
+    it.mesh == ink.mesh and not is_claimed
+  })
+}
+
+fn stencils_among(free: [PlainScreen], job: PlainJob, ink: Ink) -> List<PlainScreen> {
+  stencils = free.filter(it => it.design == (job.original, ink.id))
+  stencils.sorted_by(it => it.touched).sorted_by(it => not it.is_held)
 }
 
 fn is_usable(shop: PlainShop, screen: PlainScreen) -> Bool {

@@ -153,6 +153,29 @@ pub proof fn nothing_is_washed_in_vain(db: State, slot: Slot, number: ScreenNumb
   }
 }
 
+// Whether the screen has the design and mesh of an open job's color, while that color has no
+// exposed screen, and no other free screen has them.
+pub spec fn is_last_needed_stencil(db: State, number: ScreenNumber) -> Bool {
+  stencil = db.screens.row(number) else return false
+  is_last = every other: ScreenNumber {
+    if other != number and db.screens.row(other) is some(screen) and screen.taken_for is none {
+      screen.mesh != stencil.mesh or screen.design != stencil.design
+    }
+  }
+
+  is_last and any slot: Slot { is_yet_to_expose(db, slot, stencil) }
+}
+
+spec fn is_yet_to_expose(db: State, slot: Slot, stencil: Screen) -> Bool {
+  db.jobs.row(slot.job) is some(job)
+    and job.status is :open
+    and stencil.design == Design { original: job.original, ink: slot.ink }
+    and any ink in job.order.inks { ink.id == slot.ink and ink.mesh == stencil.mesh }
+    and every number: ScreenNumber {
+      if db.screens.row(number) is some(own) and own.taken_for == slot { own.stage is not :exposed }
+    }
+}
+
 spec fn pick_for(offered: Offer?, rack: [(ScreenNumber, Screen)]) -> Pick? {
   offer = try offered
   (number, screen) = try rack.get(offer.at)

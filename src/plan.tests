@@ -7,16 +7,16 @@ import ./plain_shop { PlainJob, PlainScreen, PlainShop }
 import ./schedule { saved }
 import ./shop { order_for }
 
-test "whatever stencils are in the rack, colors are offered what they are in the plain shop" (
+test "whatever stencils are in the rack, each color gets or keeps what it does in the plain shop" (
   seed: u32,
 ) {
   var rng = random.new(seed)
   shop = stocked_shop(edit rng)
   picked = picks(saved(shop))
   for color in plain_cards(shop).flat_map(card => card.colors) {
-    if shop.screens.any(it => it.color == color.slot) { continue }
-    expect (color.slot, picked.get(color.slot).map(it => Int(it.number)))
-      == (color.slot, color.screen)
+    has_screen = shop.screens.any(it => it.color == color.slot)
+    expected = if has_screen { color.stencil } else { color.screen }
+    expect (color.slot, picked.get(color.slot).map(it => Int(it.number))) == (color.slot, expected)
   }
 }
 
