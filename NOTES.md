@@ -29,6 +29,7 @@ Jobs and screens:
 - No screen is offered for two colors, and no job is offered a blank screen while an earlier job goes without one of that mesh.
 - A stencil that has been marked as spoiled never makes a job ready, and is never offered as having a design.
 - A held screen, spoiled or not, is never suggested for washing. It can't be washed out, retired or given another mesh either.
+- While an open job's color has no exposed screen, the only stencil of its design and mesh is never suggested for washing.
 - Only finished screens are suggested for washing, and only as many as are needed.
 - A job is never deleted, and one that's printed or canceled can't be edited until it's reopened.
 
@@ -50,7 +51,8 @@ Looking ahead:
 - A color's "Other screens" menu lists the free blank screens, and then those that can be moved to it, with the latest date first and then the lowest number. Each of those gives its number, its stage, and its job's name and date. Choosing one asks first, naming the job that loses it, and is refused if the screen has changed since it was chosen.
 - That menu is on the job's page and in the darkroom's Take list, which only has the colors that are offered a screen to take. Its button is an arrow beside a Take button, and otherwise reads "Other screens".
 - Where a color says "No screen", its job's page tells everyone if a later job has a blank one.
-- A design that an open job needs isn't suggested for washing, however far off that job is, and even if an earlier one goes short. The darkroom may still wash one that isn't held from its own page.
+- Until a color's own screen is exposed, one free stencil of its design and mesh is kept off the wash list, however far off its job is, and even if an earlier one goes short. Colors with no screen get their stencils first, and are offered them. Otherwise it goes by date, and the usual order among stencils. The darkroom may still wash one that isn't held from its own page, which asks first.
+- If a stencil is kept for a color that has taken a blank screen, the job's page names it, and says that putting the blank one back would let it be used. The stencil's page and the Screens list say "Kept for" that color.
 - While a mesh is still short, the wash list counts each of its finished screens that isn't listed once: as held if it is, even when it's offered to a repeat, and otherwise as kept.
 - Mesh counts must be equal, so 160 won't do for 156. Frame sizes aren't tracked.
 - A stencil that's older than the app matches no job. Its screen can be added as finished with, and held, but can't be taken until it has been washed out.

@@ -24,6 +24,7 @@ pub data JobColor {
   ink: Ink,
   progress: Progress = :missing,
   screen: ShownScreen? = none,
+  stencil: ScreenNumber? = none,  // This has its design, and is kept while its own screen is blank.
   waiter: Waiter? = none,  // The page fills this in as it looks ahead.
 }
 
@@ -168,6 +169,7 @@ fn color_for(db: State, user: User, picks: Map<Slot, Pick>, job: ShownJob, ink: 
   if db.screen_for(slot) is some((number, screen)) {
     color.progress = progress_of_taken(screen.stage)
     color.screen = shown_screens.show(db, user, number, screen)
+    color.stencil = picks.get(slot)?.number
   } else if picks.get(slot) is some(pick) {
     color.progress = progress_of_offered(pick.source)
     color.screen = shown_screens.show(db, user, pick.number, pick.screen)
@@ -187,6 +189,7 @@ table progress_of_offered(source: Source) -> Progress {
   :same_design      => :to_reuse
   :coated or :clean => :to_take
   :washing          => :to_wash
+  :kept             => panic("a stencil is only kept for a color that has a screen")
 }
 
 // The mesh that's needed soonest comes first.
@@ -236,7 +239,8 @@ spec fn shows_its_job(db: State, card: JobCard) -> Bool {
     }
 }
 
-// A color shows the screen that it has, or else the one that the plan offers it.
+// A color shows the screen that it has and any that the plan keeps for it, or else the one that the
+// plan offers it.
 spec fn shows_its_screen(db: State, picks: Map<Slot, Pick>, color: JobColor) -> Bool {
   shown = color.screen
     else return color.progress is :missing
@@ -246,6 +250,7 @@ spec fn shows_its_screen(db: State, picks: Map<Slot, Pick>, color: JobColor) -> 
   if shown.is_taken {
     db.screens.row(shown.number) is some(screen)
       and screen.taken_for == color.slot
+      and color.stencil == picks.get(color.slot)?.number
       and (screen.stage, color.progress) is (:clean, :to_coat)
         | (:coated, :to_expose)
         | (:exposed, :ready)

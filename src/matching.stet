@@ -1,12 +1,15 @@
-// Shares out the free screens among the colors that have none. This knows nothing of the store:
-// plan.stet puts the colors in date order, and the screens in the order that it prefers them.
+// Shares out the free screens among the colors that have no exposed one. This knows nothing of the
+// store: plan.stet puts the colors in date order, and the screens in the order that it prefers
+// them.
 import ../share/stages { Mesh }
 import ./rows { Design, Screen }
 
-pub data Need { mesh: Mesh, design: Design }
+// A color that has taken a blank screen only needs its stencil to be kept.
+pub data Need { mesh: Mesh, design: Design, has_blank: Bool = false }
 
-// Where a color's screen can come from, with the least work first.
-pub type Source = same_design | coated | clean | washing
+// Where a color's screen can come from, with the least work first. A stencil is `kept` for a color
+// that has a blank screen, and the rest are for those that have none.
+pub type Source = same_design | kept | coated | clean | washing
 
 // `at` is the screen's position in the rack.
 pub data Offer { source: Source, at: Size }
@@ -40,6 +43,7 @@ pub fn share_out(needs: [Need], rack: [Screen]) -> List<Offer?> {
   claim every i, offered in result {
     every at, screen in rack {
       if (offered is none or offered?.source == :washing)
+          and not needs[i].has_blank
           and is_free_for(screen, needs[i])
           and screen.stage is :clean | :coated {
         any j in 0..i { result[j]?.at == at }
@@ -52,11 +56,12 @@ pub fn share_out(needs: [Need], rack: [Screen]) -> List<Offer?> {
   claim every i, offered in result {
     every at, screen in rack {
       if offered is none
+          and not needs[i].has_blank
           and is_free_for(screen, needs[i])
           and screen.stage is :finished
           and screen.hold is none {
         any j in 0..result.size {
-          result[j]?.at == at and (j < i or result[j]?.source == :same_design)
+          result[j]?.at == at and (j < i or result[j]?.source is some(:same_design | :kept))
         }
       }
     }
@@ -68,7 +73,7 @@ pub fn share_out(needs: [Need], rack: [Screen]) -> List<Offer?> {
   }
 
   // A color only misses a screen that would be less work if that went to an earlier color, or is
-  // wanted for the design that washing would destroy.
+  // wanted for its design by one that needs that more.
   claim every source: Source {
     every i, need in needs {
       every at, screen in rack {
@@ -83,6 +88,7 @@ pub fn share_out(needs: [Need], rack: [Screen]) -> List<Offer?> {
 
   var deal = Deal { offers: List<Offer?>.filled(needs.size, none) }
   deal_round(edit deal, :same_design, needs, rack)
+  deal_round(edit deal, :kept, needs, rack)
   deal_round(edit deal, :coated, needs, rack)
   deal_round(edit deal, :clean, needs, rack)
   deal_round(edit deal, :washing, needs, rack)
@@ -95,11 +101,11 @@ spec fn is_free_for(screen: Screen, need: Need) -> Bool {
 
 // The claims use this, and the code uses `fits`, so that one slip can't change both.
 pub spec fn can_supply(source: Source, screen: Screen, need: Need) -> Bool {
-  is_free_for(screen, need) and match screen.stage {
+  is_free_for(screen, need) and need.has_blank == (source is :kept) and match screen.stage {
     :clean => source is :clean
     :coated => source is :coated
     :exposed => false
-    :finished => (source is :same_design and screen.design == need.design)
+    :finished => (source is :same_design | :kept and screen.design == need.design)
       or (source is :washing and screen.hold is none)
   }
 }
@@ -111,13 +117,14 @@ pub spec fn is_better(source: Source, offered: Source?) -> Bool {
     some(:washing) => source is not :washing
     some(:clean) => source is :same_design | :coated
     some(:coated) => source is :same_design
-    some(:same_design) => false
+    some(:same_design | :kept) => false
   }
 }
 
-// Whether one color uses the design on a screen that another would have washed out.
+// Whether one color has the design on a screen that another would have washed out, or uses one that
+// another would only have kept.
 pub spec fn spares(used_as: Source, wanted_as: Source) -> Bool {
-  used_as is :same_design and wanted_as is :washing
+  (used_as, wanted_as) is (:same_design | :kept, :washing) | (:same_design, :kept)
 }
 
 // `receivers` says which need each offered screen went to.
@@ -135,7 +142,7 @@ fn deal_round(edit deal: Deal, source: Source, needs: [Need], rack: [Screen]) {
   for i, need in needs {
     invariant is_dealt(deal, needs, rack, Int(source), i)
 
-    if deal.offers[i] is not none { continue }
+    if deal.offers[i] is not none or not serves(source, need) { continue }
     at = first_unoffered(deal, source, need, rack) else continue
     deal.give(i, Offer { source, at })
   }
@@ -164,10 +171,13 @@ fn first_unoffered(deal: Deal, source: Source, need: Need, rack: [Screen]) -> Si
   none
 }
 
+fn serves(source: Source, need: Need) -> Bool { need.has_blank == (source is :kept) }
+
 pub fn fits(source: Source, screen: Screen, need: Need) -> Bool {
   if screen.mesh != need.mesh or screen.taken_for is not none { return false }
+  if not serves(source, need) { return false }
   match source {
-    :same_design => screen.design == need.design
+    :same_design | :kept => screen.design == need.design
     :coated => screen.stage is :coated
     :clean => screen.stage is :clean
     :washing => screen.stage is :finished and screen.hold is none

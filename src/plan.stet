@@ -1,5 +1,5 @@
-// Which free screen each open job's colors are offered. A plan is worked out afresh for each query
-// and never saved, so it can't fall out of step with the jobs and screens.
+// Which free screen each open job's colors are offered, or have kept for them. A plan is worked out
+// afresh for each query and never saved, so it can't fall out of step with the jobs and screens.
 import ../share/orders { Slot }
 import ../share/stages { ScreenNumber }
 import ./matching { Need, Offer, Source, can_supply, is_better, spares }
@@ -38,12 +38,19 @@ pub spec fn goes_before(db: State, first: Int, second: Int) -> Bool {
     and (a.order.date < b.order.date or (a.order.date == b.order.date and first < second))
 }
 
-// What a color is waiting for. That's none if it has a screen, or isn't part of an open job.
+// What a color is waiting for. That's none if it's exposed, or isn't part of an open job.
 pub spec fn need_of(db: State, slot: Slot) -> Need? {
   job = try db.jobs.row(slot.job)
   ink = try job.order.inks.first_where(it => it.id == slot.ink)
-  if job.status is not :open or db.has_screen_for(slot) { return none }
-  Need { mesh: ink.mesh, design: Design { original: job.original, ink: ink.id } }
+  if job.status is not :open or is_exposed(db, slot) { return none }
+  design = Design { original: job.original, ink: ink.id }
+  Need { mesh: ink.mesh, design, has_blank: db.has_screen_for(slot) }
+}
+
+spec fn is_exposed(db: State, slot: Slot) -> Bool {
+  any number: ScreenNumber {
+    db.screens.row(number) is some(screen) and screen.taken_for == slot and screen.stage is :exposed
+  }
 }
 
 pub fn picks(db: State) -> Map<Slot, Pick> {
@@ -132,7 +139,8 @@ pub proof fn nobody_jumps_the_queue(db: State, early: Slot, late: Slot) {
   claim if picks(db) returns picked {
     if picked.get(late) is some(pick)
         and pick.screen.stage is :clean | :coated
-        and need_of(db, early)?.mesh == pick.screen.mesh {
+        and need_of(db, early)?.mesh == pick.screen.mesh
+        and not db.has_screen_for(early) {
       picked.get(early) is some(own) and own.source is not :washing
     }
   }
@@ -171,9 +179,7 @@ spec fn is_yet_to_expose(db: State, slot: Slot, stencil: Screen) -> Bool {
     and job.status is :open
     and stencil.design == Design { original: job.original, ink: slot.ink }
     and any ink in job.order.inks { ink.id == slot.ink and ink.mesh == stencil.mesh }
-    and every number: ScreenNumber {
-      if db.screens.row(number) is some(own) and own.taken_for == slot { own.stage is not :exposed }
-    }
+    and not is_exposed(db, slot)
 }
 
 spec fn pick_for(offered: Offer?, rack: [(ScreenNumber, Screen)]) -> Pick? {
@@ -236,14 +242,16 @@ fn unmet_needs(db: State) -> Map<Slot, Need> {
 
       invariant every k in 0..at {
         slot = Slot { job: number, ink: job.order.inks[k].id }
-        needs.has(slot) or db.has_screen_for(slot)
+        needs.has(slot) or is_exposed(db, slot)
       }
 
       invariant is_in_date_order(db, needs.keys())
 
       slot = Slot { job: number, ink: ink.id }
-      if db.screen_for(slot) is none {
-        needs[slot] = Need { mesh: ink.mesh, design: job.design_for(ink.id) }
+      stage = db.screen_for(slot)?.1.stage
+      if stage != :exposed {
+        design = job.design_for(ink.id)
+        needs[slot] = Need { mesh: ink.mesh, design, has_blank: stage is not none }
       }
     }
   }

@@ -249,6 +249,7 @@ fn as_plain(card: JobCard) -> PlainCard {
     slot: it.slot,
     progress: it.progress,
     screen: it.screen.map(screen => Int(screen.number)),
+    stencil: it.stencil.map(number => Int(number)),
   })
 
   PlainCard { job: card.job.number, readiness: card.readiness, colors }
@@ -274,6 +275,10 @@ fn compare(shown: Board, rack: [ShownScreen]) {
       expect screen.mesh == color.ink.mesh and not used.has(number)
       if color.progress is :to_wash { expect screen.stage is :finished and screen.hold is none }
       used.push(number)
+      if color.stencil is some(stencil) {
+        expect not used.has(stencil) and rack.any(it => it.number == stencil and it.is_needed_again)
+        used.push(stencil)
+      }
     }
   }
 

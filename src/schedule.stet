@@ -79,5 +79,9 @@ spec fn is_true_to(db: State, picks: Map<Slot, Pick>, booking: Booking) -> Bool 
   has_its_job
     and db.screens.row(number) is some(screen)
     and booking.is_held == (screen.hold is not none)
-    and (screen.taken_for == slot or picks.get(slot)?.number == number)
+    and if db.has_screen_for(slot) {
+      screen.taken_for == slot
+    } else {
+      picks.get(slot)?.number == number
+    }
 }

@@ -56,7 +56,7 @@ pub fn show_all(db: State, user: User, picks: Map<Slot, Pick>) -> List<ShownScre
   for slot, pick in picks {
     if edit rack.get(pick.number) is some(screen) and describe(db, slot) is some(purpose) {
       screen.planned = "{intention(pick.source)} {purpose.label}"
-      screen.is_needed_again = pick.source is :same_design
+      screen.is_needed_again = pick.source is :same_design | :kept
     }
   }
 
@@ -65,6 +65,7 @@ pub fn show_all(db: State, user: User, picks: Map<Slot, Pick>) -> List<ShownScre
 
 table intention(source: Source) -> Str {
   :same_design      => "Needed again for"
+  :kept             => "Kept for"
   :coated or :clean => "Lined up for"
   :washing          => "To wash out for"
 }

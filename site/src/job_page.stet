@@ -72,6 +72,11 @@ view ColorRow(color: JobColor, rack: [ShownScreen], may_take: Bool) {
     <ColorFrame color={color}/>
     <InkNote ink={color.ink}>
       if color.waiter is some(waiter) { <DueBack waiter={waiter}/> } else { {situation(color)} }
+      if color.stencil is some(stencil) and color.screen is some(blank) {
+        " "
+        <a href="/screens/{stencil}">"Screen {stencil}"</a>
+        " still has this design. Putting screen {blank.number} back would let it be used."
+      }
       if color.progress is :missing and later_screens.has_any_for(color, rack) {
         " A later job has a blank one."
       }
