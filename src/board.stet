@@ -25,7 +25,7 @@ pub data JobColor {
   progress: Progress = :missing,
   screen: ShownScreen? = none,
   stencil: ScreenNumber? = none,  // This has its design, and is kept while its own screen is blank.
-  waiter: Waiter? = none,  // The page fills this in as it looks ahead.
+  waiter: Waiter? = none,         // The page fills this in as it looks ahead.
 }
 
 pub data JobCard { job: ShownJob, readiness: Readiness, colors: List<JobColor> }
@@ -97,10 +97,20 @@ fn board_for(db: State, user: User) -> Board {
   }
 
   prove every color in colors {
-    if color.progress is :to_wash { is_safe_to_wash(db, color) }
+    if color.progress is :to_wash {
+      is_safe_to_wash(db, color)
+        and color.screen is some(shown)
+        and not plan.is_last_needed_stencil(db, shown.number)
+    }
   }
 
   shortfalls = shortfalls_of(db, colors)
+  prove every listed in shortfalls {
+    every color in listed.to_wash {
+      color.progress is :to_wash and any it in colors { identical(it, color) }
+    }
+  }
+
   Board { cards, shortfalls, schedule: schedule_for(db, picks) }
 }
 

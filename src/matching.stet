@@ -86,6 +86,17 @@ pub fn share_out(needs: [Need], rack: [Screen]) -> List<Offer?> {
     }
   }
 
+  // A stencil is only washed out if each color that has its design has been given another.
+  claim every offered in result {
+    if offered is some(offer) and offer.source is :washing {
+      every i, need in needs {
+        if is_stencil_for(rack[offer.at], need) {
+          result[i] is some(own) and is_stencil_for(rack[own.at], need) and own.at != offer.at
+        }
+      }
+    }
+  }
+
   var deal = Deal { offers: List<Offer?>.filled(needs.size, none) }
   deal_round(edit deal, :same_design, needs, rack)
   deal_round(edit deal, :kept, needs, rack)
@@ -97,6 +108,10 @@ pub fn share_out(needs: [Need], rack: [Screen]) -> List<Offer?> {
 
 spec fn is_free_for(screen: Screen, need: Need) -> Bool {
   screen.taken_for is none and screen.mesh == need.mesh
+}
+
+pub spec fn is_stencil_for(screen: Screen, need: Need) -> Bool {
+  is_free_for(screen, need) and screen.design == need.design
 }
 
 // The claims use this, and the code uses `fits`, so that one slip can't change both.

@@ -43,10 +43,8 @@ fn offer(edit placed: List<PlainColor>, shop: PlainShop, supply: Supply, job: Pl
     :own_design => (Progress.to_reuse, stencils_among(free, job, ink))
     :coated => (Progress.to_take, free.filter(it => it.stage is :coated))
     :clean => (Progress.to_take, free.filter(it => it.stage is :clean))
-    :dirty => (
-      Progress.to_wash,
-      finished.filter(it => not it.is_held).sorted_by(it => is_usable(shop, it)),
-    )
+    :dirty =>
+      (Progress.to_wash, finished.filter(it => not it.is_held).sorted_by(it => is_usable(shop, it)))
   }
 
   best = choices.first() else return

@@ -86,6 +86,11 @@ pub fn picks(db: State) -> Map<Slot, Pick> {
     }
   }
 
+  // Nobody is sent to wash out the last stencil that an open job could use.
+  claim every _, pick in result {
+    if pick.source is :washing { not is_last_needed_stencil(db, pick.number) }
+  }
+
   (needs, rack) = (unmet_needs(db), preferred_first(db))
   slots = needs.keys()
   (wanted, screens) = (needs.values(), rack.map(((_, screen)) => screen))
@@ -124,6 +129,22 @@ pub fn picks(db: State) -> Map<Slot, Pick> {
           is_spoken_for(db, picked, slot, entry.0, source)
         }
       }
+    }
+  }
+
+  prove every slot: Slot {
+    every stencil in screens {
+      if is_yet_to_expose(db, slot, stencil) and stencil.taken_for is none {
+        any i in 0..slots.size {
+          slots[i] == slot and matching.is_stencil_for(stencil, wanted[i])
+        }
+      }
+    }
+  }
+
+  prove every offered in offers {
+    if offered is some(offer) and offer.source is :washing {
+      not is_last_needed_stencil(db, rack[offer.at].0)
     }
   }
 
