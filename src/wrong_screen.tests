@@ -1,0 +1,153 @@
+// A press in the Wash out, Coat or Expose list, after the list has changed behind the worker's
+// back. Each shop starts on Monday, 1 March 2027.
+import calls { Seen }
+import test_tabs { BrowserTab, css }
+import server/scenarios { TestClient, wait }
+import ./board { summary }
+import ./jobs { ShownJob }
+import ./main { play }
+import ./shop {
+  add_job, add_screens, as_manager, as_worker, look_at, mark_steps, moving, order_repeat,
+  print_with, start_later, taking, wash_list,
+}
+
+with scenarios, test_tabs
+
+const saved: List<Text> = []
+const one_to_rush = "Screen 1 is now taken for Rush · White."
+const one_gone = "Screen 1 was removed from it."
+
+pub fn stopped(news: Str) -> List<Text> {
+  [
+    "Nothing was saved, because this list has changed. {news} Check which screen you have, and press again.",
+  ]
+}
+
+// Lets the tab catch up, presses the button, and gives what the worker is told.
+pub fn press(tab: BrowserTab, button: Str) -> List<Text> {
+  wait(1s)
+  tab.click(button)
+  alerts(tab)
+}
+
+fn alerts(tab: BrowserTab) -> List<Text> { tab.texts(css("[role=alert] > :not(button)")) }
+
+fn add_rush(manager: TestClient) -> ShownJob { add_job(manager, "Rush", 8, [110]) }
+
+test "a screen isn't marked as exposed for a job that it went to while the worker was away" {
+  play(() => {
+    manager = as_manager()
+    (_, rush, eli) = (start_later(manager), add_rush(manager), as_worker("eli"))
+    dana = as_worker().open_tab("/darkroom")
+    if each(true, false) {
+      eli.send(moving(eli, 1, rush))
+    } else {
+      mark_steps(eli, 1, [:put_back])
+      eli.send(taking(eli, 1, rush))
+    }
+
+    wait(1m)
+    expect press(dana, "Mark exposed: screen 1") == stopped(one_to_rush)
+    expect summary(manager)[0] == "Rush preparing: to_expose 1"
+    expect press(dana, "Mark exposed: screen 1") == saved
+    expect summary(manager)[0] == "Rush ready: ready 1"
+  })
+}
+
+test "nor is it marked as coated, if it was moved while it was clean" {
+  play(() => {
+    manager = as_manager()
+    add_screens(manager, 1, 110)
+    manager.send(taking(manager, 1, add_job(manager, "Later", 15, [110])))
+    (rush, eli, dana) = (add_rush(manager), as_worker("eli"), as_worker().open_tab("/darkroom"))
+    eli.send(moving(eli, 1, rush))
+    expect press(dana, "Mark coated: screen 1") == stopped(one_to_rush)
+    expect summary(manager)[0] == "Rush preparing: to_coat 1"
+    expect press(dana, "Mark coated: screen 1") == saved
+    expect summary(manager)[0] == "Rush preparing: to_expose 1"
+  })
+}
+
+test "a worker who moves a screen on that page isn't stopped" {
+  play(() => {
+    manager = as_manager()
+    _ = (start_later(manager), add_rush(manager))
+    add_screens(manager, 2, 110)
+    dana = as_worker().open_tab("/darkroom")
+    for target in ["Other screens for Rush · White", "Move screen 1", "Move it"] {
+      dana.click(target)
+    }
+
+    expect press(dana, "Mark exposed: screen 1") == saved
+    expect summary(manager)[0] == "Rush ready: ready 1"
+  })
+}
+
+// Later has screen 1 and Tees has 2, and both are coated. Returns Later.
+fn start_later_and_tees(manager: TestClient) -> ShownJob {
+  later = start_later(manager)
+  add_screens(manager, 2, 110)
+  manager.send(taking(manager, 2, add_job(manager, "Tees", 16, [110])))
+  mark_steps(manager, 2, [:coat])
+  later
+}
+
+test "the next row's press is stopped if a screen's job is canceled, but not if it's exposed" {
+  play(() => {
+    manager = as_manager()
+    later = start_later_and_tees(manager)
+    dana = as_worker().open_tab("/darkroom")
+    if each(true, false) {
+      manager.send(Server.jobs.cancel(Seen.of(later)))
+      expect press(dana, "Mark exposed: screen 2") == stopped(one_gone)
+      expect summary(manager) == ["Tees preparing: to_expose 2"]
+    } else {
+      mark_steps(as_worker("eli"), 1, [:expose])
+    }
+
+    expect press(dana, "Mark exposed: screen 2") == saved
+    expect summary(manager).last() == "Tees ready: ready 2"
+  })
+}
+
+// Club is printed with screen 1, and then Tees with 2, and Caps needs one. Returns Club.
+fn print_club_and_tees(manager: TestClient) -> ShownJob {
+  add_screens(manager, 1, 110, count: 2)
+  club = add_job(manager, "Club", 1, [110])
+  print_with(manager, 1, club)
+  print_with(manager, 2, add_job(manager, "Tees", 1, [110]))
+  _ = add_job(manager, "Caps", 6, [110])
+  club
+}
+
+test "a screen isn't marked as clean in place of one that a repeat order took off the list" {
+  (page, has_hats) = (each("/darkroom", "/"), each(false, true))
+  play(() => {
+    manager = as_manager()
+    club = print_club_and_tees(manager)
+    if has_hats { _ = add_job(manager, "Hats", 7, [110]) }
+    dana = as_worker().open_tab(page)
+    expect dana.texts(css("#wash-out .frame")).join(" ") == (if has_hats { "1 2" } else { "1" })
+    _ = order_repeat(manager, club, 11)
+    expect wash_list(manager) == ["2 for Caps"]
+
+    expect press(dana, "Mark clean: screen 2") == stopped(one_gone)
+    expect look_at(manager, 2).purpose?.job_name == "Tees"
+    expect press(dana, "Mark clean: screen 2") == saved
+    expect look_at(manager, 2).stage is :clean
+  })
+}
+
+test "screens that are now to be washed for other jobs stop nothing" {
+  play(() => {
+    manager = as_manager()
+    _ = (print_club_and_tees(manager), add_job(manager, "Hats", 7, [110]))
+    dana = as_worker().open_tab(each("/darkroom", "/"))
+    _ = add_job(manager, "Rush", 5, [110])
+    expect wash_list(manager) == ["1 for Rush", "2 for Caps"]
+    for number in [1, 2] {
+      expect press(dana, "Mark clean: screen {number}") == saved
+      expect look_at(manager, number).stage is :clean
+    }
+  })
+}
