@@ -82,13 +82,13 @@ test "a new job isn't mistaken for a repeat with the same order that was entered
 }
 
 // The server and the plain shop, side by side. `rack` is what the server last showed.
-type Workday {
-  people: Map<Role, TestClient>,
-  plain: PlainShop = PlainShop {},
+pub type Workday {
+  pub people: Map<Role, TestClient>,
+  pub plain: PlainShop = PlainShop {},
   rack: List<ShownScreen> = [],
 }
 
-fn open_shop() -> Workday {
+pub fn open_shop() -> Workday {
   var day = Workday { people: Map() }
   day.people[:manager] = as_manager()
   day.people[:darkroom] = as_worker()
@@ -97,7 +97,7 @@ fn open_shop() -> Workday {
   day
 }
 
-fn Workday.take_turn(edit self, role: Role, deed: Deed) -> Outcome {
+pub fn Workday.take_turn(edit self, role: Role, deed: Deed) -> Outcome {
   outcome = @outcome_of(role, deed)
   expected = @plain.attempt(role, deed)
   expect (role, deed, outcome) == (role, deed, expected)
@@ -186,7 +186,7 @@ fn send_for_job(who: TestClient, job: ShownJob, what: JobDeed) {
   }
 }
 
-fn Workday.check_pages(edit self, take who: TestClient) {
+pub fn Workday.check_pages(edit self, take who: TestClient) {
   @rack = who.send(Server.screens.list())
   shown = who.send(Server.board.overview())
   expect server_view(@rack, shown) == plain_view(@plain)
