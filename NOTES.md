@@ -23,6 +23,7 @@ Jobs and screens:
 - A screen that carries a design is never moved.
 - A screen is only moved to a job with an earlier date.
 - Moving a screen changes no other screen, and nothing moves by itself.
+- When someone else gives a screen in a worker's open Coat or Expose list to another color, that worker's next press there isn't saved.
 - A color never has two screens.
 - A design is only on the mesh that it was exposed on. A screen that's given another mesh keeps its stage and loses its design, even if the count was only mistyped.
 - A screen is only taken for a color of an open job, and has the mesh that the color needs.
@@ -54,6 +55,10 @@ Looking ahead:
 - Until a color's own screen is exposed, one free stencil of its design and mesh is kept off the wash list, however far off its job is, and even if an earlier one goes short. Colors with no screen get their stencils first, and are offered them. Otherwise it goes by date, and the usual order among stencils. The darkroom may still wash one that isn't held from its own page, which asks first.
 - If a stencil is kept for a color that has taken a blank screen, the job's page names it, and says that putting the blank one back would let it be used. The stencil's page and the Screens list say "Kept for" that color.
 - While a mesh is still short, the wash list counts each of its finished screens that isn't listed once: as held if it is, even when it's offered to a repeat, and otherwise as kept.
+- In the Wash out, Coat and Expose lists, on the board or the Darkroom page, a screen *strays* if it leaves the list without that list's step being marked on it, or passes to another color while it's in Coat or Expose. If the page can't tell why one left, it counts as a stray.
+  - The next press in that list, on each page that was open, is stopped once, even if the screen has come back. Nothing is saved. The worker is told each stray's number, and any job that has now taken it.
+  - The worker's own changes on that page stop nothing. Nor does a new row, or a screen that's now to be washed for another job.
+  - A screen that changes and stays in the wash list, as when it's spoiled, only stops a press on its own row.
 - Mesh counts must be equal, so 160 won't do for 156. Frame sizes aren't tracked.
 - A stencil that's older than the app matches no job. Its screen can be added as finished with, and held, but can't be taken until it has been washed out.
 - Jobs with the same date go in the order in which they were entered. A date may be in the past, and the job then shows as late, by the reader's own calendar. It has to be in the years 2000 to 2099.

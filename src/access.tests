@@ -4,6 +4,7 @@ import server/scenarios { Reply, TestClient, anonymous, checkpoint }
 import server/two_worlds
 import ../share/orders { Order }
 import ./account { mailed_code, signed_in }
+import ./darkroom
 import ./holds
 import ./jobs
 import ./main { play }
@@ -65,6 +66,7 @@ fn hide_an_address(edit worlds: two_worlds.Worlds, has_worked: Bool) {
     _ = outsider.post_call(Server.screens.change_mesh(2, Edit.of(110, 110)))
     _ = outsider.post_call(taking(admin, 2, job))
     _ = outsider.post_call(moving(admin, 2, rush))
+    _ = outsider.post_call(Server.darkroom.mark_listed(seen_screen(admin, 2), :coat, []))
     _ = outsider.post_call(Server.holds.place(kept, "May"))
     _ = outsider.post_call(Server.holds.release(kept))
     _ = outsider.post_call(Server.screens.retire(torn))

@@ -4,10 +4,12 @@ import server/backend { Tx, User }
 import ../share/orders { Ink, Slot }
 import ../share/roles
 import ../share/stages { ScreenNumber, Step }
+import ../share/work_lists { Listed, Standing, WorkList }
 import ./access
 import ./history
 import ./jobs
 import ./lifecycle
+import ./plan
 import ./readiness
 import ./rows { Design, Job, Screen }
 import ./screens
@@ -23,6 +25,53 @@ export mutation mark(user: User, edit db: State, edit tx: Tx, seen: Seen<Version
 
   claim db.screens.differs_only_at((old db).screens, marked) and identical(db.jobs, (old db).jobs)
 
+  save_step(user, edit db, edit tx, seen, step)
+}
+
+// Marks a screen from a list, which has to be as the page `shown` it. A worker who has another of
+// its screens in their hands could otherwise mark this one in its place.
+export mutation mark_listed(
+  user: User,
+  edit db: State,
+  edit tx: Tx,
+  seen: Seen<Version>,
+  list: WorkList,
+  shown: List<Listed>,
+) {
+  // Nothing is saved in Coat or Expose once one of its screens has gone to another color, or none.
+  claim if succeeds and list is not :wash {
+    every listed in shown {
+      (old db).screens.row(listed.number) is some(screen) and screen.taken_for == listed.taken_for
+    }
+  }
+
+  claim if succeeds {
+    every listed in shown { not listed.is_stray }
+  }
+
+  access.permit(user, :work_screens)
+  check_none_strayed(db, list, shown)
+  save_step(user, edit db, edit tx, seen, list.step)
+}
+
+fn check_none_strayed(db: State, list: WorkList, shown: [Listed]) {
+  picks = if list is :wash { plan.picks(db).values() } else { [] }
+  to_wash = Set.of(picks.filter(pick => pick.source is :washing).map(pick => pick.number))
+  for listed in shown {
+    now = db.screens.get(listed.number).map(it => Standing {
+      stage: it.stage,
+      taken_for: it.taken_for,
+      revision: it.revision,
+      is_to_wash: to_wash.has(listed.number),
+    })
+
+    if work_lists.has_strayed(list, listed, now) {
+      fail calls.invalid("Nothing was saved, because this list has changed.")
+    }
+  }
+}
+
+fn save_step(user: User, edit db: State, edit tx: Tx, seen: Seen<Version>, step: Step) {
   number = seen.value.number
   screen = access.screen_to_change(db, user, number)
   if lifecycle.refusal(screen, step) is some(reason) {

@@ -13,9 +13,9 @@ import ./shop {
 
 with scenarios, test_tabs
 
-const saved: List<Text> = []
-const one_to_rush = "Screen 1 is now taken for Rush · White."
-const one_gone = "Screen 1 was removed from it."
+pub const saved: List<Text> = []
+pub const one_to_rush = "Screen 1 is now taken for Rush · White."
+pub const one_gone = "Screen 1 was removed from it."
 
 pub fn stopped(news: Str) -> List<Text> {
   [
@@ -30,9 +30,9 @@ pub fn press(tab: BrowserTab, button: Str) -> List<Text> {
   alerts(tab)
 }
 
-fn alerts(tab: BrowserTab) -> List<Text> { tab.texts(css("[role=alert] > :not(button)")) }
+pub fn alerts(tab: BrowserTab) -> List<Text> { tab.texts(css("[role=alert] > :not(button)")) }
 
-fn add_rush(manager: TestClient) -> ShownJob { add_job(manager, "Rush", 8, [110]) }
+pub fn add_rush(manager: TestClient) -> ShownJob { add_job(manager, "Rush", 8, [110]) }
 
 test "a screen isn't marked as exposed for a job that it went to while the worker was away" {
   play(() => {
@@ -84,7 +84,7 @@ test "a worker who moves a screen on that page isn't stopped" {
 }
 
 // Later has screen 1 and Tees has 2, and both are coated. Returns Later.
-fn start_later_and_tees(manager: TestClient) -> ShownJob {
+pub fn start_later_and_tees(manager: TestClient) -> ShownJob {
   later = start_later(manager)
   add_screens(manager, 2, 110)
   manager.send(taking(manager, 2, add_job(manager, "Tees", 16, [110])))
@@ -111,7 +111,7 @@ test "the next row's press is stopped if a screen's job is canceled, but not if 
 }
 
 // Club is printed with screen 1, and then Tees with 2, and Caps needs one. Returns Club.
-fn print_club_and_tees(manager: TestClient) -> ShownJob {
+pub fn print_club_and_tees(manager: TestClient) -> ShownJob {
   add_screens(manager, 1, 110, count: 2)
   club = add_job(manager, "Club", 1, [110])
   print_with(manager, 1, club)
@@ -149,5 +149,20 @@ test "screens that are now to be washed for other jobs stop nothing" {
       expect press(dana, "Mark clean: screen {number}") == saved
       expect look_at(manager, number).stage is :clean
     }
+  })
+}
+
+test "a listed screen that's been spoiled stops its own row, but never on top of the list's stop" {
+  has_stray = each(false, true)
+  play(() => {
+    manager = as_manager()
+    (club, _) = (print_club_and_tees(manager), add_job(manager, "Hats", 7, [110]))
+    dana = as_worker().open_tab("/darkroom")
+    mark_steps(manager, 2, [:spoil])
+    if has_stray { _ = order_repeat(manager, club, 11) }
+    told = press(dana, "Mark clean: screen 2")
+    expect if has_stray { told == stopped(one_gone) } else { told[0].contains("has changed since") }
+    dana.click("Mark clean: screen 2")
+    expect look_at(manager, 2).stage is :clean
   })
 }

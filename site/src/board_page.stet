@@ -8,6 +8,7 @@ import ./dates
 import ./job_card { Card }
 import ./job_controls { NewJobLink }
 import ./layout { Shell }
+import ./list_watch { ListWatch }
 import ./outlook
 import ./turnaround_setting { TurnaroundSetting }
 import ./wash_list { WashList }
@@ -18,6 +19,7 @@ view BoardPage() at "/" in Shell {
   live actions = await Server.account.my_actions()
 
   <title>"Press board"</title>
+  <ListWatch cards={@current.cards}/>
   <main class="flow">
     <header>
       <hgroup><h1>"Press board"</h1><p>{locale.date(dates.today, :full)}</p></hgroup>

@@ -1,14 +1,15 @@
 // The darkroom's work, in one list for each kind, since screens are washed, coated and exposed in
 // batches.
 import icons { Icon }
+import ../../share/work_lists { WorkList }
 import ../../src/account
 import ../../src/board { JobColor }
 import ../../src/screens
 import ./dates
 import ./frames { ColorFrame }
 import ./layout { Shell }
+import ./list_watch { ListButton, ListWatch }
 import ./outlook
-import ./step_button { NextStepButton }
 import ./take_button { TakeButtons }
 import ./wash_list { Destination, WashList }
 
@@ -20,12 +21,13 @@ view DarkroomPage() at "/darkroom" in Shell {
   live colors = @overview.cards.flat_map(card => card.colors)
 
   <title>"Darkroom"</title>
+  <ListWatch cards={@current.cards} rack={@rack}/>
   <main class="flow darkroom">
     <header>
       <hgroup>
         <h1>"Darkroom"</h1>
         <p>
-          "Each list has the earliest job first. Take a screen before you work on it, so that nobody else can."
+          "Each list has the earliest job first. Take a screen before you work on it. Until it's exposed, it can still be moved to an earlier job."
         </p>
       </hgroup>
     </header>
@@ -43,21 +45,17 @@ view DarkroomPage() at "/darkroom" in Shell {
       </Queue>
       <Queue id="coat" title="Coat" colors={@colors.filter(it => it.progress is :to_coat)}>
         view icon() { <Icon name={icons.paint_roller}/> }
+        view buttons(color) { <StepFor list={:coat} color={color}/> }
       </Queue>
       <Queue id="expose" title="Expose" colors={@colors.filter(it => it.progress is :to_expose)}>
         view icon() { <Icon name={icons.sun}/> }
+        view buttons(color) { <StepFor list={:expose} color={color}/> }
       </Queue>
     </div>
   </main>
 }
 
-view Queue(
-  title: Str,
-  colors: [JobColor],
-  icon: view(),
-  buttons: view(JobColor) = NextStep,
-  ...section,
-) {
+view Queue(title: Str, colors: [JobColor], icon: view(), buttons: view(JobColor), ...section) {
   <section class="panel" aria-label={title} ...>
     <h2>icon() {title} <span class="badge">"{colors.size}"</span></h2>
     if colors.is_empty() {
@@ -73,6 +71,10 @@ view Queue(
   </section>
 }
 
-view NextStep(color: JobColor) {
-  if color.screen is some(screen) { <NextStepButton screen={screen}/> }
+// Any change to one of these screens stops the whole list, so its button starts afresh, and doesn't
+// stop the worker a second time.
+view StepFor(list: WorkList, color: JobColor) {
+  if color.screen is some(screen) {
+    <ListButton key={screen.version} list={list} screen={screen}/>
+  }
 }

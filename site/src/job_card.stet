@@ -7,6 +7,7 @@ import ../../src/board { JobCard, JobColor }
 import ../../src/jobs { ShownJob }
 import ./dates { DateLeaf, Due }
 import ./frames { ColorFrame, InkDot }
+import ./list_watch { save_own }
 import ./words
 
 pub view Card(card: JobCard, may_print: Bool) {
@@ -61,7 +62,7 @@ pub view PrintedButton(job: ShownJob, ...button) {
     }
 
     if await dialog.confirm("Has {name} been printed?", detail, accept: "Yes, it's printed") {
-      await Server.jobs.mark_printed(@decision.seen)
+      await save_own(:printed(job.number), () => await Server.jobs.mark_printed(@decision.seen))
       toasts.show("{name} is printed.", kind: :success)
     }
   }

@@ -9,6 +9,7 @@ import ../../src/board { JobColor }
 import ../../src/darkroom
 import ../../src/shown_screens { Purpose, ShownScreen, Version }
 import ./later_screens
+import ./list_watch { save_own }
 
 // Offers the screen that's lined up for the color, and any other blank one in `rack` that would do.
 // The free ones come before those that later jobs have taken.
@@ -87,7 +88,10 @@ view LaterScreen(color: JobColor, screen: ShownScreen, owner: Purpose) {
 }
 
 fn take_for(take color: JobColor, take seen: calls.Seen<Version>) {
-  await Server.darkroom.take_screen(seen, color.slot)
+  await save_own(:gave(seen.value.number, color.slot), () => {
+    await Server.darkroom.take_screen(seen, color.slot)
+  })
+
   announce(seen.value.number, color)
 }
 
@@ -96,7 +100,10 @@ fn move_for(take color: JobColor, take owner: Purpose, take seen: calls.Seen<Ver
   question = "Move screen {seen.value.number} to {name_of(color)}?"
   detail = "{job_and_date(owner)} will lose it, and may be left short."
   if await dialog.confirm(question, detail, accept: "Move it") {
-    await Server.darkroom.move_screen(seen, color.slot)
+    await save_own(:gave(seen.value.number, color.slot), () => {
+      await Server.darkroom.move_screen(seen, color.slot)
+    })
+
     announce(seen.value.number, color)
   }
 }

@@ -5,7 +5,7 @@ import ../../src/board { JobCard, JobColor, Shortfall }
 import ./dates { Due }
 import ./frames { Frame, InkDot }
 import ./later_screens
-import ./step_button { NextStepButton }
+import ./list_watch { ListButton }
 
 pub view WashList(shortfalls: [Shortfall], cards: [JobCard]) {
   <section class="panel" id="wash-out" aria-label="Wash out">
@@ -30,7 +30,7 @@ view MeshShortfall(shortfall: Shortfall, cards: [JobCard]) {
       <div class="chore">
         <Frame screen={screen}/>
         <Destination color={color}/>
-        <NextStepButton screen={screen}/>
+        <ListButton list={:wash} screen={screen}/>
       </div>
     }
     match shortfall.waiting {
