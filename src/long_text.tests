@@ -9,8 +9,9 @@ import ./holds
 import ./jobs { ShownJob }
 import ./main { play }
 import ./shop {
-  add_job, add_screens, as_manager, mark_steps, order_for, prepare, seen_screen, taking,
+  add_job, add_screens, as_manager, mark_steps, moving, order_for, prepare, seen_screen, taking,
 }
+import ./wrong_screen { press, stopped }
 
 with scenarios, test_tabs
 
@@ -102,6 +103,23 @@ test "the longest names can be read on a phone while a later job's screen is mov
     expect tab.is_visible("Screen 1 is yours, for {color}.") and fits(tab, phone_width)
     tab.visit("/screens/1")
     check_readable(tab, ".list li > div", "Moved from {job} to {color} Manager · now")
+  })
+}
+
+test "the longest names can be read on a phone when a press is stopped" {
+  set_time_limit(2m)
+  play(() => {
+    manager = as_manager()
+    add_screens(manager, 1, 110, :coated)
+    manager.send(taking(manager, 1, add_widest_job(manager, day: 15)))
+    rush = add_widest_job(manager, day: 8)
+
+    tab = manager.open_tab("/darkroom")
+    tab.resize(phone_width, 800)
+    manager.send(moving(manager, 1, rush))
+    told = stopped("Screen 1 is now taken for {widest(80)} · {widest(40)}.")
+    expect press(tab, "Mark exposed: screen 1") == told
+    check_readable(tab, "[role=alert] > *", told[0])
   })
 }
 

@@ -1,6 +1,6 @@
 #!/usr/bin/env python3
 """Fills the built server with every screen number and 300 twelve-color jobs, and reads the board.
-Then a rush job has a later job's screen moved to it.
+Then a rush job has a later job's screen moved to it, and screens are marked from the long lists.
 
 The screens all have one mesh, which is the most work for the matching.
 """
@@ -9,6 +9,7 @@ import os
 import subprocess
 import tempfile
 import time
+import urllib.error
 import urllib.request
 
 URL = os.environ["URL"]
@@ -80,6 +81,44 @@ def check_move():
     assert (after[1_999]["purpose"]["job"], after[1_999]["purpose"]["date"]) == (rush, "2027-03-01")
 
 
+def shown_in(progress):
+    cards = call("board/overview")["cards"]
+    return [
+        {
+            "number": color["screen"]["number"],
+            "taken_for": color["slot"] if color["screen"]["is_taken"] else None,
+            "revision": color["screen"]["version"]["revision"],
+        }
+        for card in cards
+        for color in card["colors"]
+        if color["progress"] == progress
+    ]
+
+
+def version_of(row):
+    return {"number": row["number"], "revision": row["revision"]}
+
+
+def check_lists():
+    to_coat, to_wash = shown_in("to_coat"), shown_in("to_wash")
+    assert (len(to_coat), len(to_wash)) == (2_000, 1_601)
+    for name, shown in [("coat", to_coat), ("wash", to_wash)]:
+        started = time.monotonic()
+        call("darkroom/mark_listed", seen=version_of(shown[0]), list=name, shown=shown)
+        print(f"A press in the {name} list took {time.monotonic() - started:.2f} s.")
+
+    # The last screen of each list strays, which stops a press on any other.
+    call("darkroom/mark", seen=version_of(to_coat[-1]), step="put_back")
+    call("holds/place", seen=version_of(to_wash[-1]), reason="May")
+    for name, shown in [("coat", to_coat), ("wash", to_wash)]:
+        try:
+            call("darkroom/mark_listed", seen=version_of(shown[1]), list=name, shown=shown)
+        except urllib.error.HTTPError as refusal:
+            assert refusal.code == 400 and b"this list has changed" in refusal.read()
+        else:
+            raise SystemExit(f"A press in the {name} list wasn't stopped.")
+
+
 with tempfile.TemporaryDirectory() as folder:
     settings = {
         "ADMIN_EMAIL": LOGIN["email"],
@@ -93,5 +132,6 @@ with tempfile.TemporaryDirectory() as folder:
             fill_shop()
             check_board()
             check_move()
+            check_lists()
         finally:
             server.terminate()
