@@ -87,7 +87,7 @@ fn Watcher.mark(edit self, edit day: Workday, chore: Chore, number: Number) {
   button = "{chore.step.label}: screen {number}"
   strays = Set.of(@owed.filter(it => it.0 == chore).map(it => it.1)).keys().sorted()
   if not strays.is_empty() {
-    expect press(@tab, button) == stopped(strays.map(it => news_of(day.plain, it)).join(" "))
+    expect press(@tab, button) == stopped(news_of(day.plain, strays))
   } else if @spoiled.has(number) {
     expect press(@tab, button).any(it => it.contains("has changed since"))
   }
@@ -100,8 +100,21 @@ fn Watcher.mark(edit self, edit day: Workday, chore: Chore, number: Number) {
   @spoiled.retain(it => listed_for(day.plain, :wash).has(it))
 }
 
-fn news_of(shop: PlainShop, number: Int) -> Text {
-  color = shop.screen(number)?.color else return "Screen {number} was removed from it."
-  order = shop.job(color.job)?.order else panic("a taken screen has a job")
-  "Screen {number} is now taken for {order.name} · {order.inks[color.ink].name}."
+fn news_of(shop: PlainShop, strays: [Int]) -> Text {
+  var sentences = List<Text>(), free = List<Text>()
+  for number in strays {
+    if shop.screen(number)?.color is some(color) and shop.job(color.job) is some(job) {
+      ink = job.order.inks[color.ink]
+      sentences.push("Screen {number} is now taken for {job.order.name} · {ink.name}.")
+    } else {
+      free.push("{number}")
+    }
+  }
+
+  if free.size == 1 { sentences.push("Screen {free[0]} was removed from it.") }
+  if free.size > 1 {
+    sentences.push("Screens {free.join(", ")} were removed from it.")
+  }
+
+  sentences.join(" ")
 }

@@ -166,3 +166,20 @@ test "a listed screen that's been spoiled stops its own row, but never on top of
     expect look_at(manager, 2).stage is :clean
   })
 }
+
+test "one stop names all of a list's strays, and leaves the other lists alone" {
+  play(() => {
+    manager = as_manager()
+    add_screens(manager, 1, 110, :coated, count: 3)
+    add_screens(manager, 4, 110)
+    later = add_job(manager, "Later", 15, [110, 110, 110, 110])
+    for ink in 0..4 { manager.send(taking(manager, ink + 1, later, ink)) }
+    (rush, dana) = (add_rush(manager), as_worker().open_tab("/darkroom"))
+    for number in [3, 2] { mark_steps(manager, number, [:put_back]) }
+    manager.send(moving(manager, 1, rush))
+    expect press(dana, "Mark coated: screen 4") == saved
+    expect press(dana, "Mark exposed: screen 4")
+      == stopped("{one_to_rush} Screens 2, 3 were removed from it.")
+    for number in [4, 1] { expect press(dana, "Mark exposed: screen {number}") == saved }
+  })
+}

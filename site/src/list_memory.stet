@@ -113,13 +113,22 @@ fn ListMemory.add_row(edit self, list: WorkList, row: Listed) {
   if not @rows.has((list, row.number)) { @rows[(list, row.number)] = row }
 }
 
-// Gives a sentence for each of the list's strays, and forgets them.
+// Gives the sentences that name the list's strays, and forgets those screens.
 pub fn ListMemory.take_news(edit self, list: WorkList) -> List<Text> {
   strays = @shown_in(list).filter(it => it.is_stray).map(it => it.number).sorted()
   for number in strays { _ = @rows.swap_remove((list, number)) }
   @add_current_rows()
-  strays.map(number => match @sight.takers.get(number) {
-    some(taker) => "Screen {number} is now taken for {taker}."
-    none => "Screen {number} was removed from it."
+  var news = strays.filter_map(number => {
+    @sight.takers.get(number).map(taker => "Screen {number} is now taken for {taker}.")
   })
+
+  // A board that's left on for days may have dozens of these.
+  free = strays.filter(number => not @sight.takers.has(number)).map(number => "{number}")
+  match free.size {
+    0 => {}
+    1 => news.push("Screen {free[0]} was removed from it.")
+    else => news.push("Screens {free.join(", ")} were removed from it.")
+  }
+
+  news
 }
