@@ -47,6 +47,9 @@ pub view ListButton(list: WorkList, screen: ShownScreen) {
   }
 }
 
+// Even a press that's sure to be stopped is sent, since the page only drops the rest of a double
+// click that led to a call. The refusal is worded here, where the strays are forgotten, so that
+// none is forgotten untold.
 fn mark(list: WorkList, take seen: Seen<Version>) {
   await catch_up()
   shown = @memory.shown_in(list)
@@ -63,6 +66,7 @@ fn mark(list: WorkList, take seen: Seen<Version>) {
   }
 }
 
+// Waits until the memory has taken in any save that was under way.
 fn catch_up() {
   await until @saves_under_way == 0
   await next_draw()
