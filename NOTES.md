@@ -47,7 +47,7 @@ Looking ahead:
 - A coating, or any screen with a known design, can be marked as spoiled, on a job or in the rack, held or not. The screen leaves its job and is finished with, with no design. Its color is supplied like any other that has no screen, and a hold that it had stays.
 - A held screen that has been spoiled shows as "Held but spoiled", on its page and in the Screens list, even if the hold came afterward. One that was spoiled before the app recorded that, or whose stencil is older than the app, shows only as held.
 - Marking a screen as finished with doesn't close its job. The job stops being ready, and is offered that screen again. It has to be taken again before the job can be marked as printed.
-- Screens are offered strictly by date, even to an early job that can't be completed. That's only an offer, and a worker may overrule it by taking any free screen that suits the color.
+- Screens are offered strictly by date, even to an early job that can't be completed. That's only an offer, and a worker may overrule it by taking any free blank screen of the color's mesh. The pages only let a stencil be taken for the color that it's offered to.
 - A color that hasn't taken a screen can be given a clean or coated one of its mesh that's taken for a later job, whatever it's offered or waiting for. That goes by the dates as they're entered when the move is made, even for late jobs, and the same date isn't later. The screen keeps its stage, and its history names both jobs. The color that loses it is supplied like any other that has no screen, and may wait for this one to come back.
 - A color's "Other screens" menu lists the free blank screens, and then those that can be moved to it, with the latest date first and then the lowest number. Each of those gives its number, its stage, and its job's name and date. Choosing one asks first, naming the job that loses it, and is refused if the screen has changed since it was chosen.
 - That menu is on the job's page and in the darkroom's Take list, which only has the colors that are offered a screen to take. Its button is an arrow beside a Take button, and otherwise reads "Other screens".

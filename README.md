@@ -15,6 +15,17 @@ The board also looks ahead. A color that has no screen today can wait for one th
 
 A rush job can have a blank screen that's taken for a later job. The color's "Other screens" menu lists them after the free ones, and the job's page and the wash list say when there's one for a color that's short. A darkroom worker or a manager has to choose one and confirm, since nothing moves by itself. The later job may be left short.
 
+A list may change while a worker is away with a screen. So if one leaves the Wash out, Coat or Expose list without being marked, or passes to another color in Coat or Expose, the next press in that list is stopped once, and the page names the screen. The app can't know which screen is in someone's hands, so that has limits:
+
+- It stops whoever presses next on that page, even for a screen that they never touched. The second press is saved whichever screen they have, and two people who share a page get one stop between them.
+- A page only knows what its lists have shown since it was opened. Reloading it, or going to another page and back, starts afresh. The buttons on a job's page, a screen's page and the Screens list only watch their own screen.
+- A new row, or a list in a new order, stops nothing. Nor do the worker's own changes on that page. So read the number before you press.
+- A page that was hidden or offline only sees where each screen ended up. It stops the press if it can't tell why one left, as when it was exposed and its job has been printed since. It can miss one that went away and came back, if that's still to be washed, or has since been marked for the same color.
+- A colleague's change may arrive with the answer to the worker's own save. If a screen then leaves the wash list, the press is stopped, whoever caused that. But two such changes are taken for the worker's own: one to the very screen that they saved, and one to any screen while they press "Mark printed" on the board.
+- A stop undoes nothing. If you've washed a screen that has left the list, mark it clean on its own page, or spoiled if a job has taken it as a stencil.
+
+Managers aren't told when an invitation can't be delivered. People lists that person as "Invited", like anyone else.
+
 When a manager is disabled or given another role, every invitation of theirs that hasn't been accepted is withdrawn in the same step. Enabling or promoting them again doesn't bring it back. That has two limits, so look through People when you remove a manager:
 
 - People who have already accepted stay, even if the account is a second address of that manager's.
@@ -33,18 +44,19 @@ To check it, run `stet prove --thorough` and `stet test --thorough --scripts`. T
 ## What's proved, and what's tested
 The proofs cover the server's queries and mutations, and two things that the page works out: what's due back, and what can be moved. They trust Stet's store, and the role that signing in gives. They say nothing about a call that panics or runs out of time, or about what a page draws.
 
-They're about what people have marked, so "ready" is only as true as those marks. Below, a screen or a job is *unchanged* if it's still the version that the page sent with the request. A page follows other people's work, so that may be newer than what the person last read. Stopping their press in that case is only tested, and the darkroom's lists don't do it after a move (see REVIEWS.md).
+They're about what people have marked, so "ready" is only as true as those marks. Below, a screen or a job is *unchanged* if it's still the version that the page sent with the request. A page follows other people's work, so that may be newer than what the person last read. Stopping their press in that case is only tested, apart from the server's share of it that's given below.
 
 **Proved of the board** (src/readiness.stet, src/plan.stet and src/board.stet):
 
 - Each open job has one card, in order of date and then of number. It says ready just when every color has its own exposed screen, with the right mesh and design. Which of the other labels it gets is only tested.
 - A color is only offered a free screen of its mesh, and no screen is offered twice.
-- A color is offered the screen that takes the least work: one with its design, then a coated one, a clean one, and last one to wash out. It only misses a better one if that went to the same job or an earlier one, or if it would mean washing out a design that's offered to another color. The choice among screens that take the same work is only tested.
+- A color with no screen is offered the one that takes the least work: one with its design, then a coated one, a clean one, and last one to wash out. It only misses a better one if that went to the same job or an earlier one, or if it would mean washing out a design that's offered to another color or kept for one. The choice among screens that take the same work is only tested.
 - No job is offered a blank screen while an earlier one waits for that mesh. Nothing is listed for washing while a blank screen of its mesh is neither taken nor offered.
 - The wash list has just the screens that the cards are waiting to have washed. Each is finished with, and none is held.
+- While an open job's color has no exposed screen, the only free stencil of its design and mesh is never on the wash list.
 - On a closed job's page, a color shows a screen that has its design and mesh, if there is one. If any of those is held, it shows a held one.
 
-Keeping a design off the wash list because a later job needs it is only tested, and isn't done once that color has taken a blank screen (see REVIEWS.md). The counts beside the wash list, and the offers on the pages for jobs and screens, are only tested too.
+Which of several stencils is kept, and washing out unusable ones first, are only tested. So are the counts beside the wash list, and the offers and kept stencils on the pages for jobs and screens.
 
 **Proved of looking ahead** (share/look_ahead.stet, share/turnarounds.stet, src/schedule.stet and site/src/outlook.stet). The server lists the open jobs' colors in a *schedule*, and the page works out the waits from that.
 
@@ -67,6 +79,8 @@ It's only tested that each page uses that schedule, the shop's turnaround and th
 
 It's only tested that racing requests take turns, and that the loser is told who won. So are a screen's history, the question before a move, the notes about later jobs' screens, and refusing the other steps, such as "Mark clean", for a screen that has changed.
 
+**Proved of a press in a list** (src/darkroom.stet). The page sends the list as it showed it. The press isn't saved if the page says that a screen has strayed, or if one in Coat or Expose is no longer on the color that was shown. That the page remembers its lists rightly is only tested. So are the server's check of the wash list, what the worker is told, and that any other press is saved.
+
 **Proved of every change, whichever route makes it** (src/state.stet). These are also checked as each change is saved.
 
 - A taken screen is on a color of an open job. It has that color's mesh, never has another color's design, and can't be retired.
@@ -85,6 +99,8 @@ It's only tested that racing requests take turns, and that the loser is told who
 **Everything else is only tested,** including that the other mutations accept what's valid, job numbers, that only repeat orders share a job's designs, that a screen's buttons act on that screen, the pages, signing in, lost replies and crashes.
 
 - src/random_days.tests has all three roles play generated days, one at a time and several at once. It compares each outcome, the rack, the board and the waits with a plain shop that's written from NOTES.md. When several act at once, it checks the deeds that were done, and not why the others were refused.
+- src/watched_days.tests leaves a page open through such days, and checks just when a press is stopped. src/wrong_screen.tests has worked cases, and in src/list_races.tests a press and a colleague's change cross on the network.
+- src/plan.tests compares what's offered and kept with the plain shop's, in generated racks of old stencils. src/wash_list.tests reads worked cases back.
 - src/schedule.tests compares the waits with that plain shop's, in generated shops that are booked three weeks ahead. src/due_back.tests reads worked cases back from the pages, and so does src/rush_jobs.tests for moving screens.
 - src/random_staff.tests has managers invite, demote and disable each other in generated orders, and compares People and every mailed link with a plain list.
 - src/access.tests looks for any reply that gives away an email address to someone who isn't a manager.
@@ -92,7 +108,7 @@ It's only tested that racing requests take turns, and that the loser is told who
 - test/full_rack.py runs 9,999 screens and 300 jobs through the built server, but not through the page.
 
 ## Reading the code
-Start with src/rows.stet and src/state.stet, which have the data and its rules. src/lifecycle.stet moves a screen through its stages, src/matching.stet shares out screens, and src/board.stet makes the board. share/look_ahead.stet finds the screens that are due back, and site/src/outlook.stet adds them to the board. site/src/later_screens.stet finds the ones that can be moved to an earlier job. src/access.stet says who may do what. No table is private, since everyone in the shop may read the jobs and screens, and no query shows who sent an invitation. The pages are in site/src/, and what both sides use is in share/.
+Start with src/rows.stet and src/state.stet, which have the data and its rules. src/lifecycle.stet moves a screen through its stages, src/matching.stet shares out screens, and src/board.stet makes the board. share/look_ahead.stet finds the screens that are due back, and site/src/outlook.stet adds them to the board. site/src/later_screens.stet finds the ones that can be moved to an earlier job. share/work_lists.stet says when a screen has strayed from a list, and site/src/list_watch.stet stops the next press there. src/access.stet says who may do what. No table is private, since everyone in the shop may read the jobs and screens, and no query shows who sent an invitation. The pages are in site/src/, and what both sides use is in share/.
 
 The pages use Stet's look, data table, dialogs, menus, toasts, combobox, drafts and icons. The darkroom's columns don't use extra/sortable, since dates decide their order. They don't use widgets/tabs either, so that a worker can see a screen move from one to the next.
 

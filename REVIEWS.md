@@ -1,5 +1,7 @@
 # Reviews
 
+The first two reviews' bugs have been dealt with, and the owner has answered their questions: the app stays as it is. For the second review's bug 3, it was NOTES.md that changed.
+
 ## 2027-01-08, at c767893
 
 I ran the built server, and used its pages in Chromium. I tried a stranger and each role, eight racing takes and moves, two managers editing one job or disabling each other, double clicks, a colleague's change while a question is open, drafts across a reload, odd text and addresses, far time zones, a kill during writes, a data file cut short, and a second server on the same data. In 60 generated shop states, the board's 499 waits and 89 "Other screens" menus matched a model written from NOTES.md. I didn't try real mail, backups, or a board left on overnight.
