@@ -3,15 +3,15 @@ import server/access_test { Customer }
 import server/scenarios { Reply, TestClient, anonymous, checkpoint }
 import server/two_worlds
 import ../share/orders { Order }
-import ./account { mailed_code, signed_in }
 import ./darkroom
 import ./holds
 import ./jobs
 import ./main { play }
-import ./people { invited }
+import ./people
 import ./reset
 import ./screens
 import ./shop { add_job, add_screens, mark_steps, moving, prepare, seen_screen, taking }
+import ./sign_ins { invited, mailed_code, signed_in }
 import ./turnaround
 
 // This finds each export by itself, and fails if a visitor, a leaver or the wrong role can use it.

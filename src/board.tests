@@ -1,20 +1,9 @@
 import calls { Edit, Seen }
-import server/scenarios { TestClient }
+import server/scenarios
 import ./main { play }
-import ./shop { add_job, add_screens, as_manager, mark_steps, order_for, prepare, taking }
+import ./shop { add_job, add_screens, as_manager, mark_steps, order_for, prepare, summary, taking }
 
 with scenarios
-
-// Gives a line for each job, as in "Tees short: to_take 4, missing".
-pub fn summary(who: TestClient) -> List<Text> {
-  who.send(Server.board.overview()).cards.map(card => {
-    colors = card.colors.map(color => {
-      if color.screen is some(screen) { "{color.progress.name} {screen.number}" } else { "missing" }
-    })
-
-    "{card.job.order.name} {card.readiness.name}: {colors.join(", ")}"
-  })
-}
 
 test "screens go by date, then by order of entry, and follow a date that's moved" {
   play(() => {

@@ -1,10 +1,10 @@
 // The board, as the page shows it. The answers were worked out by hand from busy_shop.tests.
 import test_tabs { css, open_blank_tab }
 import server/scenarios { becomes_true, kill, start, wait }
-import ./account { sign_in_by_form }
 import ./busy_shop { busy }
 import ./main { play }
 import ./shop { as_manager, as_printer, as_worker, mark_steps }
+import ./sign_ins { sign_in_by_form }
 
 with scenarios, test_tabs
 

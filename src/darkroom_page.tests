@@ -1,10 +1,9 @@
 // The darkroom's lists, and taking screens through the page.
 import test_tabs { css }
 import server/scenarios { becomes_true, wait }
-import ./board { summary }
 import ./busy_shop { busy }
 import ./main { play }
-import ./shop { as_printer, as_worker }
+import ./shop { as_printer, as_worker, summary }
 
 with scenarios, test_tabs
 

@@ -1,54 +1,26 @@
 // Looking ahead, as the pages show it. Each shop starts on Monday, 1 March 2027.
 import calls { Edit, Seen }
-import test_tabs { BrowserTab, css, open_blank_tab }
+import test_tabs { css, open_blank_tab }
 import time
 import server/scenarios { TestClient, kill, start, wait }
 import ../share/orders { Order }
-import ./account { sign_in_by_form }
 import ./holds
 import ./jobs { ShownJob }
 import ./main { play }
 import ./screens
 import ./shop {
-  add_job, add_screens, as_manager, as_printer, as_worker, order_for, prepare, refusal_of,
+  add_job, add_screens, as_manager, as_printer, as_worker, change, order_for, prepare, refusal_of,
   seen_screen, taking,
 }
+import ./sign_ins { sign_in_by_form }
+import ./small_shops { one_screen_shop }
+import ./tabs { cards, notes_on }
 import ./turnaround
 
 with scenarios, test_tabs
 
-// Returns the manager of a shop whose only screen is number 1, which is clean and 110 mesh.
-fn one_screen_shop() -> TestClient {
-  manager = as_manager()
-  add_screens(manager, 1, 110)
-  manager
-}
-
 fn add_four_jobs(manager: TestClient) -> List<ShownJob> {
   [("A", 1), ("B", 3), ("C", 4), ("D", 5)].map(((name, day)) => add_job(manager, name, day, [110]))
-}
-
-pub fn change(manager: TestClient, edit job: ShownJob, make_edit: fn(edit Order)) {
-  var order = copy job.order
-  make_edit(edit order)
-  job.order = manager.send(Server.jobs.update(job.number, Edit.of(job.order, order)))
-}
-
-// Gives a line for each card, as in "B, Screens due back: Due back Mar 3". It lets the tab catch up
-// first.
-pub fn cards(tab: BrowserTab) -> List<Text> {
-  wait(1s)
-  tab.texts(css(".job h3")).map(name => {
-    card = ".job[aria-label={name}]"
-    label = tab.texts(css("{card} .badge")).first() else "Mark printed"
-    "{name}, {label}: {tab.texts(css("{card} .progress")).join(", ")}"
-  })
-}
-
-// Gives what a job's page says of each color.
-pub fn notes_on(tab: BrowserTab, job: Int) -> List<Text> {
-  tab.visit("/jobs/{job}")
-  tab.texts(css(".destination p"))
 }
 
 test "one screen serves three jobs in turn, and only the fourth is short" {

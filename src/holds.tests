@@ -3,14 +3,14 @@ import tasks
 import test_tabs { css }
 import server/scenarios
 import ../share/orders { Ink }
-import ./board { summary }
 import ./darkroom
 import ./jobs
 import ./main { play }
 import ./shop {
   add_job, add_screens, as_manager, as_printer, as_worker, look_at, mark_steps, prepare, refusal_of,
-  repeat_club, seen_screen, taking, wash_list,
+  seen_screen, summary, taking, wash_list,
 }
+import ./small_shops { repeat_club }
 
 with scenarios
 

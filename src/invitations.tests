@@ -7,31 +7,15 @@ import server/rules
 import server/saved_state
 import server/scenarios { Checkpoint, TestClient, anonymous, checkpoint, consistently, kill, start }
 import ../share/roles { Role }
-import ./account { mailed_code, signed_in }
+import ./account
 import ./main { play }
-import ./people { invited }
+import ./people
 import ./reset
 import ./shop { as_manager }
+import ./sign_ins { accept, invited, mailed_code, send_invitation, signed_in }
 import ./state { database }
 
 with scenarios
-
-// Returns the code in the link that's mailed.
-pub fn send_invitation(sender: TestClient, name: Str, role: Role) -> Text {
-  since = checkpoint()
-  sender.send(Server.people.invite(name, "{name}@example.com", role))
-  mailed_code(name, since)
-}
-
-// Opens the link, and says whether it worked.
-pub fn accept(code: Str) -> Bool {
-  anonymous().send(Server.reset.set_password(code, "a-password")) catch refusal {
-    expect refusal.code == "bad-link"
-    return false
-  }
-
-  true
-}
 
 // Gives the mailbox of everyone in People, in the order that they were added.
 fn listed(manager: TestClient) -> List<Text> {

@@ -3,11 +3,12 @@ import calls { Edit }
 import test_tabs { css }
 import server/scenarios { wait }
 import ../share/orders { Ink }
-import ./board { summary }
 import ./busy_shop { busy }
 import ./jobs
 import ./main { play }
-import ./shop { add_job, add_screens, as_manager, as_printer, as_worker, order_for, prepare }
+import ./shop {
+  add_job, add_screens, as_manager, as_printer, as_worker, order_for, prepare, summary,
+}
 
 with scenarios, test_tabs
 

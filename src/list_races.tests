@@ -3,18 +3,17 @@
 import calls { Seen }
 import test_tabs { css }
 import server/scenarios { TestClient, wait }
-import ./board { summary }
 import ./holds
-import ./jobs { ShownJob }
+import ./jobs
 import ./main { play }
 import ./shop {
   add_job, add_screens, as_manager, as_worker, look_at, mark_steps, moving, order_repeat, prepare,
-  print_with, seen_screen, start_later, taking, wash_list,
+  seen_screen, summary, taking, wash_list,
 }
-import ./wrong_screen {
-  add_rush, alerts, one_gone, one_to_rush, press, print_club_and_tees, saved, start_later_and_tees,
-  stopped,
+import ./small_shops {
+  add_rush, one_gone, one_to_rush, print_club_and_tees, start_later, start_later_and_tees,
 }
+import ./tabs { alerts, no_alerts, press, stopped }
 
 with scenarios, test_tabs
 
@@ -30,7 +29,7 @@ test "a press that's on its way when a screen is moved is stopped, and only once
     wait(3s)
     expect alerts(dana) == stopped(one_to_rush)
     expect look_at(manager, number).stage is :coated
-    expect press(dana, "Mark exposed: screen {number}") == saved
+    expect press(dana, "Mark exposed: screen {number}") == no_alerts
     expect look_at(manager, number).stage is :exposed
   })
 }
@@ -47,7 +46,7 @@ test "so is one that's on its way when a repeat order takes a screen off the was
     wait(3s)
     expect alerts(dana) == stopped(one_gone)
     expect look_at(manager, number).stage is :finished
-    expect press(dana, "Mark clean: screen 2") == saved
+    expect press(dana, "Mark clean: screen 2") == no_alerts
   })
 }
 
@@ -60,7 +59,7 @@ test "a press isn't stopped by a colleague's mark that the page hadn't heard of"
     dana.click("Mark exposed: screen 2")
     mark_steps(manager, 1, [:expose])
     wait(3s)
-    expect alerts(dana) == saved and look_at(manager, 2).stage is :exposed
+    expect alerts(dana) == no_alerts and look_at(manager, 2).stage is :exposed
   })
 }
 
@@ -77,7 +76,9 @@ test "a screen that has been away and back stops the press, even if the page was
     if is_hidden { dana.show() }
     expect press(dana, "Mark exposed: screen 2")
       == stopped("Screen 1 is now taken for Later · White.")
-    for number in [2, 1] { expect press(dana, "Mark exposed: screen {number}") == saved }
+    for number in [2, 1] {
+      expect press(dana, "Mark exposed: screen {number}") == no_alerts
+    }
   })
 }
 
@@ -147,7 +148,7 @@ test "a worker's own exposure may change the wash list, and stops nothing unless
       expect press(dana, "Mark clean: screen 1") == stopped("Screen 2 was removed from it.")
     }
 
-    expect press(dana, "Mark clean: screen 1") == saved
+    expect press(dana, "Mark clean: screen 1") == no_alerts
   })
 }
 
@@ -157,9 +158,9 @@ test "nor does it stop a press that's made before it has been answered" {
     dana = as_worker().open_tab("/darkroom")
     dana.set_network(:late_request(1500ms))
     dana.click("Mark exposed: screen 3")
-    expect press(dana, "Mark clean: screen 2") == saved
+    expect press(dana, "Mark clean: screen 2") == no_alerts
     wait(3s)
-    expect alerts(dana) == saved and look_at(manager, 2).stage is :clean
+    expect alerts(dana) == no_alerts and look_at(manager, 2).stage is :clean
   })
 }
 
@@ -176,7 +177,7 @@ test "printing a job from the board only stops the others' presses in the wash l
     for target in ["Mark printed: Club", "Yes, it's printed"] { office.click(target) }
     expect wash_list(manager) == ["1 for Caps"]
     expect press(dana, "Mark clean: screen 1") == stopped("Screen 2 was removed from it.")
-    expect press(office, "Mark clean: screen 1") == saved
+    expect press(office, "Mark clean: screen 1") == no_alerts
   })
 }
 
@@ -215,9 +216,9 @@ test "a board that was empty for a while still remembers its wash list, but a ne
     if each(true, false) {
       expect press(dana, "Mark clean: screen 2") == stopped(one_gone)
     } else {
-      expect press(dana, "Darkroom") == saved
+      expect press(dana, "Darkroom") == no_alerts
     }
 
-    expect press(dana, "Mark clean: screen 2") == saved
+    expect press(dana, "Mark clean: screen 2") == no_alerts
   })
 }

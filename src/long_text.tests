@@ -11,7 +11,7 @@ import ./main { play }
 import ./shop {
   add_job, add_screens, as_manager, mark_steps, moving, order_for, prepare, seen_screen, taking,
 }
-import ./wrong_screen { press, stopped }
+import ./tabs { press, stopped }
 
 with scenarios, test_tabs
 

@@ -3,15 +3,15 @@ import calls { Seen }
 import tasks
 import server/scenarios { kill, start }
 import ../share/stages { Stage }
-import ./board { summary }
 import ./darkroom
 import ./jobs
 import ./main { play }
 import ./screens
 import ./shop {
   add_job, add_screens, as_manager, as_printer, as_worker, look_at, mark_steps, moving, refusal_of,
-  start_later, taking,
+  summary, taking,
 }
+import ./small_shops { start_later }
 
 with scenarios
 

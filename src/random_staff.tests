@@ -3,10 +3,9 @@
 import random { Rng }
 import server/scenarios
 import ../share/roles { Role }
-import ./account { signed_in }
-import ./invitations { accept, send_invitation }
 import ./main { play }
-import ./people { id_of, invited }
+import ./people
+import ./sign_ins { accept, id_of, invited, send_invitation, signed_in }
 
 with scenarios
 

@@ -2,7 +2,7 @@
 import calls { Edit, Seen }
 import test_tabs { css }
 import server/scenarios { TestClient }
-import ./board { summary }
+import ./board
 import ./busy_shop { busy }
 import ./holds
 import ./jobs { ShownJob }
@@ -10,7 +10,7 @@ import ./main { play }
 import ./screens
 import ./shop {
   add_job, add_screens, as_manager, as_printer, as_worker, mark_steps, order_for, prepare,
-  refusal_of, seen_screen, taking,
+  refusal_of, seen_screen, summary, taking,
 }
 
 with scenarios

@@ -1,16 +1,15 @@
 // Giving a rush job a later job's blank screen, through the pages. Each shop starts on Monday,
 // 1 March 2027.
 import test_tabs { BrowserTab, css }
-import server/scenarios { TestClient, wait }
-import ./board { summary }
-import ./due_back { cards, change, notes_on }
-import ./jobs { ShownJob }
+import server/scenarios { wait }
 import ./main { play }
 import ./screens
 import ./shop {
-  add_job, add_screens, as_manager, as_printer, as_worker, mark_steps, moving, prepare, refusal_of,
-  start_later, taking,
+  add_job, add_screens, as_manager, as_printer, as_worker, change, mark_steps, moving, prepare,
+  refusal_of, summary, taking,
 }
+import ./small_shops { add_rush, start_later }
+import ./tabs { cards, notes_on }
 
 with scenarios, test_tabs
 
@@ -18,8 +17,6 @@ const rush_menu = "Other screens for Rush · White"
 const no_screen = "No screen of this mesh is left to take or wash out."
 const has_later = "No screen of this mesh is left to take or wash out. A later job has a blank one."
 const still_short = "Still 1 short, starting with Rush on Mar 8. There's nothing more to wash out."
-
-fn add_rush(manager: TestClient) -> ShownJob { add_job(manager, "Rush", 8, [110]) }
 
 // Opens the menu, and gives its entries.
 fn entries(tab: BrowserTab, menu: Str = rush_menu) -> List<Text> {

@@ -1,16 +1,15 @@
 // What the scenes share: the shop's people, and short ways to do their work.
-import calls { ExportCall, Seen }
+import calls { Edit, ExportCall, Seen }
 import time
 import server/scenarios { TestClient }
 import ../share/orders { Ink, Order, Slot }
 import ../share/stages { Stage, Step }
-import ./account { signed_in }
 import ./board
 import ./darkroom
 import ./jobs { ShownJob }
-import ./people { invited }
 import ./screens { Batch }
 import ./shown_screens { ShownScreen, Version }
+import ./sign_ins { invited, signed_in }
 
 pub const first_day = time.Date { year: 2027, month: 3, day: 1 }
 
@@ -55,6 +54,12 @@ pub fn add_job(
   ShownJob { number: manager.send(Server.jobs.add(order)), order, status: :open }
 }
 
+pub fn change(manager: TestClient, edit job: ShownJob, make_edit: fn(edit Order)) {
+  var order = copy job.order
+  make_edit(edit order)
+  job.order = manager.send(Server.jobs.update(job.number, Edit.of(job.order, order)))
+}
+
 pub fn taking(who: TestClient, number: Int, job: ShownJob, ink: Int = 0) -> ExportCall<()> {
   Server.darkroom.take_screen(seen_screen(who, number), Slot { job: job.number, ink })
 }
@@ -69,15 +74,6 @@ pub fn prepare(who: TestClient, number: Int, job: ShownJob, ink: Int = 0) {
   mark_steps(who, number, [:coat, :expose])
 }
 
-// Adds screen 1, which is 110 mesh, and has it taken and coated for Later.
-pub fn start_later(manager: TestClient, day: Int = 15) -> ShownJob {
-  add_screens(manager, 1, 110)
-  later = add_job(manager, "Later", day, [110])
-  manager.send(taking(manager, 1, later))
-  mark_steps(manager, 1, [:coat])
-  later
-}
-
 // Puts a job's only design on a clean screen, and prints it.
 pub fn print_with(manager: TestClient, number: Int, job: ShownJob) {
   prepare(manager, number, job)
@@ -90,11 +86,15 @@ pub fn order_repeat(manager: TestClient, job: ShownJob, day: Int) -> ShownJob {
   ShownJob { number, order, status: :open }
 }
 
-// Prints Club with screen 1, and returns its repeat order.
-pub fn repeat_club(manager: TestClient, will_repeat: Bool) -> ShownJob {
-  club = add_job(manager, "Club", 2, [110], will_repeat)
-  print_with(manager, 1, club)
-  order_repeat(manager, club, 2)
+// Gives a line for each job, as in "Tees short: to_take 4, missing".
+pub fn summary(who: TestClient) -> List<Text> {
+  who.send(Server.board.overview()).cards.map(card => {
+    colors = card.colors.map(color => {
+      if color.screen is some(screen) { "{color.progress.name} {screen.number}" } else { "missing" }
+    })
+
+    "{card.job.order.name} {card.readiness.name}: {colors.join(", ")}"
+  })
 }
 
 // Gives a line for each screen that's listed for washing, as in "4 for Tees".

@@ -3,7 +3,6 @@ import calls { Edit, Seen }
 import tasks
 import test_tabs { css }
 import server/scenarios { kill, start }
-import ./board { summary }
 import ./darkroom
 import ./holds
 import ./jobs
@@ -11,8 +10,9 @@ import ./main { play }
 import ./screens
 import ./shop {
   add_screens, as_manager, as_printer, as_worker, look_at, mark_steps, prepare, refusal_of,
-  repeat_club, seen_screen, taking, wash_list,
+  seen_screen, summary, taking, wash_list,
 }
+import ./small_shops { repeat_club }
 
 with scenarios
 

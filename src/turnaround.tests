@@ -4,8 +4,8 @@ import test_tabs { css }
 import server/scenarios { TestClient, becomes_true, kill, start }
 import ./board
 import ./main { play }
-import ./people { invited }
 import ./shop { as_manager, as_printer, as_worker, refusal_of }
+import ./sign_ins { invited }
 
 with scenarios, test_tabs
 

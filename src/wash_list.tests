@@ -4,15 +4,14 @@ import calls { Seen }
 import test_tabs { BrowserTab, css }
 import server/scenarios { TestClient, wait }
 import ../share/stages { Step }
-import ./board { summary }
-import ./due_back { change, notes_on }
 import ./holds
 import ./jobs { ShownJob }
 import ./main { play }
 import ./shop {
-  add_job, add_screens, as_manager, order_repeat, prepare, print_with, mark_steps, seen_screen,
-  taking, wash_list,
+  add_job, add_screens, as_manager, change, mark_steps, order_repeat, prepare, print_with,
+  seen_screen, summary, taking, wash_list,
 }
+import ./tabs { notes_on }
 
 with scenarios, test_tabs
 

@@ -11,7 +11,7 @@ import ./main { play }
 import ./plain_board { plain_cards }
 import ./plain_shop { Deed, Number, PlainShop }
 import ./random_days { Workday, open_shop }
-import ./wrong_screen { press, stopped }
+import ./tabs { press, stopped }
 
 with scenarios, test_tabs
 

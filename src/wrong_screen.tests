@@ -1,38 +1,20 @@
 // A press in the Wash out, Coat or Expose list, after the list has changed behind the worker's
 // back. Each shop starts on Monday, 1 March 2027.
 import calls { Seen }
-import test_tabs { BrowserTab, css }
-import server/scenarios { TestClient, wait }
-import ./board { summary }
-import ./jobs { ShownJob }
+import test_tabs { css }
+import server/scenarios { wait }
+import ./jobs
 import ./main { play }
 import ./shop {
-  add_job, add_screens, as_manager, as_worker, look_at, mark_steps, moving, order_repeat,
-  print_with, start_later, taking, wash_list,
+  add_job, add_screens, as_manager, as_worker, look_at, mark_steps, moving, order_repeat, summary,
+  taking, wash_list,
 }
+import ./small_shops {
+  add_rush, one_gone, one_to_rush, print_club_and_tees, start_later, start_later_and_tees,
+}
+import ./tabs { no_alerts, press, stopped }
 
 with scenarios, test_tabs
-
-pub const saved: List<Text> = []
-pub const one_to_rush = "Screen 1 is now taken for Rush · White."
-pub const one_gone = "Screen 1 was removed from it."
-
-pub fn stopped(news: Str) -> List<Text> {
-  [
-    "Nothing was saved, because this list has changed. {news} Check which screen you have, and press again.",
-  ]
-}
-
-// Lets the tab catch up, presses the button, and gives what the worker is told.
-pub fn press(tab: BrowserTab, button: Str) -> List<Text> {
-  wait(1s)
-  tab.click(button)
-  alerts(tab)
-}
-
-pub fn alerts(tab: BrowserTab) -> List<Text> { tab.texts(css("[role=alert] > :not(button)")) }
-
-pub fn add_rush(manager: TestClient) -> ShownJob { add_job(manager, "Rush", 8, [110]) }
 
 test "a screen isn't marked as exposed for a job that it went to while the worker was away" {
   play(() => {
@@ -49,7 +31,7 @@ test "a screen isn't marked as exposed for a job that it went to while the worke
     wait(1m)
     expect press(dana, "Mark exposed: screen 1") == stopped(one_to_rush)
     expect summary(manager)[0] == "Rush preparing: to_expose 1"
-    expect press(dana, "Mark exposed: screen 1") == saved
+    expect press(dana, "Mark exposed: screen 1") == no_alerts
     expect summary(manager)[0] == "Rush ready: ready 1"
   })
 }
@@ -63,7 +45,7 @@ test "nor is it marked as coated, if it was moved while it was clean" {
     eli.send(moving(eli, 1, rush))
     expect press(dana, "Mark coated: screen 1") == stopped(one_to_rush)
     expect summary(manager)[0] == "Rush preparing: to_coat 1"
-    expect press(dana, "Mark coated: screen 1") == saved
+    expect press(dana, "Mark coated: screen 1") == no_alerts
     expect summary(manager)[0] == "Rush preparing: to_expose 1"
   })
 }
@@ -78,18 +60,9 @@ test "a worker who moves a screen on that page isn't stopped" {
       dana.click(target)
     }
 
-    expect press(dana, "Mark exposed: screen 1") == saved
+    expect press(dana, "Mark exposed: screen 1") == no_alerts
     expect summary(manager)[0] == "Rush ready: ready 1"
   })
-}
-
-// Later has screen 1 and Tees has 2, and both are coated. Returns Later.
-pub fn start_later_and_tees(manager: TestClient) -> ShownJob {
-  later = start_later(manager)
-  add_screens(manager, 2, 110)
-  manager.send(taking(manager, 2, add_job(manager, "Tees", 16, [110])))
-  mark_steps(manager, 2, [:coat])
-  later
 }
 
 test "the next row's press is stopped if a screen's job is canceled, but not if it's exposed" {
@@ -105,19 +78,9 @@ test "the next row's press is stopped if a screen's job is canceled, but not if 
       mark_steps(as_worker("eli"), 1, [:expose])
     }
 
-    expect press(dana, "Mark exposed: screen 2") == saved
+    expect press(dana, "Mark exposed: screen 2") == no_alerts
     expect summary(manager).last() == "Tees ready: ready 2"
   })
-}
-
-// Club is printed with screen 1, and then Tees with 2, and Caps needs one. Returns Club.
-pub fn print_club_and_tees(manager: TestClient) -> ShownJob {
-  add_screens(manager, 1, 110, count: 2)
-  club = add_job(manager, "Club", 1, [110])
-  print_with(manager, 1, club)
-  print_with(manager, 2, add_job(manager, "Tees", 1, [110]))
-  _ = add_job(manager, "Caps", 6, [110])
-  club
 }
 
 test "a screen isn't marked as clean in place of one that a repeat order took off the list" {
@@ -133,7 +96,7 @@ test "a screen isn't marked as clean in place of one that a repeat order took of
 
     expect press(dana, "Mark clean: screen 2") == stopped(one_gone)
     expect look_at(manager, 2).purpose?.job_name == "Tees"
-    expect press(dana, "Mark clean: screen 2") == saved
+    expect press(dana, "Mark clean: screen 2") == no_alerts
     expect look_at(manager, 2).stage is :clean
   })
 }
@@ -146,7 +109,7 @@ test "screens that are now to be washed for other jobs stop nothing" {
     _ = add_job(manager, "Rush", 5, [110])
     expect wash_list(manager) == ["1 for Rush", "2 for Caps"]
     for number in [1, 2] {
-      expect press(dana, "Mark clean: screen {number}") == saved
+      expect press(dana, "Mark clean: screen {number}") == no_alerts
       expect look_at(manager, number).stage is :clean
     }
   })
@@ -177,9 +140,11 @@ test "one stop names all of a list's strays, and leaves the other lists alone" {
     (rush, dana) = (add_rush(manager), as_worker().open_tab("/darkroom"))
     for number in [3, 2] { mark_steps(manager, number, [:put_back]) }
     manager.send(moving(manager, 1, rush))
-    expect press(dana, "Mark coated: screen 4") == saved
+    expect press(dana, "Mark coated: screen 4") == no_alerts
     expect press(dana, "Mark exposed: screen 4")
       == stopped("{one_to_rush} Screens 2, 3 were removed from it.")
-    for number in [4, 1] { expect press(dana, "Mark exposed: screen {number}") == saved }
+    for number in [4, 1] {
+      expect press(dana, "Mark exposed: screen {number}") == no_alerts
+    }
   })
 }
