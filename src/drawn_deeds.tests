@@ -3,6 +3,7 @@ import random { Rng }
 import ../share/progress { Progress }
 import ../share/roles { Role }
 import ../share/stages { Stage, Step }
+import ./draws { one_of }
 import ./plain_board { plain_cards }
 import ./plain_shop { Colors, Deed, Fineness, PlainShop }
 import ./plain_waits { plain_waits }
@@ -64,8 +65,6 @@ pub fn any_deed(edit rng: Rng) -> Deed {
     else => :screen(number, :take_for(job, rng.below(2)))
   }
 }
-
-fn one_of<T: Copy>(edit rng: Rng, choices: [T]) -> T { choices[rng.below(choices.size)] }
 
 // Otherwise the long days could go on passing, while they tried less and less.
 test "ten long days have every kind of deed, and every kind of color on the board" {

@@ -2,9 +2,10 @@
 import random { Rng }
 import ../share/orders { Status }
 import ../share/stages { Stage }
+import ./draws { any_mesh }
 import ./plain_board { plain_cards }
 import ./plain_shop { PlainJob, PlainScreen, PlainShop }
-import ./schedule { saved }
+import ./plain_terms { as_state }
 import ./shop { order_for }
 
 test "whatever stencils are in the rack, each color gets or keeps what it does in the plain shop" (
@@ -12,7 +13,7 @@ test "whatever stencils are in the rack, each color gets or keeps what it does i
 ) {
   var rng = random.new(seed)
   shop = stocked_shop(edit rng)
-  picked = picks(saved(shop))
+  picked = picks(as_state(shop))
   for color in plain_cards(shop).flat_map(card => card.colors) {
     has_screen = shop.screens.any(it => it.color == color.slot)
     expected = if has_screen { color.stencil } else { color.screen }
@@ -39,10 +40,6 @@ fn stocked_shop(edit rng: Rng) -> PlainShop {
   }
 
   shop
-}
-
-fn any_mesh(edit rng: Rng) -> Int {
-  if rng.below(4) == 0 { 230 } else { 110 }
 }
 
 fn taken_screen(edit rng: Rng, shop: PlainShop, number: Int) -> PlainScreen? {

@@ -1,25 +1,13 @@
 // Generated days in a small shop, in which people try anything in any order. Each call has to end
 // as it does in the plain shop, and the board has to agree with the rack afterward.
-import calls { Edit, Seen }
 import random
 import tasks
-import server/scenarios { TestClient }
-import ../share/orders { Order, Slot }
+import server/scenarios
 import ../share/roles { Role }
-import ./board { Board, JobCard, JobColor }
-import ./darkroom
-import ./drawn_deeds { any_deed, morning, turns_in_a_day, valid_turn }
-import ./holds
-import ./jobs { ShownJob }
+import ./drawn_deeds { any_deed, turns_in_a_day, valid_turn }
 import ./main { play }
-import ./plain_board { PlainCard, PlainColor, plain_cards }
-import ./plain_shop { Deed, JobDeed, Outcome, PlainJob, PlainShop, ScreenDeed, edited, new_order }
-import ./plain_waits { PlainWait, plain_waits }
-import ./schedule { waits_on }
-import ./screens
-import ./shop { add_screens, as_manager, as_printer, as_worker, first_day }
-import ./shown_screens { ShownScreen, Version }
-import ./turnaround
+import ./plain_shop { Deed }
+import ./workday { open_shop }
 
 with scenarios
 
@@ -62,7 +50,7 @@ test "what several people do at once is as if those who succeeded had taken turn
       outcomes =
         simulate(only: [], () => tasks.map(turns, ((role, deed)) => day.outcome_of(role, deed)))
       expect outcomes.has(:done) and not outcomes.has(:forbidden)
-      day.catch_up(turns, outcomes)
+      day.settle_race(turns, outcomes)
     }
   })
 }
@@ -76,222 +64,7 @@ test "a new job isn't mistaken for a repeat with the same order that was entered
       (:manager, :screen(3, :mark(:coat))),
     ]
     for (role, deed) in turns.reversed() { day.send(role, deed) }
-    day.catch_up(turns, [:done, :done, :done])
+    day.settle_race(turns, [:done, :done, :done])
     expect day.plain.jobs[4..].map(job => job.original) == [1_005, 1_003]
   })
-}
-
-// The server and the plain shop, side by side. `rack` is what the server last showed.
-pub type Workday {
-  pub people: Map<Role, TestClient>,
-  pub plain: PlainShop = PlainShop {},
-  rack: List<ShownScreen> = [],
-}
-
-pub fn open_shop() -> Workday {
-  var day = Workday { people: Map() }
-  day.people[:manager] = as_manager()
-  day.people[:darkroom] = as_worker()
-  day.people[:printer] = as_printer()
-  for deed in morning { expect day.take_turn(:manager, deed) is :done }
-  day
-}
-
-pub fn Workday.take_turn(edit self, role: Role, deed: Deed) -> Outcome {
-  outcome = @outcome_of(role, deed)
-  expected = @plain.attempt(role, deed)
-  expect (role, deed, outcome) == (role, deed, expected)
-  @check_pages(@people[role])
-  if deed is :job(number, _) and @plain.job(number) is some(job) {
-    @check_job_page(@people[role], job)
-  }
-
-  outcome
-}
-
-// Finds an order of the deeds that were done, in which the plain shop ends as the server did.
-fn Workday.catch_up(edit self, turns: [(Role, Deed)], outcomes: [Outcome]) {
-  manager = copy @people[:manager]
-  actual = server_view(manager.send(Server.screens.list()), manager.send(Server.board.overview()))
-  for order in [[0, 1, 2], [0, 2, 1], [1, 0, 2], [1, 2, 0], [2, 0, 1], [2, 1, 0]] {
-    var trial = copy @plain
-    all_fit =
-      order.all(i => outcomes[i] is not :done or trial.attempt(turns[i].0, turns[i].1) is :done)
-    if all_fit and plain_view(trial) == actual {
-      @plain = trial
-      @check_pages(manager)
-      return
-    }
-  }
-
-  panic("no order of the deeds explains the rack and the board")
-}
-
-fn Workday.outcome_of(self, role: Role, deed: Deed) -> Outcome {
-  @send(role, deed) catch refusal {
-    return match refusal.kind {
-      :forbidden => :forbidden
-      :not_found => :not_found
-      :invalid => :invalid
-      else => panic("a call has to work, or be refused in words")
-    }
-  }
-
-  :done
-}
-
-// Nobody has seen a screen or a job that doesn't exist, so what they saw of one is made up.
-fn Workday.send(self, role: Role, deed: Deed) {
-  who = @people[role]
-  match deed {
-    :add(first, count, fineness, stage) => add_screens(who, first, fineness.mesh, stage, count)
-    :enter(day, colors, will_repeat) =>
-      _ = who.send(Server.jobs.add(new_order(day, colors, will_repeat)))
-    :screen(number, what) => {
-      screen = @rack.first_where(it => it.number == number)
-      version = screen?.version else Version { number, revision: "" }
-      send_for_screen(who, version, screen?.mesh else 110, what)
-    }
-    :job(number, what) => {
-      job = @plain.job(number) else @plain.jobs[0]
-      send_for_job(who, ShownJob { number, order: job.order, status: job.status }, what)
-    }
-    :set_turnaround(days) =>
-      _ = who.send(Server.turnaround.update(Edit.of(@plain.turnaround, days)))
-  }
-}
-
-fn send_for_screen(who: TestClient, version: Version, mesh: Int, what: ScreenDeed) {
-  seen = Seen.of(version)
-  match what {
-    :mark(step) => who.send(Server.darkroom.mark(seen, step))
-    :take_for(job, ink) => who.send(Server.darkroom.take_screen(seen, Slot { job, ink }))
-    :move_for(job, ink) => who.send(Server.darkroom.move_screen(seen, Slot { job, ink }))
-    :hold => who.send(Server.holds.place(seen, "May"))
-    :release => who.send(Server.holds.release(seen))
-    :change_mesh(to) =>
-      _ = who.send(Server.screens.change_mesh(version.number, Edit.of(mesh, to.mesh)))
-    :retire => who.send(Server.screens.retire(seen))
-  }
-}
-
-fn send_for_job(who: TestClient, job: ShownJob, what: JobDeed) {
-  match what {
-    :print => who.send(Server.jobs.mark_printed(Seen.of(job)))
-    :cancel => who.send(Server.jobs.cancel(Seen.of(job)))
-    :reopen => who.send(Server.jobs.reopen(Seen.of(job)))
-    :repeat(day) => _ = who.send(Server.jobs.repeat(job.number, job.order.date.with_day(day), none))
-    :change(change) =>
-      _ = who.send(Server.jobs.update(job.number, Edit.of(job.order, edited(job.order, change))))
-  }
-}
-
-pub fn Workday.check_pages(edit self, take who: TestClient) {
-  @rack = who.send(Server.screens.list())
-  shown = who.send(Server.board.overview())
-  expect server_view(@rack, shown) == plain_view(@plain)
-  compare(shown, @rack)
-  check_date_order(shown.cards.flat_map(card => card.colors))
-}
-
-fn Workday.check_job_page(self, who: TestClient, job: PlainJob) {
-  expected = ShownJob { number: job.number, order: job.order, status: job.status }
-  match who.send(Server.board.one_job(job.number)) {
-    :open(card, booked) => {
-      expect card.job == expected and plain_cards(@plain).has(as_plain(card))
-      expect waits_on(booked, first_day) == plain_waits(@plain, first_day)
-    }
-    :closed(shown, _) => expect shown == expected and job.status is not :open
-  }
-}
-
-// What the server and the plain shop have to agree on. The last screen is the latest to be touched.
-data ShopView {
-  rack: List<Text>,
-  orders: List<Order>,
-  originals: List<Int?>,  // for each color, since a new job and a repeat may have the same order
-  cards: List<PlainCard>,
-  turnaround: Int,
-  waits: List<PlainWait>,
-}
-
-fn server_view(rack: [ShownScreen], shown: Board) -> ShopView {
-  ShopView {
-    rack: rack.sorted_by(it => it.version.revision).map(it => {
-      (job, is_held) = (it.purpose?.job else 0, it.hold is not none)
-      "{it.number} {it.mesh} {it.stage.name} {it.is_taken} {is_held} {it.is_spoiled} {job}"
-    }),
-    orders: shown.cards.map(card => card.job.order),
-    originals: shown.schedule.bookings.map(booking => some(booking.original)),
-    cards: shown.cards.map(as_plain),
-    turnaround: shown.schedule.turnaround,
-    waits: waits_on(shown.schedule, first_day),
-  }
-}
-
-fn plain_view(plain: PlainShop) -> ShopView {
-  cards = plain_cards(plain)
-  ShopView {
-    rack: plain.screens.sorted_by(it => it.touched).map(it => {
-      (job, is_taken) = (plain.job_named_on(it) else 0, it.color is not none)
-      "{it.number} {it.mesh} {it.stage.name} {is_taken} {it.is_held} {it.is_spoiled} {job}"
-    }),
-    orders: cards.filter_map(card => plain.job(card.job)?.order),
-    originals: cards.flat_map(card => card.colors).map(it => plain.job(it.slot.job)?.original),
-    cards,
-    turnaround: plain.turnaround,
-    waits: plain_waits(plain, first_day),
-  }
-}
-
-fn as_plain(card: JobCard) -> PlainCard {
-  colors = card.colors.map(it => PlainColor {
-    slot: it.slot,
-    progress: it.progress,
-    screen: it.screen.map(screen => Int(screen.number)),
-    stencil: it.stencil.map(number => Int(number)),
-  })
-
-  PlainCard { job: card.job.number, readiness: card.readiness, colors }
-}
-
-// This and `compare` don't use the plain shop, in case that has the same mistake as the server.
-fn check_date_order(colors: [JobColor]) {
-  for waiting in colors.filter(color => color.progress is :to_wash | :missing) {
-    rivals = colors.filter(it => it.ink.mesh == waiting.ink.mesh and it.date > waiting.date)
-    expect not rivals.any(it => it.progress is :to_take)
-    expect waiting.progress is :to_wash or not rivals.any(it => it.progress is :to_wash)
-  }
-}
-
-fn compare(shown: Board, rack: [ShownScreen]) {
-  var used = List<Int>()
-  for card in shown.cards {
-    exposed = rack.count(it => it.stage is :exposed and it.purpose?.job == card.job.number)
-    expect (card.readiness is :ready) == (exposed == card.job.order.inks.size)
-    for color in card.colors {
-      number = color.screen?.number else continue
-      screen = rack.first_where(it => it.number == number) else panic("it isn't in the rack")
-      expect screen.mesh == color.ink.mesh and not used.has(number)
-      if color.progress is :to_wash { expect screen.stage is :finished and screen.hold is none }
-      used.push(number)
-      if color.stencil is some(stencil) {
-        expect not used.has(stencil) and rack.any(it => it.number == stencil and it.is_needed_again)
-        used.push(stencil)
-      }
-    }
-  }
-
-  for shortfall in shown.shortfalls {
-    idle = rack.filter(it => it.mesh == shortfall.mesh and not used.has(it.number))
-    expect idle.all(it => it.stage is :finished)
-    expect shortfall.missing.is_empty() or idle.all(it => it.hold is not none)
-    expect shortfall.needed == shortfall.on_hand + shortfall.to_wash.size + shortfall.missing.size
-
-    // If a color goes without, the list accounts for each finished screen exactly once.
-    if shortfall.missing.is_empty() { continue }
-    finished = rack.filter(it => it.mesh == shortfall.mesh and it.stage is :finished)
-    expect finished.size == shortfall.to_wash.size + shortfall.held + shortfall.spared
-    expect shortfall.held == finished.count(it => it.hold is not none)
-  }
 }

@@ -3,6 +3,7 @@
 import random { Rng }
 import server/scenarios
 import ../share/roles { Role }
+import ./draws { one_of }
 import ./main { play }
 import ./people
 import ./sign_ins { accept, id_of, invited, send_invitation, signed_in }
@@ -105,5 +106,3 @@ fn Office.check_people(self) {
 
   expect listed.sorted() == expected.sorted()
 }
-
-fn one_of<T: Copy>(edit rng: Rng, choices: [T]) -> T { choices[rng.below(choices.size)] }

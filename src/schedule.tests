@@ -1,29 +1,18 @@
 // Generated shops that are booked weeks ahead, with few screens and many repeats.
 import random { Rng }
-import time
 import ../share/orders { Order }
 import ../share/stages { Stage }
+import ./draws { any_mesh }
 import ./plain_shop { PlainJob, PlainScreen, PlainShop }
-import ./plain_waits { PlainWait, plain_waits }
-import ./rows { Design, Screen }
+import ./plain_terms { as_plain_waits, as_state }
+import ./plain_waits { plain_waits }
 import ./shop { first_day, order_for }
-
-// Gives the page's waits in the plain shop's terms.
-pub fn waits_on(schedule: Schedule, today: time.Date) -> List<PlainWait> {
-  schedule.waiters_on(today).values().map(it => PlainWait {
-    slot: it.slot,
-    screen: it.wait.screen,
-    giver: it.wait.giver,
-    due: it.wait.due,
-    is_giver_short: it.is_giver_short,
-  })
-}
 
 test "whatever is booked, colors wait for what they do in the plain shop" (seed: u32) {
   var rng = random.new(seed)
   shop = booked_shop(edit rng)
-  (db, today) = (saved(shop), order_for("Any", 1 + rng.below(9), [110]).date)
-  expect waits_on(schedule_for(db, plan.picks(db)), today) == plain_waits(shop, today)
+  (db, today) = (as_state(shop), order_for("Any", 1 + rng.below(9), [110]).date)
+  expect as_plain_waits(schedule_for(db, plan.picks(db)), today) == plain_waits(shop, today)
 }
 
 // Otherwise the test above could go on passing, while it tried less and less.
@@ -67,10 +56,6 @@ fn booked_shop(edit rng: Rng) -> PlainShop {
   shop
 }
 
-fn any_mesh(edit rng: Rng) -> Int {
-  if rng.below(4) == 0 { 230 } else { 110 }
-}
-
 fn any_screen(edit rng: Rng, shop: PlainShop, number: Int) -> PlainScreen {
   job = shop.jobs[rng.below(shop.jobs.size)]
   ink = job.order.inks[rng.below(job.order.inks.size)]
@@ -85,24 +70,4 @@ fn any_screen(edit rng: Rng, shop: PlainShop, number: Int) -> PlainScreen {
   }
 
   screen
-}
-
-pub fn saved(shop: PlainShop) -> State {
-  var db = State { turnaround: shop.turnaround }
-  for job in shop.jobs {
-    db.jobs.put(job.number, Job { order: job.order, status: job.status, original: job.original })
-  }
-
-  for it in shop.screens {
-    db.screens.put(it.number, Screen {
-      mesh: it.mesh,
-      stage: it.stage,
-      taken_for: it.color,
-      design: it.design.map(((original, ink)) => Design { original, ink }),
-      hold: if it.is_held { "May" } else { none },
-      revision: it.touched.zero_pad(4),
-    })
-  }
-
-  db
 }

@@ -10,8 +10,8 @@ import ./drawn_deeds { valid_turn }
 import ./main { play }
 import ./plain_board { plain_cards }
 import ./plain_shop { Deed, Number, PlainShop }
-import ./random_days { Workday, open_shop }
 import ./tabs { press, stopped }
+import ./workday { Workday, open_shop }
 
 with scenarios, test_tabs
 
@@ -92,10 +92,10 @@ fn Watcher.mark(edit self, edit day: Workday, chore: Chore, number: Number) {
     expect press(@tab, button).any(it => it.contains("has changed since"))
   }
 
-  day.check_pages(copy day.people[:darkroom])
+  day.check_rack_and_board(copy day.people[:darkroom])
   expect press(@tab, button).is_empty()
   expect day.plain.attempt(:darkroom, :screen(number, :mark(chore.step))) is :done
-  day.check_pages(copy day.people[:darkroom])
+  day.check_rack_and_board(copy day.people[:darkroom])
   @owed.retain(it => it.0 != chore)
   @spoiled.retain(it => listed_for(day.plain, :wash).has(it))
 }
