@@ -2,7 +2,6 @@ import calls { Edit, Seen }
 import server/access_test { Customer }
 import server/scenarios { Reply, TestClient, anonymous, checkpoint }
 import server/two_worlds
-import ../share/orders { Order }
 import ./darkroom
 import ./holds
 import ./jobs
@@ -10,7 +9,7 @@ import ./main { play }
 import ./people
 import ./reset
 import ./screens
-import ./shop { add_job, add_screens, mark_steps, moving, prepare, seen_screen, taking }
+import ./shop { add_job, add_screens, change, mark_steps, moving, prepare, seen_screen, taking }
 import ./sign_ins { invited, mailed_code, signed_in }
 import ./turnaround
 
@@ -120,8 +119,7 @@ fn set_up_users(name: Str) -> Customer {
 // The test can't make up calls that depend on earlier ones, so this shows it some that work.
 fn run_a_job(manager: TestClient, worker: TestClient, printer: TestClient) {
   var job = add_job(manager, "Tees", 2, [110, 110])
-  counted = Order { ..job.order, shirts: 40 }
-  job.order = manager.send(Server.jobs.update(job.number, Edit.of(job.order, counted)))
+  change(manager, edit job, order => { order.shirts = 40 })
   for ink in 0..2 {
     number = job.number * 2 + ink
     add_screens(worker, number, 110)

@@ -1,7 +1,9 @@
-import calls { Edit, Seen }
 import server/scenarios
 import ./main { play }
-import ./shop { add_job, add_screens, as_manager, mark_steps, order_for, prepare, summary, taking }
+import ./shop {
+  add_job, add_screens, as_manager, change, mark_steps, order_for, prepare, print_with, summary,
+  taking,
+}
 
 with scenarios
 
@@ -10,14 +12,12 @@ test "screens go by date, then by order of entry, and follow a date that's moved
     manager = as_manager()
     add_screens(manager, 1, 110)
     add_screens(manager, 2, 110, :finished)
-    late = add_job(manager, "Late", 9, [110])
+    var late = add_job(manager, "Late", 9, [110])
     _ = (add_job(manager, "Zoo", 2, [110]), add_job(manager, "Art", 2, [110]))
     expect summary(manager)
       == ["Zoo preparing: to_take 1", "Art needs_washing: to_wash 2", "Late short: missing"]
 
-    _ = manager.send(Server.jobs.update(late.number, Edit.of(late.order, order_for("Rush", 1, [
-      110,
-    ]))))
+    change(manager, edit late, order => { order = order_for("Rush", 1, [110]) })
     expect summary(manager)
       == ["Rush preparing: to_take 1", "Zoo needs_washing: to_wash 2", "Art short: missing"]
   })
@@ -37,15 +37,14 @@ test "a job stops being ready when a stencil is spoiled, or a color is added" {
   play(() => {
     manager = as_manager()
     add_screens(manager, 1, 110)
-    tees = add_job(manager, "Tees", 2, [110])
+    var tees = add_job(manager, "Tees", 2, [110])
     prepare(manager, 1, tees)
     expect summary(manager) == ["Tees ready: ready 1"]
     if each(true, false) {
       mark_steps(manager, 1, [:spoil])
       expect summary(manager) == ["Tees needs_washing: to_wash 1"]
     } else {
-      change = Edit.of(tees.order, order_for("Tees", 2, [110, 110]))
-      _ = manager.send(Server.jobs.update(tees.number, change))
+      change(manager, edit tees, order => { order = order_for("Tees", 2, [110, 110]) })
       expect summary(manager) == ["Tees short: ready 1, missing"]
     }
   })
@@ -57,8 +56,7 @@ test "screens with no design are washed out first, then the oldest, and held one
     add_screens(manager, 1, 110, count: 3)
     for number in [1, 3, 2] {
       job = add_job(manager, "Old", 1, [110], will_repeat: number == 1)
-      prepare(manager, number, job)
-      manager.send(Server.jobs.mark_printed(Seen.of(job)))
+      print_with(manager, number, job)
     }
 
     add_screens(manager, 4, 110, :finished)

@@ -1,12 +1,11 @@
 // A shop in the middle of its week, with a job in each state. Page tests read it back, and it's
 // good for screenshots.
 import calls { Seen }
-import time
 import server/scenarios { TestClient }
 import ../share/orders { Ink, Order }
 import ../share/usual_inks
 import ./jobs { ShownJob }
-import ./shop { add_screens, as_manager, mark_steps, prepare, taking }
+import ./shop { add_screens, as_manager, first_day, mark_steps, prepare, taking }
 
 // Returns the manager. Screens 1 to 6 are 110 mesh, 7 to 13 are 156, and 14 to 16 are 230.
 pub fn busy() -> TestClient {
@@ -71,7 +70,7 @@ fn start(manager: TestClient, entered: Order, numbers: [Int]) -> ShownJob {
 }
 
 fn order(name: Str, customer: Str, days_ahead: Int, shirts: Int, colors: [(Str, Int)]) -> Order {
-  date = time.Date { year: 2027, month: 3, day: 1 }.plus_days(days_ahead) else panic("it's near")
+  date = first_day.plus_days(days_ahead) else panic("it's near")
   inks = List.filled_by(colors.size, id => {
     (color, mesh) = colors[id]
     Ink { id, name: color, swatch: usual_inks.swatch_for(color) else panic("unusual"), mesh }

@@ -1,6 +1,6 @@
-import tasks
 import server/scenarios { kill, start }
 import ./main { play }
+import ./races { check_one_of_four_wins, race }
 import ./shop {
   add_job, add_screens, as_manager, as_printer, as_worker, look_at, mark_steps, prepare, refusal_of,
   seen_screen, taking,
@@ -49,20 +49,13 @@ test "of four workers who take one screen for different jobs at once, just one s
   play(() => {
     manager = as_manager()
     add_screens(manager, 1, 110)
-    workers = ["ann", "bo", "cy", "di"].map(name => as_worker(name))
     wanted = ["A", "B", "C", "D"].map(name => add_job(manager, name, 2, [110]))
-    requests = wanted.map(job => taking(manager, 1, job))
-    replies = simulate(only: [], () => tasks.map_index(4, i => workers[i].post_call(requests[i])))
-
-    winner = look_at(manager, 1).purpose else panic("nobody got it")
-    name = wanted[winner.job - wanted[0].number].order.name
-    for i, reply in replies {
-      if wanted[i].number == winner.job {
-        expect reply.status() == 200
-      } else {
-        expect reply.contains("Screen 1 has already been taken for {name}.")
-      }
-    }
+    check_one_of_four_wins(
+      manager,
+      wanted,
+      job => taking(manager, 1, job),
+      name => "Screen 1 has already been taken for {name}.",
+    )
   })
 }
 
@@ -72,7 +65,7 @@ test "of two workers who take different screens for one color at once, just one 
     add_screens(workers[0], 1, 110, count: 2)
     job = add_job(workers[0], "Tees", 2, [110])
     requests = [1, 2].map(number => taking(workers[0], number, job))
-    replies = simulate(only: [], () => tasks.map_index(2, i => workers[i].post_call(requests[i])))
+    replies = race(workers, requests)
     expect replies.count(reply => reply.status() == 200) == 1
     expect replies.count(reply => reply.contains("White already has screen")) == 1
   })

@@ -9,8 +9,8 @@ import ./jobs { ShownJob }
 import ./main { play }
 import ./screens
 import ./shop {
-  add_job, add_screens, as_manager, as_printer, as_worker, change, order_for, prepare, refusal_of,
-  seen_screen, taking,
+  add_job, add_screens, as_manager, as_printer, as_worker, change, order_for, order_repeat, prepare,
+  print_with, refusal_of, seen_screen, taking,
 }
 import ./sign_ins { sign_in_by_form }
 import ./small_shops { one_screen_shop }
@@ -189,12 +189,9 @@ test "a screen that's held, or will be, doesn't come back" {
 // Prints Club with screen 1, and returns its repeats, which are named First and Second.
 fn repeat_club_twice(manager: TestClient, will_repeat: Bool, days: (Int, Int)) -> List<ShownJob> {
   club = add_job(manager, "Club", 1, [110], will_repeat)
-  prepare(manager, 1, club)
-  manager.send(Server.jobs.mark_printed(Seen.of(club)))
+  print_with(manager, 1, club)
   [("First", days.0), ("Second", days.1)].map(((name, day)) => {
-    date = club.order.date.with_day(day)
-    number = manager.send(Server.jobs.repeat(club.number, date, none))
-    var job = ShownJob { number, order: Order { ..club.order, date }, status: :open }
+    var job = order_repeat(manager, club, day)
     change(manager, edit job, order => { order.name = name })
     job
   })

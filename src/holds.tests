@@ -1,14 +1,14 @@
 import calls { Edit, Seen }
-import tasks
 import test_tabs { css }
 import server/scenarios
 import ../share/orders { Ink }
 import ./darkroom
 import ./jobs
 import ./main { play }
+import ./races { race }
 import ./shop {
-  add_job, add_screens, as_manager, as_printer, as_worker, look_at, mark_steps, prepare, refusal_of,
-  seen_screen, summary, taking, wash_list,
+  add_job, add_screens, as_manager, as_printer, as_worker, change, look_at, mark_steps, prepare,
+  refusal_of, seen_screen, summary, taking, wash_list,
 }
 import ./small_shops { repeat_club }
 
@@ -71,14 +71,13 @@ test "a stencil that a repeating job has stopped using isn't held, so it can be 
   play(() => {
     manager = as_manager()
     add_screens(manager, 1, 110)
-    tees = add_job(manager, "Tees", 2, [110], will_repeat: true)
+    var tees = add_job(manager, "Tees", 2, [110], will_repeat: true)
     prepare(manager, 1, tees)
     _ = add_job(manager, "Caps", 1, [110])
 
-    var changed = copy tees.order
-    white = tees.order.inks[0]
-    changed.inks = [each(Ink { ..white, id: 7 }, Ink { ..white, mesh: 230 })]
-    _ = manager.send(Server.jobs.update(tees.number, Edit.of(tees.order, changed)))
+    white = copy tees.order.inks[0]
+    other = each(Ink { ..white, id: 7 }, Ink { ..white, mesh: 230 })
+    change(manager, edit tees, order => { order.inks = [other] })
     expect summary(manager)[0] == "Caps needs_washing: to_wash 1"
   })
 }
@@ -121,7 +120,7 @@ test "if a hold and a washout arrive together, just one of them happens" {
     add_screens(people[0], 1, 110, :finished)
     seen = seen_screen(people[0], 1)
     requests = [Server.holds.place(seen, "May"), Server.darkroom.mark(seen, :wash)]
-    replies = simulate(only: [], () => tasks.map_index(2, i => people[i].post_call(requests[i])))
+    replies = race(people, requests)
     screen = look_at(people[0], 1)
     expect replies.count(reply => reply.status() == 200) == 1
     expect replies.map(reply => reply.status() == 200)

@@ -1,5 +1,4 @@
 // A job's own page, and the forms for one.
-import calls { Edit }
 import test_tabs { css }
 import server/scenarios { wait }
 import ../share/orders { Ink }
@@ -7,7 +6,7 @@ import ./busy_shop { busy }
 import ./jobs
 import ./main { play }
 import ./shop {
-  add_job, add_screens, as_manager, as_printer, as_worker, order_for, prepare, summary,
+  add_job, add_screens, as_manager, as_printer, as_worker, change, order_for, prepare, summary,
 }
 
 with scenarios, test_tabs
@@ -128,10 +127,10 @@ test "a color that's removed and added again needs a new stencil" {
 test "two managers' edits of one job are both kept" {
   play(() => {
     manager = as_manager()
-    tees = add_job(manager, "Tees", 2, [110])
+    var tees = add_job(manager, "Tees", 2, [110])
     tab = manager.open_tab("/jobs/1001/edit")
     tab.type("Job name", "Polos")
-    _ = manager.send(Server.jobs.update(1_001, Edit.of(tees.order, order_for("Tees", 9, [110]))))
+    change(manager, edit tees, order => { order.date = order.date.with_day(9) })
     wait(2s)
     tab.click("Save")  // This shows the other change, and stops.
     tab.click("Save")

@@ -2,8 +2,8 @@ import server/scenarios
 import ./main { play }
 import ./screens
 import ./shop {
-  add_job, add_screens, as_manager, as_printer, as_worker, look_at, mark_steps, order_for, prepare,
-  refusal_of, taking,
+  add_job, add_screens, as_manager, as_printer, as_worker, change, look_at, mark_steps, order_for,
+  prepare, refusal_of, taking,
 }
 
 with scenarios
@@ -35,15 +35,17 @@ test "a job is printed only once each color has its own exposed screen, which it
 test "changing a job lets go of just the screens that no longer suit it" {
   play(() => {
     manager = as_manager()
-    tees = add_job(manager, "Tees", 2, [110, 110, 110])
+    var tees = add_job(manager, "Tees", 2, [110, 110, 110])
     add_screens(manager, 1, 110, count: 3)
     prepare(manager, 1, tees, ink: 0)
     prepare(manager, 2, tees, ink: 1)
     manager.send(taking(manager, 3, tees, ink: 2))
 
-    var changed = order_for("Polos", 9, [110, 230])
-    changed.inks[0].name = "Cream"
-    _ = manager.send(Server.jobs.update(tees.number, Edit.of(tees.order, changed)))
+    change(manager, edit tees, order => {
+      order = order_for("Polos", 9, [110, 230])
+      order.inks[0].name = "Cream"
+    })
+
     expect manager.send(Server.screens.list()).map(it => "{it.stage.name} {it.is_taken}")
       == ["exposed true", "finished false", "clean false"]
   })
@@ -55,8 +57,8 @@ test "a job that has changed isn't printed, canceled or overwritten from an old 
     tees = add_job(manager, "Tees", 2, [110])
     add_screens(manager, 1, 110)
     prepare(manager, 1, tees)
-    more = Order { ..tees.order, shirts: 500 }
-    _ = manager.send(Server.jobs.update(tees.number, Edit.of(tees.order, more)))
+    var newer = copy tees
+    change(manager, edit newer, order => { order.shirts = 500 })
 
     renaming = Edit.of(tees.order, Order { ..tees.order, name: "Polos" })
     expect manager.send(Server.jobs.update(tees.number, renaming)) fails e

@@ -1,5 +1,5 @@
 // The longest text that the forms accept has to fit on a page, even with nowhere to break it.
-import calls { Edit, Seen }
+import calls { Edit }
 import test_tabs { BrowserTab, css }
 import server/scenarios { TestClient, wait }
 import ../share/orders { Ink, Order }
@@ -9,7 +9,8 @@ import ./holds
 import ./jobs { ShownJob }
 import ./main { play }
 import ./shop {
-  add_job, add_screens, as_manager, mark_steps, moving, order_for, prepare, seen_screen, taking,
+  add_job, add_screens, as_manager, change, mark_steps, moving, order_for, prepare, print_with,
+  seen_screen, taking,
 }
 import ./tabs { press, stopped }
 
@@ -172,8 +173,7 @@ fn shop_of_widest_text() -> TestClient {
     mark_steps(manager, number, [step])
   }
 
-  prepare(manager, 1, printed)
-  manager.send(Server.jobs.mark_printed(Seen.of(printed)))
+  print_with(manager, 1, printed)
   for number in [1, 7] {
     manager.send(Server.holds.place(seen_screen(manager, number), widest(80)))
   }
@@ -204,15 +204,15 @@ test "the longest text fits wherever it's shown, in any page, dialog, menu or to
 test "the longest text fits when two managers' edits of a job clash" {
   play(() => {
     manager = as_manager()
-    job = add_widest_job(manager)
+    var job = add_widest_job(manager)
     tab = manager.open_tab("/jobs/1001/edit")
     tab.resize(phone_width, 800)
     tab.type("Job name", "{widest(79)}A")
-    theirs = Order { ..job.order, name: "{widest(79)}B" }
-    _ = manager.send(Server.jobs.update(job.number, Edit.of(job.order, theirs)))
+    theirs: Text = "{widest(79)}B"
+    change(manager, edit job, order => { order.name = theirs })
     wait(2s)
     tab.click("Save")
-    expect tab.screen().contains(theirs.name) and fits(tab, phone_width)
+    expect tab.screen().contains(theirs) and fits(tab, phone_width)
   })
 }
 

@@ -1,11 +1,11 @@
 // Moving a later job's blank screen to an earlier one, as the server does it.
 import calls { Seen }
-import tasks
 import server/scenarios { kill, start }
 import ../share/stages { Stage }
 import ./darkroom
 import ./jobs
 import ./main { play }
+import ./races { check_one_of_four_wins, race }
 import ./screens
 import ./shop {
   add_job, add_screens, as_manager, as_printer, as_worker, look_at, mark_steps, moving, refusal_of,
@@ -85,20 +85,13 @@ test "of four workers who move one screen to different jobs at once, just one su
   play(() => {
     manager = as_manager()
     _ = start_later(manager)
-    workers = ["ann", "bo", "cy", "di"].map(name => as_worker(name))
     wanted = [5, 4, 3, 2].map(day => add_job(manager, "Rush {day}", day, [110]))
-    requests = wanted.map(job => moving(manager, 1, job))
-    replies = simulate(only: [], () => tasks.map_index(4, i => workers[i].post_call(requests[i])))
-
-    winner = look_at(manager, 1).purpose else panic("nobody got it")
-    name = wanted[winner.job - wanted[0].number].order.name
-    for i, reply in replies {
-      if wanted[i].number == winner.job {
-        expect reply.status() == 200
-      } else {
-        expect reply.status() != 200 and reply.contains("is taken for {name}")
-      }
-    }
+    check_one_of_four_wins(
+      manager,
+      wanted,
+      job => moving(manager, 1, job),
+      name => "is taken for {name}",
+    )
   })
 }
 
@@ -110,7 +103,7 @@ test "if a screen is exposed just as it's moved, only one of the two happens" {
       moving(workers[0], 1, add_job(workers[0], "Rush", 8, [110])),
       Server.darkroom.mark(Seen.of(look_at(workers[1], 1).version), :expose),
     ]
-    replies = simulate(only: [], () => tasks.map_index(2, i => workers[i].post_call(requests[i])))
+    replies = race(workers, requests)
     expect replies.count(reply => reply.status() == 200) == 1
     if replies[0].status() == 200 {
       expect summary(workers[0]) == ["Rush preparing: to_expose 1", "Later short: missing"]

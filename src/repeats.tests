@@ -9,8 +9,8 @@ import ./jobs { ShownJob }
 import ./main { play }
 import ./screens
 import ./shop {
-  add_job, add_screens, as_manager, as_printer, as_worker, mark_steps, order_for, prepare,
-  refusal_of, seen_screen, summary, taking,
+  add_job, add_screens, as_manager, as_printer, as_worker, change, look_at_job, mark_steps,
+  order_for, order_repeat, prepare, print_with, refusal_of, seen_screen, summary, taking,
 }
 
 with scenarios
@@ -59,8 +59,7 @@ test "a held screen can't be taken for another job, even one with the same name 
     manager = as_manager()
     add_screens(manager, 1, 110)
     first = add_job(manager, "Tees", 2, [110], will_repeat: true)
-    prepare(manager, 1, first)
-    manager.send(Server.jobs.mark_printed(Seen.of(first)))
+    print_with(manager, 1, first)
     second = add_job(manager, "Tees", 2, [110])
     expect summary(manager) == ["Tees short: missing"]
     expect refusal_of(manager, taking(manager, 1, second)).contains("doesn't have this design")
@@ -86,7 +85,7 @@ test "the darkroom counts a repeat's held screens as on hand, and is asked to ta
     with test_tabs {
   play(() => {
     manager = busy()
-    _ = manager.send(Server.jobs.repeat(1_001, order_for("Any", 20, [110]).date, none))
+    _ = order_repeat(manager, look_at_job(manager, 1_001), 20)
     tab = manager.open_tab("/darkroom")
     expect tab.texts(css("#take .frame")) == ["13", "12", "16", "6", "1", "14"]
     expect tab.texts(css(".frame:has(.lock)")) == ["1", "14"]
@@ -95,25 +94,24 @@ test "the darkroom counts a repeat's held screens as on hand, and is asked to ta
   })
 }
 
-test "a job that's short isn't told that there's nothing to wash out, when a screen is being spared"
+test "a job that's short isn't told that there's nothing to wash out, when a screen is being kept"
     with test_tabs {
   play(() => {
     manager = as_manager()
     add_screens(manager, 1, 110)
     tees = add_job(manager, "Tees", 1, [110])
-    prepare(manager, 1, tees)
-    manager.send(Server.jobs.mark_printed(Seen.of(tees)))
-    _ = manager.send(Server.jobs.repeat(tees.number, tees.order.date.with_day(31), none))
+    print_with(manager, 1, tees)
+    _ = order_repeat(manager, tees, 31)
     _ = add_job(manager, "Rush", 1, [110])
 
     short = "Still 1 short, starting with Rush on Mar 1."
-    spared = "1 finished screen is kept for a job that needs its design."
-    expect manager.open_tab("/").texts(css(".still-short")) == ["{short} {spared}"]
+    kept = "1 finished screen is kept for a job that needs its design."
+    expect manager.open_tab("/").texts(css(".still-short")) == ["{short} {kept}"]
 
     add_screens(manager, 2, 110, :finished)
     manager.send(Server.holds.place(seen_screen(manager, 2), "May"))
     expect manager.open_tab("/").texts(css(".still-short"))
-      == ["{short} 1 finished screen is held for a repeat order. {spared}"]
+      == ["{short} 1 finished screen is held for a repeat order. {kept}"]
   })
 }
 
@@ -133,7 +131,7 @@ test "of two screens with one design, a repeat gets the held one, so the other c
   play(() => {
     manager = as_manager()
     tees = print_with_a_second_stencil(manager)
-    _ = manager.send(Server.jobs.repeat(tees.number, tees.order.date, none))
+    _ = order_repeat(manager, tees, 2)
     _ = add_job(manager, "Caps", 3, [110])
     expect summary(manager) == ["Tees preparing: to_reuse 2", "Caps needs_washing: to_wash 1"]
   })
@@ -151,11 +149,8 @@ test "a color that was added to a repeat order is still named on its screen afte
     with test_tabs {
   play(() => {
     manager = busy()
-    order = order_for("Chess finals", 1, [110, 110])
-    number = manager.send(Server.jobs.repeat(1_003, order.date, none))
-    repeated = manager.send(Server.jobs.order_to_edit(number))
-    _ = manager.send(Server.jobs.update(number, Edit.of(repeated, order)))
-    finals = ShownJob { number, order, status: :open }
+    var finals = order_repeat(manager, look_at_job(manager, 1_003), 1)
+    change(manager, edit finals, order => { order = order_for("Chess finals", 1, [110, 110]) })
     manager.send(taking(manager, 2, finals))
     prepare(manager, 6, finals, ink: 1)
     manager.send(Server.jobs.mark_printed(Seen.of(finals)))
@@ -163,7 +158,7 @@ test "a color that was added to a repeat order is still named on its screen afte
     tab = manager.open_tab("/screens/6")
     expect tab.texts(css(".facts dd")) == ["Finished with", "110", "Chess finals · Navy"]
     tab.click("Chess finals · Navy")
-    expect tab.address() == "/jobs/{number}"
+    expect tab.address() == "/jobs/{finals.number}"
   })
 }
 
@@ -173,8 +168,7 @@ test "a design is no use on the mesh that its color used to have" {
     add_screens(manager, 1, 110)
     var tees = add_job(manager, "Tees", 2, [110])
     prepare(manager, 1, tees)
-    finer = Edit.of(tees.order, order_for("Tees", 2, [230]))
-    tees.order = manager.send(Server.jobs.update(tees.number, finer))
+    change(manager, edit tees, order => { order.inks[0].mesh = 230 })
     expect summary(manager) == ["Tees short: missing"]
 
     manager.send(Server.jobs.cancel(Seen.of(tees)))
@@ -187,10 +181,9 @@ test "a frame that's restretched with its color's new mesh needs a new stencil" 
   play(() => {
     manager = as_manager()
     add_screens(manager, 1, 110)
-    tees = add_job(manager, "Tees", 2, [110])
+    var tees = add_job(manager, "Tees", 2, [110])
     prepare(manager, 1, tees)
-    finer = Edit.of(tees.order, order_for("Tees", 2, [230]))
-    _ = manager.send(Server.jobs.update(tees.number, finer))
+    change(manager, edit tees, order => { order.inks[0].mesh = 230 })
     _ = manager.send(Server.screens.change_mesh(1, Edit.of(110, 230)))
 
     expect refusal_of(manager, taking(manager, 1, tees))

@@ -54,6 +54,13 @@ pub fn add_job(
   ShownJob { number: manager.send(Server.jobs.add(order)), order, status: :open }
 }
 
+pub fn look_at_job(who: TestClient, number: Int) -> ShownJob {
+  match who.send(Server.board.one_job(number)) {
+    :open(card, _) => card.job
+    :closed(job, _) => job
+  }
+}
+
 pub fn change(manager: TestClient, edit job: ShownJob, make_edit: fn(edit Order)) {
   var order = copy job.order
   make_edit(edit order)
@@ -81,7 +88,7 @@ pub fn print_with(manager: TestClient, number: Int, job: ShownJob) {
 }
 
 pub fn order_repeat(manager: TestClient, job: ShownJob, day: Int) -> ShownJob {
-  order = Order { ..job.order, date: job.order.date.with_day(day) }
+  order = Order { ..job.order, date: first_day.with_day(day), shirts: none }
   number = manager.send(Server.jobs.repeat(job.number, order.date, none))
   ShownJob { number, order, status: :open }
 }

@@ -1,12 +1,12 @@
 // Stencils that are found ruined, on a job or in the rack.
 import calls { Edit, Seen }
-import tasks
 import test_tabs { css }
 import server/scenarios { kill, start }
 import ./darkroom
 import ./holds
 import ./jobs
 import ./main { play }
+import ./races { race }
 import ./screens
 import ./shop {
   add_screens, as_manager, as_printer, as_worker, look_at, mark_steps, prepare, refusal_of,
@@ -133,7 +133,7 @@ test "if a stencil is reported just as it's taken, its job is only ready if the 
       taking(people[0], 1, again),
       Server.darkroom.mark(seen_screen(people[0], 1), :spoil),
     ]
-    replies = simulate(only: [], () => tasks.map_index(2, i => people[i].post_call(requests[i])))
+    replies = race(people, requests)
     expect replies.count(reply => reply.status() == 200) == 1
     expect summary(people[0])
       == [if replies[1].status() == 200 { "Club short: missing" } else { "Club ready: ready 1" }]
