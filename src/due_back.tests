@@ -9,11 +9,11 @@ import ./jobs { ShownJob }
 import ./main { play }
 import ./screens
 import ./shop {
-  add_job, add_screens, as_manager, as_printer, as_worker, change, order_for, order_repeat, prepare,
-  print_with, refusal_of, seen_screen, taking,
+  add_job, add_screens, as_manager, as_printer, as_worker, change, mark_steps, order_for,
+  order_repeat, prepare, print_with, refusal_of, seen_screen, taking,
 }
 import ./sign_ins { sign_in_by_form }
-import ./small_shops { one_screen_shop }
+import ./small_shops { kept_stencil_shop, one_screen_shop }
 import ./tabs { cards, notes_on }
 import ./turnaround
 
@@ -289,5 +289,22 @@ test "a job that waits for one screen is labeled so, even if another needs a was
     tab = manager.open_tab("/")
     expect cards(tab)[1] == "B, Screens due back: Due back Mar 3, To wash out"
     expect tab.texts(css("#wash-out .frame")) == ["2"]
+  })
+}
+
+test "a kept stencil isn't counted on, though it's listed for washing once it's no longer kept" {
+  play(() => {
+    manager = kept_stencil_shop()
+    _ = add_job(manager, "Caps", 15, [110, 110])
+    (board, tab) = (manager.open_tab("/"), manager.open_tab("/"))
+    due_back = "Due back Mar 10: screen 2, from Tees."
+    expect cards(board)[1] == "Caps, Short of screens: Due back Mar 10, No screen"
+    expect notes_on(tab, 1_003) == [due_back, "No screen of this mesh is left to take or wash out."]
+
+    mark_steps(manager, 2, [:coat, :expose])
+    expect cards(board)[1] == "Caps, Screens due back: To wash out, Due back Mar 10"
+    expect board.texts(css("#wash-out .chore"))
+      == ["1 For Caps White · 110 · In 14 days Mark clean"]
+    expect notes_on(tab, 1_003) == ["Screen 1 has to be washed out first.", due_back]
   })
 }

@@ -122,7 +122,7 @@ test "a colleague's move isn't taken for the worker's own, if it comes with the 
 
 // Screen 1 is kept for Club's repeat, which has coated screen 3. So Caps has 2 listed, until that
 // exposure frees the older stencil.
-fn shop_with_a_kept_stencil() -> TestClient {
+fn shop_before_an_exposure() -> TestClient {
   manager = as_manager()
   repeat = order_repeat(manager, print_club_and_tees(manager), 11)
   add_screens(manager, 3, 110, :coated)
@@ -134,7 +134,7 @@ fn shop_with_a_kept_stencil() -> TestClient {
 test "a worker's own exposure may change the wash list, and stops nothing unless others did too" {
   is_alone = each(true, false)
   play(() => {
-    manager = shop_with_a_kept_stencil()
+    manager = shop_before_an_exposure()
     dana = as_worker().open_tab("/darkroom")
     dana.set_network(:late_request(1s))
     dana.click("Mark exposed: screen 3")
@@ -154,7 +154,7 @@ test "a worker's own exposure may change the wash list, and stops nothing unless
 
 test "nor does it stop a press that's made before it has been answered" {
   play(() => {
-    manager = shop_with_a_kept_stencil()
+    manager = shop_before_an_exposure()
     dana = as_worker().open_tab("/darkroom")
     dana.set_network(:late_request(1500ms))
     dana.click("Mark exposed: screen 3")

@@ -1,7 +1,7 @@
 // Repeat orders and reopened jobs, which use designs that are still on screens.
 import calls { Edit, Seen }
 import test_tabs { css }
-import server/scenarios { TestClient }
+import server/scenarios { TestClient, wait }
 import ./board
 import ./busy_shop { busy }
 import ./holds
@@ -12,6 +12,7 @@ import ./shop {
   add_job, add_screens, as_manager, as_printer, as_worker, change, look_at_job, mark_steps,
   order_for, order_repeat, prepare, print_with, refusal_of, seen_screen, summary, taking,
 }
+import ./small_shops { one_screen_shop }
 
 with scenarios
 
@@ -36,6 +37,22 @@ test "a repeat is ready once its held screens are taken, and they stay held for 
       tab.click("Mark printed: Station 9 tees")
       tab.click("Yes, it's printed")
     }
+  })
+}
+
+test "a printed job's page says when its repeat has taken its screen" with test_tabs {
+  play(() => {
+    manager = one_screen_shop()
+    club = add_job(manager, "Club", 1, [110])
+    print_with(manager, 1, club)
+    tab = manager.open_tab("/jobs/1001")
+    expect tab.texts(css(".chore"))
+      == ["1 White · 110 mesh It isn't held, so it may be washed out."]
+
+    manager.send(taking(manager, 1, order_repeat(manager, club, 8)))
+    wait(1s)
+    expect tab.texts(css(".chore"))
+      == ["1 White · 110 mesh It's in use for another order of this job."]
   })
 }
 

@@ -1,10 +1,13 @@
 import test_tabs { css }
 import server/scenarios { anonymous, wait }
+import ../share/orders { Ink }
 import ./busy_shop { busy }
 import ./main { play }
 import ./shop {
-  add_screens, as_manager, as_printer, as_worker, look_at, mark_steps, refusal_of, seen_screen,
+  add_job, add_screens, as_manager, as_printer, as_worker, change, look_at, mark_steps, prepare,
+  refusal_of, seen_screen,
 }
+import ./small_shops { one_screen_shop }
 
 with scenarios
 
@@ -12,6 +15,14 @@ test "a new shop has no screens, and a visitor can't ask for them" with test_tab
   play(() => {
     expect as_manager().open_tab("/screens").is_visible("There are no screens yet.")
     expect anonymous().send(Server.screens.list()) fails e and e.kind is :signed_out
+  })
+}
+
+test "a screen's page says so if there's no such screen" with test_tabs {
+  number = each(0, 2, 10_000)
+  play(() => {
+    tab = one_screen_shop().open_tab("/screens/{number}")
+    expect tab.is_visible("There's no screen {number}. It may have been retired.")
   })
 }
 
@@ -88,6 +99,20 @@ test "the rack says what each screen is for" with test_tabs {
     tab.type(css("input[type=search]"), "230")
     wait(1s)
     expect tab.texts(css("tbody .row-link")) == ["14", "15", "16"]
+  })
+}
+
+test "a screen whose color has been removed names just its job, and says why it was let go"
+    with test_tabs {
+  play(() => {
+    manager = one_screen_shop()
+    var tees = add_job(manager, "Tees", 8, [110])
+    prepare(manager, 1, tees)
+    change(manager, edit tees, order => { order.inks = [Ink { id: 7, name: "Navy", mesh: 156 }] })
+    tab = manager.open_tab("/screens")
+    expect tab.texts(css("tbody tr")) == ["1 110 Finished with Used for Tees Mark clean"]
+    tab.click("Screen 1")
+    expect tab.texts(css("ul.list li"))[0] == "Let go when Tees was changed Manager · now"
   })
 }
 

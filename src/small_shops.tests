@@ -48,6 +48,17 @@ pub fn print_club_and_tees(manager: TestClient) -> ShownJob {
   club
 }
 
+// Tees is printed with screen 1, which is kept for its repeat, job 1002. That's dated 8 March, and
+// has taken screen 2. Returns the manager.
+pub fn kept_stencil_shop() -> TestClient {
+  manager = as_manager()
+  add_screens(manager, 1, 110, count: 2)
+  tees = add_job(manager, "Tees", 1, [110])
+  print_with(manager, 1, tees)
+  manager.send(taking(manager, 2, order_repeat(manager, tees, 8)))
+  manager
+}
+
 // What a stopped press says of screen 1 in these shops.
 pub const one_to_rush = "Screen 1 is now taken for Rush · White."
 pub const one_gone = "Screen 1 was removed from it."

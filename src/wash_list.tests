@@ -8,9 +8,10 @@ import ./holds
 import ./jobs { ShownJob }
 import ./main { play }
 import ./shop {
-  add_job, add_screens, as_manager, change, mark_steps, order_repeat, prepare, print_with,
-  seen_screen, summary, taking, wash_list,
+  add_job, add_screens, as_manager, as_worker, change, mark_steps, moving, order_repeat, prepare,
+  print_with, seen_screen, summary, taking, wash_list,
 }
+import ./small_shops { kept_stencil_shop }
 import ./tabs { notes_on }
 
 with scenarios, test_tabs
@@ -45,6 +46,22 @@ test "a held screen is still counted once its repeat is ordered, and is kept onc
   })
 }
 
+test "held screens are only counted once a job is short" {
+  play(() => {
+    manager = as_manager()
+    add_screens(manager, 1, 110, :finished, count: 2)
+    for number in 1..=2 {
+      manager.send(Server.holds.place(seen_screen(manager, number), "May"))
+    }
+
+    dana = as_worker().open_tab("/darkroom")
+    expect dana.texts(css("#wash-out p")) == ["No job is short of screens."]
+
+    _ = add_job(manager, "Caps", 4, [110])
+    expect washing(dana) == ["{one_short} 2 finished screens are held for repeat orders."]
+  })
+}
+
 type Fate = new_artwork | finer_mesh | canceled
 
 test "a stencil that no job can use is washed out before an older one that can be" {
@@ -76,21 +93,11 @@ fn kept_note(stencil: Int, blank: Int) -> Text {
   "Screen {stencil} still has this design. Putting screen {blank} back would let it be used."
 }
 
-// Tees is printed with screen 1, and its repeat, job 1002, has taken screen 2. Caps has none.
-fn shop_with_a_stencil() -> TestClient {
-  manager = as_manager()
-  add_screens(manager, 1, 110, count: 2)
-  tees = add_job(manager, "Tees", 1, [110])
-  print_with(manager, 1, tees)
-  manager.send(taking(manager, 2, order_repeat(manager, tees, 8)))
-  _ = add_job(manager, "Caps", 4, [110])
-  manager
-}
-
 test "a color that has taken a blank screen keeps its stencil, though an earlier job goes short" {
   (is_coated, situation) = each((false, to_coat), (true, "is coated, and waiting to be exposed."))
   play(() => {
-    manager = shop_with_a_stencil()
+    manager = kept_stencil_shop()
+    _ = add_job(manager, "Caps", 4, [110])
     if is_coated { mark_steps(manager, 2, [:coat]) }
     tab = manager.open_tab("/")
     expect washing(tab) == ["{one_short} {one_kept} {one_blank}"]
@@ -108,7 +115,8 @@ test "a color that has taken a blank screen keeps its stencil, though an earlier
 
 test "a stencil is only kept until the blank screen is put back or exposed, or it's spoiled" {
   play(() => {
-    manager = shop_with_a_stencil()
+    manager = kept_stencil_shop()
+    _ = add_job(manager, "Caps", 4, [110])
     tab = manager.open_tab("/")
     match each(Step.put_back, Step.expose, Step.spoil) {
       :put_back => {
@@ -126,6 +134,27 @@ test "a stencil is only kept until the blank screen is put back or exposed, or i
         expect notes_on(tab, 1_002) == ["Screen 2 {to_coat}"]
       }
     }
+  })
+}
+
+test "the Screens list asks before a kept stencil is washed, and offers it once the blank is moved" {
+  play(() => {
+    manager = kept_stencil_shop()
+    rush = add_job(manager, "Rush", 4, [110])
+    dana = as_worker().open_tab("/screens")
+    expect dana.texts(css("tbody tr"))[0] == "1 110 Finished with Kept for Tees · White Mark clean"
+    dana.click("Mark clean: screen 1")
+    expect dana.is_visible("An open job needs the design that's on it.")
+    dana.click("Cancel")
+
+    manager.send(moving(manager, 2, rush))
+    wait(1s)
+    expect dana.texts(css("tbody tr"))[0]
+      == "1 110 Finished with Needed again for Tees · White Mark clean"
+    dana.click("Board")
+    expect dana.texts(css(".job h3, .job li"))
+      == ["Rush", "2 White 110 mesh To coat", "Tees", "1 White 110 mesh To reuse"]
+    expect dana.texts(css("#wash-out p")) == ["No job is short of screens."]
   })
 }
 

@@ -1,4 +1,4 @@
-// A press in the Wash out, Coat or Expose list, after the list has changed behind the worker's
+// A press on a step's button, after its list or its screen has changed behind the worker's
 // back. Each shop starts on Monday, 1 March 2027.
 import calls { Seen }
 import test_tabs { css }
@@ -146,5 +146,44 @@ test "one stop names all of a list's strays, and leaves the other lists alone" {
     for number in [4, 1] {
       expect press(dana, "Mark exposed: screen {number}") == no_alerts
     }
+  })
+}
+
+test "a new clean screen that shortens the wash list stops a press, but a washed one doesn't" {
+  is_added = each(true, false)
+  play(() => {
+    manager = as_manager()
+    add_screens(manager, 1, 110, :finished, count: 2)
+    _ = add_job(manager, "Caps", 6, [110, 110])
+    dana = as_worker().open_tab("/darkroom")
+    expect dana.texts(css("#wash-out .frame")) == ["1", "2"]
+    if is_added { add_screens(manager, 3, 110) } else { mark_steps(manager, 2, [:wash]) }
+    wait(1s)
+    expect dana.texts(css("#wash-out .frame")) == ["1"]
+
+    if is_added {
+      expect press(dana, "Mark clean: screen 1") == stopped("Screen 2 was removed from it.")
+      expect look_at(manager, 1).stage is :finished
+    }
+
+    expect press(dana, "Mark clean: screen 1") == no_alerts
+    expect look_at(manager, 1).stage is :clean
+  })
+}
+
+test "outside the lists, a press is stopped once if its own screen has been moved" {
+  page = each("/screens", "/screens/1")
+  play(() => {
+    manager = as_manager()
+    (_, rush) = (start_later(manager), add_rush(manager))
+    dana = as_worker().open_tab(page)
+    manager.send(moving(manager, 1, rush))
+    wait(1m)
+    expect press(dana, "Mark exposed: screen 1") == [
+      "That wasn't saved, because this has changed since you opened it. Please check it and try again.",
+    ]
+    expect summary(manager)[0] == "Rush preparing: to_expose 1"
+    expect press(dana, "Mark exposed: screen 1") == no_alerts
+    expect summary(manager)[0] == "Rush ready: ready 1"
   })
 }
