@@ -19,8 +19,9 @@ pub data Booking {
 // `giver` is the job that has the screen just before.
 pub data Wait { screen: ScreenNumber, giver: Int, due: time.Date }
 
-// A screen as the last color to use it leaves it. `kept_for` is a position among the bookings.
-data GivenBack { wait: Wait, by: Booking, is_held: Bool, kept_for: Int? }
+// A screen as the last color to use it leaves it. Its *heir* is the next color with that design,
+// which gets it unwashed, and `heir_at` is that one's position among the bookings.
+data GivenBack { wait: Wait, by: Booking, is_held: Bool, heir_at: Int? }
 
 // Gives what each booking waits for, if anything. They're in the board's order.
 pub fn waits_for(bookings: [Booking], turnaround: Turnaround, today: time.Date) -> List<Wait?> {
@@ -93,14 +94,14 @@ pub fn waits_for(bookings: [Booking], turnaround: Turnaround, today: time.Date) 
     waits.push(awaited?.wait)
 
     screen = booking.screen else awaited?.wait.screen else continue
-    kept_for = next_with_design(bookings, at, heirs)
-    if kept_for is some(heir) { heirs.add(heir) }
-    due = if kept_for is none { turnarounds.due_after(day, turnaround) } else { day }
+    heir_at = next_with_design(bookings, at, heirs)
+    if heir_at is some(heir) { heirs.add(heir) }
+    due = if heir_at is none { turnarounds.due_after(day, turnaround) } else { day }
     given_back[screen] = GivenBack {
       wait: Wait { screen, giver: booking.slot.job, due },
       by: booking,
       is_held: booking.is_held or booking.will_repeat or awaited?.is_held == true,
-      kept_for,
+      heir_at,
     }
   }
 
@@ -112,7 +113,7 @@ fn print_day(booking: Booking, today: time.Date) -> time.Date {
   if booking.date < today { today } else { booking.date }
 }
 
-// That's the screen that's kept for this color, or else the spare one that's due soonest.
+// That's the screen that this color is the heir to, or else the spare one that's due soonest.
 fn first_due(
   given_back: Map<ScreenNumber, GivenBack>,
   at: Int,
@@ -123,8 +124,8 @@ fn first_due(
 
   var best: GivenBack? = none
   for _, it in given_back {
-    if it.kept_for == at { return it }
-    if it.kept_for is not none or it.is_held or it.by.mesh != mesh or it.wait.due > day { continue }
+    if it.heir_at == at { return it }
+    if it.heir_at is not none or it.is_held or it.by.mesh != mesh or it.wait.due > day { continue }
     if best is some(rival) and is_sooner(rival.wait, it.wait) { continue }
     best = it
   }
@@ -202,7 +203,7 @@ spec fn is_due_truly(
   today: time.Date,
 ) -> Bool {
   day = max(it.by.date, today)
-  heir_at = it.kept_for
+  heir_at = it.heir_at
     else return it.wait.due > day and turnarounds.working_days_from(day, it.wait.due) == turnaround
   bookings.get(heir_at) is some(heir)
     and have_one_design(it.by, heir)
@@ -217,6 +218,6 @@ spec fn is_on_offer(
   mesh: Mesh,
   day: time.Date,
 ) -> Bool {
-  is_spare = it.kept_for is none and not it.is_held and it.by.mesh == mesh and it.wait.due <= day
-  (it.kept_for == at or is_spare) and any _, other in given_back { other == it }
+  is_spare = it.heir_at is none and not it.is_held and it.by.mesh == mesh and it.wait.due <= day
+  (it.heir_at == at or is_spare) and any _, other in given_back { other == it }
 }

@@ -9,7 +9,7 @@ import ../share/stages { Mesh, ScreenNumber, Stage }
 import ./access
 import ./jobs { ShownJob }
 import ./matching { Source }
-import ./plan { Pick }
+import ./plan { Plan, plan_for }
 import ./readiness { is_ready }
 import ./rows { Design, Job, Screen }
 import ./schedule { schedule_for }
@@ -24,8 +24,8 @@ pub data JobColor {
   ink: Ink,
   progress: Progress = :missing,
   screen: ShownScreen? = none,
-  stencil: ScreenNumber? = none,  // This has its design, and is kept while its own screen is blank.
-  waiter: Waiter? = none,         // The page fills this in as it looks ahead.
+  kept_stencil: ScreenNumber? = none,  // This has its design, while its own screen is blank.
+  waiter: Waiter? = none,              // The page fills this in as it looks ahead.
 }
 
 pub data JobCard { job: ShownJob, readiness: Readiness, colors: List<JobColor> }
@@ -38,9 +38,9 @@ pub data Shortfall {
   to_wash: List<JobColor>,
   missing: List<JobColor>,
   // These two count the finished screens that aren't listed. While a color is missing, each of
-  // those is held, or else is kept for an open job that needs its design.
+  // those is held, or else is kept for its design, as an offer or as a kept stencil.
   held: Int,
-  spared: Int,
+  kept: Int,
   waiting: Int = 0,  // As the page looks ahead, it moves this many out of `missing`.
 }
 
@@ -65,9 +65,9 @@ fn board_for(db: State, user: User) -> Board {
   claim every card in result.cards { shows_its_job(db, card) }
 
   // The cards offer just what the plan does, so its claims are true of them too.
-  claim if plan.picks(db) returns picks {
+  claim if plan_for(db) returns planned {
     every card in result.cards {
-      every color in card.colors { shows_its_screen(db, picks, color) }
+      every color in card.colors { shows_its_screen(db, planned, color) }
     }
   }
 
@@ -83,13 +83,13 @@ fn board_for(db: State, user: User) -> Board {
     }
   }
 
-  // It leaves out nothing that a card is waiting for.
+  // It leaves out nothing that a card is short of.
   claim covers_what_is_short(result.shortfalls, result.cards.flat_map(card => card.colors))
 
-  picks = plan.picks(db)
-  cards = plan.open_jobs(db).map(((number, job)) => card_for(db, user, picks, number, job))
+  planned = plan_for(db)
+  cards = plan.open_jobs(db).map(((number, job)) => card_for(db, user, planned, number, job))
   colors = cards.flat_map(card => card.colors)
-  prove every color in colors { shows_its_screen(db, picks, color) }
+  prove every color in colors { shows_its_screen(db, planned, color) }
   prove every card in cards {
     every color in card.colors {
       if plan.need_of(db, color.slot) is some(need) { need.mesh == color.ink.mesh }
@@ -111,7 +111,7 @@ fn board_for(db: State, user: User) -> Board {
     }
   }
 
-  Board { cards, shortfalls, schedule: schedule_for(db, picks) }
+  Board { cards, shortfalls, schedule: schedule_for(db, planned.offers) }
 }
 
 export query one_job(user: User, db: State, number: Int) -> JobDetails {
@@ -127,8 +127,8 @@ export query one_job(user: User, db: State, number: Int) -> JobDetails {
 
   job = access.job(db, user, number)
   if job.status is :open {
-    picks = plan.picks(db)
-    return :open(card_for(db, user, picks, number, job), schedule_for(db, picks))
+    planned = plan_for(db)
+    return :open(card_for(db, user, planned, number, job), schedule_for(db, planned.offers))
   }
 
   :closed(jobs.show(number, job), job.order.inks.map(ink => leftover_of(db, user, job, ink)))
@@ -146,14 +146,14 @@ fn leftover_of(db: State, user: User, job: Job, ink: Ink) -> Leftover {
   Leftover { ink, screen: shown_screens.show(db, user, number, screen) }
 }
 
-fn card_for(db: State, user: User, picks: Map<Slot, Pick>, number: Int, job: Job) -> JobCard {
-  proved require every _, pick in picks { pick.screen.taken_for is none }
+fn card_for(db: State, user: User, planned: Plan, number: Int, job: Job) -> JobCard {
+  proved require every _, pick in planned.offers { pick.screen.taken_for is none }
   proved require identical(db.jobs.row(number), some(job))
   claim result.job.number == number and shows_its_job(db, result)
-  claim every color in result.colors { shows_its_screen(db, picks, color) }
+  claim every color in result.colors { shows_its_screen(db, planned, color) }
 
   shown = jobs.show(number, job)
-  colors = job.order.inks.map(ink => color_for(db, user, picks, shown, ink))
+  colors = job.order.inks.map(ink => color_for(db, user, planned, shown, ink))
   readiness = readiness_of(
     is_ready(db, number, job),
     colors.any(color => color.progress is :missing),
@@ -169,18 +169,18 @@ table readiness_of(can_print: Bool, has_missing: Bool, has_washing: Bool) -> Rea
   _    | _    | _    => :preparing
 }
 
-fn color_for(db: State, user: User, picks: Map<Slot, Pick>, job: ShownJob, ink: Ink) -> JobColor {
-  proved require every _, pick in picks { pick.screen.taken_for is none }
+fn color_for(db: State, user: User, planned: Plan, job: ShownJob, ink: Ink) -> JobColor {
+  proved require every _, pick in planned.offers { pick.screen.taken_for is none }
   claim result.slot == Slot { job: job.number, ink: ink.id } and identical(result.ink, ink)
-  claim shows_its_screen(db, picks, result)
+  claim shows_its_screen(db, planned, result)
 
   slot = Slot { job: job.number, ink: ink.id }
   var color = JobColor { slot, job_name: job.order.name, date: job.order.date, ink }
   if db.screen_for(slot) is some((number, screen)) {
     color.progress = progress_of_taken(screen.stage)
     color.screen = shown_screens.show(db, user, number, screen)
-    color.stencil = picks.get(slot)?.number
-  } else if picks.get(slot) is some(pick) {
+    color.kept_stencil = planned.kept_stencils.get(slot)
+  } else if planned.offers.get(slot) is some(pick) {
     color.progress = progress_of_offered(pick.source)
     color.screen = shown_screens.show(db, user, pick.number, pick.screen)
   }
@@ -199,7 +199,6 @@ table progress_of_offered(source: Source) -> Progress {
   :same_design      => :to_reuse
   :coated or :clean => :to_take
   :washing          => :to_wash
-  :kept             => panic("a stencil is only kept for a color that has a screen")
 }
 
 // The mesh that's needed soonest comes first.
@@ -232,7 +231,7 @@ fn shortfall(db: State, mesh: Mesh, all_colors: [JobColor]) -> Shortfall {
     to_wash,
     missing: colors.filter(color => color.progress is :missing),
     held,
-    spared: finished.size - held - to_wash.size,
+    kept: finished.size - held - to_wash.size,
   }
 }
 
@@ -249,23 +248,22 @@ spec fn shows_its_job(db: State, card: JobCard) -> Bool {
     }
 }
 
-// A color shows the screen that it has and any that the plan keeps for it, or else the one that the
-// plan offers it.
-spec fn shows_its_screen(db: State, picks: Map<Slot, Pick>, color: JobColor) -> Bool {
+// A color shows the screen that it has and its kept stencil, or else the one that it's offered.
+spec fn shows_its_screen(db: State, planned: Plan, color: JobColor) -> Bool {
   shown = color.screen
     else return color.progress is :missing
       and not db.has_screen_for(color.slot)
-      and not picks.has(color.slot)
+      and not planned.offers.has(color.slot)
 
   if shown.is_taken {
     db.screens.row(shown.number) is some(screen)
       and screen.taken_for == color.slot
-      and color.stencil == picks.get(color.slot)?.number
+      and color.kept_stencil == planned.kept_stencils.get(color.slot)
       and (screen.stage, color.progress) is (:clean, :to_coat)
         | (:coated, :to_expose)
         | (:exposed, :ready)
   } else {
-    picks.get(color.slot) is some(pick)
+    planned.offers.get(color.slot) is some(pick)
       and pick.number == shown.number
       and (pick.source, color.progress) is (:same_design, :to_reuse)
         | (:coated | :clean, :to_take)

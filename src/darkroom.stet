@@ -9,7 +9,7 @@ import ./access
 import ./history
 import ./jobs
 import ./lifecycle
-import ./plan
+import ./plan { plan_for }
 import ./readiness
 import ./rows { Design, Job, Screen }
 import ./screens
@@ -55,7 +55,7 @@ export mutation mark_listed(
 }
 
 fn check_none_strayed(db: State, list: WorkList, shown: [Listed]) {
-  picks = if list is :wash { plan.picks(db).values() } else { [] }
+  picks = if list is :wash { plan_for(db).offers.values() } else { [] }
   to_wash = Set.of(picks.filter(pick => pick.source is :washing).map(pick => pick.number))
   for listed in shown {
     now = db.screens.get(listed.number).map(it => Standing {

@@ -220,7 +220,7 @@ test "a held screen passes between repeats on one day, and to nobody else until 
   })
 }
 
-test "a design is kept for its next repeat, even if a job between them goes short" {
+test "a design passes to its next repeat, even if a job between them goes short" {
   play(() => {
     manager = one_screen_shop()
     repeats = repeat_club_twice(manager, will_repeat: false, days: (1, 15))

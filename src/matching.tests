@@ -29,8 +29,8 @@ fn screen_of(fineness: Fineness, kind: Kind) -> Screen {
 
 test "the earliest color gets the screen that needs the least work" {
   kinds: List<Kind> = [:held(2), :spoiled, :clean, :taken, :coated]
-  offers = share_out(List.filled(4, need_for(:fine, 0)), kinds.map(kind => screen_of(:fine, kind)))
-  expect offers == [
+  rack = kinds.map(kind => screen_of(:fine, kind))
+  expect share_out(List.filled(4, need_for(:fine, 0)), [], rack).offers == [
     some(Offer { source: :coated, at: 4 }),
     some(Offer { source: :clean, at: 2 }),
     some(Offer { source: :washing, at: 1 }),
@@ -40,8 +40,16 @@ test "the earliest color gets the screen that needs the least work" {
 
 test "a screen isn't washed for one color if a later one needs its design" {
   rack = [screen_of(:fine, each(Kind.used(1), Kind.held(1)))]
-  expect share_out([need_for(:fine, 0), need_for(:fine, 1)], rack)
+  expect share_out([need_for(:fine, 0), need_for(:fine, 1)], [], rack).offers
     == [none, some(Offer { source: :same_design, at: 0 })]
+}
+
+test "a stencil is offered before it's kept, and kept before it's washed out" {
+  (stencil, wanted) = (screen_of(:fine, :used(1)), need_for(:fine, 1))
+  expect share_out([need_for(:fine, 0), wanted], [wanted, wanted], [stencil, stencil]) == Shares {
+    offers: [none, some(Offer { source: :same_design, at: 0 })],
+    kept_stencils: [some(1), none],
+  }
 }
 
 test "the washing covers each mesh's shortfall as far as it can, and no further" (
@@ -50,7 +58,7 @@ test "the washing covers each mesh's shortfall as far as it can, and no further"
 ) {
   new_artwork = 7
   rack = stock.map(((fineness, kind)) => screen_of(fineness, kind))
-  offers = share_out(wanted.map(fineness => need_for(fineness, new_artwork)), rack)
+  offers = share_out(wanted.map(fineness => need_for(fineness, new_artwork)), [], rack).offers
   for fineness in Fineness.all {
     blank = stock.count(it => it.0 == fineness and it.1 is :clean | :coated)
     dirty = stock.count(it => it.0 == fineness and it.1 is :spoiled | :used(_))

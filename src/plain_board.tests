@@ -3,7 +3,7 @@ import ../share/orders { Ink, Slot }
 import ../share/progress { Progress, Readiness }
 import ./plain_shop { PlainJob, PlainScreen, PlainShop }
 
-pub data PlainColor { slot: Slot, progress: Progress, screen: Int?, stencil: Int? = none }
+pub data PlainColor { slot: Slot, progress: Progress, screen: Int?, kept_stencil: Int? = none }
 pub data PlainCard { job: Int, readiness: Readiness, colors: List<PlainColor> }
 
 type Supply = own_design | coated | clean | dirty
@@ -55,12 +55,12 @@ fn keep_stencil(edit placed: List<PlainColor>, shop: PlainShop, job: PlainJob, i
   at = placed.find_where(it => it.slot == Slot { job: job.number, ink: ink.id }) else return
   if placed[at].progress is not :to_coat | :to_expose { return }
   best = stencils_among(unclaimed(placed, shop, ink), job, ink).first()?.number
-  placed[at].stencil = best
+  placed[at].kept_stencil = best
 }
 
 fn unclaimed(placed: [PlainColor], shop: PlainShop, ink: Ink) -> List<PlainScreen> {
   shop.screens.filter(it => {
-    is_claimed = placed.any(color => color.screen == it.number or color.stencil == it.number)
+    is_claimed = placed.any(color => color.screen == it.number or color.kept_stencil == it.number)
     it.mesh == ink.mesh and not is_claimed
   })
 }

@@ -34,7 +34,7 @@ pub fn as_plain_card(card: JobCard) -> PlainCard {
     slot: it.slot,
     progress: it.progress,
     screen: it.screen.map(screen => Int(screen.number)),
-    stencil: it.stencil.map(number => Int(number)),
+    kept_stencil: it.kept_stencil.map(number => Int(number)),
   })
 
   PlainCard { job: card.job.number, readiness: card.readiness, colors }

@@ -13,11 +13,13 @@ test "whatever stencils are in the rack, each color gets or keeps what it does i
 ) {
   var rng = random.new(seed)
   shop = stocked_shop(edit rng)
-  picked = picks(as_state(shop))
+  planned = plan_for(as_state(shop))
   for color in plain_cards(shop).flat_map(card => card.colors) {
     has_screen = shop.screens.any(it => it.color == color.slot)
-    expected = if has_screen { color.stencil } else { color.screen }
-    expect (color.slot, picked.get(color.slot).map(it => Int(it.number))) == (color.slot, expected)
+    offer = planned.offers.get(color.slot).map(it => Int(it.number))
+    expect (color.slot, offer) == (color.slot, if has_screen { none } else { color.screen })
+    kept = planned.kept_stencils.get(color.slot).map(it => Int(it))
+    expect (color.slot, kept) == (color.slot, color.kept_stencil)
   }
 }
 

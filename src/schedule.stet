@@ -6,10 +6,10 @@ import ./plan { Pick }
 import ./rows { Job }
 import ./state { State }
 
-pub fn schedule_for(db: State, picks: Map<Slot, Pick>) -> Schedule {
-  proved require are_fair(db, picks)
+pub fn schedule_for(db: State, offers: Map<Slot, Pick>) -> Schedule {
+  proved require are_fair(db, offers)
   claim result.turnaround == db.turnaround
-  claim every booking in result.bookings { is_true_to(db, picks, booking) }
+  claim every booking in result.bookings { is_true_to(db, offers, booking) }
 
   // Looking ahead relies on this.
   claim look_ahead.are_in_order(result.bookings)
@@ -18,14 +18,14 @@ pub fn schedule_for(db: State, picks: Map<Slot, Pick>) -> Schedule {
   var bookings = List<Booking>()
   for done, (number, job) in queue {
     invariant every booking in bookings {
-      is_true_to(db, picks, booking) and any j in 0..done { queue[j].0 == booking.slot.job }
+      is_true_to(db, offers, booking) and any j in 0..done { queue[j].0 == booking.slot.job }
     }
 
     invariant look_ahead.are_in_order(bookings)
 
     for at, ink in job.order.inks {
       invariant every booking in bookings {
-        is_true_to(db, picks, booking)
+        is_true_to(db, offers, booking)
           and if booking.slot.job == number {
             any k in 0..at { job.order.inks[k].id == booking.slot.ink }
           } else {
@@ -35,7 +35,7 @@ pub fn schedule_for(db: State, picks: Map<Slot, Pick>) -> Schedule {
 
       invariant look_ahead.are_in_order(bookings)
 
-      bookings.push(booking_for(db, picks, number, job, ink))
+      bookings.push(booking_for(db, offers, number, job, ink))
     }
   }
 
@@ -43,9 +43,9 @@ pub fn schedule_for(db: State, picks: Map<Slot, Pick>) -> Schedule {
   Schedule { turnaround: db.turnaround, bookings, job_names }
 }
 
-fn booking_for(db: State, picks: Map<Slot, Pick>, number: Int, job: Job, ink: Ink) -> Booking {
+fn booking_for(db: State, offers: Map<Slot, Pick>, number: Int, job: Job, ink: Ink) -> Booking {
   slot = Slot { job: number, ink: ink.id }
-  supply = db.screen_for(slot) else picks.get(slot).map(pick => (pick.number, pick.screen))
+  supply = db.screen_for(slot) else offers.get(slot).map(pick => (pick.number, pick.screen))
   Booking {
     slot,
     date: job.order.date,
@@ -57,17 +57,18 @@ fn booking_for(db: State, picks: Map<Slot, Pick>, number: Int, job: Job, ink: In
   }
 }
 
-// Only free screens are offered, each to one color.
-spec fn are_fair(db: State, picks: Map<Slot, Pick>) -> Bool {
-  every slot, pick in picks {
+// Only free screens are offered, each to one color that has none.
+spec fn are_fair(db: State, offers: Map<Slot, Pick>) -> Bool {
+  every slot, pick in offers {
     identical(db.screens.row(pick.number), some(pick.screen))
       and pick.screen.taken_for is none
-      and every other, rival in picks { other == slot or rival.number != pick.number }
+      and not db.has_screen_for(slot)
+      and every other, rival in offers { other == slot or rival.number != pick.number }
   }
 }
 
 // The booking has an open job's color as it's saved, and the screen that it has or is offered.
-spec fn is_true_to(db: State, picks: Map<Slot, Pick>, booking: Booking) -> Bool {
+spec fn is_true_to(db: State, offers: Map<Slot, Pick>, booking: Booking) -> Bool {
   slot = booking.slot
   has_its_job = db.jobs.row(slot.job) is some(job)
     and job.status is :open
@@ -75,13 +76,9 @@ spec fn is_true_to(db: State, picks: Map<Slot, Pick>, booking: Booking) -> Bool 
     and (booking.original, booking.will_repeat) == (job.original, job.order.will_repeat)
     and any ink in job.order.inks { ink.id == slot.ink and ink.mesh == booking.mesh }
   number =
-    booking.screen else return has_its_job and not db.has_screen_for(slot) and not picks.has(slot)
+    booking.screen else return has_its_job and not db.has_screen_for(slot) and not offers.has(slot)
   has_its_job
     and db.screens.row(number) is some(screen)
     and booking.is_held == (screen.hold is not none)
-    and if db.has_screen_for(slot) {
-      screen.taken_for == slot
-    } else {
-      picks.get(slot)?.number == number
-    }
+    and (screen.taken_for == slot or offers.get(slot)?.number == number)
 }

@@ -12,7 +12,8 @@ test "whatever is booked, colors wait for what they do in the plain shop" (seed:
   var rng = random.new(seed)
   shop = booked_shop(edit rng)
   (db, today) = (as_state(shop), order_for("Any", 1 + rng.below(9), [110]).date)
-  expect as_plain_waits(schedule_for(db, plan.picks(db)), today) == plain_waits(shop, today)
+  expect as_plain_waits(schedule_for(db, plan.plan_for(db).offers), today)
+    == plain_waits(shop, today)
 }
 
 // Otherwise the test above could go on passing, while it tried less and less.
@@ -23,14 +24,14 @@ test "twenty booked shops have every kind of wait" {
     shop = booked_shop(edit rng)
     waits = plain_waits(shop, first_day)
     for wait in waits {
-      met.add(if wait.due == shop.job(wait.giver)?.order.date { "kept" } else { "washed" })
+      met.add(if wait.due == shop.job(wait.giver)?.order.date { "inherited" } else { "washed" })
       if shop.screen(wait.screen)?.is_held == true { met.add("held") }
       if waits.count(other => other.screen == wait.screen) > 2 { met.add("long_queue") }
       if wait.is_giver_short { met.add("short_giver") }
     }
   }
 
-  expect met.keys().sorted() == ["held", "kept", "long_queue", "short_giver", "washed"]
+  expect met.keys().sorted() == ["held", "inherited", "long_queue", "short_giver", "washed"]
 }
 
 fn booked_shop(edit rng: Rng) -> PlainShop {

@@ -7,22 +7,22 @@ import ./access
 import ./account
 import ./history
 import ./lifecycle
-import ./plan
+import ./plan { plan_for }
 import ./rows { Screen }
 import ./schedule { schedule_for }
 import ./shown_screens { ShownScreen, Version }
 import ./state { State }
 
 export query list(user: User, db: State) -> List<ShownScreen> {
-  shown_screens.show_all(db, user, plan.picks(db))
+  shown_screens.show_all(db, user, plan_for(db))
 }
 
 pub data HistoryLine { at: Moment, who: Text, what: Text }
 pub data Details { screen: ShownScreen, history: List<HistoryLine>, schedule: Schedule }
 
 export query one(user: User, db: State, number: Int) -> Details {
-  picks = plan.picks(db)
-  screen = shown_screens.show_all(db, user, picks).first_where(it => it.number == number)
+  planned = plan_for(db)
+  screen = shown_screens.show_all(db, user, planned).first_where(it => it.number == number)
     else fail access.no_such_screen(number)
   events = db.history.get(screen.number) else []
   Details {
@@ -32,7 +32,7 @@ export query one(user: User, db: State, number: Int) -> Details {
       who: account.name_of(db, it.user_id),
       what: it.what,
     }),
-    schedule: schedule_for(db, picks),
+    schedule: schedule_for(db, planned.offers),
   }
 }
 

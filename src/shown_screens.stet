@@ -6,7 +6,7 @@ import ../share/stages { Mesh, ScreenNumber, Stage, Step }
 import ./access
 import ./lifecycle
 import ./matching { Source }
-import ./plan { Pick }
+import ./plan { Plan }
 import ./rows { Design, Screen }
 import ./state { State }
 
@@ -48,15 +48,22 @@ pub fn show(db: State, user: User, number: ScreenNumber, screen: Screen) -> Show
 }
 
 // Gives every screen in number order, each with what the plan has in mind for it.
-pub fn show_all(db: State, user: User, picks: Map<Slot, Pick>) -> List<ShownScreen> {
+pub fn show_all(db: State, user: User, planned: Plan) -> List<ShownScreen> {
   var rack = Map.of(
     db.screens.all().to_list(),
     ((number, screen)) => (number, show(db, user, number, screen)),
   )
-  for slot, pick in picks {
+  for slot, pick in planned.offers {
     if edit rack.get(pick.number) is some(screen) and describe(db, slot) is some(purpose) {
       screen.planned = "{intention(pick.source)} {purpose.label}"
-      screen.is_needed_again = pick.source is :same_design | :kept
+      screen.is_needed_again = pick.source is :same_design
+    }
+  }
+
+  for slot, number in planned.kept_stencils {
+    if edit rack.get(number) is some(screen) and describe(db, slot) is some(purpose) {
+      screen.planned = "Kept for {purpose.label}"
+      screen.is_needed_again = true
     }
   }
 
@@ -65,7 +72,6 @@ pub fn show_all(db: State, user: User, picks: Map<Slot, Pick>) -> List<ShownScre
 
 table intention(source: Source) -> Str {
   :same_design      => "Needed again for"
-  :kept             => "Kept for"
   :coated or :clean => "Lined up for"
   :washing          => "To wash out for"
 }

@@ -204,7 +204,7 @@ fn check_cards_against_rack(cards: [JobCard], rack: [ShownScreen]) {
       expect screen.mesh == color.ink.mesh and not used.has(number)
       if color.progress is :to_wash { expect screen.stage is :finished and screen.hold is none }
       used.push(number)
-      if color.stencil is some(stencil) {
+      if color.kept_stencil is some(stencil) {
         expect not used.has(stencil) and rack.any(it => it.number == stencil and it.is_needed_again)
         used.push(stencil)
       }
@@ -215,7 +215,7 @@ fn check_cards_against_rack(cards: [JobCard], rack: [ShownScreen]) {
 // A mesh is only short once its screens are in use, and its counts add up.
 fn check_shortfalls_against_rack(shown: Board, rack: [ShownScreen]) {
   colors = shown.cards.flat_map(card => card.colors)
-  used = colors.filter_map(it => it.screen?.number) + colors.filter_map(it => it.stencil)
+  used = colors.filter_map(it => it.screen?.number) + colors.filter_map(it => it.kept_stencil)
   for shortfall in shown.shortfalls {
     idle = rack.filter(it => it.mesh == shortfall.mesh and not used.has(it.number))
     expect idle.all(it => it.stage is :finished)
@@ -225,7 +225,7 @@ fn check_shortfalls_against_rack(shown: Board, rack: [ShownScreen]) {
     // If a color goes without, the list accounts for each finished screen exactly once.
     if shortfall.missing.is_empty() { continue }
     finished = rack.filter(it => it.mesh == shortfall.mesh and it.stage is :finished)
-    expect finished.size == shortfall.to_wash.size + shortfall.held + shortfall.spared
+    expect finished.size == shortfall.to_wash.size + shortfall.held + shortfall.kept
     expect shortfall.held == finished.count(it => it.hold is not none)
   }
 }

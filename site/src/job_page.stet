@@ -72,7 +72,7 @@ view ColorRow(color: JobColor, rack: [ShownScreen], may_take: Bool) {
     <ColorFrame color={color}/>
     <InkNote ink={color.ink}>
       if color.waiter is some(waiter) { <DueBack waiter={waiter}/> } else { {situation(color)} }
-      if color.stencil is some(stencil) and color.screen is some(blank) {
+      if color.kept_stencil is some(stencil) and color.screen is some(blank) {
         " "
         <a href="/screens/{stencil}">"Screen {stencil}"</a>
         " still has this design. Putting screen {blank.number} back would let it be used."

@@ -64,11 +64,11 @@ fn why_not_washed(shortfall: Shortfall) -> Text {
     else => reasons.push("{shortfall.held} finished screens are held for repeat orders.")
   }
 
-  match shortfall.spared {
+  match shortfall.kept {
     0 => {}
     1 => reasons.push("1 finished screen is kept for a job that needs its design.")
     else =>
-      reasons.push("{shortfall.spared} finished screens are kept for jobs that need their designs.")
+      reasons.push("{shortfall.kept} finished screens are kept for jobs that need their designs.")
   }
 
   if reasons.is_empty() { "There's nothing more to wash out." } else { reasons.join(" ") }
