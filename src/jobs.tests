@@ -46,7 +46,7 @@ test "changing a job lets go of just the screens that no longer suit it" {
       order.inks[0].name = "Cream"
     })
 
-    expect manager.send(Server.screens.list()).map(it => "{it.stage.name} {it.is_taken}")
+    expect manager.send(Server.screens.list()).screens.map(it => "{it.stage.name} {it.is_taken}")
       == ["exposed true", "finished false", "clean false"]
   })
 }

@@ -10,23 +10,36 @@ import ./lifecycle
 import ./plan { plan_for }
 import ./rows { Screen }
 import ./schedule { schedule_for }
-import ./shown_screens { ShownScreen, Version }
+import ./shown_screens { Intention, ShownScreen, Version }
 import ./state { State }
 
-export query list(user: User, db: State) -> List<ShownScreen> {
-  shown_screens.show_all(db, user, plan_for(db))
+// The screens are in number order.
+pub data Rack { screens: List<ShownScreen>, intentions: Map<ScreenNumber, Intention> }
+
+export query list(user: User, db: State) -> Rack {
+  Rack {
+    screens: db.screens.all().map(row => shown_screens.show(db, user, row.key(), row.value())),
+    intentions: shown_screens.intentions(db, plan_for(db), _ => true),
+  }
 }
 
 pub data HistoryLine { at: Moment, who: Text, what: Text }
-pub data Details { screen: ShownScreen, history: List<HistoryLine>, schedule: Schedule }
+
+pub data Details {
+  screen: ShownScreen,
+  intention: Intention?,
+  history: List<HistoryLine>,
+  schedule: Schedule,
+}
 
 export query one(user: User, db: State, number: Int) -> Details {
+  wanted = ScreenNumber.of(number) else fail access.no_such_screen(number)
+  screen = access.screen(db, user, wanted)
   planned = plan_for(db)
-  screen = shown_screens.show_all(db, user, planned).first_where(it => it.number == number)
-    else fail access.no_such_screen(number)
-  events = db.history.get(screen.number) else []
+  events = db.history.get(wanted) else []
   Details {
-    screen,
+    screen: shown_screens.show(db, user, wanted, screen),
+    intention: shown_screens.intentions(db, planned, it => it == wanted).get(wanted),
     history: events.map(it => HistoryLine {
       at: it.at,
       who: account.name_of(db, it.user_id),

@@ -43,7 +43,7 @@ test "a batch of screens is added whole or not at all" {
 
     expect refusal_of(as_printer(), Server.screens.add(Batch { first: 1, mesh: 110 }))
       == "Only the darkroom or a manager can change screens."
-    expect dana.send(Server.screens.list()).map(it => "{it.number}: {it.mesh}")
+    expect dana.send(Server.screens.list()).screens.map(it => "{it.number}: {it.mesh}")
       == ["4: 156", "5: 156"]
   })
 }

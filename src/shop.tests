@@ -22,7 +22,7 @@ pub fn add_screens(who: TestClient, first: Int, mesh: Int, stage: Stage = :clean
 }
 
 pub fn look_at(who: TestClient, number: Int) -> ShownScreen {
-  rack = who.send(Server.screens.list())
+  rack = who.send(Server.screens.list()).screens
   rack.first_where(screen => screen.number == number) else panic("no such screen")
 }
 

@@ -27,10 +27,10 @@ pub data ShownScreen {
   hold: Text?,
   is_spoiled: Bool,
   steps: List<Step>,  // These are what this user may mark, with the usual one first.
-  // Only `show_all` fills in these two, since the board shows the plan itself.
-  planned: Text? = none,
-  is_needed_again: Bool = false,
 }
+
+// What the plan has in mind for a free screen. The label is as in "Lined up for Tees · White".
+pub data Intention { label: Text, is_needed_again: Bool }
 
 pub fn show(db: State, user: User, number: ScreenNumber, screen: Screen) -> ShownScreen {
   may_work = access.allowed(user).has(:work_screens)
@@ -47,30 +47,30 @@ pub fn show(db: State, user: User, number: ScreenNumber, screen: Screen) -> Show
   }
 }
 
-// Gives every screen in number order, each with what the plan has in mind for it.
-pub fn show_all(db: State, user: User, planned: Plan) -> List<ShownScreen> {
-  var rack = Map.of(
-    db.screens.all().to_list(),
-    ((number, screen)) => (number, show(db, user, number, screen)),
-  )
+// Gives the plan's intention for each screen that it has one for, and that `is_wanted`.
+pub fn intentions(
+  db: State,
+  planned: Plan,
+  is_wanted: fn(ScreenNumber) -> Bool,
+) -> Map<ScreenNumber, Intention> {
+  var found = Map<ScreenNumber, Intention>()
   for slot, pick in planned.offers {
-    if edit rack.get(pick.number) is some(screen) and describe(db, slot) is some(purpose) {
-      screen.planned = "{intention(pick.source)} {purpose.label}"
-      screen.is_needed_again = pick.source is :same_design
+    if is_wanted(pick.number) and describe(db, slot) is some(purpose) {
+      label: Text = "{words_for(pick.source)} {purpose.label}"
+      found[pick.number] = Intention { label, is_needed_again: pick.source is :same_design }
     }
   }
 
   for slot, number in planned.kept_stencils {
-    if edit rack.get(number) is some(screen) and describe(db, slot) is some(purpose) {
-      screen.planned = "Kept for {purpose.label}"
-      screen.is_needed_again = true
+    if is_wanted(number) and describe(db, slot) is some(purpose) {
+      found[number] = Intention { label: "Kept for {purpose.label}", is_needed_again: true }
     }
   }
 
-  rack.values()
+  found
 }
 
-table intention(source: Source) -> Str {
+table words_for(source: Source) -> Str {
   :same_design      => "Needed again for"
   :coated or :clean => "Lined up for"
   :washing          => "To wash out for"

@@ -12,7 +12,7 @@ import ./plain_board { PlainCard, plain_cards }
 import ./plain_shop { Deed, JobDeed, Outcome, PlainJob, PlainShop, ScreenDeed, edited, new_order }
 import ./plain_terms { as_plain_card, as_plain_waits }
 import ./plain_waits { PlainWait, plain_waits }
-import ./screens
+import ./screens { Rack }
 import ./shop { add_screens, as_manager, as_printer, as_worker, first_day }
 import ./shown_screens { ShownScreen, Version }
 import ./turnaround
@@ -38,6 +38,10 @@ pub fn Workday.take_turn(edit self, role: Role, deed: Deed) -> Outcome {
   expected = @plain.attempt(role, deed)
   expect (role, deed, outcome) == (role, deed, expected)
   @check_rack_and_board(@people[role])
+  if deed is :screen(number, _) and @rack.any(it => it.number == number) {
+    check_one_screen(@people[role], number)
+  }
+
   if deed is :job(number, _) and @plain.job(number) is some(job) {
     @check_one_job(@people[role], job)
   }
@@ -48,7 +52,8 @@ pub fn Workday.take_turn(edit self, role: Role, deed: Deed) -> Outcome {
 // Finds an order of the deeds that were done, in which the plain shop ends as the server did.
 pub fn Workday.settle_race(edit self, turns: [(Role, Deed)], outcomes: [Outcome]) {
   manager = copy @people[:manager]
-  actual = server_view(manager.send(Server.screens.list()), manager.send(Server.board.overview()))
+  actual =
+    server_view(manager.send(Server.screens.list()).screens, manager.send(Server.board.overview()))
   for order in [[0, 1, 2], [0, 2, 1], [1, 0, 2], [1, 2, 0], [2, 0, 1], [2, 1, 0]] {
     var trial = copy @plain
     all_fit =
@@ -124,10 +129,11 @@ fn send_for_job(who: TestClient, job: ShownJob, what: JobDeed) {
 
 // This asks the server's queries, and opens no page.
 pub fn Workday.check_rack_and_board(edit self, take who: TestClient) {
-  @rack = who.send(Server.screens.list())
+  rack = who.send(Server.screens.list())
+  @rack = rack.screens
   shown = who.send(Server.board.overview())
   expect server_view(@rack, shown) == plain_view(@plain)
-  check_cards_against_rack(shown.cards, @rack)
+  check_cards_against_rack(shown.cards, rack)
   check_shortfalls_against_rack(shown, @rack)
   check_date_order(shown.cards.flat_map(card => card.colors))
 }
@@ -141,6 +147,11 @@ fn Workday.check_one_job(self, who: TestClient, job: PlainJob) {
     }
     :closed(shown, _) => expect shown == expected and job.status is not :open
   }
+}
+
+fn check_one_screen(who: TestClient, number: Int) {
+  (one, rack) = (who.send(Server.screens.one(number)), who.send(Server.screens.list()))
+  expect rack.screens.has(one.screen) and one.intention == rack.intentions.get(one.screen.number)
 }
 
 // What the server and the plain shop have to agree on. The last screen is the latest to be touched.
@@ -193,19 +204,21 @@ fn check_date_order(colors: [JobColor]) {
 
 // A job is ready just when all its screens are exposed. Each screen that a card names is in the
 // rack, suits its color, and is named once.
-fn check_cards_against_rack(cards: [JobCard], rack: [ShownScreen]) {
+fn check_cards_against_rack(cards: [JobCard], rack: Rack) {
   var used = List<Int>()
   for card in cards {
-    exposed = rack.count(it => it.stage is :exposed and it.purpose?.job == card.job.number)
+    exposed = rack.screens.count(it => it.stage is :exposed and it.purpose?.job == card.job.number)
     expect (card.readiness is :ready) == (exposed == card.job.order.inks.size)
     for color in card.colors {
       number = color.screen?.number else continue
-      screen = rack.first_where(it => it.number == number) else panic("it isn't in the rack")
+      screen =
+        rack.screens.first_where(it => it.number == number) else panic("it isn't in the rack")
       expect screen.mesh == color.ink.mesh and not used.has(number)
       if color.progress is :to_wash { expect screen.stage is :finished and screen.hold is none }
       used.push(number)
       if color.kept_stencil is some(stencil) {
-        expect not used.has(stencil) and rack.any(it => it.number == stencil and it.is_needed_again)
+        expect not used.has(stencil) and rack.screens.any(it => it.number == stencil)
+        expect rack.intentions.get(stencil)?.is_needed_again == true
         used.push(stencil)
       }
     }

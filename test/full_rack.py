@@ -54,7 +54,7 @@ def check_board():
     print(f"The board took {time.monotonic() - started:.2f} s.")
     assert (shortfall["needed"], shortfall["on_hand"]) == (3_600, 2_000)
     assert [color["screen"]["number"] for color in shortfall["to_wash"]] == list(range(2_001, 3_601))
-    assert len(call("screens/list")) == 9_999
+    assert len(call("screens/list")["screens"]) == 9_999
 
     # A job's page and a screen's look ahead with the same schedule as the board.
     schedule = board["schedule"]
@@ -71,11 +71,11 @@ def check_move():
 
     inks = [{"id": 0, "name": "i" * 40, "mesh": 156}]
     rush = call("jobs/add", order={"name": "r" * 80, "date": "2027-03-01", "inks": inks})
-    before = call("screens/list")
+    before = call("screens/list")["screens"]
     started = time.monotonic()
     call("darkroom/move_screen", seen=before[1_999]["version"], slot={"job": rush, "ink": 0})
     print(f"The move took {time.monotonic() - started:.3f} s.")
-    after = call("screens/list")
+    after = call("screens/list")["screens"]
     changed = [new["number"] for old, new in zip(before, after) if old["version"] != new["version"]]
     assert changed == [2_000]
     assert (after[1_999]["purpose"]["job"], after[1_999]["purpose"]["date"]) == (rush, "2027-03-01")

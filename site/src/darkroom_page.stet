@@ -21,7 +21,7 @@ view DarkroomPage() at "/darkroom" in Shell {
   live colors = @overview.cards.flat_map(card => card.colors)
 
   <title>"Darkroom"</title>
-  <ListWatch cards={@current.cards} rack={@rack}/>
+  <ListWatch cards={@current.cards} rack={@rack.screens}/>
   <main class="flow darkroom">
     <header>
       <hgroup>

@@ -6,8 +6,7 @@ import ../../share/schedules { Waiter }
 import ../../src/account
 import ../../src/board { JobColor, Leftover }
 import ../../src/jobs { ShownJob }
-import ../../src/screens
-import ../../src/shown_screens { ShownScreen }
+import ../../src/screens { Rack }
 import ./dates { Due }
 import ./frames { ColorFrame, Frame, InkDot }
 import ./job_card { PrintedButton, ReadinessBadge }
@@ -53,7 +52,7 @@ view JobPage(number: Int) at "/jobs/{number}" in Shell {
   </main>
 }
 
-view Colors(colors: [JobColor], rack: [ShownScreen], may_take: Bool) {
+view Colors(colors: [JobColor], rack: Rack, may_take: Bool) {
   <section class="panel">
     <h2>
       "Screens"
@@ -67,7 +66,7 @@ view Colors(colors: [JobColor], rack: [ShownScreen], may_take: Bool) {
   </section>
 }
 
-view ColorRow(color: JobColor, rack: [ShownScreen], may_take: Bool) {
+view ColorRow(color: JobColor, rack: Rack, may_take: Bool) {
   <div class="chore" tabindex="-1">
     <ColorFrame color={color}/>
     <InkNote ink={color.ink}>
@@ -77,12 +76,13 @@ view ColorRow(color: JobColor, rack: [ShownScreen], may_take: Bool) {
         <a href="/screens/{stencil}">"Screen {stencil}"</a>
         " still has this design. Putting screen {blank.number} back would let it be used."
       }
-      if color.progress is :missing and later_screens.has_any_for(color, rack) {
+      if color.progress is :missing and later_screens.has_any_for(color, rack.screens) {
         " A later job has a blank one."
       }
     </InkNote>
     if color.screen is some(screen) and screen.is_taken {
-      if color.progress is not :ready { <NextStepButton screen={screen}/> }
+      // The plan only has intentions for free screens.
+      if color.progress is not :ready { <NextStepButton screen={screen} intention={none}/> }
     } else if may_take {
       <TakeButtons color={color} rack={rack}/>
     }

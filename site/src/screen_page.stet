@@ -4,7 +4,7 @@ import widgets/relative_time { RelativeTime }
 import ../../share/schedules { Waiter }
 import ../../src/account
 import ../../src/screens { HistoryLine }
-import ../../src/shown_screens { ShownScreen }
+import ../../src/shown_screens { Intention, ShownScreen }
 import ./dates
 import ./frames { Frame, StageName }
 import ./layout { Shell }
@@ -28,7 +28,7 @@ view ScreenPage(number: Int) at "/screens/{number}" in Shell {
     </header>
     <div class="with-aside">
       <div class="stack">
-        <Portrait screen={@screen}/>
+        <Portrait screen={@screen} intention={@details.intention}/>
         if not @waiters.is_empty() { <Waiters waiters={@waiters}/> }
         if @screen.stage is :exposed | :finished {
           <HoldCard
@@ -43,7 +43,7 @@ view ScreenPage(number: Int) at "/screens/{number}" in Shell {
   </main>
 }
 
-view Portrait(screen: ShownScreen) {
+view Portrait(screen: ShownScreen, intention: Intention?) {
   <div class="card portrait">
     <div class="enlarged"><Frame screen={screen}/></div>
     <dl class="facts">
@@ -57,14 +57,16 @@ view Portrait(screen: ShownScreen) {
         </dt>
         <dd><a href="/jobs/{purpose.job}">{purpose.label}</a></dd>
       }
-      if screen.planned is some(planned) {
+      if intention is some(next) {
         <dt>"Next"</dt>
-        <dd>{planned}</dd>
+        <dd>{next.label}</dd>
       }
     </dl>
     if not screen.steps.is_empty() {
       <div class="row steps">
-        for step in screen.steps key step { <StepButton screen={screen} step={step}/> }
+        for step in screen.steps key step {
+          <StepButton screen={screen} intention={intention} step={step}/>
+        }
       </div>
     }
   </div>

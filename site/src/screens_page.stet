@@ -4,8 +4,8 @@ import icons { Icon }
 import extra/data_table { DataTable, FilterOption }
 import ../../share/stages { Stage }
 import ../../src/account
-import ../../src/screens
-import ../../src/shown_screens { ShownScreen }
+import ../../src/screens { Rack }
+import ../../src/shown_screens { Intention, ShownScreen }
 import ./add_screens { AddScreens }
 import ./frames { StageName }
 import ./layout { Shell }
@@ -31,13 +31,16 @@ view ScreensPage() at "/screens" in Shell {
       for stage in Stage.all key stage {
         <div>
           <dt><StageName stage={stage}/></dt>
-          <dd>"{@rack.count(screen => screen.stage == stage)}"</dd>
+          <dd>"{@rack.screens.count(screen => screen.stage == stage)}"</dd>
         </div>
       }
     </dl>
     <ScreenTable rack={@rack}/>
     if @is_adding {
-      <AddScreens next_number={(@rack.last()?.number else 0) + 1} on.close={@is_adding = false}/>
+      <AddScreens
+        next_number={(@rack.screens.last()?.number else 0) + 1}
+        on.close={@is_adding = false}
+      />
     }
   </main>
 }
@@ -47,12 +50,12 @@ data Row { number: Int, mesh: Int, stage: Text, job: Text, hold: Text }
 
 Row is fields.Fields
 
-fn row_for(screen: ShownScreen) -> Row {
+fn row_for(screen: ShownScreen, intention: Intention?) -> Row {
   Row {
     number: screen.number,
     mesh: screen.mesh,
     stage: screen.stage.label,
-    job: screen.planned else job_of(screen),
+    job: intention?.label else job_of(screen),
     hold: words.hold_on(screen) else "",
   }
 }
@@ -62,8 +65,8 @@ fn job_of(screen: ShownScreen) -> Text {
   if screen.is_taken { purpose.label } else { "Used for {purpose.label}" }
 }
 
-view ScreenTable(rack: List<ShownScreen>) {
-  live rows = rack.map(row_for)
+view ScreenTable(rack: Rack) {
+  live rows = rack.screens.map(screen => row_for(screen, rack.intentions.get(screen.number)))
   live meshes = Set.of(@rows.map(row => row.mesh)).keys().sorted()
   live columns = [
     data_table.column("number", "Screen", width: 100),
@@ -81,7 +84,7 @@ view ScreenTable(rack: List<ShownScreen>) {
 
   <DataTable table={@table} label="Screens" empty="There are no screens yet.">
     view cell(row, field) {
-      screen = rack.first_where(it => it.number == row.number) else return
+      screen = rack.screens.first_where(it => it.number == row.number) else return
       match field {
         "number" => <a
           class="row-link"
@@ -95,7 +98,10 @@ view ScreenTable(rack: List<ShownScreen>) {
           {row.job}
           if not row.hold.is_empty() { <div class="warning">{row.hold}</div> }
         }
-        "actions" => <NextStepButton screen={screen}/>
+        "actions" => <NextStepButton
+          screen={screen}
+          intention={rack.intentions.get(screen.number)}
+        />
         else => "{@table.cell_text(row, field)}"
       }
     }

@@ -3,13 +3,13 @@ import calls
 import widgets/dialog
 import ../../share/stages { Step }
 import ../../src/darkroom
-import ../../src/shown_screens { ShownScreen }
+import ../../src/shown_screens { Intention, ShownScreen }
 
-pub view StepButton(screen: ShownScreen, step: Step, ...button) {
+pub view StepButton(screen: ShownScreen, intention: Intention?, step: Step, ...button) {
   live decision = calls.deciding_on(screen.version)
 
   fn mark() {
-    if warning(screen, step) is some(detail) {
+    if warning(screen, intention, step) is some(detail) {
       question = "{step.label}: screen {screen.number}?"
       if not await dialog.confirm(question, detail, accept: "Yes, mark it") { return }
     }
@@ -23,19 +23,19 @@ pub view StepButton(screen: ShownScreen, step: Step, ...button) {
 }
 
 // A step that would set a job back is worth a second thought.
-fn warning(screen: ShownScreen, step: Step) -> Text? {
+fn warning(screen: ShownScreen, intention: Intention?, step: Step) -> Text? {
   match step {
     :spoil if screen.hold is not none => "Its design can't be used again. Its hold stays until a manager releases it, and only then can it be washed out."
     :spoil => "It will have to be washed out before it's used again."
     :finish => "Its job hasn't been marked as printed, and won't be ready without it."
-    :wash if screen.is_needed_again => "An open job needs the design that's on it."
+    :wash if intention?.is_needed_again == true => "An open job needs the design that's on it."
     else => none
   }
 }
 
 // Offers the step that usually comes next, if this user may mark it.
-pub view NextStepButton(screen: ShownScreen) {
+pub view NextStepButton(screen: ShownScreen, intention: Intention?) {
   if screen.steps.first_where(it => it is not :put_back | :spoil) is some(step) {
-    <StepButton class="small" key={step} screen={screen} step={step}/>
+    <StepButton class="small" key={step} screen={screen} intention={intention} step={step}/>
   }
 }

@@ -7,14 +7,15 @@ import widgets/menus
 import widgets/toasts
 import ../../src/board { JobColor }
 import ../../src/darkroom
-import ../../src/shown_screens { Purpose, ShownScreen, Version }
+import ../../src/screens { Rack }
+import ../../src/shown_screens { Intention, Purpose, ShownScreen, Version }
 import ./later_screens
 import ./list_watch { save_own }
 
 // Offers the screen that's lined up for the color, and any other blank one in `rack` that would do.
 // The free ones come before those that later jobs have taken.
-pub view TakeButtons(color: JobColor, rack: [ShownScreen]) {
-  live others = rack.filter(screen => {
+pub view TakeButtons(color: JobColor, rack: Rack) {
+  live others = rack.screens.filter(screen => {
     is_blank = screen.stage is :clean | :coated and not screen.is_taken
     is_blank and screen.mesh == color.ink.mesh and screen.number != color.screen?.number
   })
@@ -25,7 +26,7 @@ pub view TakeButtons(color: JobColor, rack: [ShownScreen]) {
     if @has_offer and color.screen is some(screen) {
       <TakeButton color={color} screen={screen}/>
     }
-    if not @others.is_empty() or later_screens.has_any_for(color, rack) {
+    if not @others.is_empty() or later_screens.has_any_for(color, rack.screens) {
       <menus.Menu
         class="small"
         class.icon={@has_offer}
@@ -35,8 +36,14 @@ pub view TakeButtons(color: JobColor, rack: [ShownScreen]) {
           if not @has_offer { "Other screens" }
           <Icon name={icons.chevron_down}/>
         }
-        for screen in @others { <OtherScreen color={color} screen={screen}/> }
-        for screen in later_screens.choices_for(color, rack) {
+        for screen in @others {
+          <OtherScreen
+            color={color}
+            screen={screen}
+            intention={rack.intentions.get(screen.number)}
+          />
+        }
+        for screen in later_screens.choices_for(color, rack.screens) {
           owner = screen.purpose else panic("a taken screen has a job")
           <LaterScreen color={color} screen={screen} owner={owner}/>
         }
@@ -59,7 +66,7 @@ view TakeButton(color: JobColor, screen: ShownScreen) {
   </button>
 }
 
-view OtherScreen(color: JobColor, screen: ShownScreen) {
+view OtherScreen(color: JobColor, screen: ShownScreen, intention: Intention?) {
   live decision = calls.deciding_on(screen.version)
 
   <menus.MenuItem
@@ -68,7 +75,7 @@ view OtherScreen(color: JobColor, screen: ShownScreen) {
   >
     <span class="choice">
       "Take screen {screen.number}"
-      <small class="muted">"{screen.stage.label} · {screen.planned else "Spare"}"</small>
+      <small class="muted">"{screen.stage.label} · {intention?.label else "Spare"}"</small>
     </span>
   </menus.MenuItem>
 }
