@@ -1,10 +1,11 @@
 // The readiness board: how far along each open job is, and what to wash out for those that are
-// short.
+// short. It goes by the screens that are in the shop today, and sends the page a schedule to look
+// ahead with.
 import time
 import server/backend { User }
 import ../share/orders { Ink, Slot }
 import ../share/progress { Progress, Readiness }
-import ../share/schedules { Schedule, Waiter }
+import ../share/schedules { Schedule }
 import ../share/stages { Mesh, ScreenNumber, Stage }
 import ./access
 import ./jobs { ShownJob }
@@ -25,7 +26,6 @@ pub data JobColor {
   progress: Progress = :missing,
   screen: ShownScreen? = none,
   kept_stencil: ScreenNumber? = none,  // This has its design, while its own screen is blank.
-  waiter: Waiter? = none,              // The page fills this in as it looks ahead.
 }
 
 pub data JobCard { job: ShownJob, readiness: Readiness, colors: List<JobColor> }
@@ -41,7 +41,6 @@ pub data Shortfall {
   // those is held, or else is kept for its design, as an offer or as a kept stencil.
   held: Int,
   kept: Int,
-  waiting: Int = 0,  // As the page looks ahead, it moves this many out of `missing`.
 }
 
 pub data Board { cards: List<JobCard>, shortfalls: List<Shortfall>, schedule: Schedule }

@@ -77,14 +77,14 @@ test "ten long days have every kind of deed, and every kind of color on the boar
       met.add(kind_of(deed, shop))
       _ = shop.attempt(role, deed)
       for color in plain_cards(shop).flat_map(card => card.colors) { met.add(color.progress.name) }
-      if not plain_waits(shop, first_day).is_empty() { met.add(Progress.due_back.name) }
+      if not plain_waits(shop, first_day).is_empty() { met.add("due_back") }
     }
   }
 
   others = """
     add enter take move reuse_for_repeat hold release change_mesh retire
     print cancel reopen repeat recolor move_to expect_repeat
-    spoil_held_on_job spoil_held_in_rack spoil_in_rack set_turnaround
+    spoil_held_on_job spoil_held_in_rack spoil_in_rack set_turnaround due_back
     """
   for kind in others.words() { expect met.has(kind) }
   for step in Step.all { expect met.has(step.name) }

@@ -1,21 +1,20 @@
 // The readiness board.
 import icons { Icon }
 import locale
-import ../../share/progress { Readiness }
 import ../../src/account
-import ../../src/board { JobCard }
+import ../../src/board
 import ./dates
 import ./job_card { Card }
 import ./job_controls { NewJobLink }
 import ./layout { Shell }
 import ./list_watch { ListWatch }
-import ./outlook
+import ./outlook { JobOutlook, Verdict }
 import ./turnaround_setting { TurnaroundSetting }
 import ./wash_list { WashList }
 
 view BoardPage() at "/" in Shell {
   live current = await Server.board.overview()
-  live overview = outlook.board_on(@current, dates.today)
+  live ahead = outlook.board_on(@current, dates.today)
   live actions = await Server.account.my_actions()
 
   <title>"Press board"</title>
@@ -24,14 +23,14 @@ view BoardPage() at "/" in Shell {
     <header>
       <hgroup><h1>"Press board"</h1><p>{locale.date(dates.today, :full)}</p></hgroup>
       <TurnaroundSetting
-        days={@overview.schedule.turnaround}
+        days={@current.schedule.turnaround}
         may_change={@actions.has(:set_turnaround)}
       />
       if @actions.has(:manage_jobs) {
         <NewJobLink/>
       }
     </header>
-    if @overview.cards.is_empty() {
+    if @ahead.jobs.is_empty() {
       <div class="empty">
         <Icon name={icons.shirt}/>
         <h2>"No jobs are waiting to be printed."</h2>
@@ -41,29 +40,29 @@ view BoardPage() at "/" in Shell {
         <a class="button" href="/screens">"Go to the screens"</a>
       </div>
     } else {
-      <Tally cards={@overview.cards}/>
+      <Tally cards={@ahead.jobs}/>
       <div class="with-aside">
-        <JobLists cards={@overview.cards} may_print={@actions.has(:print_jobs)}/>
-        <WashList shortfalls={@overview.shortfalls} cards={@overview.cards}/>
+        <JobLists cards={@ahead.jobs} may_print={@actions.has(:print_jobs)}/>
+        <WashList meshes={@ahead.meshes} cards={@current.cards}/>
       </div>
     }
   </main>
 }
 
-view Tally(cards: [JobCard]) {
+view Tally(cards: [JobOutlook]) {
   <dl class="stats tally">
-    for readiness in Readiness.all key readiness {
+    for verdict in Verdict.all key verdict {
       <div>
-        <dt><span class="status {readiness.tone}">{readiness.label}</span></dt>
-        <dd>"{cards.count(card => card.readiness == readiness)}"</dd>
+        <dt><span class="status {verdict.tone}">{verdict.label}</span></dt>
+        <dd>"{cards.count(card => card.verdict == verdict)}"</dd>
       </div>
     }
   </dl>
 }
 
-view JobLists(cards: [JobCard], may_print: Bool) {
-  live ready = cards.filter(card => card.readiness is :ready)
-  live waiting = cards.filter(card => card.readiness is not :ready)
+view JobLists(cards: [JobOutlook], may_print: Bool) {
+  live ready = cards.filter(card => card.verdict is :ready)
+  live waiting = cards.filter(card => card.verdict is not :ready)
 
   <div class="stack roomy">
     <div class="stack" id="ready">

@@ -6,7 +6,7 @@ import ../../src/account
 import ../../src/board { JobColor }
 import ../../src/screens
 import ./dates
-import ./frames { ColorFrame }
+import ./frames { Frame }
 import ./layout { Shell }
 import ./list_watch { ListButton, ListWatch }
 import ./outlook
@@ -15,10 +15,10 @@ import ./wash_list { Destination, WashList }
 
 view DarkroomPage() at "/darkroom" in Shell {
   live current = await Server.board.overview()
-  live overview = outlook.board_on(@current, dates.today)
+  live ahead = outlook.board_on(@current, dates.today)
   live rack = await Server.screens.list()
   live actions = await Server.account.my_actions()
-  live colors = @overview.cards.flat_map(card => card.colors)
+  live colors = @current.cards.flat_map(card => card.colors)
 
   <title>"Darkroom"</title>
   <ListWatch cards={@current.cards} rack={@rack.screens}/>
@@ -32,7 +32,7 @@ view DarkroomPage() at "/darkroom" in Shell {
       </hgroup>
     </header>
     <div class="queues">
-      <WashList shortfalls={@overview.shortfalls} cards={@overview.cards}/>
+      <WashList meshes={@ahead.meshes} cards={@current.cards}/>
       <Queue
         id="take"
         title="Take"
@@ -62,8 +62,9 @@ view Queue(title: Str, colors: [JobColor], icon: view(), buttons: view(JobColor)
       <p class="muted">"There's nothing to {title.lower_ascii()}."</p>
     }
     for color in colors {
+      screen = color.screen else continue
       <div class="chore">
-        <ColorFrame color={color}/>
+        <Frame screen={screen} is_offered={not screen.is_taken}/>
         <Destination color={color}/>
         buttons(color)
       </div>

@@ -2,8 +2,8 @@
 import colors
 import icons { Icon }
 import ../../share/stages { Stage }
-import ../../src/board { JobColor }
 import ../../src/shown_screens { ShownScreen }
+import ./outlook { ColorOutlook }
 
 pub view Frame(screen: ShownScreen, is_offered: Bool = false) {
   <a
@@ -21,10 +21,10 @@ pub view Frame(screen: ShownScreen, is_offered: Bool = false) {
 }
 
 // A screen that's only offered to the color has a dashed edge.
-pub view ColorFrame(color: JobColor) {
-  if color.screen is some(screen) {
+pub view ColorFrame(ahead: ColorOutlook) {
+  if ahead.color.screen is some(screen) {
     <Frame screen={screen} is_offered={not screen.is_taken}/>
-  } else if color.progress is :due_back {
+  } else if ahead.waiter is not none {
     <span class="frame awaited" aria-hidden="true"><Icon name={icons.clock}/></span>
   } else {
     <span class="frame gap" aria-hidden="true">"?"</span>

@@ -1,7 +1,6 @@
 // One job, with the screen for each of its colors.
 import locale
 import ../../share/orders { Ink }
-import ../../share/progress { Readiness }
 import ../../share/schedules { Waiter }
 import ../../src/account
 import ../../src/board { JobColor, Leftover }
@@ -9,21 +8,24 @@ import ../../src/jobs { ShownJob }
 import ../../src/screens { Rack }
 import ./dates { Due }
 import ./frames { ColorFrame, Frame, InkDot }
-import ./job_card { PrintedButton, ReadinessBadge }
+import ./job_card { PrintedButton, VerdictBadge }
 import ./job_controls { ManagerButtons }
 import ./later_screens
 import ./layout { Shell }
-import ./outlook
+import ./outlook { ColorOutlook, Verdict }
 import ./step_button { NextStepButton }
 import ./take_button { TakeButtons }
 import ./words
 
 view JobPage(number: Int) at "/jobs/{number}" in Shell {
-  live current = await Server.board.one_job(number)
-  live details = outlook.job_on(@current, dates.today)
+  live details = await Server.board.one_job(number)
   live actions = await Server.account.my_actions()
   live rack = await Server.screens.list()
-  live readiness = if @details is :open(card, _) { some(card.readiness) } else { none }
+  live ahead = match @details {
+    :open(card, schedule) => some(outlook.job_on(card, schedule, dates.today))
+    :closed(_, _) => none
+  }
+
   live job = match @details {
     :open(card, _) => card.job
     :closed(closed, _) => closed
@@ -34,49 +36,47 @@ view JobPage(number: Int) at "/jobs/{number}" in Shell {
     <header>
       <hgroup><h1>{@job.order.name}</h1><p>{words.particulars(@job)}</p></hgroup>
       if @actions.has(:manage_jobs) { <ManagerButtons job={@job}/> }
-      if @readiness == :ready and @actions.has(:print_jobs) {
+      if @ahead?.verdict == :ready and @actions.has(:print_jobs) {
         <PrintedButton class="primary" job={@job}/>
       }
     </header>
     <div class="with-aside">
-      match @details {
-        :open(card, _) => <Colors
-          colors={card.colors}
-          rack={@rack}
-          may_take={@actions.has(:work_screens)}
-        />
-        :closed(_, leftovers) => <Leftovers leftovers={leftovers}/>
+      if @ahead is some(open) {
+        <Colors colors={open.colors} rack={@rack} may_take={@actions.has(:work_screens)}/>
       }
-      <Facts job={@job} readiness={@readiness}/>
+      if @details is :closed(_, leftovers) { <Leftovers leftovers={leftovers}/> }
+      <Facts job={@job} verdict={@ahead?.verdict}/>
     </div>
   </main>
 }
 
-view Colors(colors: [JobColor], rack: Rack, may_take: Bool) {
+view Colors(colors: [ColorOutlook], rack: Rack, may_take: Bool) {
   <section class="panel">
     <h2>
       "Screens"
       <span class="badge">
-        "{colors.count(it => it.progress is :ready)} of {colors.size} ready"
+        "{colors.count(it => it.color.progress is :ready)} of {colors.size} ready"
       </span>
     </h2>
-    for color in colors {
-      <ColorRow color={color} rack={rack} may_take={may_take}/>
+    for ahead in colors key ahead.color.slot {
+      <ColorRow ahead={ahead} rack={rack} may_take={may_take}/>
     }
   </section>
 }
 
-view ColorRow(color: JobColor, rack: Rack, may_take: Bool) {
+view ColorRow(ahead: ColorOutlook, rack: Rack, may_take: Bool) {
+  color = ahead.color
+
   <div class="chore" tabindex="-1">
-    <ColorFrame color={color}/>
+    <ColorFrame ahead={ahead}/>
     <InkNote ink={color.ink}>
-      if color.waiter is some(waiter) { <DueBack waiter={waiter}/> } else { {situation(color)} }
+      if ahead.waiter is some(waiter) { <DueBack waiter={waiter}/> } else { {situation(color)} }
       if color.kept_stencil is some(stencil) and color.screen is some(blank) {
         " "
         <a href="/screens/{stencil}">"Screen {stencil}"</a>
         " still has this design. Putting screen {blank.number} back would let it be used."
       }
-      if color.progress is :missing and later_screens.has_any_for(color, rack.screens) {
+      if ahead.is_unmet() and later_screens.has_any_for(color, rack.screens) {
         " A later job has a blank one."
       }
     </InkNote>
@@ -136,12 +136,12 @@ view InkNote(ink: Ink, children: view()) {
   </div>
 }
 
-view Facts(job: ShownJob, readiness: Readiness?) {
+view Facts(job: ShownJob, verdict: Verdict?) {
   <dl class="card facts">
     <dt>"Status"</dt>
     <dd>
-      if readiness is some(known) {
-        <ReadinessBadge readiness={known}/>
+      if verdict is some(known) {
+        <VerdictBadge verdict={known}/>
       } else {
         <span class="badge">{job.status.label}</span>
       }

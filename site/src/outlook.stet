@@ -1,70 +1,97 @@
-// The board once the screens that are due back are counted on. The server doesn't know the reader's
-// calendar, so it sends each color that could wait for one as having no screen.
+// The board once the screens that are due back are counted on. That takes the reader's calendar, so
+// the server's board only says how things stand today, and these types add the rest.
 import time
 import ../../share/orders { Slot }
 import ../../share/progress { Readiness }
-import ../../share/schedules { Waiter }
-import ../../src/board { Board, JobCard, JobColor, JobDetails, Shortfall }
+import ../../share/schedules { Schedule, Waiter }
+import ../../src/board { Board, JobCard, JobColor, Shortfall }
+import ../../src/jobs { ShownJob }
 
-pub fn board_on(board: Board, today: time.Date) -> Board {
+pub table Verdict | label: Str         | tone: Literal {
+  ready           | "Ready for press"  | "success"
+  preparing       | "In the darkroom"  | "primary"
+  needs_washing   | "Needs a washout"  | "warning"
+  due_back        | "Screens due back" | ""  // It's left gray, since it's no alarm.
+  short           | "Short of screens" | "danger"
+}
+
+// There's a `waiter` if the color has no screen today, but one is due back in time.
+pub data ColorOutlook { color: JobColor, waiter: Waiter? }
+
+pub data JobOutlook { job: ShownJob, verdict: Verdict, colors: List<ColorOutlook> }
+
+// Of the shortfall's missing colors, `waiting` have a screen due back, and the rest are `unmet`.
+pub data MeshOutlook { shortfall: Shortfall, waiting: Int, unmet: List<JobColor> }
+
+pub data BoardOutlook { jobs: List<JobOutlook>, meshes: List<MeshOutlook> }
+
+pub fn board_on(board: Board, today: time.Date) -> BoardOutlook {
   // Looking ahead makes no job ready, and changes no offer and nothing that's listed for washing.
-  claim result.cards.size == board.cards.size
-    and every i, card in result.cards { only_adds_waits(board.cards[i], card) }
+  claim result.jobs.size == board.cards.size
+    and every i, job in result.jobs { only_adds_waits(board.cards[i], job) }
 
-  claim result.shortfalls.size == board.shortfalls.size and every i, listed in result.shortfalls {
-    was = board.shortfalls[i]
-    identical(listed, Shortfall { ..was, missing: listed.missing, waiting: listed.waiting })
-  }
+  claim result.meshes.size == board.shortfalls.size
+    and every i, mesh in result.meshes { identical(mesh.shortfall, board.shortfalls[i]) }
 
   waiters = board.schedule.waiters_on(today)
-  Board {
-    ..board,
-    cards: board.cards.map(card => card_with(waiters, card)),
-    shortfalls: board.shortfalls.map(shortfall => shortfall_with(waiters, shortfall)),
+  BoardOutlook {
+    jobs: board.cards.map(card => job_with(waiters, card)),
+    meshes: board.shortfalls.map(shortfall => mesh_with(waiters, shortfall)),
   }
 }
 
-pub fn job_on(details: JobDetails, today: time.Date) -> JobDetails {
-  claim if details is :open(was, _) { result is :open(now, _) and only_adds_waits(was, now) }
-
-  :open(card, schedule) = details else return details
-  :open(card_with(schedule.waiters_on(today), card), schedule)
-}
-
-fn card_with(waiters: Map<Slot, Waiter>, card: JobCard) -> JobCard {
+pub fn job_on(card: JobCard, schedule: Schedule, today: time.Date) -> JobOutlook {
   claim only_adds_waits(card, result)
 
-  if card.readiness is not :short { return card }
-  colors = card.colors.map(color => color_with(waiters, color))
-  is_short = colors.any(color => color.progress is :missing)
-  JobCard { ..card, colors, readiness: if is_short { :short } else { :due_back } }
+  job_with(schedule.waiters_on(today), card)
 }
 
-fn color_with(waiters: Map<Slot, Waiter>, color: JobColor) -> JobColor {
-  if color.progress is :missing and waiters.get(color.slot) is some(waiter) {
-    JobColor { ..color, progress: :due_back, waiter }
-  } else {
-    color
+pub fn ColorOutlook.is_unmet(self) -> Bool { @color.progress is :missing and @waiter is none }
+
+fn job_with(waiters: Map<Slot, Waiter>, card: JobCard) -> JobOutlook {
+  claim only_adds_waits(card, result)
+
+  colors = card.colors.map(color => ColorOutlook {
+    color,
+    waiter: if color.progress is :missing { waiters.get(color.slot) } else { none },
+  })
+
+  verdict = verdict_of(card.readiness, has_unmet: colors.any(it => it.is_unmet()))
+  JobOutlook { job: card.job, verdict, colors }
+}
+
+table verdict_of(readiness: Readiness, has_unmet: Bool) -> Verdict {
+  :ready         | _     => :ready
+  :preparing     | _     => :preparing
+  :needs_washing | _     => :needs_washing
+  :short         | false => :due_back
+  :short         | true  => :short
+}
+
+fn mesh_with(waiters: Map<Slot, Waiter>, shortfall: Shortfall) -> MeshOutlook {
+  unmet = shortfall.missing.filter(color => not waiters.has(color.slot))
+  MeshOutlook { shortfall, waiting: shortfall.missing.size - unmet.size, unmet }
+}
+
+// All that's added is that a color with no screen is due one, and that a short job with no other
+// such color is labeled so.
+spec fn only_adds_waits(card: JobCard, ahead: JobOutlook) -> Bool {
+  is_supplied = every it in ahead.colors {
+    it.color.progress is not :missing or it.waiter is not none
   }
-}
 
-fn shortfall_with(waiters: Map<Slot, Waiter>, shortfall: Shortfall) -> Shortfall {
-  missing = shortfall.missing.filter(color => not waiters.has(color.slot))
-  Shortfall { ..shortfall, missing, waiting: shortfall.missing.size - missing.size }
-}
+  is_labeled_truly = match ahead.verdict {
+    :ready => card.readiness is :ready
+    :preparing => card.readiness is :preparing
+    :needs_washing => card.readiness is :needs_washing
+    :due_back => card.readiness is :short and is_supplied
+    :short => card.readiness is :short and not is_supplied
+  }
 
-// All that can change is that a color with no screen is due one, and a short job with no other such
-// color is labeled so.
-spec fn only_adds_waits(was: JobCard, now: JobCard) -> Bool {
-  is_supplied = every color in now.colors { color.progress is not :missing }
-  identical(now.job, was.job)
-    and now.readiness
-      == (if was.readiness is :short and is_supplied { Readiness.due_back } else { was.readiness })
-    and now.colors.size == was.colors.size
-    and every i, color in now.colors {
-      before = was.colors[i]
-      identical(color, before)
-        or (before.progress is :missing
-          and identical(color, JobColor { ..before, progress: :due_back, waiter: color.waiter }))
+  is_labeled_truly
+    and identical(ahead.job, card.job)
+    and ahead.colors.size == card.colors.size
+    and every i, it in ahead.colors {
+      identical(it.color, card.colors[i]) and (it.waiter is none or it.color.progress is :missing)
     }
 }

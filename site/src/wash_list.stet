@@ -6,20 +6,23 @@ import ./dates { Due }
 import ./frames { Frame, InkDot }
 import ./later_screens
 import ./list_watch { ListButton }
+import ./outlook { MeshOutlook }
 
-pub view WashList(shortfalls: [Shortfall], cards: [JobCard]) {
+pub view WashList(meshes: [MeshOutlook], cards: [JobCard]) {
   <section class="panel" id="wash-out" aria-label="Wash out">
     <h2>
       <Icon name={icons.droplets}/>
       "Wash out"
-      <span class="badge">"{shortfalls.sum(it => it.to_wash.size)}"</span>
+      <span class="badge">"{meshes.sum(it => it.shortfall.to_wash.size)}"</span>
     </h2>
-    if shortfalls.is_empty() { <p class="muted">"No job is short of screens."</p> }
-    for shortfall in shortfalls { <MeshShortfall shortfall={shortfall} cards={cards}/> }
+    if meshes.is_empty() { <p class="muted">"No job is short of screens."</p> }
+    for ahead in meshes key ahead.shortfall.mesh { <MeshShortfall ahead={ahead} cards={cards}/> }
   </section>
 }
 
-view MeshShortfall(shortfall: Shortfall, cards: [JobCard]) {
+view MeshShortfall(ahead: MeshOutlook, cards: [JobCard]) {
+  shortfall = ahead.shortfall
+
   <div class="shortfall">
     <h3>
       "{shortfall.mesh} mesh "
@@ -33,16 +36,16 @@ view MeshShortfall(shortfall: Shortfall, cards: [JobCard]) {
         <ListButton list={:wash} screen={screen}/>
       </div>
     }
-    match shortfall.waiting {
+    match ahead.waiting {
       0 => {}
       1 => <p class="waiting muted">"1 color is waiting for a screen due back."</p>
       else => <p class="waiting muted">
-        "{shortfall.waiting} colors are waiting for screens due back."
+        "{ahead.waiting} colors are waiting for screens due back."
       </p>
     }
-    if shortfall.missing.first() is some(first) {
+    if ahead.unmet.first() is some(first) {
       <p class="still-short">
-        <strong>"Still {shortfall.missing.size} short"</strong>
+        <strong>"Still {ahead.unmet.size} short"</strong>
         ", starting with {first.job_name} on {locale.date(first.date, :month_and_day)}. "
         <br/>
         {why_not_washed(shortfall)}

@@ -1,6 +1,4 @@
 // Phrases that several pages use.
-import locale
-import ../../src/board { JobColor }
 import ../../src/jobs { ShownJob }
 import ../../src/shown_screens { ShownScreen }
 
@@ -9,11 +7,6 @@ pub fn particulars(job: ShownJob) -> Text {
   if not job.order.customer.is_blank() { parts.push(job.order.customer) }
   if job.order.shirts is some(shirts) { parts.push(shirts.with_noun("shirt", "shirts")) }
   parts.join(" · ")
-}
-
-pub fn progress_of(color: JobColor) -> Text {
-  waiter = color.waiter else return color.progress.label
-  "{color.progress.label} {locale.date(waiter.wait.due, :month_and_day)}"
 }
 
 pub fn hold_on(screen: ShownScreen) -> Text? {
