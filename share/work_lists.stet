@@ -9,6 +9,9 @@ pub table WorkList | step: Step {
   expose           | :expose
 }
 
+// The server's refusal of a press. The page begins with this too, and then names the strays.
+pub const list_has_changed = "Nothing was saved, because this list has changed."
+
 // A screen as a list showed it.
 pub data Listed {
   number: ScreenNumber,

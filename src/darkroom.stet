@@ -65,9 +65,7 @@ fn check_none_strayed(db: State, list: WorkList, shown: [Listed]) {
       is_to_wash: to_wash.has(listed.number),
     })
 
-    if work_lists.has_strayed(list, listed, now) {
-      fail calls.invalid("Nothing was saved, because this list has changed.")
-    }
+    if work_lists.has_strayed(list, listed, now) { fail calls.invalid(work_lists.list_has_changed) }
   }
 }
 

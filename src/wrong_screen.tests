@@ -3,6 +3,7 @@
 import calls { Seen }
 import test_tabs { css }
 import server/scenarios { wait }
+import ../share/stages { Step }
 import ./jobs
 import ./main { play }
 import ./shop {
@@ -10,11 +11,15 @@ import ./shop {
   taking, wash_list,
 }
 import ./small_shops {
-  add_rush, one_gone, one_to_rush, print_club_and_tees, start_later, start_later_and_tees,
+  add_rush, kept_stencil_shop, one_gone, one_to_rush, print_club_and_tees, start_later,
+  start_later_and_tees,
 }
 import ./tabs { no_alerts, press, stopped }
 
 with scenarios, test_tabs
+
+const changed_since_opened =
+  "That wasn't saved, because this has changed since you opened it. Please check it and try again."
 
 test "a screen isn't marked as exposed for a job that it went to while the worker was away" {
   play(() => {
@@ -179,11 +184,28 @@ test "outside the lists, a press is stopped once if its own screen has been move
     dana = as_worker().open_tab(page)
     manager.send(moving(manager, 1, rush))
     wait(1m)
-    expect press(dana, "Mark exposed: screen 1") == [
-      "That wasn't saved, because this has changed since you opened it. Please check it and try again.",
-    ]
+    expect press(dana, "Mark exposed: screen 1") == [changed_since_opened]
     expect summary(manager)[0] == "Rush preparing: to_expose 1"
     expect press(dana, "Mark exposed: screen 1") == no_alerts
     expect summary(manager)[0] == "Rush ready: ready 1"
+  })
+}
+
+test "a screen that changes while the worker is being asked isn't marked" {
+  (page, step) = (each("/screens", "/screens/1"), each(Step.wash, Step.spoil))
+  play(() => {
+    manager = kept_stencil_shop()
+    dana = as_worker().open_tab(page)
+    dana.click("Mark clean: screen 1")
+    mark_steps(manager, 1, [step])
+    marked = look_at(manager, 1)
+    wait(1s)
+    if step is :wash {
+      expect not dana.is_visible("Yes, mark it")  // The question goes with its button.
+    } else {
+      expect press(dana, "Yes, mark it") == [changed_since_opened]
+    }
+
+    expect look_at(manager, 1) == marked
   })
 }

@@ -18,7 +18,7 @@ view BoardPage() at "/" in Shell {
   live actions = await Server.account.my_actions()
 
   <title>"Press board"</title>
-  <ListWatch cards={@current.cards}/>
+  <ListWatch cards={@current.cards} rack={none}/>
   <main class="flow">
     <header>
       <hgroup><h1>"Press board"</h1><p>{locale.date(dates.today, :full)}</p></hgroup>

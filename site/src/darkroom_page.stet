@@ -8,8 +8,9 @@ import ../../src/screens
 import ./dates
 import ./frames { Frame }
 import ./layout { Shell }
-import ./list_watch { ListButton, ListWatch }
+import ./list_watch { ListWatch }
 import ./outlook
+import ./step_button { ListButton }
 import ./take_button { TakeButtons }
 import ./wash_list { Destination, WashList }
 
@@ -21,7 +22,7 @@ view DarkroomPage() at "/darkroom" in Shell {
   live colors = @current.cards.flat_map(card => card.colors)
 
   <title>"Darkroom"</title>
-  <ListWatch cards={@current.cards} rack={@rack.screens}/>
+  <ListWatch cards={@current.cards} rack={@rack}/>
   <main class="flow darkroom">
     <header>
       <hgroup>

@@ -5,21 +5,31 @@ import ../../share/stages { ScreenNumber }
 import ../../share/work_lists { Listed, Standing, WorkList }
 import ../../src/board { JobCard }
 import ../../src/jobs { ShownJob }
-import ../../src/shown_screens { ShownScreen, Version }
+import ../../src/screens { Rack }
+import ../../src/shown_screens { Version }
 
 // What the worker has saved from this page.
 pub type OwnChange = marked(ScreenNumber, WorkList) | gave(ScreenNumber, Slot) | printed(Int)
+
+// A screen that has strayed, with the name of any color that has now taken it.
+pub data Stray { number: ScreenNumber, taker: Text? }
 
 // The shop as the page has it. `standings` only has the screens that are on the jobs' cards.
 pub type Sight {
   standings: Map<ScreenNumber, Standing> = Map(),
   takers: Map<ScreenNumber, Text> = Map(),
   jobs: List<ShownJob> = [],
-  rack: List<Version> = [],
+  // This is none on the board, which doesn't fetch the rack. So there, a colleague's change to a
+  // screen passes as the worker's own if it comes with the answer to their "Mark printed".
+  rack: List<Version>? = none,
 }
 
-pub fn Sight.new(cards: [JobCard], rack: [ShownScreen]) -> Sight {
-  var sight = Sight { jobs: cards.map(card => card.job), rack: rack.map(it => it.version) }
+pub fn Sight.new(cards: [JobCard], rack: Rack?) -> Sight {
+  var sight = Sight {
+    jobs: cards.map(card => card.job),
+    rack: rack.map(it => it.screens.map(screen => screen.version)),
+  }
+
   for card in cards {
     for color in card.colors {
       screen = color.screen else continue
@@ -70,8 +80,9 @@ pub fn ListMemory.note(edit self, change: OwnChange) {
   }
 }
 
-pub fn ListMemory.catch_up(edit self, take sight: Sight) {
-  is_own_doing = @explains(sight)
+// Keeps the rows that have strayed since the last sight, and replaces the rest with the new one's.
+pub fn ListMemory.take_in(edit self, take sight: Sight) {
+  is_own_doing = @own.any(can_reshuffle_washing) and @has_only_own_changes(sight)
   @rows.retain(((list, number), row) => {
     if list is :wash and is_own_doing { return row.is_stray }
     work_lists.has_strayed(list, row, sight.standings.get(number))
@@ -83,22 +94,26 @@ pub fn ListMemory.catch_up(edit self, take sight: Sight) {
   @add_current_rows()
 }
 
-// The worker's own change can take any screen off the wash list, as when an exposure frees an older
-// stencil. That's taken to be the reason if nothing else has changed. Washing one can't do it.
-fn ListMemory.explains(self, now: Sight) -> Bool {
-  if @own.all(it => it is :marked(_, :wash)) { return false }
-  var was = copy @sight, rack = copy now.rack
+// Most changes can take any screen off the wash list, as when an exposure frees an older stencil.
+// Washing one only takes that one off.
+fn can_reshuffle_washing(change: OwnChange) -> Bool { change is not :marked(_, :wash) }
+
+// Whether all is as it was, apart from the jobs and screens that the worker has saved.
+fn ListMemory.has_only_own_changes(self, now: Sight) -> Bool {
+  var printed = Set<Int>(), saved = Set<ScreenNumber>()
   for change in @own {
     match change {
-      :printed(job) => was.jobs.retain(it => it.number != job)
-      :marked(number, _) | :gave(number, _) => {
-        was.rack.retain(it => it.number != number)
-        rack.retain(it => it.number != number)
-      }
+      :printed(job) => printed.add(job)
+      :marked(number, _) | :gave(number, _) => saved.add(number)
     }
   }
 
-  was.jobs == now.jobs and was.rack == rack
+  @sight.jobs.filter(job => not printed.has(job.number)) == now.jobs
+    and @sight.rack_without(saved) == now.rack_without(saved)
+}
+
+fn Sight.rack_without(self, numbers: Set<ScreenNumber>) -> List<Version>? {
+  (try @rack).filter(it => not numbers.has(it.number))
 }
 
 fn ListMemory.add_current_rows(edit self) {
@@ -113,22 +128,14 @@ fn ListMemory.add_row(edit self, list: WorkList, row: Listed) {
   if not @rows.has((list, row.number)) { @rows[(list, row.number)] = row }
 }
 
-// Gives the sentences that name the list's strays, and forgets those screens.
-pub fn ListMemory.take_news(edit self, list: WorkList) -> List<Text> {
-  strays = @shown_in(list).filter(it => it.is_stray).map(it => it.number).sorted()
-  for number in strays { _ = @rows.swap_remove((list, number)) }
+// These are in number order.
+pub fn ListMemory.strays_in(self, list: WorkList) -> List<Stray> {
+  numbers = @shown_in(list).filter(it => it.is_stray).map(it => it.number).sorted()
+  numbers.map(number => Stray { number, taker: @sight.takers.get(number) })
+}
+
+// One that has come back to the list is an ordinary row from now on.
+pub fn ListMemory.forget_strays(edit self, list: WorkList) {
+  @rows.retain((key, row) => key.0 != list or not row.is_stray)
   @add_current_rows()
-  var news = strays.filter_map(number => {
-    @sight.takers.get(number).map(taker => "Screen {number} is now taken for {taker}.")
-  })
-
-  // A board that's left on for days may have dozens of these.
-  free = strays.filter(number => not @sight.takers.has(number)).map(number => "{number}")
-  match free.size {
-    0 => {}
-    1 => news.push("Screen {free[0]} was removed from it.")
-    else => news.push("Screens {free.join(", ")} were removed from it.")
-  }
-
-  news
 }

@@ -5,8 +5,8 @@ import ../../src/board { JobCard, JobColor, Shortfall }
 import ./dates { Due }
 import ./frames { Frame, InkDot }
 import ./later_screens
-import ./list_watch { ListButton }
 import ./outlook { MeshOutlook }
+import ./step_button { ListButton }
 
 pub view WashList(meshes: [MeshOutlook], cards: [JobCard]) {
   <section class="panel" id="wash-out" aria-label="Wash out">
