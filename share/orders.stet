@@ -29,6 +29,9 @@ expect not is_hex_color(each("", "navy", "#fff", "01e3a8a", "#1e3a8g"))
 // One color of a job. Its id stays the same when it's renamed or moved.
 pub data Ink { key id: Int, name: InkName, swatch: Swatch = "#9ca3af", mesh: Mesh }
 
+// A job's color by name, as in "Tees · White".
+pub fn color_label(job_name: Str, ink: Ink) -> Text { "{job_name} · {ink.name}" }
+
 pub type Inks = List<Ink>
   where 1 <= it.size <= max_inks and have_own_ids(it), "A job needs 1 to 12 separate colors."
 

@@ -2,9 +2,9 @@ import calls { Edit, Seen }
 import server/access_test { Customer }
 import server/scenarios { Reply, TestClient, anonymous, checkpoint }
 import server/two_worlds
-import ./darkroom
 import ./holds
 import ./jobs
+import ./list_marks
 import ./main { play }
 import ./people
 import ./reset
@@ -20,11 +20,14 @@ test "each route keeps users apart" with scenarios {
   access_test.run(play, set_up_users, [
     :shared("/_calls/reset/*"),
     :shared("/_calls/board/*"),
-    :shared("/_calls/darkroom/*"),
     :shared("/_calls/holds/*"),
     :shared("/_calls/job_search/*"),
     :shared("/_calls/jobs/*"),
+    :shared("/_calls/list_marks/*"),
+    :shared("/_calls/marks/*"),
+    :shared("/_calls/moves/*"),
     :shared("/_calls/screens/*"),
+    :shared("/_calls/takes/*"),
     :shared("/_calls/turnaround/*"),
   ])
 }
@@ -65,7 +68,7 @@ fn hide_an_address(edit worlds: two_worlds.Worlds, has_worked: Bool) {
     _ = outsider.post_call(Server.screens.change_mesh(2, Edit.of(110, 110)))
     _ = outsider.post_call(taking(admin, 2, job))
     _ = outsider.post_call(moving(admin, 2, rush))
-    _ = outsider.post_call(Server.darkroom.mark_listed(seen_screen(admin, 2), :coat, []))
+    _ = outsider.post_call(Server.list_marks.mark_listed(seen_screen(admin, 2), :coat, []))
     _ = outsider.post_call(Server.holds.place(kept, "May"))
     _ = outsider.post_call(Server.holds.release(kept))
     _ = outsider.post_call(Server.screens.retire(torn))

@@ -2,9 +2,9 @@ import calls { Edit, Seen }
 import test_tabs { css }
 import server/scenarios
 import ../share/orders { Ink }
-import ./darkroom
 import ./jobs
 import ./main { play }
+import ./marks
 import ./races { race }
 import ./shop {
   add_job, add_screens, as_manager, as_printer, as_worker, change, look_at, mark_steps, prepare,
@@ -49,7 +49,7 @@ test "a held screen can't be washed, retired or restretched, and only a manager 
     held = "Screen 1 is held for a repeat order. A manager has to release it first."
     mark_steps(dana, 1, [:finish])
     seen = seen_screen(dana, 1)
-    expect refusal_of(manager, Server.darkroom.mark(seen, :wash)) == held
+    expect refusal_of(manager, Server.marks.mark(seen, :wash)) == held
     expect refusal_of(manager, Server.screens.retire(seen)) == held
     expect refusal_of(manager, Server.screens.change_mesh(1, Edit.of(110, 156))) == held
     expect refusal_of(dana, Server.holds.place(seen, "June")) == "Screen 1 is already held."
@@ -119,7 +119,7 @@ test "if a hold and a washout arrive together, just one of them happens" {
     people = [as_manager(), as_worker()]
     add_screens(people[0], 1, 110, :finished)
     seen = seen_screen(people[0], 1)
-    requests = [Server.holds.place(seen, "May"), Server.darkroom.mark(seen, :wash)]
+    requests = [Server.holds.place(seen, "May"), Server.marks.mark(seen, :wash)]
     replies = race(people, requests)
     screen = look_at(people[0], 1)
     expect replies.count(reply => reply.status() == 200) == 1

@@ -4,14 +4,17 @@ import server/http
 import ./account
 import ./account_mail
 import ./board
-import ./darkroom
 import ./holds
 import ./job_search
 import ./jobs
+import ./list_marks
+import ./marks
+import ./moves
 import ./people
 import ./reset
 import ./screens
 import ./state { database }
+import ./takes
 import ./turnaround
 
 // To keep one user from filling the server, add `calls_per_tenant` (`stet doc OVERLOAD`).
@@ -25,13 +28,16 @@ pub fn config() -> http.Config {
 pub fn add(edit router: backend.Router) {
   account.add_routes(edit router)
   board.add_routes(edit router)
-  darkroom.add_routes(edit router)
   holds.add_routes(edit router)
   job_search.add_routes(edit router)
   jobs.add_routes(edit router)
+  list_marks.add_routes(edit router)
+  marks.add_routes(edit router)
+  moves.add_routes(edit router)
   people.add_routes(edit router)
   reset.add_routes(edit router)
   screens.add_routes(edit router)
+  takes.add_routes(edit router)
   turnaround.add_routes(edit router)
   backend.add_sign_out(edit router, database)
   router.background(() => account_mail.send_links(database))

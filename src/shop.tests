@@ -5,11 +5,13 @@ import server/scenarios { TestClient }
 import ../share/orders { Ink, Order, Slot }
 import ../share/stages { Stage, Step }
 import ./board
-import ./darkroom
 import ./jobs { ShownJob }
+import ./marks
+import ./moves
 import ./screens { Batch }
 import ./shown_screens { ShownScreen, Version }
 import ./sign_ins { invited, signed_in }
+import ./takes
 
 pub const first_day = time.Date { year: 2027, month: 3, day: 1 }
 
@@ -31,9 +33,7 @@ pub fn seen_screen(who: TestClient, number: Int) -> Seen<Version> {
 }
 
 pub fn mark_steps(who: TestClient, number: Int, steps: [Step]) {
-  for step in steps {
-    who.send(Server.darkroom.mark(seen_screen(who, number), step))
-  }
+  for step in steps { who.send(Server.marks.mark(seen_screen(who, number), step)) }
 }
 
 // Scenes start on 1 March 2027, and `day` is in that month. The inks have the ids 0, 1 and so on.
@@ -68,11 +68,11 @@ pub fn change(manager: TestClient, edit job: ShownJob, make_edit: fn(edit Order)
 }
 
 pub fn taking(who: TestClient, number: Int, job: ShownJob, ink: Int = 0) -> ExportCall<()> {
-  Server.darkroom.take_screen(seen_screen(who, number), Slot { job: job.number, ink })
+  Server.takes.take_screen(seen_screen(who, number), Slot { job: job.number, ink })
 }
 
 pub fn moving(who: TestClient, number: Int, job: ShownJob, ink: Int = 0) -> ExportCall<()> {
-  Server.darkroom.move_screen(seen_screen(who, number), Slot { job: job.number, ink })
+  Server.moves.move_screen(seen_screen(who, number), Slot { job: job.number, ink })
 }
 
 // Takes a clean screen, and puts the color's design on it.

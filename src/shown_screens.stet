@@ -1,7 +1,7 @@
 // A screen as the page gets it.
 import time
 import server/backend { User }
-import ../share/orders { Ink, Slot }
+import ../share/orders { Ink, Slot, color_label }
 import ../share/stages { Mesh, ScreenNumber, Stage, Step }
 import ./access
 import ./lifecycle
@@ -94,6 +94,6 @@ fn first_job_with(db: State, design: Design) -> Int? {
 fn describe(db: State, slot: Slot) -> Purpose? {
   order = (try db.jobs.get(slot.job)).order
   ink = order.inks.first_where(it => it.id == slot.ink)
-  label: Text = if ink is some(found) { "{order.name} · {found.name}" } else { order.name }
+  label: Text = if ink is some(found) { color_label(order.name, found) } else { order.name }
   Purpose { job: slot.job, job_name: order.name, date: order.date, label, ink }
 }

@@ -2,10 +2,10 @@
 import calls { Edit, Seen }
 import test_tabs { css }
 import server/scenarios { kill, start }
-import ./darkroom
 import ./holds
 import ./jobs
 import ./main { play }
+import ./marks
 import ./races { race }
 import ./screens
 import ./shop {
@@ -52,7 +52,7 @@ test "a spoiled screen keeps all of its hold's protections until a manager relea
     held = "Screen 1 is held for a repeat order. A manager has to release it first."
     expect refusal_of(dana, taking(dana, 1, again))
       == "Screen 1 hasn't been washed out, and doesn't have this design."
-    expect refusal_of(dana, Server.darkroom.mark(seen, :wash)) == held
+    expect refusal_of(dana, Server.marks.mark(seen, :wash)) == held
     expect refusal_of(dana, Server.screens.retire(seen)) == held
     expect refusal_of(dana, Server.screens.change_mesh(1, Edit.of(110, 156))) == held
     expect refusal_of(dana, Server.holds.release(seen)) == "Only a manager can release a hold."
@@ -71,7 +71,7 @@ test "a stencil that's found torn in the rack is no longer offered, whether or n
     if is_held { dana.send(Server.holds.place(seen_screen(dana, 1), "May")) }
     expect summary(dana) == ["Club preparing: to_reuse 1"]
 
-    spoiling = Server.darkroom.mark(seen_screen(dana, 1), :spoil)
+    spoiling = Server.marks.mark(seen_screen(dana, 1), :spoil)
     expect as_printer().send(spoiling) fails e and e.kind is :forbidden
     dana.send(spoiling)
     if is_held {
@@ -81,7 +81,7 @@ test "a stencil that's found torn in the rack is no longer offered, whether or n
       expect wash_list(dana) == ["1 for Club"]
     }
 
-    expect refusal_of(dana, Server.darkroom.mark(seen_screen(dana, 1), :spoil))
+    expect refusal_of(dana, Server.marks.mark(seen_screen(dana, 1), :spoil))
       == "Screen 1 is already finished with."
   })
 }
@@ -129,10 +129,7 @@ test "if a stencil is reported just as it's taken, its job is only ready if the 
     people = [as_manager(), as_worker()]
     add_screens(people[0], 1, 110)
     again = repeat_club(people[0], will_repeat: true)
-    requests = [
-      taking(people[0], 1, again),
-      Server.darkroom.mark(seen_screen(people[0], 1), :spoil),
-    ]
+    requests = [taking(people[0], 1, again), Server.marks.mark(seen_screen(people[0], 1), :spoil)]
     replies = race(people, requests)
     expect replies.count(reply => reply.status() == 200) == 1
     expect summary(people[0])

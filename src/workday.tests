@@ -4,10 +4,11 @@ import server/scenarios { TestClient }
 import ../share/orders { Order, Slot }
 import ../share/roles { Role }
 import ./board { Board, JobCard, JobColor }
-import ./darkroom
 import ./drawn_deeds { morning }
 import ./holds
 import ./jobs { ShownJob }
+import ./marks
+import ./moves
 import ./plain_board { PlainCard, plain_cards }
 import ./plain_shop { Deed, JobDeed, Outcome, PlainJob, PlainShop, ScreenDeed, edited, new_order }
 import ./plain_terms { as_plain_card, as_plain_waits }
@@ -15,6 +16,7 @@ import ./plain_waits { PlainWait, plain_waits }
 import ./screens { Rack }
 import ./shop { add_screens, as_manager, as_printer, as_worker, first_day }
 import ./shown_screens { ShownScreen, Version }
+import ./takes
 import ./turnaround
 
 // The server and the plain shop, side by side. `rack` is what the server last showed.
@@ -105,9 +107,9 @@ pub fn Workday.send(self, role: Role, deed: Deed) {
 fn send_for_screen(who: TestClient, version: Version, mesh: Int, what: ScreenDeed) {
   seen = Seen.of(version)
   match what {
-    :mark(step) => who.send(Server.darkroom.mark(seen, step))
-    :take_for(job, ink) => who.send(Server.darkroom.take_screen(seen, Slot { job, ink }))
-    :move_for(job, ink) => who.send(Server.darkroom.move_screen(seen, Slot { job, ink }))
+    :mark(step) => who.send(Server.marks.mark(seen, step))
+    :take_for(job, ink) => who.send(Server.takes.take_screen(seen, Slot { job, ink }))
+    :move_for(job, ink) => who.send(Server.moves.move_screen(seen, Slot { job, ink }))
     :hold => who.send(Server.holds.place(seen, "May"))
     :release => who.send(Server.holds.release(seen))
     :change_mesh(to) =>

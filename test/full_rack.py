@@ -67,13 +67,13 @@ def check_move():
     # Every clean screen is taken for the color that it's offered to.
     colors = [color for card in call("board/overview")["cards"] for color in card["colors"]]
     for color in colors[:2_000]:
-        call("darkroom/take_screen", seen=color["screen"]["version"], slot=color["slot"])
+        call("takes/take_screen", seen=color["screen"]["version"], slot=color["slot"])
 
     inks = [{"id": 0, "name": "i" * 40, "mesh": 156}]
     rush = call("jobs/add", order={"name": "r" * 80, "date": "2027-03-01", "inks": inks})
     before = call("screens/list")["screens"]
     started = time.monotonic()
-    call("darkroom/move_screen", seen=before[1_999]["version"], slot={"job": rush, "ink": 0})
+    call("moves/move_screen", seen=before[1_999]["version"], slot={"job": rush, "ink": 0})
     print(f"The move took {time.monotonic() - started:.3f} s.")
     after = call("screens/list")["screens"]
     changed = [new["number"] for old, new in zip(before, after) if old["version"] != new["version"]]
@@ -104,15 +104,15 @@ def check_lists():
     assert (len(to_coat), len(to_wash)) == (2_000, 1_601)
     for name, shown in [("coat", to_coat), ("wash", to_wash)]:
         started = time.monotonic()
-        call("darkroom/mark_listed", seen=version_of(shown[0]), list=name, shown=shown)
+        call("list_marks/mark_listed", seen=version_of(shown[0]), list=name, shown=shown)
         print(f"A press in the {name} list took {time.monotonic() - started:.2f} s.")
 
     # The last screen of each list strays, which stops a press on any other.
-    call("darkroom/mark", seen=version_of(to_coat[-1]), step="put_back")
+    call("marks/mark", seen=version_of(to_coat[-1]), step="put_back")
     call("holds/place", seen=version_of(to_wash[-1]), reason="May")
     for name, shown in [("coat", to_coat), ("wash", to_wash)]:
         try:
-            call("darkroom/mark_listed", seen=version_of(shown[1]), list=name, shown=shown)
+            call("list_marks/mark_listed", seen=version_of(shown[1]), list=name, shown=shown)
         except urllib.error.HTTPError as refusal:
             assert refusal.code == 400 and b"this list has changed" in refusal.read()
         else:

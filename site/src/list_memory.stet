@@ -1,6 +1,6 @@
 // What an open page remembers of its Wash out, Coat and Expose lists, so that it can tell a worker
 // which screens have strayed from one.
-import ../../share/orders { Slot }
+import ../../share/orders { Slot, color_label }
 import ../../share/stages { ScreenNumber }
 import ../../share/work_lists { Listed, Standing, WorkList }
 import ../../src/board { JobCard }
@@ -34,7 +34,7 @@ pub fn Sight.new(cards: [JobCard], rack: Rack?) -> Sight {
     for color in card.colors {
       screen = color.screen else continue
       if screen.is_taken {
-        sight.takers[screen.number] = "{color.job_name} · {color.ink.name}"
+        sight.takers[screen.number] = color_label(color.job_name, color.ink)
       }
 
       sight.standings[screen.number] = Standing {

@@ -8,7 +8,7 @@
 import calls { Seen }
 import ../../share/work_lists { WorkList }
 import ../../src/board { JobCard }
-import ../../src/darkroom
+import ../../src/list_marks
 import ../../src/screens { Rack }
 import ../../src/shown_screens { Version }
 import ./list_memory { ListMemory, OwnChange, Sight, Stray }
@@ -47,7 +47,7 @@ pub fn mark_in_list(list: WorkList, take seen: Seen<Version>) {
   await settle_saves()
   shown = @memory.shown_in(list)
   await save_own(:marked(seen.value.number, list), () => {
-    await Server.darkroom.mark_listed(seen, list, shown)
+    await Server.list_marks.mark_listed(seen, list, shown)
   }) catch refusal {
     if refusal.kind is not :invalid { fail refusal }
     await settle_saves()

@@ -3,7 +3,7 @@ import calls { Seen }
 import widgets/dialog
 import ../../share/stages { Step }
 import ../../share/work_lists { WorkList }
-import ../../src/darkroom
+import ../../src/marks
 import ../../src/shown_screens { Intention, ShownScreen, Version }
 import ./list_watch { mark_in_list }
 
@@ -28,7 +28,7 @@ pub view StepButton(screen: ShownScreen, intention: Intention?, step: Step, ...b
     screen={screen}
     step={step}
     warning={warning_for(screen, intention, step)}
-    on.mark={await Server.darkroom.mark(value, step)}
+    on.mark={await Server.marks.mark(value, step)}
     ...
   />
 }

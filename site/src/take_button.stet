@@ -5,10 +5,13 @@ import locale
 import widgets/dialog
 import widgets/menus
 import widgets/toasts
+import ../../share/orders { color_label }
+import ../../share/stages { ScreenNumber }
 import ../../src/board { JobColor }
-import ../../src/darkroom
+import ../../src/moves
 import ../../src/screens { Rack }
 import ../../src/shown_screens { Intention, Purpose, ShownScreen, Version }
+import ../../src/takes
 import ./later_screens
 import ./list_watch { save_own }
 
@@ -95,11 +98,7 @@ view LaterScreen(color: JobColor, screen: ShownScreen, owner: Purpose) {
 }
 
 fn take_for(take color: JobColor, take seen: calls.Seen<Version>) {
-  await save_own(:gave(seen.value.number, color.slot), () => {
-    await Server.darkroom.take_screen(seen, color.slot)
-  })
-
-  announce(seen.value.number, color)
+  await give(seen.value.number, color, () => await Server.takes.take_screen(seen, color.slot))
 }
 
 // `seen` is from before the question, so the screen is only moved from the job that it names.
@@ -107,15 +106,12 @@ fn move_for(take color: JobColor, take owner: Purpose, take seen: calls.Seen<Ver
   question = "Move screen {seen.value.number} to {name_of(color)}?"
   detail = "{job_and_date(owner)} will lose it, and may be left short."
   if await dialog.confirm(question, detail, accept: "Move it") {
-    await save_own(:gave(seen.value.number, color.slot), () => {
-      await Server.darkroom.move_screen(seen, color.slot)
-    })
-
-    announce(seen.value.number, color)
+    await give(seen.value.number, color, () => await Server.moves.move_screen(seen, color.slot))
   }
 }
 
-fn announce(number: Int, color: JobColor) {
+fn give<E>(number: ScreenNumber, color: JobColor, save: fn() fails E) {
+  await save_own(:gave(number, color.slot), save)
   toasts.show("Screen {number} is yours, for {name_of(color)}.", kind: :success)
 }
 
@@ -123,4 +119,4 @@ fn job_and_date(owner: Purpose) -> Text {
   "{owner.job_name} on {locale.date(owner.date, :month_and_day)}"
 }
 
-fn name_of(color: JobColor) -> Text { "{color.job_name} · {color.ink.name}" }
+fn name_of(color: JobColor) -> Text { color_label(color.job_name, color.ink) }

@@ -1,10 +1,8 @@
-// Moving a later job's blank screen to an earlier one, as the server does it.
-import calls { Seen }
 import server/scenarios { kill, start }
 import ../share/stages { Stage }
-import ./darkroom
 import ./jobs
 import ./main { play }
+import ./marks
 import ./races { check_one_of_four_wins, race }
 import ./screens
 import ./shop {
@@ -101,7 +99,7 @@ test "if a screen is exposed just as it's moved, only one of the two happens" {
     _ = start_later(workers[0])
     requests = [
       moving(workers[0], 1, add_job(workers[0], "Rush", 8, [110])),
-      Server.darkroom.mark(Seen.of(look_at(workers[1], 1).version), :expose),
+      Server.marks.mark(Seen.of(look_at(workers[1], 1).version), :expose),
     ]
     replies = race(workers, requests)
     expect replies.count(reply => reply.status() == 200) == 1
