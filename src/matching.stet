@@ -120,7 +120,7 @@ pub spec fn is_stencil_for(screen: Screen, need: Need) -> Bool {
   is_free_for(screen, need) and screen.design == need.design
 }
 
-// The claims use this, and the code uses `fits`, so that one slip can't change both.
+// The claims use this, and the code uses `is_from` and `suits`, so one slip can't change both.
 pub spec fn can_supply(source: Source, screen: Screen, need: Need) -> Bool {
   is_free_for(screen, need) and match screen.stage {
     :clean => source is :clean
@@ -164,11 +164,12 @@ fn Deal.round(edit self, source: Source, needs: [Need], rack: [Screen], rival: D
   proved require @offers.size == needs.size
   claim has_dealt(old self, self, source, needs, rack, rival, needs.size)
 
+  stock = stock_of(source, rack, rival)
   for i, need in needs {
     invariant has_dealt(old self, self, source, needs, rack, rival, i)
 
     if @offers[i] is not none { continue }
-    at = @first_undealt(source, need, rack, rival) else continue
+    at = stock.first_where(it => suits(source, rack[it], need) and not @has(it)) else continue
     @give(i, Offer { source, at })
   }
 }
@@ -182,33 +183,38 @@ fn Deal.give(edit self, need_at: Size, offer: Offer) {
 
 fn Deal.has(self, at: Size) -> Bool { @receivers.has(at) }
 
-fn Deal.first_undealt(self, source: Source, need: Need, rack: [Screen], rival: Deal) -> Size? {
-  claim if result is some(at) {
-    at < rack.size and fits(source, rack[at], need) and not @has(at) and not rival.has(at)
-  } else {
-    every at, screen in rack {
-      if fits(source, screen, need) { @has(at) or rival.has(at) }
-    }
+// Gives the positions of the screens that a round can deal, in the rack's order.
+fn stock_of(source: Source, rack: [Screen], rival: Deal) -> List<Size> {
+  claim every at in result {
+    at < rack.size and is_from(source, rack[at]) and not rival.has(at)
   }
 
+  claim every at, screen in rack {
+    if is_from(source, screen) and not rival.has(at) { result.has(at) }
+  }
+
+  var stock = List<Size>()
   for at, screen in rack {
-    if fits(source, screen, need) and not @has(at) and not rival.has(at) { return at }
+    if is_from(source, screen) and not rival.has(at) { stock.push(at) }
   }
 
-  none
+  stock
 }
 
-fn fits(source: Source, screen: Screen, need: Need) -> Bool {
-  if screen.mesh != need.mesh or screen.taken_for is not none { return false }
-  match source {
-    :same_design => screen.design == need.design
+fn is_from(source: Source, screen: Screen) -> Bool {
+  screen.taken_for is none and match source {
+    :same_design => screen.design is not none
     :coated => screen.stage is :coated
     :clean => screen.stage is :clean
     :washing => screen.stage is :finished and screen.hold is none
   }
 }
 
-// What's true when a round has reached color `next`. Each new offer fits, and a color has only
+fn suits(source: Source, screen: Screen, need: Need) -> Bool {
+  screen.mesh == need.mesh and (source is not :same_design or screen.design == need.design)
+}
+
+// What's true when a round has reached color `next`. Each new offer will do, and a color has only
 // missed a screen that had already gone when its turn came.
 spec fn has_dealt(
   was: Deal,
@@ -228,12 +234,12 @@ spec fn has_dealt(
           and offered is some(offer)
           and offer.source == source
           and offer.at < rack.size
-          and fits(source, rack[offer.at], needs[i])
+          and can_supply(source, rack[offer.at], needs[i])
           and not rival.has(offer.at))
     }
     and every i, need in needs {
       every at, screen in rack {
-        if i < next and now.offers[i] is none and fits(source, screen, need) {
+        if i < next and now.offers[i] is none and can_supply(source, screen, need) {
           rival.has(at) or was.has(at) or (now.receivers.get(at) is some(j) and j < i)
         }
       }
