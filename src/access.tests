@@ -12,6 +12,7 @@ import ./screens
 import ./shop { add_job, add_screens, change, mark_steps, moving, prepare, seen_screen, taking }
 import ./sign_ins { invited, mailed_code, signed_in }
 import ./turnaround
+import ./marks
 
 // This finds each export by itself, and fails if a visitor, a leaver or the wrong role can use it.
 // The shop's jobs and screens are meant for everyone in it, so they're listed as shared.
@@ -69,6 +70,7 @@ fn hide_an_address(edit worlds: two_worlds.Worlds, has_worked: Bool) {
     _ = outsider.post_call(taking(admin, 2, job))
     _ = outsider.post_call(moving(admin, 2, rush))
     _ = outsider.post_call(Server.list_marks.mark_listed(seen_screen(admin, 2), :coat, []))
+    _ = outsider.post_call(Server.marks.mark(seen_screen(admin, 2), :put_back))
     _ = outsider.post_call(Server.holds.place(kept, "May"))
     _ = outsider.post_call(Server.holds.release(kept))
     _ = outsider.post_call(Server.screens.retire(torn))
